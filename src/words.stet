@@ -1,0 +1,13 @@
+// The kinds of text that people type.
+import unicode
+
+// A person's name, a title or the wording of a question.
+pub type Label = Text where is_prose(it, 200), "must be 1 to 200 characters, and not blank"
+
+// Postgres can't store a zero byte.
+fn is_prose(text: Str, most: Int) -> Bool {
+  text.char_count() <= most and not unicode.trim(text).is_empty() and not text.bytes.has(0)
+}
+
+expect is_prose("Âge", 3) and not is_prose("Ages", 3)
+expect not is_prose("", 3) and not is_prose(" \n", 3) and not is_prose("a\0", 3)
