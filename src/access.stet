@@ -1,12 +1,14 @@
 // Who is calling, and which rows they may reach. A statement takes each table from one of these
 // functions, so a handler can't write what its caller's role doesn't allow.
 
+import error
 import json { Json }
 import keys
 import sql { Row }
 import server/auth
-import server/http { Staff }
+import server/http { SignedIn, Staff }
 import server/tables
+import server/verbs
 
 // ## Callers
 
@@ -36,7 +38,26 @@ pub fn sign_in(request: http.SignInRequest, admin_token: keys.Key) -> auth.SignI
   })
 }
 
+// Roles don't rank, so these test for exactly one.
+fn has_role(caller: SignedIn<Text>, role: Role) -> Bool { caller.role == Int(role) }
+
+fn account_id(caller: SignedIn<Text>) -> Int {
+  caller.id.to_int() else panic("sign_in only gives numbers as ids")
+}
+
+pub check Author { pub id: Int }
+
+pub Author is verbs.Caller<Text> {
+  checks = ["author"]
+
+  fn admit(take by: SignedIn<Text>, _given: (), edit _tx: verbs.NoDatabase) -> Author {
+    if not has_role(by, :author) { fail error.forbidden("Only an author may do that.") }
+    Author { id: account_id(by) }
+  }
+}
+
 // ## Tables
+// Everyone who is signed in may read all but the accounts.
 
 pub type Accounts {}
 
@@ -48,3 +69,13 @@ Accounts is tables.Shared {
 pub fn accounts_for_admin(_: Staff<Text>) -> sql.Writable<Accounts, sql.Everyone> {
   Accounts.rows()
 }
+
+pub type Questions {}
+
+Questions is tables.Shared {
+  name = "question"
+  fixed = ["name"]
+}
+
+pub fn questions() -> sql.Rows<Questions> { Questions.rows().read_only() }
+pub fn questions_to_add(_: Author) -> sql.Writable<Questions, sql.Everyone> { Questions.rows() }

@@ -21,5 +21,14 @@ pub Migrations is db.Schema {
         insert into account (name, role) values ('admin', 'admin')
         """,
     ),
+    db.step(
+      "create_question",
+      """
+        create table question (
+          name text primary key,
+          wording text not null,
+          categories text[] not null)
+        """,
+    ),
   ]
 }

@@ -1,6 +1,11 @@
 // The kinds of text that people type.
 import unicode
 
+// Names a question, a category or a table. It has one spelling, and is safe in a path.
+pub type Name = Text
+  where 1 <= it.size <= 64 and it.bytes.all(b => b is 'a'..='z' | '0'..='9' | '_' | '-'),
+    "must be 1 to 64 lower-case letters, digits, underscores or hyphens"
+
 // A person's name, a title or the wording of a question.
 pub type Label = Text where is_prose(it, 200), "must be 1 to 200 characters, and not blank"
 

@@ -1,0 +1,17 @@
+// A question, which any number of tables may ask.
+import json { Json }
+import sql { Row }
+import ./words { Label, Name }
+
+pub const max_categories = 64
+
+pub type Categories = List<Name>
+  where 1 <= it.size <= max_categories and are_distinct(it), "must be 1 to 64 different names"
+
+pub data Question is Json, Row { name: Name, wording: Label, categories: Categories }
+
+pub fn are_distinct(names: [Name]) -> Bool {
+  every i in 0..names.size {
+    every j in 0..i { names[i] != names[j] }
+  }
+}

@@ -1,0 +1,36 @@
+// The routes for questions. Adding one affects no table, so it needs no review.
+import error
+import server/db { Page, Tx }
+import server/http { SignedIn }
+import server/owned
+import server/verbs { Verbs }
+import ./access { Author }
+import ./model/question { Question }
+import ./model/words { Name }
+
+pub fn add_routes(edit router: http.Router<Text>) {
+  router.change("POST /questions", add_question)
+  router.read("GET /questions", list_questions)
+  router.query("GET /questions/:name", show_question)
+}
+
+fn add_question(author: Author, edit tx: Tx, new: Question) -> http.Response {
+  added = tx.execute_and_count("""
+    insert into {access.questions_to_add(author)} (name, wording, categories)
+    values ({new.name}, {new.wording}, {new.categories}::text[])
+    on conflict (name) do nothing
+    """)
+  if added == 0 {
+    fail error.conflict("A question has that name already.", code: "name_taken")
+  }
+
+  http.empty(201)
+}
+
+fn list_questions(_: SignedIn<Text>, paging: owned.Wanted<100>) -> Page<Question> {
+  db.page<Question>(access.questions(), "name", paging.page())
+}
+
+fn show_question(_: SignedIn<Text>, edit tx: Tx, name: Name) -> Question {
+  error.found(tx.one<Question>("select * from {access.questions()} where name = {name}"))
+}
