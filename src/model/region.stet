@@ -1,0 +1,136 @@
+// Cases, and the sets of them that one row of a table can match.
+import ./choices { Category, Choices }
+
+// A category for each of a table's questions, in the table's order.
+pub type Case = List<Category>
+
+// The allowed categories for each question. It stands for all of their combinations.
+pub type Region = List<Choices>
+
+pub spec fn covers(region: Region, case: Case) -> Bool {
+  region.size == case.size and every i in 0..region.size { region[i].has(case[i]) }
+}
+
+pub spec fn any_covers(regions: [Region], case: Case) -> Bool {
+  any region in regions { covers(region, case) }
+}
+
+pub fn case_count(region: Region) -> Int {
+  var count = 1
+  for cell in region { count *= cell.count() }
+  count
+}
+
+pub fn overlap(a: Region, b: Region) -> Bool {
+  claim every case: Case {
+    if covers(a, case) and covers(b, case) { result }
+  }
+
+  if a.size != b.size { return false }
+  for i in 0..a.size {
+    if a[i].common(b[i]).is_empty() { return false }
+  }
+
+  true
+}
+
+pub fn common(a: Region, b: Region) -> Region {
+  require a.size == b.size
+  claim every case: Case {
+    covers(result, case) == (covers(a, case) and covers(b, case))
+  }
+
+  List.filled_by(a.size, i => a[i].common(b[i]))
+}
+
+// Returns the cases of `region` that aren't in `hole`, as pieces that don't overlap.
+pub fn subtract(region: Region, hole: Region) -> List<Region> {
+  claim every case: Case {
+    any_covers(result, case) == (covers(region, case) and not covers(hole, case))
+  }
+
+  if not overlap(region, hole) { return [region] }
+
+  // Each piece has the cases that first leave the hole at one question.
+  var pieces = List<Region>(), rest = region
+  for at in 0..region.size {
+    invariant rest.size == region.size
+    invariant every case: Case {
+      (any_covers(pieces, case) or covers(rest, case)) == covers(region, case)
+    }
+
+    invariant every case: Case { not (any_covers(pieces, case) and covers(hole, case)) }
+    invariant every i in 0..at {
+      every category: Category {
+        if rest[i].has(category) { hole[i].has(category) }
+      }
+    }
+
+    outside = rest[at].without(hole[at])
+    if not outside.is_empty() { pieces.push(with_cell(rest, at, outside)) }
+    rest[at] = rest[at].common(hole[at])
+  }
+
+  pieces
+}
+
+// Like `subtract`, for several regions.
+pub fn subtract_from_all(take regions: List<Region>, hole: Region) -> List<Region> {
+  claim every case: Case {
+    any_covers(result, case) == (any_covers(old regions, case) and not covers(hole, case))
+  }
+
+  var left = List<Region>()
+  for region in take regions {
+    if overlap(region, hole) { left.append(subtract(region, hole)) } else { left.push(region) }
+  }
+
+  left
+}
+
+pub fn with_cell(take region: Region, at: Size, cell: Choices) -> Region {
+  require at < region.size
+
+  region[at] = cell
+  region
+}
+
+// Returns one region with exactly the cases of both, if one contains the other or they differ in
+// just one question.
+pub fn join(a: Region, b: Region) -> Region? {
+  claim if result is some(both) {
+    every case: Case { covers(both, case) == (covers(a, case) or covers(b, case)) }
+  }
+
+  if a.size != b.size { return none }
+  if contains(a, b) { return a }
+  if contains(b, a) { return b }
+
+  at = try only_difference(a, b)
+  with_cell(a, at, a[at].union(b[at]))
+}
+
+fn contains(outer: Region, inner: Region) -> Bool {
+  require outer.size == inner.size
+  claim if result {
+    every case: Case {
+      if covers(inner, case) { covers(outer, case) }
+    }
+  }
+
+  every i in 0..outer.size { inner[i].without(outer[i]).is_empty() }
+}
+
+fn only_difference(a: Region, b: Region) -> Size? {
+  require a.size == b.size
+  claim if result is some(at) {
+    at < a.size and every i in 0..a.size { i == at or a[i] == b[i] }
+  }
+
+  for at in 0..a.size {
+    if a[at] == b[at] { continue }
+    return if every i in at + 1..a.size { a[i] == b[i] } { at } else { none }
+  }
+
+  none
+}

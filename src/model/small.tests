@@ -1,0 +1,15 @@
+// A world that's small enough to try every case in: three questions of three categories each.
+import ./choices { Choices }
+import ./region { Case, Region }
+
+// The bits of a set that isn't empty.
+pub type Cell = u8 where 1 <= it <= 7
+pub type Cells = [Cell; 3]
+
+pub fn region_of(cells: Cells) -> Region { cells.map(cell => Choices(u64(cell))) }
+
+pub fn all_cases() -> List<Case> { List.filled_by(27, n => [n / 9, n / 3 % 3, n % 3]) }
+
+pub fn is_in(case: Case, cells: Region) -> Bool {
+  every i in 0..case.size { cells[i].has(case[i]) }
+}
