@@ -1,6 +1,7 @@
 // A world that's small enough to try every case in: three questions of three categories each.
 import ./choices { Choices }
 import ./region { Case, Region }
+import ./rules { Rule }
 
 // The bits of a set that isn't empty.
 pub type Cell = u8 where 1 <= it <= 7
@@ -12,4 +13,21 @@ pub fn all_cases() -> List<Case> { List.filled_by(27, n => [n / 9, n / 3 % 3, n 
 
 pub fn is_in(case: Case, cells: Region) -> Bool {
   every i in 0..case.size { cells[i].has(case[i]) }
+}
+
+// With only three messages, rows often share one.
+pub type Word = call | test | visit
+pub type Sketch = (Cells, Word)
+
+pub fn rules_of(sketches: [Sketch]) -> List<Rule> {
+  sketches.map(((cells, word)) => Rule { cells: region_of(cells), message: word.name })
+}
+
+pub fn messages_for(rows: [Rule], case: Case) -> Set<Text> {
+  var messages = Set<Text>()
+  for row in rows {
+    if is_in(case, row.cells) { messages.add(row.message) }
+  }
+
+  messages
 }

@@ -9,6 +9,9 @@ pub type Name = Text
 // A person's name, a title or the wording of a question.
 pub type Label = Text where is_prose(it, 200), "must be 1 to 200 characters, and not blank"
 
+// A reminder. Two are the same only if every character is, so a person judges near misses.
+pub type Message = Text where is_prose(it, 1_000), "must be 1 to 1,000 characters, and not blank"
+
 // Postgres can't store a zero byte.
 fn is_prose(text: Str, most: Int) -> Bool {
   text.char_count() <= most and not unicode.trim(text).is_empty() and not text.bytes.has(0)

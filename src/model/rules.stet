@@ -1,0 +1,132 @@
+// A table's rows: what they say, where they contradict each other, and what they leave out.
+import json { Json }
+import ./region { Case, Region, any_covers, covers }
+import ./words { Message }
+
+// One row of a decision table. The order of a table's rows means nothing.
+pub data Rule is Json { cells: Region, message: Message }
+
+pub spec fn gives(rows: [Rule], case: Case, message: Str) -> Bool {
+  any row in rows { row.message == message and covers(row.cells, case) }
+}
+
+pub spec fn is_covered(rows: [Rule], case: Case) -> Bool {
+  any row in rows { covers(row.cells, case) }
+}
+
+pub spec fn disagree(a: Rule, b: Rule, case: Case) -> Bool {
+  covers(a.cells, case) and covers(b.cells, case) and a.message != b.message
+}
+
+// No two rows match the same case and give different messages.
+pub spec fn is_consistent(rows: [Rule]) -> Bool {
+  every case: Case {
+    every a in rows {
+      every b in rows { not disagree(a, b, case) }
+    }
+  }
+}
+
+pub fn contradict(a: Rule, b: Rule) -> Bool {
+  claim every case: Case {
+    if disagree(a, b, case) { result }
+  }
+
+  region.overlap(a.cells, b.cells) and a.message != b.message
+}
+
+// Returns the positions of each pair of rows that contradict each other, the earlier one first.
+pub fn contradictions(rows: [Rule]) -> List<(Size, Size)> {
+  claim every i in 0..rows.size {
+    every j in i + 1..rows.size {
+      every case: Case {
+        if disagree(rows[i], rows[j], case) { result.has((i, j)) }
+      }
+    }
+  }
+
+  claim if result.is_empty() { is_consistent(rows) }
+
+  var pairs = List<(Size, Size)>()
+  for first in 0..rows.size {
+    for second in first + 1..rows.size {
+      if contradict(rows[first], rows[second]) { pairs.push((first, second)) }
+    }
+  }
+
+  pairs
+}
+
+// Returns the cases of `within` that no row matches, as regions that don't overlap.
+pub fn gaps(rows: [Rule], within: Region) -> List<Region> {
+  claim every case: Case {
+    any_covers(result, case) == (covers(within, case) and not is_covered(rows, case))
+  }
+
+  var left: List<Region> = [within]
+  for at, row in rows {
+    invariant every case: Case {
+      any_covers(left, case) == (covers(within, case) and not is_covered(rows[..at], case))
+    }
+
+    left = region.subtract_from_all(left, row.cells)
+  }
+
+  left
+}
+
+// Joins rows that have the same message, until no two of them can be written as one.
+pub fn fold(rows: [Rule]) -> List<Rule> {
+  claim every case: Case, message: Text {
+    gives(result, case, message) == gives(rows, case, message)
+  }
+
+  var folded = List<Rule>()
+  for at, row in rows {
+    invariant every case: Case, message: Text {
+      gives(folded, case, message) == gives(rows[..at], case, message)
+    }
+
+    fold_in(edit folded, row)
+  }
+
+  folded
+}
+
+fn fold_in(edit folded: List<Rule>, row: Rule) {
+  claim every case: Case, message: Text {
+    gives(folded, case, message)
+      == (gives(old folded, case, message) or gives([row], case, message))
+  }
+
+  // A row that has grown may now join one that it couldn't before.
+  var grown = row
+  while find_partner(folded, grown) is some((at, cells)) {
+    invariant grown.message == row.message
+    invariant every case: Case, message: Text {
+      (gives(folded, case, message) or gives([grown], case, message))
+        == (gives(old folded, case, message) or gives([row], case, message))
+    }
+
+    _ = folded.remove(at)
+    grown.cells = cells
+  }
+
+  folded.push(grown)
+}
+
+// Returns the position of a row that can be joined to `row`, and the cells that they'd have.
+fn find_partner(rows: [Rule], row: Rule) -> (Size, Region)? {
+  claim if result is some((at, cells)) {
+    at < rows.size and rows[at].message == row.message and every case: Case {
+      covers(cells, case) == (covers(rows[at].cells, case) or covers(row.cells, case))
+    }
+  }
+
+  for at, other in rows {
+    if other.message != row.message { continue }
+    if region.join(other.cells, row.cells) is some(cells) { return (at, cells) }
+  }
+
+  none
+}
