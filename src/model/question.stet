@@ -1,6 +1,7 @@
 // A question, which any number of tables may ask.
 import json { Json }
 import sql { Row }
+import ./choices { Category, Choices }
 import ./words { Label, Name }
 
 pub const max_categories = 64
@@ -9,6 +10,21 @@ pub type Categories = List<Name>
   where 1 <= it.size <= max_categories and are_distinct(it), "must be 1 to 64 different names"
 
 pub data Question is Json, Row { name: Name, wording: Label, categories: Categories }
+
+pub fn Question.position(self, category: Str) -> Category? {
+  @categories.find_where(name => name == category)
+}
+
+pub fn Question.all_choices(self) -> Choices { Choices.those(@categories.size, _ => true) }
+
+pub fn Question.names_in(self, cell: Choices) -> List<Name> {
+  var names = List<Name>()
+  for at, name in @categories {
+    if cell.has(at) { names.push(name) }
+  }
+
+  names
+}
 
 pub fn are_distinct(names: [Name]) -> Bool {
   every i in 0..names.size {

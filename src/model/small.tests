@@ -1,5 +1,7 @@
 // A world that's small enough to try every case in: three questions of three categories each.
 import ./choices { Choices }
+import ./decision_table { Example, Table }
+import ./question { Question }
 import ./region { Case, Region }
 import ./rules { Rule }
 
@@ -30,4 +32,19 @@ pub fn messages_for(rows: [Rule], case: Case) -> Set<Text> {
   }
 
   messages
+}
+
+// It asks "age", "risk" and "smoker", which each have the categories "a", "b" and "c". Every case
+// is an example.
+pub fn table_of(sketches: [Sketch]) -> Table {
+  Table {
+    title: "Reminders",
+    questions: ["age", "risk", "smoker"].map(name => Question {
+      name,
+      wording: "What is their {name}?",
+      categories: ["a", "b", "c"],
+    }),
+    rows: rules_of(sketches),
+    examples: all_cases().map(case => Example { name: "Case {case}", case }),
+  }
 }

@@ -1,0 +1,28 @@
+fn sized(categories: [Int], rows: Int, examples: Int) -> Table {
+  questions = categories.map(count => Question {
+    name: "q",
+    wording: "Q?",
+    categories: List.filled_by(count, i => "c{i}"),
+  })
+
+  Table {
+    title: "T",
+    questions,
+    rows: List.filled(rows, Rule { cells: questions.map(q => q.all_choices()), message: "call" }),
+    examples: List.filled(examples, Example { name: "E", case: List.filled(questions.size, 0) }),
+  }
+}
+
+test "a table may reach each limit, but not pass it" {
+  sized([10; 5], 500, 500).check_size()
+  sized([2; 16], 0, 0).check_size()
+  for large in [
+    sized([2], 501, 0),
+    sized([2], 0, 501),
+    sized([1; 17], 0, 0),
+    sized([10, 10, 10, 10, 11], 0, 0),
+    sized([64; 16], 0, 0),
+  ] {
+    expect large.check_size() fails error.Error { status: 422, .. }
+  }
+}
