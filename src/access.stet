@@ -56,6 +56,17 @@ pub Author is verbs.Caller<Text> {
   }
 }
 
+pub check Reviewer { pub id: Int }
+
+pub Reviewer is verbs.Caller<Text> {
+  checks = ["reviewer"]
+
+  fn admit(take by: SignedIn<Text>, _given: (), edit _tx: verbs.NoDatabase) -> Reviewer {
+    if not has_role(by, :reviewer) { fail error.forbidden("Only a reviewer may do that.") }
+    Reviewer { id: account_id(by) }
+  }
+}
+
 // ## Tables
 // Everyone who is signed in may read all but the accounts.
 
@@ -79,3 +90,37 @@ Questions is tables.Shared {
 
 pub fn questions() -> sql.Rows<Questions> { Questions.rows().read_only() }
 pub fn questions_to_add(_: Author) -> sql.Writable<Questions, sql.Everyone> { Questions.rows() }
+
+pub type Published {}
+
+Published is tables.Shared {
+  name = "published"
+  fixed = ["name"]
+}
+
+pub fn published() -> sql.Rows<Published> { Published.rows().read_only() }
+
+pub fn published_to_replace(_: Reviewer) -> sql.Writable<Published, sql.Everyone> {
+  Published.rows()
+}
+
+pub type Changes {}
+
+Changes is tables.Shared {
+  name = "change"
+  fixed = ["author_id"]
+}
+
+pub fn changes() -> sql.Rows<Changes> { Changes.rows().read_only() }
+pub fn changes_to_add(_: Author) -> sql.Writable<Changes, sql.Everyone> { Changes.rows() }
+pub fn changes_to_review(_: Reviewer) -> sql.Writable<Changes, sql.Everyone> { Changes.rows() }
+
+pub type Drafts {}
+
+Drafts is tables.Shared {
+  name = "draft"
+  fixed = ["change_id", "name", "based_on", "before"]
+}
+
+pub fn drafts() -> sql.Rows<Drafts> { Drafts.rows().read_only() }
+pub fn drafts_to_add(_: Author) -> sql.Writable<Drafts, sql.Everyone> { Drafts.rows() }

@@ -30,5 +30,37 @@ pub Migrations is db.Schema {
           categories text[] not null)
         """,
     ),
+    db.step(
+      "create_change",
+      """
+        create table change (
+          id bigserial primary key,
+          author_id bigint not null references account,
+          reason text not null,
+          edited_table text,
+          status text not null default 'open'
+            check (status in ('open', 'published', 'rejected', 'withdrawn')),
+          revision bigint not null default 1,
+          proposed_at timestamptz not null default now(),
+          closed_by bigint references account,
+          closed_at timestamptz,
+          constraint closed_by_someone check ((status = 'open') = (closed_by is null)),
+          constraint published_by_another check (status <> 'published' or closed_by <> author_id));
+        create table draft (
+          change_id bigint not null references change,
+          name text not null,
+          based_on bigint,
+          before jsonb,
+          after jsonb not null,
+          primary key (change_id, name));
+        create table published (
+          name text primary key,
+          version bigint not null,
+          change_id bigint not null references change,
+          title text not null,
+          questions text[] not null,
+          content jsonb not null)
+        """,
+    ),
   ]
 }

@@ -10,12 +10,21 @@ import server/db { Db, Tx }
 import server/http
 import ./access { Role }
 import ./accounts
+import ./catalog
 import ./database
+import ./proposals
+import ./publishing
 import ./questions
+
+// Only `save` writes a published table, and its callers have to prove that the table is consistent.
+claim never uses access.published_to_replace except [catalog.save]
 
 fn add_routes(edit router: http.Router<Text>) {
   accounts.add_routes(edit router)
   questions.add_routes(edit router)
+  catalog.add_routes(edit router)
+  proposals.add_routes(edit router)
+  publishing.add_routes(edit router)
   router.health("/healthz", () => true)
 }
 

@@ -32,5 +32,14 @@ fn list_questions(_: SignedIn<Text>, paging: owned.Wanted<100>) -> Page<Question
 }
 
 fn show_question(_: SignedIn<Text>, edit tx: Tx, name: Name) -> Question {
-  error.found(tx.one<Question>("select * from {access.questions()} where name = {name}"))
+  error.found(find(edit tx, name))
+}
+
+pub fn find(edit tx: Tx, name: Str) -> Question? {
+  tx.one<Question>("select * from {access.questions()} where name = {name}")
+}
+
+// Leaves out any that don't exist.
+pub fn find_all(edit tx: Tx, names: [Name]) -> List<Question> {
+  tx.all<Question>("select * from {access.questions()} where name = any({names})")
 }

@@ -2,7 +2,7 @@
 import json
 import keys { FakeKeys }
 import server/db { Schema }
-import server/scenarios { TestClient, as_user }
+import server/scenarios { Reply, TestClient, as_user }
 import server/test_db
 import ./database
 import ./main
@@ -26,4 +26,41 @@ pub fn add_account(name: Str, role: Str) -> TestClient {
   body = json.object().text("name", name).text("role", role).finish()
   id = admin().post("/accounts", body).int_at("id")
   with_token(name, admin().post("/accounts/{id}/token", "").text_at("token"))
+}
+
+// An author and a reviewer.
+pub data Team { ann: TestClient, rex: TestClient }
+
+// Starts with the questions "age" (child, adult, senior) and "smoker" (yes, no).
+pub fn with_team(scene: fn(Team)) {
+  with_server(() => {
+    team = Team { ann: add_account("ann", "author"), rex: add_account("rex", "reviewer") }
+    team.add_question("age", ["child", "adult", "senior"])
+    team.add_question("smoker", ["yes", "no"])
+    scene(team)
+  })
+}
+
+pub fn Team.add_question(self, name: Str, categories: List<Text>) {
+  body = json.object().text("name", name).text("wording", "{name}?").put("categories", categories)
+  expect @ann.post("/questions", body.finish()).status() == 201
+}
+
+// A table that asks both questions. Each row and example is given as JSON.
+pub fn content(rows: [Str], examples: [Str] = []) -> Text {
+  head = `{"title":"Reminders","questions":["age","smoker"]`
+  "{head},\"rows\":[{rows.join(",")}],\"examples\":[{examples.join(",")}]}"
+}
+
+pub fn Team.propose_edit(self, name: Str, table_json: Str, based_on: Int? = none) -> Reply {
+  head = "\{\"reason\":\"New guidance\",\"based_on\":{json.encode(based_on)}"
+  @ann.post("/tables/{name}/edit", "{head},\"content\":{table_json}}")
+}
+
+pub fn Team.publish(self, id: Int, revision: Int = 1) -> Reply {
+  @rex.post("/changes/{id}/publish", json.object().int("revision", revision).finish())
+}
+
+pub fn Team.put_table(self, name: Str, table_json: Str, based_on: Int? = none) {
+  expect @publish(@propose_edit(name, table_json, based_on).int_at("id")).status() == 200
 }

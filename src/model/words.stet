@@ -12,6 +12,9 @@ pub type Label = Text where is_prose(it, 200), "must be 1 to 200 characters, and
 // A reminder. Two are the same only if every character is, so a person judges near misses.
 pub type Message = Text where is_prose(it, 1_000), "must be 1 to 1,000 characters, and not blank"
 
+// Why someone proposed or closed a change.
+pub type Remark = Text where is_prose(it, 4_000), "must be 1 to 4,000 characters, and not blank"
+
 // Postgres can't store a zero byte.
 fn is_prose(text: Str, most: Int) -> Bool {
   text.char_count() <= most and not unicode.trim(text).is_empty() and not text.bytes.has(0)

@@ -1,0 +1,72 @@
+// A change is a proposal with a draft of each table that it affects. Nothing that's published
+// alters until a reviewer publishes the change.
+import error
+import json { AsText, Json }
+import sql { Row }
+import server/db { Tx }
+import ./access
+import ./model/decision_table { Table }
+import ./model/words { Name, Remark }
+
+pub type Status = open | published | rejected | withdrawn
+pub Status is Json
+pub Status is Row
+
+pub data Change is Json, Row {
+  id: Int,
+  author_id: Int,
+  reason: Remark,
+  edited_table: Name?,
+  status: Status,
+  revision: Int,  // It goes up whenever a draft is altered.
+  proposed_at: Moment,
+  closed_by: Int?,
+  closed_at: Moment?,
+}
+
+// `before` is the published table that it was made from, whose version is `based_on`. A new table
+// has neither.
+pub data Draft is Row { name: Name, based_on: Int?, before: AsText<Table>?, after: AsText<Table> }
+
+// The reply to a request that makes or alters a change.
+pub data Receipt is Json, Row { id: Int, status: Status, revision: Int }
+
+pub fn find(edit tx: Tx, id: Int) -> Change { error.found(tx.find<Change>(access.changes(), id)) }
+
+// Fails unless the change is open, is as the caller saw it, and can still be published.
+pub fn find_current(edit tx: Tx, id: Int, revision: Int) -> Change {
+  change = find(edit tx, id)
+  if change.status != :open {
+    fail error.conflict("That change is {change.status}.", code: "closed")
+  }
+
+  if change.revision != revision {
+    fail error.conflict("That change is now at revision {change.revision}.", code: "wrong_revision")
+  }
+
+  if is_stale(edit tx, change) {
+    fail error.conflict("What it was based on has changed. Propose it again.", code: "stale")
+  }
+
+  change
+}
+
+// Whether something that the drafts were made from has been changed since.
+pub fn is_stale(edit tx: Tx, change: Change) -> Bool {
+  outdated = tx.one<Text>("""
+    select draft.name from {access.drafts()} left join {access.published()} on published.name = draft.name
+    where draft.change_id = {change.id} and draft.based_on is distinct from published.version limit 1
+    """)
+  outdated is not none
+}
+
+pub fn draft_names(edit tx: Tx, id: Int) -> List<Name> {
+  tx.all<Name>("select name from {access.drafts()} where change_id = {id} order by name")
+}
+
+// A change may have more drafts than fit in memory, so they're loaded one at a time.
+pub fn find_draft(edit tx: Tx, id: Int, name: Str) -> Draft {
+  error.found(tx.one<Draft>("""
+    select name, based_on, before, after from {access.drafts()} where change_id = {id} and name = {name}
+    """))
+}

@@ -1,0 +1,60 @@
+import keys
+import tasks
+import server/scenarios
+import ./scene { admin, content, with_team }
+
+with scenarios
+with Keys, KeyChecks = scene.fake_keys()
+
+const seniors: Str = `{"when":{"age":["senior"]},"message":"Offer a vaccine"}`
+const smokers: Str = `{"when":{"smoker":["yes"]},"message":"Offer help to quit"}`
+
+test "a table appears only once a reviewer publishes it" {
+  with_team(team => {
+    expect team.rex.post("/tables/flu/edit", `{}`).status() == 403
+    id = team.propose_edit("flu", content([seniors])).int_at("id")
+    for client in [team.ann, admin()] {
+      expect client.post("/changes/{id}/publish", `{"revision":1}`).status() == 403
+    }
+
+    expect team.ann.get("/tables/flu").status() == 404
+    expect team.publish(id).text_at("status") == "published"
+    expect team.publish(id).text_at("code") == "closed"
+    expect team.ann.get("/tables/flu").json_at("content") == content([seniors])
+    expect team.ann.get("/tables?question=age").text_at("items.0.name") == "flu"
+    expect team.ann.get("/tables?question=sex").int_at("items.size") == 0
+  })
+}
+
+test "a table whose rows contradict each other isn't published" {
+  with_team(team => {
+    id = team.propose_edit("flu", content([seniors, smokers])).int_at("id")
+    expect team.publish(id).text_at("code") == "contradictions"
+    expect team.ann.get("/tables/flu").status() == 404
+  })
+}
+
+test "an edit has to be based on the latest version" {
+  with_team(team => {
+    team.put_table("flu", content([seniors]))
+    team.put_table("flu", content([smokers]), 1)
+    expect team.propose_edit("flu", content([])).text_at("code") == "stale"
+    expect team.propose_edit("flu", content([]), 1).text_at("code") == "stale"
+    expect team.ann.get("/tables/flu").int_at("version") == 2
+  })
+}
+
+test "when two edits of a table are published at once, one is refused" {
+  is_new = each(true, false)
+  with_team(team => {
+    if not is_new { team.put_table("flu", content([])) }
+    tables = [content([seniors]), content([smokers])]
+    ids = tables.map(
+      one => team.propose_edit("flu", one, if is_new { none } else { 1 }).int_at("id")
+    )
+    replies = tasks.map_index(2, i => team.publish(ids[i]))
+    winner = replies.find_where(reply => reply.status() == 200) else panic("neither was published")
+    expect replies[1 - winner].text_at("code") == "stale"
+    expect team.ann.get("/tables/flu").json_at("content") == tables[winner]
+  })
+}
