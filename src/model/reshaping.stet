@@ -37,6 +37,32 @@ pub fn Reshaping.becomes(self, from: Name, to: Name) -> Bool {
 
 // Returns the question as it will be, or none if it's deleted. Fails if the request makes no sense.
 pub fn Reshaping.reshaped(self) -> Question? {
+  claim if succeeds { (result is none) == (self is :delete(_)) }
+
+  // Everyone still has a category, and each new category comes from an old one.
+  claim if succeeds and result is some(after) {
+    every from in @question().categories {
+      any to in after.categories { @becomes(from, to) }
+    }
+  }
+
+  claim if succeeds and result is some(after) {
+    every to in after.categories {
+      any from in @question().categories { @becomes(from, to) }
+    }
+  }
+
+  // A split never puts two categories together.
+  claim if succeeds and self is :split(split) {
+    every a in split.question.categories {
+      every b in split.question.categories {
+        every to: Name {
+          if @becomes(a, to) and @becomes(b, to) { a == b }
+        }
+      }
+    }
+  }
+
   match self {
     :merge(merge) => Question { ..merge.question, categories: merge.new_categories() }
     :split(split) => Question { ..split.question, categories: split.new_categories() }

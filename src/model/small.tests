@@ -3,7 +3,10 @@ import ./choices { Choices }
 import ./decision_table { Example, Table }
 import ./question { Question }
 import ./region { Case, Region }
+import ./reshaping { Deletion, Merge, Reshaping, Split }
 import ./rules { Rule }
+import ./words { Name }
+import ./written { Answers }
 
 // The bits of a set that isn't empty.
 pub type Cell = u8 where 1 <= it <= 7
@@ -47,4 +50,50 @@ pub fn table_of(sketches: [Sketch]) -> Table {
     rows: rules_of(sketches),
     examples: all_cases().map(case => Example { name: "Case {case}", case }),
   }
+}
+
+// Each way to reshape one of `table_of`'s questions. A new name may be one that's replaced.
+pub type Plan = merge_two(Index, Bool) | merge_all | split(Index, Bool) | delete
+pub type Index = Int where 0 <= it < 3
+
+pub fn reshaping_of(question: Question, plan: Plan) -> Reshaping {
+  match plan {
+    :merge_two(spared, reuses_name) => {
+      categories = question.categories.filter(name => name != question.categories[spared])
+      :merge(Merge { question, categories, into: if reuses_name { categories[1] } else { "m" } })
+    }
+    :merge_all => :merge(Merge { question, categories: question.categories, into: "m" })
+    :split(at, reuses_name) => {
+      category = question.categories[at]
+      :split(Split { question, category, into: ["x", if reuses_name { category } else { "y" }] })
+    }
+    :delete => :delete(Deletion { question })
+  }
+}
+
+// The answers that someone may give after a reshaping, by the spec's words.
+pub fn answers_after(answers: Answers, change: Reshaping) -> List<Answers> {
+  name = change.question().name
+  answer = answers.get(name) else panic("every question is answered")
+  names: List<Name> = match change {
+    :merge(merge) => [if merge.categories.has(answer) { merge.into } else { answer }]
+    :split(split) => if answer == split.category { split.into } else { [answer] }
+    :delete(_) => {
+      var rest = answers
+      rest.retain((other, _) => other != name)
+      return [rest]
+    }
+  }
+
+  names.map(category => {
+    var changed = answers
+    changed[name] = category
+    changed
+  })
+}
+
+// The cases of `after` that an example of `before` turns into.
+pub fn cases_after(before: Table, after: Table, change: Reshaping, example: Example) -> List<Case> {
+  answers_after(written.write_example(before, example).answers, change)
+    .map(answers => written.read_answers(after, answers, ""))
 }
