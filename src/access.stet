@@ -91,6 +91,10 @@ Questions is tables.Shared {
 pub fn questions() -> sql.Rows<Questions> { Questions.rows().read_only() }
 pub fn questions_to_add(_: Author) -> sql.Writable<Questions, sql.Everyone> { Questions.rows() }
 
+pub fn questions_to_reshape(_: Reviewer) -> sql.Writable<Questions, sql.Everyone> {
+  Questions.rows()
+}
+
 pub type Published {}
 
 Published is tables.Shared {

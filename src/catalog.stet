@@ -26,6 +26,12 @@ pub fn find(edit tx: Tx, name: Str) -> Published? {
   )
 }
 
+pub fn names_asking(edit tx: Tx, question: Str) -> List<Name> {
+  tx.all<Name>(
+    "select name from {access.published()} where {question} = any(questions) order by name"
+  )
+}
+
 // Publishes the next version of a table, or its first.
 pub fn save(edit tx: Tx, reviewer: Reviewer, change_id: Int, name: Str, content: Table) {
   proved require rules.is_consistent(content.rows)

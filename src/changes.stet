@@ -5,8 +5,11 @@ import json { AsText, Json }
 import sql { Row }
 import server/db { Tx }
 import ./access
+import ./catalog
 import ./model/decision_table { Table }
+import ./model/reshaping { Reshaping }
 import ./model/words { Name, Remark }
+import ./questions
 
 pub type Status = open | published | rejected | withdrawn
 pub Status is Json
@@ -16,7 +19,8 @@ pub data Change is Json, Row {
   id: Int,
   author_id: Int,
   reason: Remark,
-  edited_table: Name?,
+  edited_table: Name?,  // A change has either this or a reshaping.
+  reshaping: AsText<Reshaping>?,
   status: Status,
   revision: Int,  // It goes up whenever a draft is altered.
   proposed_at: Moment,
@@ -57,7 +61,21 @@ pub fn is_stale(edit tx: Tx, change: Change) -> Bool {
     select draft.name from {access.drafts()} left join {access.published()} on published.name = draft.name
     where draft.change_id = {change.id} and draft.based_on is distinct from published.version limit 1
     """)
-  outdated is not none
+  if outdated is not none { return true }
+
+  // Reshaping a question gives each table that asks it a new version. So what's left to test is
+  // the questions that no base asks, and the tables that have begun to ask one.
+  names = draft_names(edit tx, change.id)
+  if change.reshaping is some(reshaping) {
+    asked = reshaping.value.question()
+    return not questions.is_current(edit tx, asked)
+      or catalog.names_asking(edit tx, asked.name) != names
+  }
+
+  names.any(name => {
+    asked = find_draft(edit tx, change.id, name).after.value.questions
+    not asked.all(question => questions.is_current(edit tx, question))
+  })
 }
 
 pub fn draft_names(edit tx: Tx, id: Int) -> List<Name> {

@@ -62,5 +62,13 @@ pub Migrations is db.Schema {
           content jsonb not null)
         """,
     ),
+    db.step(
+      "add_reshaping",
+      """
+        alter table change
+          add column reshaping jsonb,
+          add constraint does_one_thing check ((edited_table is null) <> (reshaping is null))
+        """,
+    ),
   ]
 }

@@ -9,6 +9,9 @@ import ./access { Author }
 import ./catalog { Published }
 import ./changes { Receipt }
 import ./model/decision_table { Table }
+import ./model/question { Categories }
+import ./model/reshaping { Deletion, Merge, Reshaping, Split }
+import ./model/rewrite
 import ./model/words { Name, Remark }
 import ./model/written { WrittenTable }
 import ./questions
@@ -17,6 +20,10 @@ pub fn add_routes(edit router: http.Router<Text>) {
   router.with(http.Options { max_body: 8 << 20 }, group => {
     group.change("POST /tables/:name/edit", propose_edit)
   })
+
+  router.change("POST /questions/:name/merge", propose_merge)
+  router.change("POST /questions/:name/split", propose_split)
+  router.change("POST /questions/:name/delete", propose_deletion)
 }
 
 // `based_on` is the version that the author edited, and is left out for a new table.
@@ -38,6 +45,56 @@ fn propose_edit(author: Author, edit tx: Tx, name: Name, wanted: Edit) -> Create
     values ({author.id}, {wanted.reason}, {name}) returning id, status, revision
     """))
   add_draft(edit tx, author, receipt.id, name, current, after)
+  Created(receipt)
+}
+
+data NewMerge is Json { reason: Remark, categories: Categories, into: Name }
+
+fn propose_merge(author: Author, edit tx: Tx, name: Name, wanted: NewMerge) -> Created<Receipt> {
+  question = error.found(questions.find(edit tx, name))
+  merge = Merge { question, categories: wanted.categories, into: wanted.into }
+  propose_reshaping(edit tx, author, wanted.reason, :merge(merge))
+}
+
+data NewSplit is Json { reason: Remark, category: Name, into: Categories }
+
+fn propose_split(author: Author, edit tx: Tx, name: Name, wanted: NewSplit) -> Created<Receipt> {
+  question = error.found(questions.find(edit tx, name))
+  split = Split { question, category: wanted.category, into: wanted.into }
+  propose_reshaping(edit tx, author, wanted.reason, :split(split))
+}
+
+data NewDeletion is Json { reason: Remark }
+
+fn propose_deletion(
+  author: Author,
+  edit tx: Tx,
+  name: Name,
+  wanted: NewDeletion,
+) -> Created<Receipt> {
+  question = error.found(questions.find(edit tx, name))
+  propose_reshaping(edit tx, author, wanted.reason, :delete(Deletion { question }))
+}
+
+fn propose_reshaping(
+  edit tx: Tx,
+  author: Author,
+  reason: Remark,
+  change: Reshaping,
+) -> Created<Receipt> {
+  _ = change.reshaped()  // A bad request is refused even if no table asks the question.
+  receipt = row.required(tx.execute_one<Receipt>("""
+    insert into {access.changes_to_add(author)} (author_id, reason, reshaping)
+    values ({author.id}, {reason}, {AsText(change)}) returning id, status, revision
+    """))
+
+  for name in catalog.names_asking(edit tx, change.question().name) {
+    base = row.required(catalog.find(edit tx, name))
+    after = rewrite.rewrite(base.content.value, change)
+    after.check_size() catch e { fail error.with_field(e, "tables.{name}") }
+    add_draft(edit tx, author, receipt.id, name, base, after)
+  }
+
   Created(receipt)
 }
 

@@ -9,6 +9,7 @@ import ./access { Reviewer }
 import ./catalog
 import ./changes { Receipt }
 import ./model/rules
+import ./questions
 
 pub fn add_routes(edit router: http.Router<Text>) {
   router.change("POST /changes/:id/publish", publish)
@@ -19,7 +20,9 @@ data Approval is Json { revision: Int }
 
 // A failure rolls back the tables that were saved before it.
 fn publish(reviewer: Reviewer, edit tx: Tx, id: Int, approval: Approval) -> Receipt {
-  _ = changes.find_current(edit tx, id, approval.revision)
+  change = changes.find_current(edit tx, id, approval.revision)
+  if change.reshaping is some(reshaping) { questions.reshape(edit tx, reviewer, reshaping.value) }
+
   for name in changes.draft_names(edit tx, id) {
     content = changes.find_draft(edit tx, id, name).after.value
     if not rules.contradictions(content.rows).is_empty() {

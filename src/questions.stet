@@ -4,8 +4,9 @@ import server/db { Page, Tx }
 import server/http { SignedIn }
 import server/owned
 import server/verbs { Verbs }
-import ./access { Author }
+import ./access { Author, Reviewer }
 import ./model/question { Question }
+import ./model/reshaping { Reshaping }
 import ./model/words { Name }
 
 pub fn add_routes(edit router: http.Router<Text>) {
@@ -42,4 +43,19 @@ pub fn find(edit tx: Tx, name: Str) -> Question? {
 // Leaves out any that don't exist.
 pub fn find_all(edit tx: Tx, names: [Name]) -> List<Question> {
   tx.all<Question>("select * from {access.questions()} where name = any({names})")
+}
+
+pub fn is_current(edit tx: Tx, question: Question) -> Bool {
+  find(edit tx, question.name) == some(question)
+}
+
+// The same transaction has to publish each table that asks the question.
+pub fn reshape(edit tx: Tx, reviewer: Reviewer, change: Reshaping) {
+  (rows, name) = (access.questions_to_reshape(reviewer), change.question().name)
+  match change.reshaped() {
+    some(after) => tx.must_change(
+      "update {rows} set categories = {after.categories}::text[] where name = {name}"
+    )
+    none => tx.must_change("delete from {rows} where name = {name}")
+  }
 }

@@ -64,3 +64,27 @@ pub fn Team.publish(self, id: Int, revision: Int = 1) -> Reply {
 pub fn Team.put_table(self, name: Str, table_json: Str, based_on: Int? = none) {
   expect @publish(@propose_edit(name, table_json, based_on).int_at("id")).status() == 200
 }
+
+// `fields` is what the body has besides its reason, as JSON members.
+pub fn Team.reshape(self, question: Str, action: Str, fields: [Str] = []) -> Reply {
+  members = fields.map(field => ",{field}").join("")
+  @ann.post("/questions/{question}/{action}", "\{\"reason\":\"Simpler\"{members}}")
+}
+
+// These three return the change's id.
+pub fn Team.merge_adults(self) -> Int {
+  @reshape("age", "merge", [`"categories":["adult","senior"]`, `"into":"grown"`]).int_at("id")
+}
+
+pub fn Team.split_seniors(self) -> Int {
+  @reshape("age", "split", [`"category":"senior"`, `"into":["65_79","80_up"]`]).int_at("id")
+}
+
+pub fn Team.delete(self, question: Str) -> Int { @reshape(question, "delete").int_at("id") }
+
+pub fn Team.rows_of(self, name: Str) -> Text { @ann.get("/tables/{name}").json_at("content.rows") }
+
+// A row for one age, whatever the other answers are.
+pub fn at_age(age: Str, message: Str) -> Text {
+  "\{\"when\":\{\"age\":[\"{age}\"]},\"message\":\"{message}\"}"
+}
