@@ -31,14 +31,14 @@ pub fn Table.position(self, question: Str) -> Size? {
 
 pub fn Table.all_cases(self) -> Region { @questions.map(asked => asked.all_choices()) }
 
-// Returns the different messages of the rows that match any of these cases.
-pub fn Table.messages_in(self, cases: Region) -> List<Message> {
-  var messages = List<Message>()
-  for row in @rows {
-    if region.overlap(row.cells, cases) { messages.push_unique(row.message) }
-  }
-
-  messages
+// Returns each different message that any of these cases gets, and then none if some get no
+// message.
+pub fn Table.outcomes(self, cases: Region) -> List<Message?> {
+  matching = @rows.filter(row => region.overlap(row.cells, cases))
+  var found = List<Message?>()
+  for row in matching { found.push_unique(row.message) }
+  if not rules.gaps(matching, cases).is_empty() { found.push(none) }
+  found
 }
 
 pub fn Table.check_size(self) {

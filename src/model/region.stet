@@ -15,6 +15,8 @@ pub spec fn any_covers(regions: [Region], case: Case) -> Bool {
   any region in regions { covers(region, case) }
 }
 
+pub fn of_case(case: Case) -> Region { case.map(category => Choices.only(category)) }
+
 pub fn case_count(region: Region) -> Int {
   var count = 1
   for cell in region { count *= cell.count() }

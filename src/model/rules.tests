@@ -1,5 +1,4 @@
 import ./small { Sketch, all_cases, is_in, messages_for, region_of, rules_of }
-import ./choices
 
 test "the contradictions are the pairs that give some case two messages" (sketches: List<Sketch>) {
   rows = rules_of(sketches)
@@ -36,10 +35,6 @@ test "folding keeps every outcome, and leaves nothing to fold" (sketches: List<S
 }
 
 test "a row for each case folds into one" {
-  rows = all_cases().map(case => Rule {
-    cells: case.map(category => choices.Choices.only(category)),
-    message: "call",
-  })
-
+  rows = all_cases().map(case => Rule { cells: region.of_case(case), message: "call" })
   expect fold(rows) == rules_of([([7, 7, 7], :call)])
 }

@@ -52,6 +52,16 @@ pub fn table_of(sketches: [Sketch]) -> Table {
   }
 }
 
+// Like `table_of`, without the rows that contradict an earlier one.
+pub fn published_of(sketches: [Sketch]) -> Table {
+  var published = table_of([])
+  for row in rules_of(sketches) {
+    if not published.rows.any(other => rules.contradict(row, other)) { published.rows.push(row) }
+  }
+
+  published
+}
+
 // Each way to reshape one of `table_of`'s questions. A new name may be one that's replaced.
 pub type Plan = merge_two(Index, Bool) | merge_all | split(Index, Bool) | delete
 pub type Index = Int where 0 <= it < 3
