@@ -70,5 +70,12 @@ pub Migrations is db.Schema {
           add constraint does_one_thing check ((edited_table is null) <> (reshaping is null))
         """,
     ),
+    db.step(
+      "add_reviews",
+      """
+        alter table draft add column totals jsonb not null;
+        create index change_by_status on change (status, id)
+        """,
+    ),
   ]
 }

@@ -15,6 +15,7 @@ import ./database
 import ./proposals
 import ./publishing
 import ./questions
+import ./reviews
 
 // Only `save` writes a published table, and its callers have to prove that the table is consistent.
 claim never uses access.published_to_replace except [catalog.save]
@@ -24,6 +25,7 @@ fn add_routes(edit router: http.Router<Text>) {
   questions.add_routes(edit router)
   catalog.add_routes(edit router)
   proposals.add_routes(edit router)
+  reviews.add_routes(edit router)
   publishing.add_routes(edit router)
   router.health("/healthz", () => true)
 }

@@ -11,6 +11,7 @@ import ./changes { Receipt }
 import ./model/decision_table { Table }
 import ./model/question { Categories }
 import ./model/reshaping { Deletion, Merge, Reshaping, Split }
+import ./model/review
 import ./model/rewrite
 import ./model/words { Name, Remark }
 import ./model/written { WrittenTable }
@@ -44,7 +45,7 @@ fn propose_edit(author: Author, edit tx: Tx, name: Name, wanted: Edit) -> Create
     insert into {access.changes_to_add(author)} (author_id, reason, edited_table)
     values ({author.id}, {wanted.reason}, {name}) returning id, status, revision
     """))
-  add_draft(edit tx, author, receipt.id, name, current, after)
+  add_draft(edit tx, author, receipt.id, name, current, after, none)
   Created(receipt)
 }
 
@@ -92,7 +93,7 @@ fn propose_reshaping(
     base = row.required(catalog.find(edit tx, name))
     after = rewrite.rewrite(base.content.value, change)
     after.check_size() catch e { fail error.with_field(e, "tables.{name}") }
-    add_draft(edit tx, author, receipt.id, name, base, after)
+    add_draft(edit tx, author, receipt.id, name, base, after, change)
   }
 
   Created(receipt)
@@ -105,9 +106,11 @@ fn add_draft(
   name: Str,
   base: Published?,
   after: Table,
+  change: Reshaping?,
 ) {
+  totals = review.totals(base?.content.value, after, change)
   tx.execute("""
-    insert into {access.drafts_to_add(author)} (change_id, name, based_on, before, after)
-    values ({change_id}, {name}, {base?.version}, {base?.content}, {AsText(after)})
+    insert into {access.drafts_to_add(author)} (change_id, name, based_on, before, after, totals)
+    values ({change_id}, {name}, {base?.version}, {base?.content}, {AsText(after)}, {AsText(totals)})
     """)
 }

@@ -1,0 +1,89 @@
+import keys
+import server/scenarios
+import ./scene { Team, content, with_team }
+
+with scenarios
+with Keys, KeyChecks = scene.fake_keys()
+
+// Children have no row, and nor do adults who don't smoke.
+fn put_flu(team: Team) {
+  rows = [
+    `{"when":{"age":["adult"],"smoker":["yes"]},"message":"Jab"}`,
+    `{"when":{"age":["senior"]},"message":"High dose"}`,
+  ]
+
+  examples = [
+    `{"name":"Al","answers":{"age":"adult","smoker":"no"}}`,
+    `{"name":"Bea","answers":{"age":"senior","smoker":"no"}}`,
+    `{"name":"Cy","answers":{"age":"senior","smoker":"yes"}}`,
+  ]
+
+  team.put_table("flu", content(rows, examples))
+}
+
+test "a reviewer receives a merge's contradictions, gaps and changed examples" {
+  with_team(team => {
+    put_flu(team)
+    id = team.merge_adults()
+    queue = team.rex.get("/changes?status=open")
+    expect queue.int_at("items.size") == 1 and queue.text_at("items.0.reshaping.type") == "merge"
+    expect team.rex.get("/changes/{id}").json_at("tables.0.totals")
+      == `{"contradictions":1,"uncovered_cases":2,"newly_covered_cases":1,"changed_examples":2}`
+
+    draft = team.rex.get("/changes/{id}/tables/flu")
+    clash = draft.json_at("contradictions.items.0")
+    expect clash
+      == `{"rows":[0,1],"messages":["Jab","High dose"],`
+        + `"when":{"age":["grown"],"smoker":["yes"]},"published_rows":[0,1]}`
+    expect draft.json_at("uncovered.items") == `[{"when":{"age":["child"]},"cases":2}]`
+    expect draft.json_at("newly_covered.items")
+      == `[{"when":{"age":["adult"],"smoker":["no"]},"cases":1,"after":["High dose"]}]`
+    expect draft.json_at("changed_examples.items.0")
+      == `{"name":"Al","answers":{"age":"adult","smoker":"no"},"before":[null],"after":["High dose"]}`
+    expect draft.json_at("changed_examples.items.1.after") == `["Jab","High dose"]`
+    expect draft.json_at("before") == team.rex.get("/tables/flu").json_at("content")
+  })
+}
+
+test "a split's review shows the gaps, and nothing changed" {
+  with_team(team => {
+    put_flu(team)
+    expect team.rex.get("/changes/{team.split_seniors()}").json_at("tables.0.totals")
+      == `{"contradictions":0,"uncovered_cases":3,"newly_covered_cases":0,"changed_examples":0}`
+  })
+}
+
+test "an edit can't hide a changed example by leaving it out, and long lists come in parts" {
+  with_team(team => {
+    put_flu(team)
+    path = "/changes/{team.propose_edit("flu", content([]), 1).int_at("id")}/tables/flu"
+    for (query, names) in [
+      ("", ["Bea", "Cy"][..]),
+      ("?limit=1", ["Bea"]),
+      ("?skip=1", ["Cy"]),
+      ("?skip=9", []),
+    ] {
+      draft = team.rex.get("{path}{query}")
+      expect draft.int_at("changed_examples.total") == 2
+      expect draft.int_at("changed_examples.items.size") == names.size
+      for at, name in names {
+        expect draft.text_at("changed_examples.items.{at}.name") == name
+      }
+    }
+  })
+}
+
+test "a stale change says so, and its review can still be read" {
+  with_team(team => {
+    put_flu(team)
+    (merge, split) = (team.merge_adults(), team.split_seniors())
+    earlier = team.rex.get("/changes/{merge}/tables/flu").body
+    expect team.rex.get("/changes/{merge}").json_at("is_stale") == "false"
+    expect team.publish(split).status() == 200
+
+    expect team.rex.get("/changes/{merge}").json_at("is_stale") == "true"
+    expect team.rex.get("/changes/{split}").json_at("is_stale") == "false"
+    expect team.rex.get("/changes/{merge}/tables/flu").body == earlier
+    expect team.rex.get("/changes/{merge}/tables/eyes").status() == 404
+  })
+}
