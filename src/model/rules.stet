@@ -75,6 +75,65 @@ pub fn gaps(rows: [Rule], within: Region) -> List<Region> {
   left
 }
 
+// Applies a person's decision: where `a` and `b` both match, `chosen` replaces their two messages.
+// A third message for those cases stays, since it needs a decision of its own.
+pub fn settle(rows: [Rule], a: Rule, b: Rule, chosen: Message) -> List<Rule> {
+  require a.cells.size == b.cells.size
+
+  // No other case changes.
+  claim every case: Case, message: Text {
+    if not (covers(a.cells, case) and covers(b.cells, case)) {
+      gives(result, case, message) == gives(rows, case, message)
+    }
+  }
+
+  claim every case: Case, message: Text {
+    if covers(a.cells, case) and covers(b.cells, case) {
+      gives(result, case, message)
+        == (message == chosen
+          or (gives(rows, case, message) and message != a.message and message != b.message))
+    }
+  }
+
+  contested = region.common(a.cells, b.cells)
+  var settled = rows_without(
+    rows,
+    contested,
+    message => message != chosen and (message == a.message or message == b.message),
+  )
+  settled.push(Rule { cells: contested, message: chosen })
+  fold(settled)
+}
+
+// Takes `cases` out of each row whose message loses.
+fn rows_without(rows: [Rule], cases: Region, loses: pure fn(Str) -> Bool) -> List<Rule> {
+  claim every case: Case, message: Text {
+    gives(result, case, message)
+      == (gives(rows, case, message) and not (loses(message) and covers(cases, case)))
+  }
+
+  var kept = List<Rule>()
+  for at, row in rows {
+    invariant every case: Case, message: Text {
+      gives(kept, case, message)
+        == (gives(rows[..at], case, message) and not (loses(message) and covers(cases, case)))
+    }
+
+    if loses(row.message) { kept.append(pieces_outside(row, cases)) } else { kept.push(row) }
+  }
+
+  kept
+}
+
+fn pieces_outside(row: Rule, cases: Region) -> List<Rule> {
+  claim every case: Case, message: Text {
+    gives(result, case, message)
+      == (message == row.message and covers(row.cells, case) and not covers(cases, case))
+  }
+
+  region.subtract(row.cells, cases).map(cells => Rule { cells, message: row.message })
+}
+
 // Joins rows that have the same message, until no two of them can be written as one.
 pub fn fold(rows: [Rule]) -> List<Rule> {
   claim every case: Case, message: Text {

@@ -38,3 +38,33 @@ test "a row for each case folds into one" {
   rows = all_cases().map(case => Rule { cells: region.of_case(case), message: "call" })
   expect fold(rows) == rules_of([([7, 7, 7], :call)])
 }
+
+test "settling comes to an end, with each case given one of the messages that it had" (
+  sketches: List<Sketch>,
+  prefers_first: Bool,
+) {
+  original = rules_of(sketches)
+  var rows = original, decisions = 0
+  while contradictions(rows).first() is some((first, second)) {
+    rows = settle(
+      rows,
+      rows[first],
+      rows[second],
+      rows[if prefers_first { first } else { second }].message,
+    )
+    decisions += 1
+
+    // Each takes a message from a case, which has up to 3.
+    expect decisions <= 2 * all_cases().size
+  }
+
+  for case in all_cases() {
+    (was, now) = (messages_for(original, case), messages_for(rows, case))
+    expect now.size == min(was.size, 1) and was.has_all(now)
+  }
+}
+
+test "a decision between two messages leaves a third for another decision" {
+  rows = rules_of([([1, 1, 1], :call), ([1, 1, 1], :test), ([1, 1, 1], :visit)])
+  expect settle(rows, rows[0], rows[1], "write").map(row => row.message) == ["visit", "write"]
+}
