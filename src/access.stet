@@ -67,6 +67,31 @@ pub Reviewer is verbs.Caller<Text> {
   }
 }
 
+// An author or a reviewer.
+pub check Participant { id: Int, is_reviewer: Bool }
+
+pub Participant is verbs.Caller<Text> {
+  checks = ["author or reviewer"]
+
+  fn admit(take by: SignedIn<Text>, _given: (), edit _tx: verbs.NoDatabase) -> Participant {
+    is_reviewer = has_role(by, :reviewer)
+    if not is_reviewer and not has_role(by, :author) {
+      fail error.forbidden("Only an author or a reviewer may do that.")
+    }
+
+    Participant { id: account_id(by), is_reviewer }
+  }
+}
+
+// Someone who may alter one change, which is its author or any reviewer.
+pub check Party { pub id: Int, pub is_author: Bool, change_id: Int }
+
+pub fn Participant.as_party(self, change_id: Int, author_id: Int) -> Party {
+  is_author = @id == author_id
+  if not is_author and not @is_reviewer { fail error.forbidden("That's another author's change.") }
+  Party { id: @id, is_author, change_id }
+}
+
 // ## Tables
 // Everyone who is signed in may read all but the accounts.
 
@@ -119,6 +144,10 @@ pub fn changes() -> sql.Rows<Changes> { Changes.rows().read_only() }
 pub fn changes_to_add(_: Author) -> sql.Writable<Changes, sql.Everyone> { Changes.rows() }
 pub fn changes_to_review(_: Reviewer) -> sql.Writable<Changes, sql.Everyone> { Changes.rows() }
 
+pub fn Party.change(self) -> sql.Writable<Changes, sql.Everyone> {
+  Changes.rows().where("id = {@change_id}")
+}
+
 pub type Drafts {}
 
 Drafts is tables.Shared {
@@ -128,3 +157,13 @@ Drafts is tables.Shared {
 
 pub fn drafts() -> sql.Rows<Drafts> { Drafts.rows().read_only() }
 pub fn drafts_to_add(_: Author) -> sql.Writable<Drafts, sql.Everyone> { Drafts.rows() }
+
+pub fn Party.drafts(self) -> sql.Writable<Drafts, sql.Everyone> {
+  Drafts.rows().where("change_id = {@change_id}")
+}
+
+pub type Decisions {}
+Decisions is tables.Shared { name = "decision" }
+
+pub fn decisions() -> sql.Rows<Decisions> { Decisions.rows().read_only() }
+pub fn decisions_to_add(_: Party) -> sql.Writable<Decisions, sql.Everyone> { Decisions.rows() }

@@ -38,8 +38,7 @@ pub data Receipt is Json, Row { id: Int, status: Status, revision: Int }
 pub fn find(edit tx: Tx, id: Int) -> Change { error.found(tx.find<Change>(access.changes(), id)) }
 
 // Fails unless the change is open, is as the caller saw it, and can still be published.
-pub fn find_current(edit tx: Tx, id: Int, revision: Int) -> Change {
-  change = find(edit tx, id)
+pub fn check_current(edit tx: Tx, change: Change, revision: Int) {
   if change.status != :open {
     fail error.conflict("That change is {change.status}.", code: "closed")
   }
@@ -51,8 +50,6 @@ pub fn find_current(edit tx: Tx, id: Int, revision: Int) -> Change {
   if is_stale(edit tx, change) {
     fail error.conflict("What it was based on has changed. Propose it again.", code: "stale")
   }
-
-  change
 }
 
 // Whether something that the drafts were made from has been changed since.

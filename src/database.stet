@@ -77,5 +77,21 @@ pub Migrations is db.Schema {
         create index change_by_status on change (status, id)
         """,
     ),
+    db.step(
+      "create_decision",
+      """
+        create table decision (
+          change_id bigint not null,
+          revision bigint not null,
+          table_name text not null,
+          cases jsonb not null,
+          messages text[] not null,
+          message text not null,
+          decided_by bigint not null references account,
+          decided_at timestamptz not null default now(),
+          primary key (change_id, revision),
+          foreign key (change_id, table_name) references draft)
+        """,
+    ),
   ]
 }

@@ -12,6 +12,7 @@ import ./access { Role }
 import ./accounts
 import ./catalog
 import ./database
+import ./decisions
 import ./proposals
 import ./publishing
 import ./questions
@@ -26,6 +27,7 @@ fn add_routes(edit router: http.Router<Text>) {
   catalog.add_routes(edit router)
   proposals.add_routes(edit router)
   reviews.add_routes(edit router)
+  decisions.add_routes(edit router)
   publishing.add_routes(edit router)
   router.health("/healthz", () => true)
 }

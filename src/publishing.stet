@@ -20,7 +20,8 @@ data Approval is Json { revision: Int }
 
 // A failure rolls back the tables that were saved before it.
 fn publish(reviewer: Reviewer, edit tx: Tx, id: Int, approval: Approval) -> Receipt {
-  change = changes.find_current(edit tx, id, approval.revision)
+  change = changes.find(edit tx, id)
+  changes.check_current(edit tx, change, approval.revision)
   if change.reshaping is some(reshaping) { questions.reshape(edit tx, reviewer, reshaping.value) }
 
   for name in changes.draft_names(edit tx, id) {

@@ -88,3 +88,15 @@ pub fn Team.rows_of(self, name: Str) -> Text { @ann.get("/tables/{name}").json_a
 pub fn at_age(age: Str, message: Str) -> Text {
   "\{\"when\":\{\"age\":[\"{age}\"]},\"message\":\"{message}\"}"
 }
+
+// Settles the contradiction between the first two rows of the table "flu".
+pub fn decide(
+  client: TestClient,
+  id: Int,
+  message: Str,
+  revision: Int = 1,
+  rows: List<Int> = [0, 1],
+) -> Reply {
+  body = json.object().int("revision", revision).text("table_name", "flu").put("rows", rows)
+  client.post("/changes/{id}/decisions", body.text("message", message).finish())
+}
