@@ -26,6 +26,7 @@ pub data Change is Json, Row {
   proposed_at: Moment,
   closed_by: Int?,
   closed_at: Moment?,
+  comment: Remark?,  // Why it was rejected or withdrawn.
 }
 
 // `before` is the published table that it was made from, whose version is `based_on`. A new table
@@ -37,12 +38,15 @@ pub data Receipt is Json, Row { id: Int, status: Status, revision: Int }
 
 pub fn find(edit tx: Tx, id: Int) -> Change { error.found(tx.find<Change>(access.changes(), id)) }
 
-// Fails unless the change is open, is as the caller saw it, and can still be published.
-pub fn check_current(edit tx: Tx, change: Change, revision: Int) {
+pub fn check_open(change: Change) {
   if change.status != :open {
     fail error.conflict("That change is {change.status}.", code: "closed")
   }
+}
 
+// Fails unless the change is open, is as the caller saw it, and can still be published.
+pub fn check_current(edit tx: Tx, change: Change, revision: Int) {
+  check_open(change)
   if change.revision != revision {
     fail error.conflict("That change is now at revision {change.revision}.", code: "wrong_revision")
   }

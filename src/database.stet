@@ -1,5 +1,6 @@
 // The SQL tables.
 import server/db
+import server/db_rules
 import server/idempotency_sql
 
 pub type Migrations {}
@@ -93,5 +94,7 @@ pub Migrations is db.Schema {
           foreign key (change_id, table_name) references draft)
         """,
     ),
+    db.step("add_comment", "alter table change add column comment text"),
+    db_rules.on_update("closed_change_is_final", "change", "old.status = 'open'"),
   ]
 }

@@ -5,14 +5,17 @@ import server/db { Tx }
 import server/http
 import server/row
 import server/verbs { Verbs }
-import ./access { Reviewer }
+import ./access { Participant, Party, Reviewer }
 import ./catalog
-import ./changes { Receipt }
+import ./changes { Receipt, Status }
 import ./model/rules
+import ./model/words { Remark }
 import ./questions
 
 pub fn add_routes(edit router: http.Router<Text>) {
   router.change("POST /changes/:id/publish", publish)
+  router.change("POST /changes/:id/reject", reject)
+  router.change("POST /changes/:id/withdraw", withdraw)
 }
 
 // The revision that the reviewer read.
@@ -36,6 +39,38 @@ fn publish(reviewer: Reviewer, edit tx: Tx, id: Int, approval: Approval) -> Rece
   row.required(tx.execute_one<Receipt>("""
     update {access.changes_to_review(reviewer)}
     set status = 'published', closed_by = {reviewer.id}, closed_at = now()
+    where id = {id} returning id, status, revision
+    """))
+}
+
+data Closing is Json { comment: Remark }
+
+fn reject(caller: Participant, edit tx: Tx, id: Int, closing: Closing) -> Receipt {
+  party = party_to_open_change(caller, edit tx, id)
+  if party.is_author { fail error.forbidden("Only a reviewer may reject a change.") }
+  abandon(edit tx, party, id, :rejected, closing.comment)
+}
+
+fn withdraw(caller: Participant, edit tx: Tx, id: Int, closing: Closing) -> Receipt {
+  party = party_to_open_change(caller, edit tx, id)
+  if not party.is_author {
+    fail error.forbidden("Only its author may withdraw a change.")
+  }
+
+  abandon(edit tx, party, id, :withdrawn, closing.comment)
+}
+
+fn party_to_open_change(caller: Participant, edit tx: Tx, id: Int) -> Party {
+  change = changes.find(edit tx, id)
+  party = caller.as_party(id, change.author_id)
+  changes.check_open(change)
+  party
+}
+
+fn abandon(edit tx: Tx, party: Party, id: Int, status: Status, comment: Remark) -> Receipt {
+  row.required(tx.execute_one<Receipt>("""
+    update {party.change()}
+    set status = {status}, comment = {comment}, closed_by = {party.id}, closed_at = now()
     where id = {id} returning id, status, revision
     """))
 }

@@ -1,7 +1,9 @@
 import keys
 import tasks
+import server/db
 import server/scenarios
-import ./scene { admin, content, with_team }
+import server/test_db
+import ./scene { add_account, admin, content, with_team }
 
 with scenarios
 with Keys, KeyChecks = scene.fake_keys()
@@ -56,5 +58,54 @@ test "when two edits of a table are published at once, one is refused" {
     winner = replies.find_where(reply => reply.status() == 200) else panic("neither was published")
     expect replies[1 - winner].text_at("code") == "stale"
     expect team.ann.get("/tables/flu").json_at("content") == tables[winner]
+  })
+}
+
+const comment: Str = `{"comment":"Not yet"}`
+
+test "a reviewer rejects a change, its author withdraws it, and then it can't be published" {
+  (action, status) = each(("reject", "rejected"), ("withdraw", "withdrawn"))
+  with_team(team => {
+    id = team.merge_adults()
+    (allowed, other) = if action == "reject" { (team.rex, team.ann) } else { (team.ann, team.rex) }
+    for client in [other, add_account("bo", "author"), admin()] {
+      expect client.post("/changes/{id}/{action}", comment).status() == 403
+    }
+
+    expect allowed.post("/changes/{id}/{action}", comment).text_at("status") == status
+    expect allowed.post("/changes/{id}/{action}", comment).text_at("code") == "closed"
+    expect other.get("/changes/{id}").text_at("comment") == "Not yet"
+    expect team.publish(id).text_at("code") == "closed"
+  })
+}
+
+test "a change that's published and withdrawn at once is only one of those" {
+  with_team(team => {
+    id = team.propose_edit("flu", content([seniors])).int_at("id")
+    statuses = tasks.map_index(2, i => {
+      if i == 0 {
+        team.publish(id).status()
+      } else {
+        team.ann.post("/changes/{id}/withdraw", comment).status()
+      }
+    })
+
+    expect statuses.sorted() == [200, 409]
+    expect (team.ann.get("/tables/flu").status() == 200) == (statuses[0] == 200)
+  })
+}
+
+fn rewrite_reasons() {
+  with db.Pool = db.new_pool(), db.Db = test_db.of_scene() {
+    db.transaction(tx => tx.execute(db.unchecked("update change set reason = 'Other'")))
+  }
+}
+
+test "the database won't alter a closed change" {
+  with_team(team => {
+    id = team.merge_adults()
+    rewrite_reasons()
+    expect team.publish(id).status() == 200
+    expect rewrite_reasons() fails error.Error { status: 500, .. }
   })
 }
