@@ -8,13 +8,15 @@ import server/owned
 import server/verbs { Verbs }
 import ./access { Reviewer }
 import ./model/decision_table { Table }
+import ./model/region
 import ./model/rules
-import ./model/words { Label, Name }
-import ./model/written { WrittenTable }
+import ./model/words { Label, Message, Name }
+import ./model/written { Answers, WrittenTable }
 
 pub fn add_routes(edit router: http.Router<Text>) {
   router.read("GET /tables", list_tables)
   router.query("GET /tables/:name", show_table)
+  router.query("POST /tables/:name/try", try_case)
 }
 
 // `change_id` is the change that published this version.
@@ -60,4 +62,17 @@ fn show_table(_: SignedIn<Text>, edit tx: Tx, name: Name) -> TableView {
   found = error.found(find(edit tx, name))
   content = written.write_table(found.content.value)
   TableView { name, version: found.version, change_id: found.change_id, content }
+}
+
+data Trial is Json { answers: Answers }
+data Outcome { version: Int, message: Message? }
+Outcome is Json { writes_null = true }
+
+// Nothing is saved.
+fn try_case(_: SignedIn<Text>, edit tx: Tx, name: Name, trial: Trial) -> Outcome {
+  found = error.found(find(edit tx, name))
+  case = written.read_answers(found.content.value, trial.answers, "answers")
+  [message] = found.content.value.outcomes(region.of_case(case))
+    else panic("a published table gives a case one outcome")
+  Outcome { version: found.version, message }
 }
