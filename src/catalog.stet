@@ -8,7 +8,6 @@ import server/owned
 import server/verbs { Verbs }
 import ./access { Reviewer }
 import ./model/decision_table { Table }
-import ./model/region
 import ./model/rules
 import ./model/words { Label, Message, Name }
 import ./model/written { Answers, WrittenTable }
@@ -65,14 +64,12 @@ fn show_table(_: SignedIn<Text>, edit tx: Tx, name: Name) -> TableView {
 }
 
 data Trial is Json { answers: Answers }
-data Outcome { version: Int, message: Message? }
-Outcome is Json { writes_null = true }
+data Tried { version: Int, message: Message? }
+Tried is Json { writes_null = true }
 
 // Nothing is saved.
-fn try_case(_: SignedIn<Text>, edit tx: Tx, name: Name, trial: Trial) -> Outcome {
+fn try_case(_: SignedIn<Text>, edit tx: Tx, name: Name, trial: Trial) -> Tried {
   found = error.found(find(edit tx, name))
   case = written.read_answers(found.content.value, trial.answers, "answers")
-  [message] = found.content.value.outcomes(region.of_case(case))
-    else panic("a published table gives a case one outcome")
-  Outcome { version: found.version, message }
+  Tried { version: found.version, message: found.content.value.message_for(case) }
 }

@@ -25,10 +25,15 @@ fn add_routes(edit router: http.Router<Text>) {
   accounts.add_routes(edit router)
   questions.add_routes(edit router)
   catalog.add_routes(edit router)
-  proposals.add_routes(edit router)
-  reviews.add_routes(edit router)
-  decisions.add_routes(edit router)
-  publishing.add_routes(edit router)
+
+  // These work through a change's tables one at a time, and `cpu` is the limit for each.
+  router.with(http.Options { cpu: 10s, time_limit: 10m }, group => {
+    proposals.add_routes(edit group)
+    reviews.add_routes(edit group)
+    decisions.add_routes(edit group)
+    publishing.add_routes(edit group)
+  })
+
   router.health("/healthz", () => true)
 }
 
@@ -50,6 +55,9 @@ fn main() {
   // Transactions behave as if they ran one at a time, across all copies of the server. So what a
   // handler has checked is still true when it commits.
   var opened = db.open_from_settings(db.all_serializable())
+
+  // Reviewing a large table takes a while between statements.
+  opened.idle_transaction_timeout = 60s
   opened.migrate<database.Migrations>()
 
   // Up to four cores serve requests. They share what's created above, and the database's

@@ -37,10 +37,10 @@ test "a reviewer receives a merge's contradictions, gaps and changed examples" {
         + `"when":{"age":["grown"],"smoker":["yes"]},"published_rows":[0,1]}`
     expect draft.json_at("uncovered.items") == `[{"when":{"age":["child"]},"cases":2}]`
     expect draft.json_at("newly_covered.items")
-      == `[{"when":{"age":["adult"],"smoker":["no"]},"cases":1,"after":["High dose"]}]`
+      == `[{"when":{"age":["adult"],"smoker":["no"]},"cases":1,"after":{"message":"High dose"}}]`
     expect draft.json_at("changed_examples.items.0")
-      == `{"name":"Al","answers":{"age":"adult","smoker":"no"},"before":[null],"after":["High dose"]}`
-    expect draft.json_at("changed_examples.items.1.after") == `["Jab","High dose"]`
+      == `{"name":"Al","answers":{"age":"adult","smoker":"no"},"before":"no_message","after":{"message":"High dose"}}`
+    expect draft.json_at("changed_examples.items.1.after") == `{"mixed_rows":[0,1]}`
     expect draft.json_at("before") == team.rex.get("/tables/flu").json_at("content")
   })
 }

@@ -1,10 +1,10 @@
 // Compares a published table with its draft, whose questions and categories may be different.
+import json { Json }
 import ./choices { Choices }
 import ./decision_table { Example, Table }
 import ./region { Region }
 import ./reshaping { Reshaping }
 import ./rewrite
-import ./rules
 import ./words { Message, Name }
 
 pub type Comparison {
@@ -12,6 +12,7 @@ pub type Comparison {
   pub readonly after: read Table,
   forward: List<Source>,
   back: List<Source>,
+  draft_gaps: List<Region>,
 }
 
 // Where one table's question gets its answer from in the other: the question at a position, with
@@ -25,6 +26,7 @@ pub fn compare(before: Table, after: Table, change: Reshaping?) -> Comparison {
     after,
     forward: sources(before, after, (question, was, now) => becomes(change, question, was, now)),
     back: sources(after, before, (question, now, was) => becomes(change, question, was, now)),
+    draft_gaps: after.gaps(),
   }
 }
 
@@ -54,18 +56,38 @@ fn translate(cases: Region, by: [Source]) -> Region {
 }
 
 // The draft's cases that these cases of the published table can become.
-pub fn Comparison.in_draft(self, cases: Region) -> Region { translate(cases, @forward) }
+fn Comparison.in_draft(self, cases: Region) -> Region { translate(cases, @forward) }
 
 // The published table's cases that can become these cases of the draft.
-pub fn Comparison.in_published(self, cases: Region) -> Region { translate(cases, @back) }
+fn Comparison.in_published(self, cases: Region) -> Region { translate(cases, @back) }
 
-pub data ChangedExample { example: Example, before: List<Message?>, after: List<Message?> }
+// What some cases get. It's mixed if rows contradict each other there, or the cases don't all get
+// the same. That may involve every row, so it has their positions and not their messages.
+pub type Outcome = no_message | message(Message) | mixed_rows(List<Size>)
+pub Outcome is Json
+
+// What the draft gives to these cases of the published table.
+pub fn Comparison.outcome_in_draft(self, published_cases: Region) -> Outcome {
+  cases = @in_draft(published_cases)
+  matching = @after.rows_matching(cases)
+  message = @after.rows[matching.first() else return :no_message].message
+  is_mixed = matching.any(at => @after.rows[at].message != message)
+    or @draft_gaps.any(gap => region.overlap(gap, cases))
+  if is_mixed { :mixed_rows(matching) } else { :message(message) }
+}
+
+pub data ChangedExample { example: Example, before: Outcome, after: Outcome }
 
 // It goes by the published table's examples, so removing one from a draft can't hide a change.
 pub fn Comparison.changed_examples(self) -> List<ChangedExample> {
   @before.examples.filter_map(example => {
-    case = region.of_case(example.case)
-    (before, after) = (@before.outcomes(case), @after.outcomes(@in_draft(case)))
+    before: Outcome = if @before.message_for(example.case) is some(message) {
+      :message(message)
+    } else {
+      :no_message
+    }
+
+    after = @outcome_in_draft(region.of_case(example.case))
     if before == after { none } else { ChangedExample { example, before, after } }
   })
 }
@@ -73,7 +95,7 @@ pub fn Comparison.changed_examples(self) -> List<ChangedExample> {
 // Returns the published table's cases that have no message and could get one, as regions that
 // don't overlap.
 pub fn Comparison.newly_covered(self) -> List<Region> {
-  var found = List<Region>(), gaps = rules.gaps(@before.rows, @before.all_cases())
+  var found = List<Region>(), gaps = @before.gaps()
   for row in @after.rows {
     reached = @in_published(row.cells)
     for gap in gaps {
@@ -88,11 +110,5 @@ pub fn Comparison.newly_covered(self) -> List<Region> {
 
 // Returns the positions of the published rows that match some case that becomes one of these.
 pub fn Comparison.published_rows_behind(self, cases: Region) -> List<Size> {
-  origin = @in_published(cases)
-  var positions = List<Size>()
-  for at, row in @before.rows {
-    if region.overlap(row.cells, origin) { positions.push(at) }
-  }
-
-  positions
+  @before.rows_matching(@in_published(cases))
 }

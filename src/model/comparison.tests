@@ -3,29 +3,26 @@ import ./small {
   Index, Plan, Sketch, cases_after, is_in, messages_for, published_of, reshaping_of, table_of,
 }
 
-fn outcomes_of(within: Table, cases: [Case]) -> Set<Message?> {
-  var found = Set<Message?>()
-  for case in cases {
-    messages = messages_for(within.rows, case)
-    if messages.is_empty() { _ = found.add(none) }
-    for message in messages { _ = found.add(message) }
+fn outcome_of(within: Table, cases: [Case]) -> Outcome {
+  messages = messages_for(within.rows, cases[0])
+  if messages.size <= 1 and cases.all(case => messages_for(within.rows, case) == messages) {
+    return :message(messages.keys().first() else return :no_message)
   }
 
-  found
+  positions: List<Size> = List.filled_by(within.rows.size, at => at)
+  :mixed_rows(positions.filter(at => cases.any(case => is_in(case, within.rows[at].cells))))
 }
 
 // Every case of the published table is an example, so this tries them all.
 fn expect_agrees(compared: Comparison, successors: fn(Example) -> List<Case>) {
   (changed, newly_covered) = (compared.changed_examples(), compared.newly_covered())
   for example in compared.before.examples {
-    was = outcomes_of(compared.before, [example.case])
-    now = outcomes_of(compared.after, successors(example))
-    reported = changed.filter(entry => entry.example == example)
-    expect reported.size == if was == now { 0 } else { 1 }
-    expect reported.all(entry => entry.before == was.keys() and entry.after.size == now.size)
-    expect reported.all(entry => entry.after.all(outcome => now.has(outcome)))
+    before = outcome_of(compared.before, [example.case])
+    after = outcome_of(compared.after, successors(example))
+    expect changed.filter(entry => entry.example == example)
+      == if before == after { [] } else { [ChangedExample { example, before, after }] }
 
-    gains_message = was.has(none) and was != now
+    gains_message = before is :no_message and after is not :no_message
     expect newly_covered.count(cases => is_in(example.case, cases))
       == if gains_message { 1 } else { 0 }
   }

@@ -31,15 +31,22 @@ pub fn Table.position(self, question: Str) -> Size? {
 
 pub fn Table.all_cases(self) -> Region { @questions.map(asked => asked.all_choices()) }
 
-// Returns each different message that any of these cases gets, and then none if some get no
-// message.
-pub fn Table.outcomes(self, cases: Region) -> List<Message?> {
-  matching = @rows.filter(row => region.overlap(row.cells, cases))
-  var found = List<Message?>()
-  for row in matching { found.push_unique(row.message) }
-  if not rules.gaps(matching, cases).is_empty() { found.push(none) }
-  found
+// Returns the positions of the rows that match any of these cases.
+pub fn Table.rows_matching(self, cases: Region) -> List<Size> {
+  var positions = List<Size>()
+  for at, row in @rows {
+    if region.overlap(row.cells, cases) { positions.push(at) }
+  }
+
+  positions
 }
+
+// Only for a published table, where every row that matches has the same message.
+pub fn Table.message_for(self, case: Case) -> Message? {
+  @rows[try @rows_matching(region.of_case(case)).first()].message
+}
+
+pub fn Table.gaps(self) -> List<Region> { rules.gaps(@rows, @all_cases()) }
 
 pub fn Table.check_size(self) {
   if @rows.size > max_rows { fail too_large("A table may have {max_rows} rows.") }

@@ -1,6 +1,6 @@
 // What a reviewer is told about one draft.
 import json { Json }
-import ./comparison { ChangedExample, Comparison }
+import ./comparison { ChangedExample, Comparison, Outcome }
 import ./decision_table { Table }
 import ./region { Region }
 import ./reshaping { Reshaping }
@@ -21,7 +21,7 @@ pub Totals is Json { is_saved = true }
 pub fn totals(before: Table?, after: Table, change: Reshaping?) -> Totals {
   var found = Totals {
     contradictions: rules.contradictions(after.rows).size,
-    uncovered_cases: rules.gaps(after.rows, after.all_cases()).sum(region.case_count),
+    uncovered_cases: after.gaps().sum(region.case_count),
     newly_covered_cases: 0,
     changed_examples: 0,
   }
@@ -64,14 +64,9 @@ pub data Contradiction {
 pub data Gap { when: When, cases: Int }
 
 // `when` has the published table's categories.
-pub data NewlyCovered { when: When, cases: Int, after: List<Message?> }
+pub data NewlyCovered { when: When, cases: Int, after: Outcome }
 
-pub data ExampleChange {
-  name: Label,
-  answers: Answers,
-  before: List<Message?>,
-  after: List<Message?>,
-}
+pub data ExampleChange { name: Label, answers: Answers, before: Outcome, after: Outcome }
 
 pub fn findings(before: Table?, after: Table, change: Reshaping?, window: Window) -> Findings {
   compared: Comparison? = if before is some(published) {
@@ -84,7 +79,7 @@ pub fn findings(before: Table?, after: Table, change: Reshaping?, window: Window
     contradictions: window.show(rules.contradictions(after.rows), ((first, second)) => {
       describe_contradiction(after, first, second, compared)
     }),
-    uncovered: window.show(rules.gaps(after.rows, after.all_cases()), gap => {
+    uncovered: window.show(after.gaps(), gap => {
       Gap { when: written.write_when(after, gap), cases: region.case_count(gap) }
     }),
   }
@@ -117,7 +112,7 @@ fn describe_gain(compared: Comparison, cases: Region) -> NewlyCovered {
   NewlyCovered {
     when: written.write_when(compared.before, cases),
     cases: region.case_count(cases),
-    after: compared.after.outcomes(compared.in_draft(cases)),
+    after: compared.outcome_in_draft(cases),
   }
 }
 
