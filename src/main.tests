@@ -1,6 +1,6 @@
 // These tests run the real server beside an empty database, on a simulated network and clock.
 import server/scenarios { anonymous }
-import ./scene { add_account, admin, with_server }
+import ./scene { Team, add_account, admin, at_age, content, with_server, with_team }
 
 with scenarios
 with Keys, KeyChecks = scene.fake_keys()
@@ -15,5 +15,40 @@ test "only the admin hands out tokens, and can end them" {
     expect admin().post("/accounts/2/token", "").status() == 201
     expect admin().delete("/accounts/3/token").status() == 204
     expect [ann, rex].all(client => client.post("/accounts/2/token", "").status() == 401)
+  })
+}
+
+test "a change reaches all of its tables or none, whatever fails while it's published" {
+  set_time_limit(120s)
+  with_team(team => {
+    for name in ["eyes", "flu"] { team.put_table(name, content([at_age("senior", "Jab")])) }
+    id = team.merge_adults()
+    _ = simulate(() => team.publish(id))
+
+    status = team.rex.get("/changes/{id}").text_at("status")
+    age = if status == "published" { "grown" } else { "senior" }
+    expect team.rex.get("/questions/age").contains(age)
+    expect ["eyes", "flu"].all(name => team.rows_of(name) == "[{at_age(age, "Jab")}]")
+  })
+}
+
+test "a retry doesn't propose a change twice, even if a reply is lost" {
+  with_team(team => {
+    retrying = Team { ..team, ann: team.ann.with_header("idempotency-key", "k") }
+    _ = simulate(only: [:lost_reply], () => retrying.reshape("age", "delete"))
+    expect retrying.reshape("age", "delete").status() == 201
+    expect team.rex.get("/changes").int_at("items.size") == 1
+  })
+}
+
+test "a stranger can read nothing" {
+  with_team(team => {
+    team.put_table("flu", content([]))
+    for path in [
+      "/questions", "/questions/age", "/tables", "/tables/flu", "/changes", "/changes/1",
+      "/changes/1/tables/flu", "/changes/1/decisions",
+    ] {
+      expect team.rex.get(path).status() == 200 and anonymous().get(path).status() == 401
+    }
   })
 }
