@@ -93,7 +93,7 @@ pub fn Participant.as_party(self, change_id: Int, author_id: Int) -> Party {
 }
 
 // ## Tables
-// Everyone who is signed in may read all but the accounts.
+// Everyone who is signed in may read all but the hashes of tokens.
 
 pub type Accounts {}
 
@@ -101,6 +101,10 @@ Accounts is tables.Shared {
   name = "account"
   fixed = ["role"]
 }
+
+pub data Person is Json, Row { id: Int, name: Text, role: Role }
+
+pub fn people() -> sql.Rows<Person> { "select id, name, role from {Accounts.rows()}" }
 
 pub fn accounts_for_admin(_: Staff<Text>) -> sql.Writable<Accounts, sql.Everyone> {
   Accounts.rows()

@@ -2,19 +2,26 @@
 import json { Json }
 import sql { Row }
 import server/auth
-import server/db { Tx }
-import server/http { Created, Staff }
+import server/db { Page, Tx }
+import server/http { Created, SignedIn, Staff }
+import server/owned
 import server/row
 import server/verbs { Verbs }
-import ./access { Role }
+import ./access { Person, Role }
 import ./model/words { Label }
 
 pub fn add_routes(edit router: http.Router<Text>) {
+  router.read("GET /accounts", list_accounts)
   router.change("POST /accounts", add_account)
 
   // A token is never stored, so a retry can't be sent the same one. It gets a new one.
   router.change("POST /accounts/:id/token", replace_token, key: :ignored)
   router.change("DELETE /accounts/:id/token", revoke_token)
+}
+
+// Changes and decisions only have an account's id, so this is how to tell whose they are.
+fn list_accounts(_: SignedIn<Text>, paging: owned.Wanted<100>) -> Page<Person> {
+  db.page<Person>(access.people(), "id", paging.page())
 }
 
 data NewAccount is Json { name: Label, role: Role }

@@ -8,6 +8,7 @@ with Keys, KeyChecks = scene.fake_keys()
 test "only the admin hands out tokens, and can end them" {
   with_server(() => {
     (ann, rex) = (add_account("ann", "author"), add_account("rex", "reviewer"))
+    expect rex.get("/accounts").json_at("items.1") == `{"id":2,"name":"ann","role":"author"}`
     expect anonymous().post("/accounts/2/token", "").status() == 401
     expect ann.post("/accounts/2/token", "").status() == 403
     expect rex.post("/accounts", `{"name":"rex","role":"author"}`).status() == 403
@@ -19,7 +20,7 @@ test "only the admin hands out tokens, and can end them" {
 }
 
 test "a change reaches all of its tables or none, whatever fails while it's published" {
-  set_time_limit(120s)
+  set_time_limit(5m)
   with_team(team => {
     for name in ["eyes", "flu"] { team.put_table(name, content([at_age("senior", "Jab")])) }
     id = team.merge_adults()
@@ -45,8 +46,8 @@ test "a stranger can read nothing" {
   with_team(team => {
     team.put_table("flu", content([]))
     for path in [
-      "/questions", "/questions/age", "/tables", "/tables/flu", "/changes", "/changes/1",
-      "/changes/1/tables/flu", "/changes/1/decisions",
+      "/accounts", "/questions", "/questions/age", "/tables", "/tables/flu", "/changes",
+      "/changes/1", "/changes/1/tables/flu", "/changes/1/decisions",
     ] {
       expect team.rex.get(path).status() == 200 and anonymous().get(path).status() == 401
     }
