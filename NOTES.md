@@ -20,3 +20,23 @@ The spec leaves these open. Each says what the service does until the owner deci
 5. A change reaches every table that asks its question, or none of them.
 6. What's published is what a reviewer saw, and it never overwrites work that its author hadn't seen.
 7. A review leaves out no contradiction, uncovered combination or changed example.
+
+## Other rules
+- An account has one role for good, so nobody publishes their own change. The admin is trusted not to
+  give one person two accounts, and can't propose, decide or publish.
+- A question is added without review. Its name and wording never change, and it gains a category only
+  by a split, where a part may keep the old name.
+- The name of a question, a category or a table is 1 to 64 lower-case letters, digits, `_` or `-`.
+- Messages are compared exactly, so two that differ in case or spacing contradict each other.
+- Rows are equivalent if they have the same message, and one contains the other or they differ in just
+  one question. Folding doesn't search for the fewest rows possible.
+- An author's edit is kept as it's written. It's only folded by a decision or a later reshaping.
+- A draft is altered only by decisions, and a decision can't be undone. For anything else, propose again.
+- A change is stale once a table that it affects or a question that it relies on has changed, or another
+  table has begun to ask the question that it reshapes. It can then only be read, rejected or withdrawn.
+- A split copies an example for each part, under the same name. Examples that come to have the same name
+  and answers are folded into one.
+- A review compares the published table's examples, even those that the draft leaves out. It doesn't
+  compare those that an edit adds.
+- A split or a decision that would take any table past a limit is refused whole. Shrink that table first.
+- A table that loses its last question has one combination. Tables aren't deleted, but one can be emptied.
