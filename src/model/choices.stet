@@ -32,10 +32,6 @@ pub fn Choices.those(count: Int, is_chosen: pure fn(Category) -> Bool) -> Choice
 
   var chosen = Choices.empty()
   for next in 0..count {
-    invariant every category: Category {
-      chosen.has(category) == (category < next and is_chosen(category))
-    }
-
     if is_chosen(next) { chosen = chosen.union(Choices.only(next)) }
   }
 

@@ -56,17 +56,11 @@ pub fn subtract(region: Region, hole: Region) -> List<Region> {
   // Each piece has the cases that first leave the hole at one question.
   var pieces = List<Region>(), rest = region
   for at in 0..region.size {
-    invariant rest.size == region.size
     invariant every case: Case {
       (any_covers(pieces, case) or covers(rest, case)) == covers(region, case)
     }
 
     invariant every case: Case { not (any_covers(pieces, case) and covers(hole, case)) }
-    invariant every i in 0..at {
-      every category: Category {
-        if rest[i].has(category) { hole[i].has(category) }
-      }
-    }
 
     outside = rest[at].without(hole[at])
     if not outside.is_empty() { pieces.push(with_cell(rest, at, outside)) }

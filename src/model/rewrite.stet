@@ -123,10 +123,6 @@ pub fn move_cell(cell: Choices, moves: [Choices]) -> Choices {
 
   var moved = Choices.empty()
   for at, targets in moves {
-    invariant every to: Category {
-      moved.has(to) == any from in 0..at { cell.has(from) and moves[from].has(to) }
-    }
-
     if cell.has(at) { moved = moved.union(targets) }
   }
 

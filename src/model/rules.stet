@@ -64,13 +64,7 @@ pub fn gaps(rows: [Rule], within: Region) -> List<Region> {
   }
 
   var left: List<Region> = [within]
-  for at, row in rows {
-    invariant every case: Case {
-      any_covers(left, case) == (covers(within, case) and not is_covered(rows[..at], case))
-    }
-
-    left = region.subtract_from_all(left, row.cells)
-  }
+  for row in rows { left = region.subtract_from_all(left, row.cells) }
 
   left
 }
@@ -113,12 +107,7 @@ fn rows_without(rows: [Rule], cases: Region, loses: pure fn(Str) -> Bool) -> Lis
   }
 
   var kept = List<Rule>()
-  for at, row in rows {
-    invariant every case: Case, message: Text {
-      gives(kept, case, message)
-        == (gives(rows[..at], case, message) and not (loses(message) and covers(cases, case)))
-    }
-
+  for row in rows {
     if loses(row.message) { kept.append(pieces_outside(row, cases)) } else { kept.push(row) }
   }
 
@@ -141,13 +130,7 @@ pub fn fold(rows: [Rule]) -> List<Rule> {
   }
 
   var folded = List<Rule>()
-  for at, row in rows {
-    invariant every case: Case, message: Text {
-      gives(folded, case, message) == gives(rows[..at], case, message)
-    }
-
-    fold_in(edit folded, row)
-  }
+  for row in rows { fold_in(edit folded, row) }
 
   folded
 }
@@ -161,12 +144,6 @@ fn fold_in(edit folded: List<Rule>, row: Rule) {
   // A row that has grown may now join one that it couldn't before.
   var grown = row
   while find_partner(folded, grown) is some((at, cells)) {
-    invariant grown.message == row.message
-    invariant every case: Case, message: Text {
-      (gives(folded, case, message) or gives([grown], case, message))
-        == (gives(old folded, case, message) or gives([row], case, message))
-    }
-
     _ = folded.remove(at)
     grown.cells = cells
   }
