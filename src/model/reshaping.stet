@@ -35,9 +35,33 @@ pub fn Reshaping.becomes(self, from: Name, to: Name) -> Bool {
   }
 }
 
+// Two or more of the question's categories become one, whose name no other has.
+spec fn Merge.is_valid(self) -> Bool {
+  @categories.size >= 2
+    and every name in @categories { @question.categories.has(name) }
+    and (@categories.has(@into) or not @question.categories.has(@into))
+}
+
+// One of the question's categories becomes two or more, whose names no other has.
+spec fn Split.is_valid(self) -> Bool {
+  @into.size >= 2
+    and @question.categories.has(@category)
+    and every part in @into { part == @category or not @question.categories.has(part) }
+    and @question.categories.size - 1 + @into.size <= max_categories
+}
+
 // Returns the question as it will be, or none if it's deleted. Fails if the request makes no sense.
 pub fn Reshaping.reshaped(self) -> Question? {
   claim if succeeds { (result is none) == (self is :delete(_)) }
+  claim succeeds == match self {
+    :merge(merge) => merge.is_valid()
+    :split(split) => split.is_valid()
+    :delete(_) => true
+  }
+
+  claim if succeeds and result is some(after) {
+    after.name == @question().name and after.wording == @question().wording
+  }
 
   // Everyone still has a category, and each new category comes from an old one.
   claim if succeeds and result is some(after) {
@@ -67,6 +91,50 @@ pub fn Reshaping.reshaped(self) -> Question? {
     :merge(merge) => Question { ..merge.question, categories: merge.new_categories() }
     :split(split) => Question { ..split.question, categories: split.new_categories() }
     :delete(_) => none
+  }
+}
+
+// The claims about tables go by `becomes`, so these two say who ends up where without it.
+
+// Each named part comes from the split category alone, and the other categories stay themselves.
+pub proof fn split_divides_one_category(split: Split) {
+  spec change = Reshaping.split(split)
+  spec was = split.question.categories
+  claim if change.reshaped() returns some(after) {
+    every name: Name {
+      after.categories.has(name)
+        == (split.into.has(name) or (was.has(name) and name != split.category))
+    }
+  }
+
+  claim if change.reshaped() returns some(after) {
+    every from in was {
+      every to in after.categories {
+        change.becomes(from, to) == (from == if split.into.has(to) { split.category } else { to })
+      }
+    }
+  }
+}
+
+// The new category has everyone from the merged ones and nobody else, and the other categories
+// stay themselves.
+pub proof fn merge_joins_the_named_categories(merge: Merge) {
+  spec change = Reshaping.merge(merge)
+  spec was = merge.question.categories
+  claim if change.reshaped() returns some(after) {
+    every name: Name {
+      after.categories.has(name)
+        == (name == merge.into or (was.has(name) and not merge.categories.has(name)))
+    }
+  }
+
+  claim if change.reshaped() returns some(after) {
+    every from in was {
+      every to in after.categories {
+        change.becomes(from, to)
+          == if to == merge.into { merge.categories.has(from) } else { from == to }
+      }
+    }
   }
 }
 
