@@ -29,9 +29,9 @@ fn decide(caller: Participant, edit tx: Tx, id: Int, wanted: NewDecision) -> Rec
   changes.check_current(edit tx, change, wanted.revision)
 
   draft = changes.find_draft(edit tx, id, wanted.table_name)
-  var after = draft.after.value
-  a = after.rows.get(wanted.rows[0]) else fail invalid("rows[0]", "The draft has no such row.")
-  b = after.rows.get(wanted.rows[1]) else fail invalid("rows[1]", "The draft has no such row.")
+  unsettled = draft.after.value
+  a = unsettled.rows.get(wanted.rows[0]) else fail invalid("rows[0]", "The draft has no such row.")
+  b = unsettled.rows.get(wanted.rows[1]) else fail invalid("rows[1]", "The draft has no such row.")
   if not rules.contradict(a, b) {
     fail invalid("rows", "Those rows don't contradict each other.")
   }
@@ -41,8 +41,8 @@ fn decide(caller: Participant, edit tx: Tx, id: Int, wanted: NewDecision) -> Rec
     fail error.forbidden("A reviewer has to choose one of the two messages.")
   }
 
-  when = written.write_when(after, region.common(a.cells, b.cells))
-  after.rows = rules.settle(after.rows, a, b, wanted.message)
+  when = written.write_when(unsettled, region.common(a.cells, b.cells))
+  after = unsettled.settled(a, b, wanted.message)
   after.check_size()
   totals = review.totals(draft.before?.value, after, change.reshaping?.value)
 

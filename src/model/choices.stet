@@ -63,11 +63,15 @@ pub fn Choices.without(self, other: Choices) -> Choices {
 }
 
 pub fn Choices.is_empty(self) -> Bool {
-  claim if result {
-    every category: Category { not @has(category) }
-  }
+  claim result == every category: Category { not @has(category) }
 
+  prove u64(self) == 0 or @has(u64(self).trailing_zeros())
   u64(self) == 0
+}
+
+// There's at least one, and each is among a question's first `count` categories.
+pub spec fn Choices.is_some_of(self, count: Int) -> Bool {
+  not @is_empty() and every category in 0..max_categories { category < count or not @has(category) }
 }
 
 pub fn Choices.first(self) -> Category {

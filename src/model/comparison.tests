@@ -43,11 +43,8 @@ test "a reshaping's effects are those found case by case" (
 
 test "an edit may reorder, add and drop questions" (published: List<Sketch>, edited: List<Sketch>) {
   before = published_of(published)
-  var after = table_of(edited)
-  after.questions[0].name = "smoker"
-  after.questions[1].name = "sex"
-  after.questions[2].name = "age"
-  after.examples = []
+  questions = small.questions_named(["smoker", "sex", "age"])
+  after = Table(before.title, questions, small.rules_of(edited), [])
   expect_agrees(compare(before, after, none), example => {
     List.filled_by(3, sex => [example.case[2], sex, example.case[0]])
   })

@@ -2,8 +2,8 @@
 import error
 import json { Json }
 import ./question { Question }
-import ./region { Case, Region }
-import ./rules { Rule }
+import ./region { Case, Region, covers, fits, is_case_of }
+import ./rules { Rule, rows_fit }
 import ./words { Label, Message }
 
 // These bound the work of reviewing one table, since finding gaps may have to visit every case.
@@ -16,20 +16,55 @@ pub const max_examples = 500
 pub data Example is Json { name: Label, case: Case }
 
 // A table has a copy of its questions, so it can still be read once they've been reshaped.
-pub data Table {
-  title: Label,
-  questions: List<Question>,
-  rows: List<Rule>,
-  examples: List<Example>,
+pub type Table {
+  pub readonly title: Label,
+  pub readonly questions: List<Question>,
+  pub readonly rows: List<Rule>,
+  pub readonly examples: List<Example>,
 }
+  // A row that didn't line up with the questions would match no case, and so contradict nothing.
+  // These are also tested whenever a table is read from the database.
+  claim rows_fit(@rows, @questions)
+  claim examples_fit(@examples, @questions)
+
+  // allow(slow-guard): only stored tables are read, and those have passed `check_size`.
+  claim asks_each_once(@questions)
 
 pub Table is Json { is_saved = true }
+
+pub spec fn asks_each_once(questions: [Question]) -> Bool {
+  every i in 0..questions.size {
+    every j in 0..i { questions[i].name != questions[j].name }
+  }
+}
+
+pub spec fn examples_fit(examples: [Example], questions: [Question]) -> Bool {
+  every example in examples { is_case_of(example.case, questions) }
+}
+
+pub fn Table.new(
+  take title: Label,
+  take questions: List<Question>,
+  take rows: List<Rule>,
+  take examples: List<Example>,
+) -> Table {
+  proved require asks_each_once(questions)
+  proved require rows_fit(rows, questions)
+  proved require examples_fit(examples, questions)
+
+  Table { title, questions, rows, examples }
+}
 
 pub fn Table.position(self, question: Str) -> Size? {
   @questions.find_where(asked => asked.name == question)
 }
 
-pub fn Table.all_cases(self) -> Region { @questions.map(asked => asked.all_choices()) }
+pub fn Table.all_cases(self) -> Region {
+  claim fits(result, @questions)
+  claim every case: Case { covers(result, case) == is_case_of(case, @questions) }
+
+  @questions.map(asked => asked.all_choices())
+}
 
 // Returns the positions of the rows that match any of these cases.
 pub fn Table.rows_matching(self, cases: Region) -> List<Size> {
@@ -47,6 +82,13 @@ pub fn Table.message_for(self, case: Case) -> Message? {
 }
 
 pub fn Table.gaps(self) -> List<Region> { rules.gaps(@rows, @all_cases()) }
+
+// The table once `chosen` has been picked for the cases where its rows `a` and `b` collide.
+pub fn Table.settled(self, a: Rule, b: Rule, chosen: Message) -> Table {
+  proved require @rows.has(a) and @rows.has(b) and rules.contradict(a, b)
+
+  Table { ..self, rows: rules.settle(@rows, a, b, chosen) }
+}
 
 pub fn Table.check_size(self) {
   if @rows.size > max_rows { fail too_large("A table may have {max_rows} rows.") }

@@ -15,7 +15,12 @@ pub fn Question.position(self, category: Str) -> Category? {
   @categories.find_where(name => name == category)
 }
 
-pub fn Question.all_choices(self) -> Choices { Choices.those(@categories.size, _ => true) }
+pub fn Question.all_choices(self) -> Choices {
+  claim every category: Category { result.has(category) == (category < @categories.size) }
+  claim result.has(0)
+
+  Choices.those(@categories.size, _ => true)
+}
 
 pub fn Question.names_in(self, cell: Choices) -> List<Name> {
   var names = List<Name>()

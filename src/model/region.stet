@@ -1,5 +1,6 @@
 // Cases, and the sets of them that one row of a table can match.
 import ./choices { Category, Choices }
+import ./question { Question }
 
 // A category for each of a table's questions, in the table's order.
 pub type Case = List<Category>
@@ -15,7 +16,29 @@ pub spec fn any_covers(regions: [Region], case: Case) -> Bool {
   any region in regions { covers(region, case) }
 }
 
-pub fn of_case(case: Case) -> Region { case.map(category => Choices.only(category)) }
+// It answers each of these questions with one of that question's categories.
+pub spec fn is_case_of(case: Case, questions: [Question]) -> Bool {
+  case.size == questions.size and every i in 0..case.size { case[i] < questions[i].categories.size }
+}
+
+// It allows some of each question's categories, and nothing else.
+pub spec fn fits(region: Region, questions: [Question]) -> Bool {
+  region.size == questions.size
+    and every i in 0..region.size { region[i].is_some_of(questions[i].categories.size) }
+}
+
+pub spec fn all_fit(regions: [Region], questions: [Question]) -> Bool {
+  every region in regions { fits(region, questions) }
+}
+
+pub fn of_case(case: Case) -> Region {
+  claim every other: Case { covers(result, other) == (other == case) }
+  claim every questions: List<Question> {
+    if is_case_of(case, questions) { fits(result, questions) }
+  }
+
+  case.map(category => Choices.only(category))
+}
 
 pub fn case_count(region: Region) -> Int {
   var count = 1
@@ -27,6 +50,8 @@ pub fn overlap(a: Region, b: Region) -> Bool {
   claim every case: Case {
     if covers(a, case) and covers(b, case) { result }
   }
+
+  claim result == (a.size == b.size and every i in 0..a.size { not a[i].common(b[i]).is_empty() })
 
   if a.size != b.size { return false }
   for i in 0..a.size {
@@ -42,6 +67,10 @@ pub fn common(a: Region, b: Region) -> Region {
     covers(result, case) == (covers(a, case) and covers(b, case))
   }
 
+  claim every questions: List<Question> {
+    if fits(a, questions) and overlap(a, b) { fits(result, questions) }
+  }
+
   List.filled_by(a.size, i => a[i].common(b[i]))
 }
 
@@ -49,6 +78,10 @@ pub fn common(a: Region, b: Region) -> Region {
 pub fn subtract(region: Region, hole: Region) -> List<Region> {
   claim every case: Case {
     any_covers(result, case) == (covers(region, case) and not covers(hole, case))
+  }
+
+  claim every questions: List<Question> {
+    if fits(region, questions) { all_fit(result, questions) }
   }
 
   if not overlap(region, hole) { return [region] }
@@ -61,6 +94,10 @@ pub fn subtract(region: Region, hole: Region) -> List<Region> {
     }
 
     invariant every case: Case { not (any_covers(pieces, case) and covers(hole, case)) }
+    invariant rest.size == region.size and every i in at..region.size { rest[i] == region[i] }
+    invariant every questions: List<Question> {
+      if fits(region, questions) { fits(rest, questions) and all_fit(pieces, questions) }
+    }
 
     outside = rest[at].without(hole[at])
     if not outside.is_empty() { pieces.push(with_cell(rest, at, outside)) }
@@ -74,6 +111,10 @@ pub fn subtract(region: Region, hole: Region) -> List<Region> {
 pub fn subtract_from_all(take regions: List<Region>, hole: Region) -> List<Region> {
   claim every case: Case {
     any_covers(result, case) == (any_covers(old regions, case) and not covers(hole, case))
+  }
+
+  claim every questions: List<Question> {
+    if all_fit(old regions, questions) { all_fit(result, questions) }
   }
 
   var left = List<Region>()
@@ -96,6 +137,10 @@ pub fn with_cell(take region: Region, at: Size, cell: Choices) -> Region {
 pub fn join(a: Region, b: Region) -> Region? {
   claim if result is some(both) {
     every case: Case { covers(both, case) == (covers(a, case) or covers(b, case)) }
+  }
+
+  claim every questions: List<Question> {
+    if result is some(both) and fits(a, questions) and fits(b, questions) { fits(both, questions) }
   }
 
   if a.size != b.size { return none }

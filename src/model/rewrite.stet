@@ -1,10 +1,10 @@
 // Rewrites a table for a reshaped question. Rows that come to collide are all kept.
 import ./choices { Category, Choices }
-import ./decision_table { Example, Table }
+import ./decision_table { Example, Table, examples_fit }
 import ./question { Question, max_categories }
 import ./region { Case, Region, covers }
 import ./reshaping { Reshaping }
-import ./rules { Rule, gives }
+import ./rules { Rule, gives, rows_fit }
 import ./words { Name }
 
 // Whether someone whose case was `from` in the old table can have the case `to` in the new one.
@@ -54,39 +54,38 @@ pub fn rewrite(before: Table, change: Reshaping) -> Table {
   at = before.position(asked.name) else panic("only tables that ask a question are rewritten")
   if before.questions[at] != asked { panic("a published table has the current questions") }
 
-  var questions = before.questions
-  (rows, examples) = match change.reshaped() {
-    some(reshaped) => {
-      questions[at] = reshaped
-      moves = successors(asked, reshaped, (from, to) => change.becomes(from, to))
-      prove if change is :split(_) {
-        every i in 0..moves.size {
-          every j in 0..moves.size {
-            every category: Category {
-              if moves[i].has(category) and moves[j].has(category) { i == j }
-            }
-          }
+  reshaped = change.reshaped() else return folded(drop_question(before, at))
+  moves = successors(asked, reshaped, (from, to) => change.becomes(from, to))
+  prove if change is :split(_) {
+    every i in 0..moves.size {
+      every j in 0..moves.size {
+        every category: Category {
+          if moves[i].has(category) and moves[j].has(category) { i == j }
         }
       }
-
-      (move_rows(before.rows, at, moves), move_examples(before.examples, at, moves))
-    }
-    none => {
-      _ = questions.remove(at)
-      (drop_from_rows(before.rows, at), drop_from_examples(before.examples, at))
     }
   }
 
-  // Examples that are now the same, name and all, are folded too.
-  Table {
-    title: before.title,
-    questions,
-    rows: rules.fold(rows),
-    examples: Set.of(examples).keys(),
-  }
+  folded(replace_question(before, at, reshaped, moves))
+}
+
+// Examples that are now the same, name and all, are folded too.
+fn folded(draft: Table) -> Table {
+  Table(draft.title, draft.questions, rules.fold(draft.rows), Set.of(draft.examples).keys())
 }
 
 // ## Merging and splitting
+
+fn replace_question(before: Table, at: Size, reshaped: Question, moves: [Choices]) -> Table {
+  require at < before.questions.size and moves.size == before.questions[at].categories.size
+  proved require reshaped.name == before.questions[at].name
+  proved require every targets in moves { targets.is_some_of(reshaped.categories.size) }
+
+  var questions = before.questions
+  questions[at] = reshaped
+  rows = move_rows(before.rows, at, moves)
+  Table(before.title, questions, rows, move_examples(before.examples, at, moves))
+}
 
 // For each category of `from`, returns those of `to` that it becomes.
 pub fn successors(
@@ -121,6 +120,12 @@ pub fn move_cell(cell: Choices, moves: [Choices]) -> Choices {
     result.has(to) == any from in 0..moves.size { cell.has(from) and moves[from].has(to) }
   }
 
+  claim every count: Int {
+    if cell.is_some_of(moves.size) and every targets in moves { targets.is_some_of(count) } {
+      result.is_some_of(count)
+    }
+  }
+
   var moved = Choices.empty()
   for at, targets in moves {
     if cell.has(at) { moved = moved.union(targets) }
@@ -151,9 +156,20 @@ fn move_rows(rows: [Rule], at: Size, moves: [Choices]) -> List<Rule> {
   })
 }
 
+spec fn is_moved(from: Example, to: Example, at: Int, moves: [Choices]) -> Bool {
+  from.name == to.name
+    and agree_except(from.case, to.case, at)
+    and from.case[at] < moves.size
+    and moves[from.case[at]].has(to.case[at])
+}
+
 // An example in a category that's split gets a copy for each part, since nothing says which it's
 // in.
 fn move_examples(examples: [Example], at: Size, moves: [Choices]) -> List<Example> {
+  claim every copied in result {
+    any example in examples { is_moved(example, copied, at, moves) }
+  }
+
   var moved = List<Example>()
   for example in examples {
     for category in 0..max_categories {
@@ -168,6 +184,13 @@ fn move_examples(examples: [Example], at: Size, moves: [Choices]) -> List<Exampl
 }
 
 // ## Deleting
+
+fn drop_question(before: Table, at: Size) -> Table {
+  require at < before.questions.size
+
+  rows = drop_from_rows(before.rows, at)
+  Table(before.title, without(before.questions, at), rows, drop_from_examples(before.examples, at))
+}
 
 fn drop_from_rows(rows: [Rule], at: Size) -> List<Rule> {
   claim every from: Case, to: Case, message: Text {

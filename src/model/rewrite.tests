@@ -23,8 +23,7 @@ test "a new case has just the messages of the old cases that lead to it" (
 }
 
 test "merging the parts of a split gives the table back" (sketches: List<Sketch>, at: Index) {
-  var before = table_of(sketches)
-  before.rows = rules.fold(before.rows)
+  before = small.table_with(rules.fold(rules_of(sketches)))
   split = rewrite(before, reshaping_of(before.questions[at], :split(1, false)))
   merge = reshaping.Merge { question: split.questions[at], categories: ["x", "y"], into: "b" }
   expect rewrite(split, :merge(merge)) == before

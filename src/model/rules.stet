@@ -1,6 +1,7 @@
 // A table's rows: what they say, where they contradict each other, and what they leave out.
 import json { Json }
-import ./region { Case, Region, any_covers, covers }
+import ./question { Question }
+import ./region { Case, Region, all_fit, any_covers, covers, fits }
 import ./words { Message }
 
 // One row of a decision table. The order of a table's rows means nothing.
@@ -12,6 +13,10 @@ pub spec fn gives(rows: [Rule], case: Case, message: Str) -> Bool {
 
 pub spec fn is_covered(rows: [Rule], case: Case) -> Bool {
   any row in rows { covers(row.cells, case) }
+}
+
+pub spec fn rows_fit(rows: [Rule], questions: [Question]) -> Bool {
+  every row in rows { fits(row.cells, questions) }
 }
 
 pub spec fn disagree(a: Rule, b: Rule, case: Case) -> Bool {
@@ -63,6 +68,10 @@ pub fn gaps(rows: [Rule], within: Region) -> List<Region> {
     any_covers(result, case) == (covers(within, case) and not is_covered(rows, case))
   }
 
+  claim every questions: List<Question> {
+    if fits(within, questions) { all_fit(result, questions) }
+  }
+
   var left: List<Region> = [within]
   for row in rows { left = region.subtract_from_all(left, row.cells) }
 
@@ -89,6 +98,12 @@ pub fn settle(rows: [Rule], a: Rule, b: Rule, chosen: Message) -> List<Rule> {
     }
   }
 
+  claim every questions: List<Question> {
+    if rows_fit(rows, questions) and fits(a.cells, questions) and contradict(a, b) {
+      rows_fit(result, questions)
+    }
+  }
+
   contested = region.common(a.cells, b.cells)
   var settled = rows_without(
     rows,
@@ -106,6 +121,10 @@ fn rows_without(rows: [Rule], cases: Region, loses: pure fn(Str) -> Bool) -> Lis
       == (gives(rows, case, message) and not (loses(message) and covers(cases, case)))
   }
 
+  claim every questions: List<Question> {
+    if rows_fit(rows, questions) { rows_fit(result, questions) }
+  }
+
   var kept = List<Rule>()
   for row in rows {
     if loses(row.message) { kept.append(pieces_outside(row, cases)) } else { kept.push(row) }
@@ -120,6 +139,10 @@ fn pieces_outside(row: Rule, cases: Region) -> List<Rule> {
       == (message == row.message and covers(row.cells, case) and not covers(cases, case))
   }
 
+  claim every questions: List<Question> {
+    if fits(row.cells, questions) { rows_fit(result, questions) }
+  }
+
   region.subtract(row.cells, cases).map(cells => Rule { cells, message: row.message })
 }
 
@@ -127,6 +150,10 @@ fn pieces_outside(row: Rule, cases: Region) -> List<Rule> {
 pub fn fold(rows: [Rule]) -> List<Rule> {
   claim every case: Case, message: Text {
     gives(result, case, message) == gives(rows, case, message)
+  }
+
+  claim every questions: List<Question> {
+    if rows_fit(rows, questions) { rows_fit(result, questions) }
   }
 
   var folded = List<Rule>()
@@ -139,6 +166,12 @@ fn fold_in(edit folded: List<Rule>, row: Rule) {
   claim every case: Case, message: Text {
     gives(folded, case, message)
       == (gives(old folded, case, message) or gives([row], case, message))
+  }
+
+  claim every questions: List<Question> {
+    if rows_fit(old folded, questions) and fits(row.cells, questions) {
+      rows_fit(folded, questions)
+    }
   }
 
   // A row that has grown may now join one that it couldn't before.
@@ -156,6 +189,12 @@ fn find_partner(rows: [Rule], row: Rule) -> (Size, Region)? {
   claim if result is some((at, cells)) {
     at < rows.size and rows[at].message == row.message and every case: Case {
       covers(cells, case) == (covers(rows[at].cells, case) or covers(row.cells, case))
+    }
+  }
+
+  claim every questions: List<Question> {
+    if result is some((_, cells)) and rows_fit(rows, questions) and fits(row.cells, questions) {
+      fits(cells, questions)
     }
   }
 

@@ -39,27 +39,29 @@ pub fn messages_for(rows: [Rule], case: Case) -> Set<Text> {
 
 // It asks "age", "risk" and "smoker", which each have the categories "a", "b" and "c". Every case
 // is an example.
-pub fn table_of(sketches: [Sketch]) -> Table {
-  Table {
-    title: "Reminders",
-    questions: ["age", "risk", "smoker"].map(name => Question {
-      name,
-      wording: "What is their {name}?",
-      categories: ["a", "b", "c"],
-    }),
-    rows: rules_of(sketches),
-    examples: all_cases().map(case => Example { name: "Case {case}", case }),
-  }
+pub fn table_of(sketches: [Sketch]) -> Table { table_with(rules_of(sketches)) }
+
+pub fn table_with(rows: List<Rule>) -> Table {
+  examples = all_cases().map(case => Example { name: "Case {case}", case })
+  Table("Reminders", questions_named(["age", "risk", "smoker"]), rows, examples)
+}
+
+pub fn questions_named(names: [Str]) -> List<Question> {
+  names.map(name => Question {
+    name,
+    wording: "What is their {name}?",
+    categories: ["a", "b", "c"],
+  })
 }
 
 // Like `table_of`, without the rows that contradict an earlier one.
 pub fn published_of(sketches: [Sketch]) -> Table {
-  var published = table_of([])
+  var rows = List<Rule>()
   for row in rules_of(sketches) {
-    if not published.rows.any(other => rules.contradict(row, other)) { published.rows.push(row) }
+    if not rows.any(other => rules.contradict(row, other)) { rows.push(row) }
   }
 
-  published
+  table_with(rows)
 }
 
 // Each way to reshape one of `table_of`'s questions. A new name may be one that's replaced.

@@ -2,9 +2,9 @@
 import error
 import json { Json }
 import ./choices { Category, Choices }
-import ./decision_table { Example, Table }
+import ./decision_table { Example, Table, asks_each_once }
 import ./question { Question }
-import ./region { Case, Region }
+import ./region { Case, Region, fits, is_case_of }
 import ./rules { Rule }
 import ./words { Label, Message, Name }
 
@@ -29,45 +29,69 @@ pub data WrittenTable is Json {
 
 // `known` has to include those of the table's questions that exist.
 pub fn read_table(written: WrittenTable, known: [Question], field: Str) -> Table {
-  var read = Table { title: written.title, questions: [], rows: [], examples: [] }
-  for at, name in written.questions {
-    path = "{field}.questions[{at}]"
-    if read.position(name) is not none { fail invalid(path, "That question is listed twice.") }
-    asked = known.first_where(each => each.name == name)
-      else fail invalid(path, "There's no such question.")
-    read.questions.push(asked)
-  }
-
+  blank = Table(written.title, read_questions(written.questions, known, field), [], [])
+  var rows = List<Rule>(), examples = List<Example>()
   for at, row in written.rows {
-    cells = read_when(read, row.when, "{field}.rows[{at}].when")
-    read.rows.push(Rule { cells, message: row.message })
+    cells = read_when(blank, row.when, "{field}.rows[{at}].when")
+    rows.push(Rule { cells, message: row.message })
   }
 
   for at, example in written.examples {
-    case = read_answers(read, example.answers, "{field}.examples[{at}].answers")
-    read.examples.push(Example { name: example.name, case })
+    case = read_answers(blank, example.answers, "{field}.examples[{at}].answers")
+    examples.push(Example { name: example.name, case })
   }
 
+  read = Table(blank.title, blank.questions, rows, examples)
   read.check_size()
   read
 }
 
+fn read_questions(names: [Name], known: [Question], field: Str) -> List<Question> {
+  claim if succeeds { asks_each_once(result) }
+
+  var questions = List<Question>()
+  for at, name in names {
+    path = "{field}.questions[{at}]"
+    if questions.any(each => each.name == name) {
+      fail invalid(path, "That question is listed twice.")
+    }
+
+    asked = known.first_where(each => each.name == name)
+      else fail invalid(path, "There's no such question.")
+    questions.push(asked)
+  }
+
+  questions
+}
+
 fn read_when(within: Table, when: When, field: Str) -> Region {
+  claim if succeeds { fits(result, within.questions) }
+
   var cells = within.all_cases()
   for name, categories in when {
     path = "{field}.{name}"
     at = read_question(within, name, path)
-    if categories.is_empty() { fail invalid(path, "A row has to allow some category.") }
-    cells[at] = Choices.empty()
-    for category in categories {
-      cells[at] = cells[at].union(Choices.only(read_category(within.questions[at], category, path)))
-    }
+    cells[at] = read_cell(within.questions[at], categories, path)
   }
 
   cells
 }
 
+fn read_cell(asked: Question, names: [Name], field: Str) -> Choices {
+  claim if succeeds { result.is_some_of(asked.categories.size) }
+
+  if names.is_empty() { fail invalid(field, "A row has to allow some category.") }
+  var cell = Choices.empty()
+  for name in names {
+    cell = cell.union(Choices.only(read_category(asked, name, field)))
+  }
+
+  cell
+}
+
 pub fn read_answers(within: Table, answers: Answers, field: Str) -> Case {
+  claim if succeeds { is_case_of(result, within.questions) }
+
   for name, _ in answers { _ = read_question(within, name, "{field}.{name}") }
 
   within.questions.map(asked => {
