@@ -35,6 +35,14 @@ pub fn Reshaping.becomes(self, from: Name, to: Name) -> Bool {
   }
 }
 
+pub spec fn Reshaping.is_valid(self) -> Bool {
+  match self {
+    :merge(merge) => merge.is_valid()
+    :split(split) => split.is_valid()
+    :delete(_) => true
+  }
+}
+
 // Two or more of the question's categories become one, whose name no other has.
 spec fn Merge.is_valid(self) -> Bool {
   @categories.size >= 2
@@ -53,12 +61,7 @@ spec fn Split.is_valid(self) -> Bool {
 // Returns the question as it will be, or none if it's deleted. Fails if the request makes no sense.
 pub fn Reshaping.reshaped(self) -> Question? {
   claim if succeeds { (result is none) == (self is :delete(_)) }
-  claim succeeds == match self {
-    :merge(merge) => merge.is_valid()
-    :split(split) => split.is_valid()
-    :delete(_) => true
-  }
-
+  claim succeeds == @is_valid()
   claim if succeeds and result is some(after) {
     after.name == @question().name and after.wording == @question().wording
   }

@@ -2,10 +2,12 @@
 import ./choices { Category, Choices }
 import ./decision_table { Example, Table, examples_fit }
 import ./question { Question, max_categories }
-import ./region { Case, Region, covers }
+import ./region { Case, Region, covers, is_case_of }
 import ./reshaping { Reshaping }
-import ./rules { Rule, gives, rows_fit }
+import ./rules { Rule, gives, is_consistent }
 import ./words { Name }
+
+part proofs/rewrite
 
 // Whether someone whose case was `from` in the old table can have the case `to` in the new one.
 pub spec fn leads_to(before: Table, after: Table, change: Reshaping, from: Case, to: Case) -> Bool {
@@ -31,6 +33,17 @@ spec fn is_without(from: Case, to: Case, at: Int) -> Bool {
   }
 }
 
+// The old table had the question just as the change does, and only that question is different.
+pub spec fn has_new_questions(before: Table, after: Table, change: Reshaping) -> Bool {
+  at = before.position(change.question().name) else return false
+  reshaped = change.reshaped() catch _ { return false }
+  before.questions[at] == change.question()
+    and after.questions == match reshaped {
+      some(question) => before.questions.with_item_at(at, question)
+      none => before.questions.without(at)
+    }
+}
+
 pub fn rewrite(before: Table, change: Reshaping) -> Table {
   // No case loses a message, so a collision is still there for a person to settle.
   claim if succeeds {
@@ -49,6 +62,32 @@ pub fn rewrite(before: Table, change: Reshaping) -> Table {
       }
     }
   }
+
+  // No message is invented: each comes from a case that leads to the one that has it.
+  claim if succeeds {
+    every to: Case, message: Text {
+      if gives(result.rows, to, message) {
+        any from: Case {
+          leads_to(before, result, change, from, to) and gives(before.rows, from, message)
+        }
+      }
+    }
+  }
+
+  // The examples are the old ones, wherever they lead.
+  claim if succeeds {
+    every moved: Example {
+      result.examples.has(moved) == any example in before.examples {
+        example.name == moved.name and leads_to(before, result, change, example.case, moved.case)
+      }
+    }
+  }
+
+  claim if succeeds {
+    result.title == before.title and has_new_questions(before, result, change)
+  }
+
+  claim succeeds == change.is_valid()
 
   asked = change.question()
   at = before.position(asked.name) else panic("only tables that ask a question are rewritten")
@@ -71,10 +110,20 @@ pub fn rewrite(before: Table, change: Reshaping) -> Table {
 
 // Examples that are now the same, name and all, are folded too.
 fn folded(draft: Table) -> Table {
+  claim result.title == draft.title and result.questions == draft.questions
+  claim every example: Example { result.examples.has(example) == draft.examples.has(example) }
+  claim every case: Case, message: Text {
+    gives(result.rows, case, message) == gives(draft.rows, case, message)
+  }
+
   Table(draft.title, draft.questions, rules.fold(draft.rows), Set.of(draft.examples).keys())
 }
 
 // ## Merging and splitting
+
+spec fn moves_to(from: Case, to: Case, at: Int, moves: [Choices]) -> Bool {
+  agree_except(from, to, at) and from[at] < moves.size and moves[from[at]].has(to[at])
+}
 
 fn replace_question(before: Table, at: Size, reshaped: Question, moves: [Choices]) -> Table {
   require at < before.questions.size and moves.size == before.questions[at].categories.size
@@ -137,17 +186,23 @@ pub fn move_cell(cell: Choices, moves: [Choices]) -> Choices {
 fn move_rows(rows: [Rule], at: Size, moves: [Choices]) -> List<Rule> {
   require moves.size <= max_categories
   claim every from: Case, to: Case, message: Text {
-    if agree_except(from, to, at) and from[at] < moves.size and moves[from[at]].has(to[at]) {
-      if gives(rows, from, message) { gives(result, to, message) }
+    if moves_to(from, to, at, moves) and gives(rows, from, message) { gives(result, to, message) }
+  }
+
+  claim every to: Case, message: Text {
+    if gives(result, to, message) {
+      any from: Case { moves_to(from, to, at, moves) and gives(rows, from, message) }
     }
   }
 
-  // If only one category leads to a case's, the case has no message from anywhere else.
-  claim every from: Case, to: Case, message: Text {
-    if agree_except(from, to, at)
-        and every other in 0..moves.size { other == from[at] or not moves[other].has(to[at]) } {
-      if gives(result, to, message) { gives(rows, from, message) }
+  prove every row in rows {
+    every to: Case {
+      if covers_moved(row.cells, to, at, moves) {
+        any from: Case { moves_to(from, to, at, moves) and covers(row.cells, from) }
+      }
     }
+  } by {
+    moved_cases_have_sources(row.cells, at, moves)
   }
 
   rows.map(row => Rule {
@@ -156,28 +211,44 @@ fn move_rows(rows: [Rule], at: Size, moves: [Choices]) -> List<Rule> {
   })
 }
 
-spec fn is_moved(from: Example, to: Example, at: Int, moves: [Choices]) -> Bool {
-  from.name == to.name
-    and agree_except(from.case, to.case, at)
-    and from.case[at] < moves.size
-    and moves[from.case[at]].has(to.case[at])
-}
-
 // An example in a category that's split gets a copy for each part, since nothing says which it's
 // in.
 fn move_examples(examples: [Example], at: Size, moves: [Choices]) -> List<Example> {
-  claim every copied in result {
-    any example in examples { is_moved(example, copied, at, moves) }
+  claim every copied: Example {
+    result.has(copied) == any example in examples {
+      example.name == copied.name and moves_to(example.case, copied.case, at, moves)
+    }
   }
 
   var moved = List<Example>()
-  for example in examples {
-    for category in 0..max_categories {
-      if not moves[example.case[at]].has(category) { continue }
-      var case = example.case
-      case[at] = category
-      moved.push(Example { name: example.name, case })
+  for example in examples { moved.append(move_example(example, at, moves)) }
+  moved
+}
+
+fn move_example(example: Example, at: Size, moves: [Choices]) -> List<Example> {
+  claim every copied: Example {
+    result.has(copied)
+      == (example.name == copied.name and moves_to(example.case, copied.case, at, moves))
+  }
+
+  targets = moves[example.case[at]]
+  var moved = List<Example>()
+  for category in 0..max_categories {
+    invariant every copied: Example {
+      moved.has(copied)
+        == (example.name == copied.name
+          and moves_to(example.case, copied.case, at, moves)
+          and copied.case[at] < category)
     }
+
+    if not targets.has(category) { continue }
+    var case = example.case
+    case[at] = category
+    prove every other: Case {
+      if agree_except(example.case, other, at) and other[at] == category { other == case }
+    }
+
+    moved.push(Example { name: example.name, case })
   }
 
   moved
@@ -197,10 +268,38 @@ fn drop_from_rows(rows: [Rule], at: Size) -> List<Rule> {
     if is_without(from, to, at) and gives(rows, from, message) { gives(result, to, message) }
   }
 
+  claim every to: Case, message: Text {
+    if gives(result, to, message)
+        and every row in rows { at < row.cells.size and not row.cells[at].is_empty() } {
+      any from: Case { is_without(from, to, at) and gives(rows, from, message) }
+    }
+  }
+
+  prove every row in rows {
+    every to: Case {
+      if at < row.cells.size
+          and not row.cells[at].is_empty()
+          and covers(row.cells.without(at), to) {
+        any from: Case { is_without(from, to, at) and covers(row.cells, from) }
+      }
+    }
+  } by {
+    if at < row.cells.size and not row.cells[at].is_empty() and covers(row.cells.without(at), to) {
+      from = with_answer(to, at, row.cells[at].first())
+      prove is_without(from, to, at) and covers(row.cells, from)
+    }
+  }
+
   rows.map(row => Rule { cells: without(row.cells, at), message: row.message })
 }
 
 fn drop_from_examples(examples: [Example], at: Size) -> List<Example> {
+  claim every copied: Example {
+    result.has(copied) == any example in examples {
+      example.name == copied.name and is_without(example.case, copied.case, at)
+    }
+  }
+
   examples.map(example => Example { name: example.name, case: without(example.case, at) })
 }
 

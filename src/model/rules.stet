@@ -32,6 +32,18 @@ pub spec fn is_consistent(rows: [Rule]) -> Bool {
   }
 }
 
+pub proof fn consistent_means_one_message(rows: [Rule]) {
+  claim is_consistent(rows) == every case: Case, first: Text, second: Text {
+    if gives(rows, case, first) and gives(rows, case, second) { first == second }
+  }
+
+  prove every row in rows {
+    every case: Case {
+      if covers(row.cells, case) { gives(rows, case, row.message) }
+    }
+  }
+}
+
 pub fn contradict(a: Rule, b: Rule) -> Bool {
   claim every case: Case {
     if disagree(a, b, case) { result }
