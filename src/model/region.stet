@@ -16,6 +16,10 @@ pub spec fn any_covers(regions: [Region], case: Case) -> Bool {
   any region in regions { covers(region, case) }
 }
 
+pub spec fn times_covered(regions: [Region], case: Case) -> Int {
+  regions.count(region => covers(region, case))
+}
+
 // It answers each of these questions with one of that question's categories.
 pub spec fn is_case_of(case: Case, questions: [Question]) -> Bool {
   case.size == questions.size and every i in 0..case.size { case[i] < questions[i].categories.size }
@@ -46,11 +50,14 @@ pub fn case_count(region: Region) -> Int {
   count
 }
 
-pub fn overlap(a: Region, b: Region) -> Bool {
-  claim every case: Case {
-    if covers(a, case) and covers(b, case) { result }
-  }
+pub spec fn some_category(cell: Choices) -> Category {
+  claim cell.is_empty() or cell.has(result)
 
+  if cell.is_empty() { 0 } else { cell.first() }
+}
+
+pub fn overlap(a: Region, b: Region) -> Bool {
+  claim result == any case: Case { covers(a, case) and covers(b, case) }
   claim result == (a.size == b.size and every i in 0..a.size { not a[i].common(b[i]).is_empty() })
 
   if a.size != b.size { return false }
@@ -58,6 +65,8 @@ pub fn overlap(a: Region, b: Region) -> Bool {
     if a[i].common(b[i]).is_empty() { return false }
   }
 
+  spec shared = range_list(0, a.size).map(i => some_category(a[i].common(b[i])))
+  prove covers(a, shared) and covers(b, shared)
   true
 }
 
@@ -84,6 +93,11 @@ pub fn subtract(region: Region, hole: Region) -> List<Region> {
     if fits(region, questions) { all_fit(result, questions) }
   }
 
+  claim every case: Case {
+    times_covered(result, case)
+      == if covers(region, case) and not covers(hole, case) { 1 } else { 0 }
+  }
+
   if not overlap(region, hole) { return [region] }
 
   // Each piece has the cases that first leave the hole at one question.
@@ -94,6 +108,11 @@ pub fn subtract(region: Region, hole: Region) -> List<Region> {
     }
 
     invariant every case: Case { not (any_covers(pieces, case) and covers(hole, case)) }
+    invariant every case: Case {
+      times_covered(pieces, case)
+        == if covers(region, case) and not covers(rest, case) { 1 } else { 0 }
+    }
+
     invariant rest.size == region.size and every i in at..region.size { rest[i] == region[i] }
     invariant every questions: List<Question> {
       if fits(region, questions) { fits(rest, questions) and all_fit(pieces, questions) }
@@ -115,6 +134,11 @@ pub fn subtract_from_all(take regions: List<Region>, hole: Region) -> List<Regio
 
   claim every questions: List<Question> {
     if all_fit(old regions, questions) { all_fit(result, questions) }
+  }
+
+  claim every case: Case {
+    times_covered(result, case)
+      == if covers(hole, case) { 0 } else { times_covered(old regions, case) }
   }
 
   var left = List<Region>()

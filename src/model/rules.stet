@@ -1,7 +1,7 @@
 // A table's rows: what they say, where they contradict each other, and what they leave out.
 import json { Json }
 import ./question { Question }
-import ./region { Case, Region, all_fit, any_covers, covers, fits }
+import ./region { Case, Region, all_fit, any_covers, covers, fits, times_covered }
 import ./words { Message }
 
 // One row of a decision table. The order of a table's rows means nothing.
@@ -45,9 +45,7 @@ pub proof fn consistent_means_one_message(rows: [Rule]) {
 }
 
 pub fn contradict(a: Rule, b: Rule) -> Bool {
-  claim every case: Case {
-    if disagree(a, b, case) { result }
-  }
+  claim result == any case: Case { disagree(a, b, case) }
 
   region.overlap(a.cells, b.cells) and a.message != b.message
 }
@@ -62,11 +60,24 @@ pub fn contradictions(rows: [Rule]) -> List<(Size, Size)> {
     }
   }
 
-  claim if result.is_empty() { is_consistent(rows) }
+  claim every pair in result {
+    pair.0 < pair.1 < rows.size and any case: Case { disagree(rows[pair.0], rows[pair.1], case) }
+  }
+
+  // No pair is listed twice.
+  claim every k in 0..result.size {
+    every earlier in 0..k { result[earlier] != result[k] }
+  }
+
+  claim result.is_empty() == is_consistent(rows)
 
   var pairs = List<(Size, Size)>()
   for first in 0..rows.size {
+    invariant every pair in pairs { pair.0 < first }
+
     for second in first + 1..rows.size {
+      invariant every pair in pairs { pair.0 < first or (pair.0 == first and pair.1 < second) }
+
       if contradict(rows[first], rows[second]) { pairs.push((first, second)) }
     }
   }
@@ -83,6 +94,8 @@ pub fn gaps(rows: [Rule], within: Region) -> List<Region> {
   claim every questions: List<Question> {
     if fits(within, questions) { all_fit(result, questions) }
   }
+
+  claim every case: Case { times_covered(result, case) <= 1 }
 
   var left: List<Region> = [within]
   for row in rows { left = region.subtract_from_all(left, row.cells) }
