@@ -23,8 +23,17 @@ pub fn Question.all_choices(self) -> Choices {
 }
 
 pub fn Question.names_in(self, cell: Choices) -> List<Name> {
+  claim every at in 0..@categories.size { result.has(@categories[at]) == cell.has(at) }
+  claim result.size < @categories.size or every at in 0..@categories.size { cell.has(at) }
+
   var names = List<Name>()
   for at, name in @categories {
+    invariant every i in 0..@categories.size {
+      names.has(@categories[i]) == (i < at and cell.has(i))
+    }
+
+    invariant names.size <= at and (names.size < at or every i in 0..at { cell.has(i) })
+
     if cell.has(at) { names.push(name) }
   }
 
