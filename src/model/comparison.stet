@@ -1,19 +1,75 @@
 // Compares a published table with its draft, whose questions and categories may be different.
 import json { Json }
-import ./choices { Choices }
+import ./choices { Category, Choices }
 import ./decision_table { Example, Table }
-import ./region { Region }
+import ./question { Question, max_categories }
+import ./region {
+  Case, Region, all_fit, any_covers, covers, fits, is_case_of, some_category, times_covered,
+}
 import ./reshaping { Reshaping }
 import ./rewrite
+import ./rules { gives, is_consistent, is_covered }
 import ./words { Message, Name }
+
+part proofs/comparison
+
+// Whether someone whose case is `from` in the published table can have the case `to` in the draft.
+// They answer a question that both ask in the same way, unless it's the one that's reshaped.
+pub spec fn can_become(
+  before: Table,
+  after: Table,
+  change: Reshaping?,
+  from: Case,
+  to: Case,
+) -> Bool {
+  is_case_of(from, before.questions)
+    and is_case_of(to, after.questions)
+    and every i in 0..from.size {
+      every j in 0..to.size {
+        if before.questions[i].name == after.questions[j].name {
+          answer_becomes(
+            change,
+            before.questions[i].name,
+            before.questions[i].categories[from[i]],
+            after.questions[j].categories[to[j]],
+          )
+        }
+      }
+    }
+}
+
+spec fn answer_becomes(change: Reshaping?, question: Name, was: Name, now: Name) -> Bool {
+  if change is some(reshaping) and reshaping.question().name == question {
+    reshaping.becomes(was, now)
+  } else {
+    was == now
+  }
+}
 
 pub type Comparison {
   pub readonly before: read Table,
   pub readonly after: read Table,
+  pub readonly change: ProofOnly<Reshaping?>,
   forward: List<Source>,
   back: List<Source>,
   draft_gaps: List<Region>,
 }
+  claim translates(@forward, @before.questions, @after.questions)
+  claim translates(@back, @after.questions, @before.questions)
+  claim every from: Case, to: Case {
+    can_become(@before, @after, @change, from, to)
+      == (is_case_of(from, @before.questions) and links(@forward, from, to))
+  }
+
+  claim every from: Case, to: Case {
+    can_become(@before, @after, @change, from, to)
+      == (is_case_of(to, @after.questions) and links(@back, to, from))
+  }
+
+  claim every case: Case {
+    any_covers(@draft_gaps, case)
+      == (is_case_of(case, @after.questions) and not is_covered(@after.rows, case))
+  }
 
 // Where one table's question gets its answer from in the other: the question at a position, with
 // what each of its categories becomes, or nowhere, so that it could be any of these.
@@ -21,9 +77,12 @@ type Source = asked(Size, List<Choices>) | unasked(Choices)
 
 // `change` is none for an author's own edit.
 pub fn compare(before: Table, after: Table, change: Reshaping?) -> Comparison {
+  claim result.before == before and result.after == after and result.change == change
+
   Comparison {
     before,
     after,
+    change: proof_only(change),
     forward: sources(before, after, (question, was, now) => becomes(change, question, was, now)),
     back: sources(after, before, (question, now, was) => becomes(change, question, was, now)),
     draft_gaps: after.gaps(),
@@ -39,27 +98,85 @@ fn becomes(change: Reshaping?, question: Name, was: Name, now: Name) -> Bool {
 }
 
 fn sources(from: Table, to: Table, leads_to: pure fn(Name, Name, Name) -> Bool) -> List<Source> {
-  to.questions.map(asked => {
-    at = from.position(asked.name) else return Source.unasked(asked.all_choices())
-    Source.asked(
-      at,
-      rewrite.successors(from.questions[at], asked, (a, b) => leads_to(asked.name, a, b)),
-    )
-  })
+  claim translates(result, from.questions, to.questions)
+  claim every j in 0..result.size {
+    if result[j] is :asked(at, moves) {
+      every was in 0..moves.size {
+        every now in 0..to.questions[j].categories.size {
+          moves[was].has(now) == leads_to(
+            to.questions[j].name,
+            from.questions[at].categories[was],
+            to.questions[j].categories[now],
+          )
+        }
+      }
+    }
+  }
+
+  var found = List<Source>()
+  for asked in to.questions {
+    found.push(match from.position(asked.name) {
+      some(at) => :asked(
+        at,
+        rewrite.successors(from.questions[at], asked, (a, b) => leads_to(asked.name, a, b)),
+      )
+      none => :unasked(asked.all_choices())
+    })
+  }
+
+  found
 }
 
 fn translate(cases: Region, by: [Source]) -> Region {
+  claim result.size == by.size and every j in 0..by.size {
+    every now: Category { result[j].has(now) == reaches(cases, by[j], now) }
+  }
+
   by.map(source => match source {
     :asked(at, moves) => rewrite.move_cell(cases[at], moves)
     :unasked(everything) => everything
   })
 }
 
+pub spec fn Comparison.leads_from(self, published_cases: Region, to: Case) -> Bool {
+  any from: Case {
+    covers(published_cases, from) and can_become(@before, @after, @change, from, to)
+  }
+}
+
+pub spec fn Comparison.leads_into(self, from: Case, draft_cases: Region) -> Bool {
+  any to: Case {
+    covers(draft_cases, to) and can_become(@before, @after, @change, from, to)
+  }
+}
+
 // The draft's cases that these cases of the published table can become.
-fn Comparison.in_draft(self, cases: Region) -> Region { translate(cases, @forward) }
+fn Comparison.in_draft(self, cases: Region) -> Region {
+  claim if fits(cases, @before.questions) {
+    every to: Case { covers(result, to) == @leads_from(cases, to) }
+  }
+
+  draft_cases = translate(cases, @forward)
+  proof if fits(cases, @before.questions) {
+    translation_is_exact(cases, @forward, @before.questions, @after.questions, draft_cases)
+  }
+
+  draft_cases
+}
 
 // The published table's cases that can become these cases of the draft.
-fn Comparison.in_published(self, cases: Region) -> Region { translate(cases, @back) }
+fn Comparison.in_published(self, cases: Region) -> Region {
+  claim if fits(cases, @after.questions) {
+    every from: Case { covers(result, from) == @leads_into(from, cases) }
+  }
+
+  published_cases = translate(cases, @back)
+  proof if fits(cases, @after.questions) {
+    translation_is_exact(cases, @back, @after.questions, @before.questions, published_cases)
+  }
+
+  published_cases
+}
 
 // What some cases get. It's mixed if rows contradict each other there, or the cases don't all get
 // the same. That may involve every row, so it has their positions and not their messages.
@@ -92,23 +209,58 @@ pub fn Comparison.changed_examples(self) -> List<ChangedExample> {
   })
 }
 
+pub spec fn Comparison.gains_a_message(self, from: Case) -> Bool {
+  not is_covered(@before.rows, from) and any to: Case {
+    can_become(@before, @after, @change, from, to) and is_covered(@after.rows, to)
+  }
+}
+
 // Returns the published table's cases that have no message and could get one, as regions that
 // don't overlap.
 pub fn Comparison.newly_covered(self) -> List<Region> {
+  claim all_fit(result, @before.questions)
+  claim every from: Case {
+    times_covered(result, from) == if @gains_a_message(from) { 1 } else { 0 }
+  }
+
   var found = List<Region>(), gaps = @before.gaps()
-  for row in @after.rows {
-    reached = @in_published(row.cells)
-    for gap in gaps {
-      if region.overlap(gap, reached) { found.push(region.common(gap, reached)) }
+  for done, row in @after.rows {
+    invariant all_fit(found, @before.questions) and all_fit(gaps, @before.questions)
+    invariant every from: Case {
+      times_covered(found, from) + times_covered(gaps, from)
+        == if is_case_of(from, @before.questions) and not is_covered(@before.rows, from) {
+          1
+        } else {
+          0
+        }
     }
 
+    invariant every from: Case {
+      (times_covered(found, from) > 0)
+        == (not is_covered(@before.rows, from)
+          and any i in 0..done { @leads_into(from, @after.rows[i].cells) })
+    }
+
+    reached = @in_published(row.cells)
+    found.append(region.common_with_all(gaps, reached))
     gaps = region.subtract_from_all(gaps, reached)
   }
 
   found
 }
 
+pub spec fn Comparison.are_rows_behind(self, positions: List<Size>, cases: Region) -> Bool {
+  every at: Size {
+    positions.has(at)
+      == (at < @before.rows.size and any from: Case {
+        covers(@before.rows[at].cells, from) and @leads_into(from, cases)
+      })
+  }
+}
+
 // Returns the positions of the published rows that match some case that becomes one of these.
 pub fn Comparison.published_rows_behind(self, cases: Region) -> List<Size> {
+  claim if fits(cases, @after.questions) { @are_rows_behind(result, cases) }
+
   @before.rows_matching(@in_published(cases))
 }

@@ -2,8 +2,8 @@
 import error
 import json { Json }
 import ./question { Question }
-import ./region { Case, Region, covers, fits, is_case_of }
-import ./rules { Rule, rows_fit }
+import ./region { Case, Region, all_fit, any_covers, covers, fits, is_case_of, times_covered }
+import ./rules { Rule, gives, is_covered, rows_fit }
 import ./words { Label, Message }
 
 // These bound the work of reviewing one table, since finding gaps may have to visit every case.
@@ -68,6 +68,12 @@ pub fn Table.all_cases(self) -> Region {
 
 // Returns the positions of the rows that match any of these cases.
 pub fn Table.rows_matching(self, cases: Region) -> List<Size> {
+  claim every at: Size {
+    result.has(at)
+      == (at < @rows.size
+        and any case: Case { covers(@rows[at].cells, case) and covers(cases, case) })
+  }
+
   var positions = List<Size>()
   for at, row in @rows {
     if region.overlap(row.cells, cases) { positions.push(at) }
@@ -78,10 +84,22 @@ pub fn Table.rows_matching(self, cases: Region) -> List<Size> {
 
 // Only for a published table, where every row that matches has the same message.
 pub fn Table.message_for(self, case: Case) -> Message? {
+  claim (result is none) == not is_covered(@rows, case)
+  claim if result is some(message) { gives(@rows, case, message) }
+
   @rows[try @rows_matching(region.of_case(case)).first()].message
 }
 
-pub fn Table.gaps(self) -> List<Region> { rules.gaps(@rows, @all_cases()) }
+pub fn Table.gaps(self) -> List<Region> {
+  claim all_fit(result, @questions)
+  claim every case: Case {
+    any_covers(result, case) == (is_case_of(case, @questions) and not is_covered(@rows, case))
+  }
+
+  claim every case: Case { times_covered(result, case) <= 1 }
+
+  rules.gaps(@rows, @all_cases())
+}
 
 // The table once `chosen` has been picked for the cases where its rows `a` and `b` collide.
 pub fn Table.settled(self, a: Rule, b: Rule, chosen: Message) -> Table {

@@ -83,6 +83,25 @@ pub fn common(a: Region, b: Region) -> Region {
   List.filled_by(a.size, i => a[i].common(b[i]))
 }
 
+// Like `common`, for several regions. It leaves out those that have nothing in common with `other`.
+pub fn common_with_all(regions: [Region], other: Region) -> List<Region> {
+  claim every case: Case {
+    times_covered(result, case)
+      == if covers(other, case) { times_covered(regions, case) } else { 0 }
+  }
+
+  claim every questions: List<Question> {
+    if all_fit(regions, questions) { all_fit(result, questions) }
+  }
+
+  var parts = List<Region>()
+  for region in regions {
+    if overlap(region, other) { parts.push(common(region, other)) }
+  }
+
+  parts
+}
+
 // Returns the cases of `region` that aren't in `hole`, as pieces that don't overlap.
 pub fn subtract(region: Region, hole: Region) -> List<Region> {
   claim every case: Case {

@@ -1,0 +1,93 @@
+// Why translating a region one question at a time gives exactly the cases that it can become.
+part of comparison
+
+// `by` has a source among `from` for each of `to`, and that's the question with the same name.
+spec fn translates(by: [Source], from: [Question], to: [Question]) -> Bool {
+  decision_table.asks_each_once(to)
+    and by.size == to.size
+    and every j in 0..by.size { is_source(by[j], from, to[j]) }
+}
+
+spec fn is_source(source: Source, from: [Question], asked: Question) -> Bool {
+  match source {
+    :asked(at, moves) => at < from.size
+      and from[at].name == asked.name
+      and moves.size == from[at].categories.size
+      and every targets in moves {
+        every now: Category {
+          if targets.has(now) { now < asked.categories.size }
+        }
+      }
+    :unasked(everything) => every other in from { other.name != asked.name }
+      and every now: Category { everything.has(now) == (now < asked.categories.size) }
+  }
+}
+
+spec fn links(by: [Source], from: Case, to: Case) -> Bool {
+  to.size == by.size and every j in 0..by.size { allows(by[j], from, to[j]) }
+}
+
+spec fn allows(source: Source, from: Case, now: Category) -> Bool {
+  match source {
+    :asked(at, moves) => at < from.size and from[at] < moves.size and moves[from[at]].has(now)
+    :unasked(everything) => everything.has(now)
+  }
+}
+
+spec fn reaches(cases: Region, source: Source, now: Category) -> Bool {
+  match source {
+    :asked(at, moves) => at < cases.size
+      and moves.size <= max_categories
+      and any was in 0..moves.size { cases[at].has(was) and moves[was].has(now) }
+    :unasked(everything) => everything.has(now)
+  }
+}
+
+proof fn translation_is_exact(
+  cases: Region,
+  by: [Source],
+  before: [Question],
+  after: [Question],
+  translated: Region,
+) {
+  require translates(by, before, after) and fits(cases, before) and translated.size == by.size
+  require every j in 0..by.size {
+    every now: Category { translated[j].has(now) == reaches(cases, by[j], now) }
+  }
+
+  claim every to: Case {
+    covers(translated, to) == any from: Case {
+      covers(cases, from) and is_case_of(from, before) and links(by, from, to)
+    }
+  } by {
+    if covers(translated, to) {
+      from = range_list(0, cases.size).map(at => source_answer(cases, by, to, at))
+      prove covers(cases, from)
+      prove is_case_of(from, before)
+      prove links(by, from, to)
+    }
+  }
+}
+
+// An answer to the question `at` that's among `cases`, and leads to `to` if any does.
+spec fn source_answer(cases: Region, by: [Source], to: Case, at: Int) -> Category {
+  cell = cases.get(at) else return 0
+  j = by.find_where(source => source is :asked(position, _) and position == at)
+    else return some_category(cell)
+  :asked(_, moves) = by[j] else return 0
+  now = to.get(j) else return 0
+  answer_leading_to(cell, moves, now)
+}
+
+spec fn answer_leading_to(cell: Choices, moves: [Choices], now: Category) -> Category {
+  claim if moves.size <= max_categories
+      and any was in 0..moves.size { cell.has(was) and moves[was].has(now) } {
+    result < moves.size and cell.has(result) and moves[result].has(now)
+  }
+
+  for was in 0..min(moves.size, max_categories) {
+    if cell.has(was) and moves[was].has(now) { return was }
+  }
+
+  0
+}
