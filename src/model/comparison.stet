@@ -8,7 +8,7 @@ import ./region {
 }
 import ./reshaping { Reshaping }
 import ./rewrite
-import ./rules { gives, is_consistent, is_covered }
+import ./rules { Rule, gives, is_consistent, is_covered }
 import ./words { Message, Name }
 
 part proofs/comparison
@@ -183,30 +183,121 @@ fn Comparison.in_published(self, cases: Region) -> Region {
 pub type Outcome = no_message | message(Message) | mixed_rows(List<Size>)
 pub Outcome is Json
 
+// It's what the draft gives to everyone who comes from these cases of the published table.
+pub spec fn Comparison.is_outcome_of(self, outcome: Outcome, published_cases: Region) -> Bool {
+  match outcome {
+    :no_message => every to: Case {
+      not (@leads_from(published_cases, to) and is_covered(@after.rows, to))
+    }
+    :message(given) => any to: Case { @leads_from(published_cases, to) }
+      and every to: Case, message: Text {
+        if @leads_from(published_cases, to) {
+          gives(@after.rows, to, message) == (message == given)
+        }
+      }
+    :mixed_rows(positions) => @is_mixed(published_cases) and every at: Size {
+      positions.has(at)
+        == (at < @after.rows.size and any to: Case {
+          covers(@after.rows[at].cells, to) and @leads_from(published_cases, to)
+        })
+    }
+  }
+}
+
+// One of them gets a message, and one gets a different message or none.
+pub spec fn Comparison.is_mixed(self, published_cases: Region) -> Bool {
+  any one: Case, other: Case, message: Text {
+    @leads_from(published_cases, one)
+      and @leads_from(published_cases, other)
+      and gives(@after.rows, one, message)
+      and differs(@after.rows, other, message)
+  }
+}
+
+spec fn differs(rows: [Rule], case: Case, message: Str) -> Bool {
+  not is_covered(rows, case)
+    or any row in rows { row.message != message and covers(row.cells, case) }
+}
+
 // What the draft gives to these cases of the published table.
 pub fn Comparison.outcome_in_draft(self, published_cases: Region) -> Outcome {
+  claim if fits(published_cases, @before.questions) { @is_outcome_of(result, published_cases) }
+
   cases = @in_draft(published_cases)
   matching = @after.rows_matching(cases)
   message = @after.rows[matching.first() else return :no_message].message
   is_mixed = matching.any(at => @after.rows[at].message != message)
     or @draft_gaps.any(gap => region.overlap(gap, cases))
+  prove if is_mixed and fits(published_cases, @before.questions) { @is_mixed(published_cases) } by {
+    prove any one: Case { covers(cases, one) and gives(@after.rows, one, message) }
+    prove any other: Case {
+      covers(cases, other) and differs(@after.rows, other, message)
+    }
+
+    two_cases_are_mixed(self, published_cases, message)
+  }
+
   if is_mixed { :mixed_rows(matching) } else { :message(message) }
 }
 
 pub data ChangedExample { example: Example, before: Outcome, after: Outcome }
 
+// Someone with this case could gain or lose a message. With no case at all in the draft, they lose
+// it.
+pub spec fn Comparison.changes(self, from: Case) -> Bool {
+  if every to: Case { not can_become(@before, @after, @change, from, to) } {
+    return is_covered(@before.rows, from)
+  }
+
+  any to: Case, message: Text {
+    can_become(@before, @after, @change, from, to)
+      and gives(@before.rows, from, message) != gives(@after.rows, to, message)
+  }
+}
+
+pub spec fn Comparison.has_outcomes(self, case: Case, before: Outcome, after: Outcome) -> Bool {
+  @is_outcome_of(after, region.of_case(case)) and match before {
+    :no_message => not is_covered(@before.rows, case)
+    :message(message) => gives(@before.rows, case, message)
+    :mixed_rows(_) => false
+  }
+}
+
 // It goes by the published table's examples, so removing one from a draft can't hide a change.
 pub fn Comparison.changed_examples(self) -> List<ChangedExample> {
-  @before.examples.filter_map(example => {
-    before: Outcome = if @before.message_for(example.case) is some(message) {
-      :message(message)
-    } else {
-      :no_message
-    }
+  claim if is_consistent(@before.rows) {
+    result.map(entry => entry.example) == @before.examples.filter(example => @changes(example.case))
+  }
 
-    after = @outcome_in_draft(region.of_case(example.case))
-    if before == after { none } else { ChangedExample { example, before, after } }
-  })
+  claim every entry in result {
+    is_case_of(entry.example.case, @before.questions)
+      and @has_outcomes(entry.example.case, entry.before, entry.after)
+  }
+
+  var changed = List<ChangedExample>()
+  for example in @before.examples {
+    (before, after) = @outcomes(example.case)
+    if before != after { changed.push(ChangedExample { example, before, after }) }
+  }
+
+  changed
+}
+
+// What a case of the published table gets there, and in the draft.
+fn Comparison.outcomes(self, case: Case) -> (Outcome, Outcome) {
+  proved require is_case_of(case, @before.questions)
+  claim @has_outcomes(case, result.0, result.1)
+  claim if is_consistent(@before.rows) { (result.0 != result.1) == @changes(case) }
+
+  before: Outcome = if @before.message_for(case) is some(message) {
+    :message(message)
+  } else {
+    :no_message
+  }
+
+  after = @outcome_in_draft(region.of_case(case))
+  proof if is_consistent(@before.rows) { outcomes_show_changes(self, case, before, after) }
+  (before, after)
 }
 
 pub spec fn Comparison.gains_a_message(self, from: Case) -> Bool {
