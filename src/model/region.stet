@@ -50,6 +50,8 @@ pub fn case_count(region: Region) -> Int {
   count
 }
 
+pub fn total_cases(regions: [Region]) -> Int { regions.sum(case_count) }
+
 pub spec fn some_category(cell: Choices) -> Category {
   claim cell.is_empty() or cell.has(result)
 

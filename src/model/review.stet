@@ -2,11 +2,11 @@
 import json { Json }
 import ./comparison { ChangedExample, Comparison, Outcome }
 import ./decision_table { Table }
-import ./region { Region }
+import ./region { Case, Region, covers, fits, is_case_of }
 import ./reshaping { Reshaping }
 import ./rules
 import ./words { Label, Message }
-import ./written { Answers, When }
+import ./written { Answers, When, describes, names_case }
 
 pub data Totals {
   contradictions: Int,
@@ -19,16 +19,27 @@ pub Totals is Json { is_saved = true }
 
 // A new table has nothing `before` it.
 pub fn totals(before: Table?, after: Table, change: Reshaping?) -> Totals {
+  claim result.contradictions == rules.contradictions(after.rows).size
+  claim result.uncovered_cases == region.total_cases(after.gaps())
+  claim match before {
+    some(published) => {
+      compared = comparison.compare(published, after, change)
+      result.newly_covered_cases == region.total_cases(compared.newly_covered())
+        and result.changed_examples == compared.changed_examples().size
+    }
+    none => result.newly_covered_cases == 0 and result.changed_examples == 0
+  }
+
   var found = Totals {
     contradictions: rules.contradictions(after.rows).size,
-    uncovered_cases: after.gaps().sum(region.case_count),
+    uncovered_cases: region.total_cases(after.gaps()),
     newly_covered_cases: 0,
     changed_examples: 0,
   }
 
   if before is some(published) {
     compared = comparison.compare(published, after, change)
-    found.newly_covered_cases = compared.newly_covered().sum(region.case_count)
+    found.newly_covered_cases = region.total_cases(compared.newly_covered())
     found.changed_examples = compared.changed_examples().size
   }
 
@@ -40,6 +51,11 @@ pub data Window { skip: Size, limit: Size }
 
 pub data Listing<T> { total: Int = 0, items: List<T> = [] }
 pub Listing<T: Json> is Json
+
+// The listing has the list's true size, and as many items as the window has room for.
+spec fn Window.is_filled_by<View>(self, listing: Listing<View>, total: Int) -> Bool {
+  listing.total == total and listing.items.size == min(@limit, max(total - @skip, 0))
+}
 
 fn Window.show<T, View: Owned>(self, all: [T], describe: fn(T) -> View) -> Listing<View> {
   Listing { total: all.size, items: all[min(@skip, all.size)..].first_items(@limit).map(describe) }
@@ -61,14 +77,81 @@ pub data Contradiction {
   published_rows: List<Size>,
 }
 
+spec fn Contradiction.shows(self, draft: Table, first: Int, second: Int) -> Bool {
+  a = draft.rows.get(first) else return false
+  b = draft.rows.get(second) else return false
+  @rows[0] == first
+    and @rows[1] == second
+    and @messages[0] == a.message
+    and @messages[1] == b.message
+    and a.cells.size == b.cells.size
+    and describes(@when, draft.questions, region.common(a.cells, b.cells))
+}
+
+spec fn Contradiction.is_traced(self, compared: Comparison) -> Bool {
+  a = compared.after.rows.get(@rows[0]) else return false
+  b = compared.after.rows.get(@rows[1]) else return false
+  compared.are_rows_behind(@published_rows, region.common(a.cells, b.cells))
+}
+
 pub data Gap { when: When, cases: Int }
+
+spec fn Gap.shows(self, draft: Table, gap: Region) -> Bool {
+  describes(@when, draft.questions, gap) and @cases == region.case_count(gap)
+}
 
 // `when` has the published table's categories.
 pub data NewlyCovered { when: When, cases: Int, after: Outcome }
 
+spec fn NewlyCovered.shows(self, compared: Comparison, gain: Region) -> Bool {
+  describes(@when, compared.before.questions, gain)
+    and @cases == region.case_count(gain)
+    and compared.is_outcome_of(@after, gain)
+}
+
 pub data ExampleChange { name: Label, answers: Answers, before: Outcome, after: Outcome }
 
+spec fn ExampleChange.shows(self, published: Table, changed: ChangedExample) -> Bool {
+  @name == changed.example.name
+    and names_case(@answers, published.questions, changed.example.case)
+    and @before == changed.before
+    and @after == changed.after
+}
+
 pub fn findings(before: Table?, after: Table, change: Reshaping?, window: Window) -> Findings {
+  spec pairs = rules.contradictions(after.rows)
+  spec gaps = after.gaps()
+  claim window.is_filled_by(result.contradictions, pairs.size)
+    and every k, item in result.contradictions.items {
+      item.shows(after, pairs[window.skip + k].0, pairs[window.skip + k].1)
+    }
+
+  claim if before is some(published) {
+    every item in result.contradictions.items {
+      item.is_traced(comparison.compare(published, after, change))
+    }
+  }
+
+  claim window.is_filled_by(result.uncovered, gaps.size)
+    and every k, item in result.uncovered.items { item.shows(after, gaps[window.skip + k]) }
+
+  claim if before is some(published) {
+    compared = comparison.compare(published, after, change)
+    gains = compared.newly_covered()
+    window.is_filled_by(result.newly_covered, gains.size)
+      and every k, item in result.newly_covered.items {
+        item.shows(compared, gains[window.skip + k])
+      }
+  }
+
+  claim if before is some(published) {
+    changed = comparison.compare(published, after, change).changed_examples()
+    window.is_filled_by(result.changed_examples, changed.size)
+      and every k, item in result.changed_examples.items {
+        item.shows(published, changed[window.skip + k])
+      }
+  }
+
   compared: Comparison? = if before is some(published) {
     comparison.compare(published, after, change)
   } else {
@@ -79,9 +162,7 @@ pub fn findings(before: Table?, after: Table, change: Reshaping?, window: Window
     contradictions: window.show(rules.contradictions(after.rows), ((first, second)) => {
       describe_contradiction(after, first, second, compared)
     }),
-    uncovered: window.show(after.gaps(), gap => {
-      Gap { when: written.write_when(after, gap), cases: region.case_count(gap) }
-    }),
+    uncovered: window.show(after.gaps(), gap => describe_gap(after, gap)),
   }
 
   if compared is some(both) {
@@ -99,6 +180,20 @@ fn describe_contradiction(
   second: Size,
   compared: Comparison?,
 ) -> Contradiction {
+  claim if first < draft.rows.size
+      and second < draft.rows.size
+      and rules.contradict(draft.rows[first], draft.rows[second]) {
+    result.shows(draft, first, second)
+  }
+
+  claim if compared is some(both)
+      and both.after == draft
+      and first < draft.rows.size
+      and second < draft.rows.size
+      and rules.contradict(draft.rows[first], draft.rows[second]) {
+    result.is_traced(both)
+  }
+
   cases = region.common(draft.rows[first].cells, draft.rows[second].cells)
   Contradiction {
     rows: [first, second],
@@ -108,7 +203,15 @@ fn describe_contradiction(
   }
 }
 
+fn describe_gap(draft: Table, gap: Region) -> Gap {
+  claim if fits(gap, draft.questions) { result.shows(draft, gap) }
+
+  Gap { when: written.write_when(draft, gap), cases: region.case_count(gap) }
+}
+
 fn describe_gain(compared: Comparison, cases: Region) -> NewlyCovered {
+  claim if fits(cases, compared.before.questions) { result.shows(compared, cases) }
+
   NewlyCovered {
     when: written.write_when(compared.before, cases),
     cases: region.case_count(cases),
@@ -117,6 +220,10 @@ fn describe_gain(compared: Comparison, cases: Region) -> NewlyCovered {
 }
 
 fn describe_example(compared: Comparison, changed: ChangedExample) -> ExampleChange {
+  claim if is_case_of(changed.example.case, compared.before.questions) {
+    result.shows(compared.before, changed)
+  }
+
   shown = written.write_example(compared.before, changed.example)
   ExampleChange {
     name: shown.name,
