@@ -81,4 +81,13 @@ pub fn Choices.first(self) -> Category {
   u64(self).trailing_zeros()
 }
 
-pub fn Choices.count(self) -> Int { u64(self).count_ones() }
+// How many of the first `count` categories it has.
+pub spec fn Choices.count_below(self, count: Int) -> Int {
+  range_list(0, count).count(category => 0 <= category < max_categories and @has(category))
+}
+
+pub fn Choices.count(self) -> Int {
+  claim result == @count_below(max_categories)
+
+  u64(self).count_ones()
+}

@@ -1,6 +1,8 @@
 // Cases, and the sets of them that one row of a table can match.
 import ./choices { Category, Choices }
-import ./question { Question }
+import ./question { Question, max_categories }
+
+part proofs/region
 
 // A category for each of a table's questions, in the table's order.
 pub type Case = List<Category>
@@ -44,13 +46,62 @@ pub fn of_case(case: Case) -> Region {
   case.map(category => Choices.only(category))
 }
 
+// Lists every combination of answers once. Claims about counts go by it.
+pub spec fn cases_of(questions: [Question]) -> [Case] {
+  last = questions.last() else return [[]]
+  cases_of(questions[..questions.size - 1])
+    .flat_map(case => continuations(case, last.categories.size))
+}
+
+// The case, followed by each of the first `count` categories in turn.
+spec fn continuations(case: Case, count: Int) -> [Case] {
+  if count <= 0 or count > max_categories { return [] }
+  continuations(case, count - 1) + [case + [count - 1]]
+}
+
+pub spec fn count_in(region: Region, questions: [Question]) -> Int {
+  cases_of(questions).count(case => covers(region, case))
+}
+
 pub fn case_count(region: Region) -> Int {
+  claim every questions: List<Question> {
+    if fits(region, questions) { result == count_in(region, questions) }
+  } by {
+    product_counts_cases(region, questions)
+  }
+
   var count = 1
-  for cell in region { count *= cell.count() }
+  for done, cell in region {
+    invariant count == product(region[..done])
+
+    count *= cell.count()
+  }
+
   count
 }
 
-pub fn total_cases(regions: [Region]) -> Int { regions.sum(case_count) }
+pub fn total_cases(regions: [Region]) -> Int {
+  claim every questions: List<Question> {
+    if all_fit(regions, questions) {
+      result == cases_of(questions).sum(case => times_covered(regions, case))
+    }
+  } by {
+    counts_add_up(regions, questions)
+  }
+
+  var total = 0
+  for done, region in regions {
+    invariant every questions: List<Question> {
+      if all_fit(regions, questions) {
+        total == regions[..done].sum(each => count_in(each, questions))
+      }
+    }
+
+    total += case_count(region)
+  }
+
+  total
+}
 
 pub spec fn some_category(cell: Choices) -> Category {
   claim cell.is_empty() or cell.has(result)

@@ -2,9 +2,9 @@
 import json { Json }
 import ./comparison { ChangedExample, Comparison, Outcome }
 import ./decision_table { Table }
-import ./region { Case, Region, covers, fits, is_case_of }
+import ./region { Case, Region, cases_of, covers, fits, is_case_of }
 import ./reshaping { Reshaping }
-import ./rules
+import ./rules { is_consistent, is_covered }
 import ./words { Label, Message }
 import ./written { Answers, When, describes, names_case }
 
@@ -20,30 +20,57 @@ pub Totals is Json { is_saved = true }
 // A new table has nothing `before` it.
 pub fn totals(before: Table?, after: Table, change: Reshaping?) -> Totals {
   claim result.contradictions == rules.contradictions(after.rows).size
-  claim result.uncovered_cases == region.total_cases(after.gaps())
+  claim result.uncovered_cases
+    == cases_of(after.questions).count(case => not is_covered(after.rows, case))
   claim match before {
     some(published) => {
       compared = comparison.compare(published, after, change)
-      result.newly_covered_cases == region.total_cases(compared.newly_covered())
-        and result.changed_examples == compared.changed_examples().size
+      result.newly_covered_cases
+        == cases_of(published.questions).count(case => compared.gains_a_message(case))
     }
     none => result.newly_covered_cases == 0 and result.changed_examples == 0
   }
 
+  claim if before is some(published) and is_consistent(published.rows) {
+    compared = comparison.compare(published, after, change)
+    result.changed_examples == published.examples.count(example => compared.changes(example.case))
+  }
+
   var found = Totals {
     contradictions: rules.contradictions(after.rows).size,
-    uncovered_cases: region.total_cases(after.gaps()),
+    uncovered_cases: uncovered_count(after),
     newly_covered_cases: 0,
     changed_examples: 0,
   }
 
   if before is some(published) {
     compared = comparison.compare(published, after, change)
-    found.newly_covered_cases = region.total_cases(compared.newly_covered())
+    found.newly_covered_cases = newly_covered_count(compared)
     found.changed_examples = compared.changed_examples().size
   }
 
   found
+}
+
+fn uncovered_count(draft: Table) -> Int {
+  claim result == cases_of(draft.questions).count(case => not is_covered(draft.rows, case))
+
+  gaps = draft.gaps()
+  prove every case in cases_of(draft.questions) { is_case_of(case, draft.questions) } by {
+    region.each_case_is_listed_once(draft.questions, case)
+  }
+
+  prove every case in cases_of(draft.questions) {
+    region.times_covered(gaps, case) == Int(not is_covered(draft.rows, case))
+  }
+
+  region.total_cases(gaps)
+}
+
+fn newly_covered_count(compared: Comparison) -> Int {
+  claim result == cases_of(compared.before.questions).count(case => compared.gains_a_message(case))
+
+  region.total_cases(compared.newly_covered())
 }
 
 // The part of each list to show, since one can have many thousands of items.
@@ -97,7 +124,7 @@ spec fn Contradiction.is_traced(self, compared: Comparison) -> Bool {
 pub data Gap { when: When, cases: Int }
 
 spec fn Gap.shows(self, draft: Table, gap: Region) -> Bool {
-  describes(@when, draft.questions, gap) and @cases == region.case_count(gap)
+  describes(@when, draft.questions, gap) and @cases == region.count_in(gap, draft.questions)
 }
 
 // `when` has the published table's categories.
@@ -105,7 +132,7 @@ pub data NewlyCovered { when: When, cases: Int, after: Outcome }
 
 spec fn NewlyCovered.shows(self, compared: Comparison, gain: Region) -> Bool {
   describes(@when, compared.before.questions, gain)
-    and @cases == region.case_count(gain)
+    and @cases == region.count_in(gain, compared.before.questions)
     and compared.is_outcome_of(@after, gain)
 }
 
