@@ -84,7 +84,7 @@ pub Participant is verbs.Caller<Text> {
 }
 
 // Someone who may alter one change, which is its author or any reviewer.
-pub check Party { pub id: Int, pub is_author: Bool, change_id: Int }
+pub check Party { pub id: Int, pub is_author: Bool, pub change_id: Int }
 
 pub fn Participant.as_party(self, change_id: Int, author_id: Int) -> Party {
   is_author = @id == author_id

@@ -46,6 +46,12 @@ pub fn check_open(change: Change) {
 
 // Fails unless the change is open, is as the caller saw it, and can still be published.
 pub fn check_current(edit tx: Tx, change: Change, revision: Int) {
+  claim if succeeds {
+    change.status == :open
+      and change.revision == revision
+      and is_stale(change: change) returned false
+  }
+
   check_open(change)
   if change.revision != revision {
     fail error.conflict("That change is now at revision {change.revision}.", code: "wrong_revision")

@@ -7,11 +7,12 @@ import server/http { SignedIn }
 import server/owned
 import server/row
 import server/verbs { Verbs }
-import ./access { Participant }
-import ./changes { Receipt }
+import ./access { Participant, Party }
+import ./changes { Change, Draft, Receipt }
+import ./model/decision_table { Table }
 import ./model/region
 import ./model/review
-import ./model/rules
+import ./model/rules { Rule }
 import ./model/words { Message, Name }
 import ./model/written { When, invalid }
 
@@ -24,11 +25,21 @@ pub fn add_routes(edit router: http.Router<Text>) {
 data NewDecision is Json { revision: Int, table_name: Name, rows: [Int; 2], message: Message }
 
 fn decide(caller: Participant, edit tx: Tx, id: Int, wanted: NewDecision) -> Receipt {
+  // What's recorded is what the person chose, at the revision that they saw.
+  claim before record(_, _, change, draft, a, b, message) {
+    change.revision == wanted.revision
+      and message == wanted.message
+      and draft.after.value.rows.get(wanted.rows[0]) == some(a)
+      and draft.after.value.rows.get(wanted.rows[1]) == some(b)
+  }
+
+  claim if succeeds { replace_draft returned _ }
+
   change = changes.find(edit tx, id)
-  party = caller.as_party(id, change.author_id)
+  party = caller.as_party(change.id, change.author_id)
   changes.check_current(edit tx, change, wanted.revision)
 
-  draft = changes.find_draft(edit tx, id, wanted.table_name)
+  draft = changes.find_draft(edit tx, change.id, wanted.table_name)
   unsettled = draft.after.value
   a = unsettled.rows.get(wanted.rows[0]) else fail invalid("rows[0]", "The draft has no such row.")
   b = unsettled.rows.get(wanted.rows[1]) else fail invalid("rows[1]", "The draft has no such row.")
@@ -36,29 +47,54 @@ fn decide(caller: Participant, edit tx: Tx, id: Int, wanted: NewDecision) -> Rec
     fail invalid("rows", "Those rows don't contradict each other.")
   }
 
-  messages = [a.message, b.message]
-  if not party.is_author and not messages.has(wanted.message) {
+  if not party.is_author and not [a.message, b.message].has(wanted.message) {
     fail error.forbidden("A reviewer has to choose one of the two messages.")
   }
 
-  when = written.write_when(unsettled, region.common(a.cells, b.cells))
   after = unsettled.settled(a, b, wanted.message)
   after.check_size()
-  totals = review.totals(draft.before?.value, after, change.reshaping?.value)
 
+  // This comes first, so that a rival decision conflicts here and is run again. Otherwise it would
+  // break the record's primary key.
+  receipt = next_revision(edit tx, party)
+  record(edit tx, party, change, draft, a, b, wanted.message)
+  replace_draft(edit tx, party, change, draft, after)
+  receipt
+}
+
+fn record(
+  edit tx: Tx,
+  party: Party,
+  change: Change,
+  draft: Draft,
+  a: Rule,
+  b: Rule,
+  message: Message,
+) {
+  // A reviewer can't publish words of their own.
+  proved require party.is_author or message == a.message or message == b.message
+
+  when = written.write_when(draft.after.value, region.common(a.cells, b.cells))
+  messages = [a.message, b.message]
+  tx.execute("""
+    insert into {access.decisions_to_add(party)} (change_id, revision, table_name, decided_by, cases, messages, message)
+    values ({change.id}, {change.revision}, {draft.name}, {party.id}, {AsText(when)}, {messages}::text[], {message})
+    """)
+}
+
+fn replace_draft(edit tx: Tx, party: Party, change: Change, draft: Draft, after: Table) {
+  totals = review.totals(draft.before?.value, after, change.reshaping?.value)
   tx.must_change("""
     update {party.drafts()} set after = {AsText(after)}, totals = {AsText(totals)}
     where name = {draft.name}
     """)
-  tx.execute("""
-    insert into {access.decisions_to_add(party)} (change_id, revision, table_name, decided_by, cases, messages, message)
-    values ({id}, {change.revision}, {draft.name}, {party.id}, {AsText(when)}, {messages}::text[], {wanted.message})
-    """)
-  row.required(
-    tx.execute_one<Receipt>(
-      "update {party.change()} set revision = revision + 1 where id = {id} returning id, status, revision"
-    )
-  )
+}
+
+fn next_revision(edit tx: Tx, party: Party) -> Receipt {
+  row.required(tx.execute_one<Receipt>("""
+    update {party.change()} set revision = revision + 1 where id = {party.change_id}
+    returning id, status, revision
+    """))
 }
 
 // At `revision`, someone chose `message` in place of `messages`.

@@ -11,6 +11,7 @@ import server/http
 import ./access { Role }
 import ./accounts
 import ./catalog
+import ./changes
 import ./database
 import ./decisions
 import ./proposals
@@ -20,6 +21,36 @@ import ./reviews
 
 // Only `save` writes a published table, and its callers have to prove that the table is consistent.
 claim never uses access.published_to_replace except [catalog.save]
+
+// ## How a draft is made and altered
+// These hold for every route. They say which functions are called with which values, and
+// database.stet has the rules about what their statements do.
+
+claim never uses access.changes_to_add except [proposals.add_change]
+claim never uses access.drafts_to_add except [proposals.add_draft]
+claim never uses access.Party.drafts except [decisions.replace_draft]
+claim never uses access.decisions_to_add except [decisions.record]
+
+// A draft is added along with its change, from the table that's published then.
+claim before proposals.add_draft(_, _, id, name, base, _, change) inside db.change {
+  any proposals.add_change(_, _, _, _, proposed) returned receipt {
+    receipt.id == id and proposed == change
+  } and any catalog.find(_, asked) returned found { asked == name and found == base }
+}
+
+// After that it's only altered by a decision that's on the record, and only as that says. The
+// revision goes up, so an approval of the earlier draft no longer counts.
+claim before decisions.replace_draft(_, party, change, draft, after) inside db.change {
+  party.change_id == change.id
+    and any decisions.next_revision(_, by) returned _ { by.change_id == change.id }
+    and changes.check_current(change: change) returned _
+    and any changes.find_draft(_, id, _) returned found { id == change.id and found == draft }
+    and any decisions.record(_, _, recorded_in, recorded_for, a, b, message) returned _ {
+      recorded_in == change
+        and recorded_for == draft
+        and after.is_settled_from(draft.after.value, a, b, message)
+    }
+}
 
 fn add_routes(edit router: http.Router<Text>) {
   accounts.add_routes(edit router)

@@ -31,6 +31,15 @@ pub fn add_routes(edit router: http.Router<Text>) {
 data Edit is Json { reason: Remark, based_on: Int? = none, content: WrittenTable }
 
 fn propose_edit(author: Author, edit tx: Tx, name: Name, wanted: Edit) -> Created<Receipt> {
+  // The draft is what the author wrote, and it replaces the version that they saw.
+  claim before add_draft(_, _, _, drafted, base, after, _) {
+    drafted == name
+      and base?.version == wanted.based_on
+      and written.is_written_as(after, wanted.content)
+  }
+
+  claim if succeeds { add_draft returned _ }
+
   current = catalog.find(edit tx, name)
   if wanted.based_on != current?.version {
     fail error.conflict(
@@ -41,10 +50,7 @@ fn propose_edit(author: Author, edit tx: Tx, name: Name, wanted: Edit) -> Create
 
   known = questions.find_all(edit tx, wanted.content.questions)
   after = written.read_table(wanted.content, known, "content")
-  receipt = row.required(tx.execute_one<Receipt>("""
-    insert into {access.changes_to_add(author)} (author_id, reason, edited_table)
-    values ({author.id}, {wanted.reason}, {name}) returning id, status, revision
-    """))
+  receipt = add_change(edit tx, author, wanted.reason, name, none)
   add_draft(edit tx, author, receipt.id, name, current, after, none)
   Created(receipt)
 }
@@ -83,13 +89,20 @@ fn propose_reshaping(
   reason: Remark,
   change: Reshaping,
 ) -> Created<Receipt> {
-  _ = change.reshaped()  // A bad request is refused even if no table asks the question.
-  receipt = row.required(tx.execute_one<Receipt>("""
-    insert into {access.changes_to_add(author)} (author_id, reason, reshaping)
-    values ({author.id}, {reason}, {AsText(change)}) returning id, status, revision
-    """))
+  // Every table that asks the question gets a draft.
+  claim if succeeds {
+    any catalog.names_asking(_, question) returned names {
+      question == change.question().name
+        and every name in names { add_draft(name: name) returned _ }
+    }
+  }
 
-  for name in catalog.names_asking(edit tx, change.question().name) {
+  _ = change.reshaped()  // A bad request is refused even if no table asks the question.
+  receipt = add_change(edit tx, author, reason, none, change)
+  names = catalog.names_asking(edit tx, change.question().name)
+  for done, name in names {
+    invariant every i in 0..done { add_draft(name: names[i]) returned _ }
+
     base = row.required(catalog.find(edit tx, name))
     after = rewrite.rewrite(base.content.value, change)
     after.check_size() catch e { fail error.with_field(e, "tables.{name}") }
@@ -97,6 +110,20 @@ fn propose_reshaping(
   }
 
   Created(receipt)
+}
+
+fn add_change(
+  edit tx: Tx,
+  author: Author,
+  reason: Remark,
+  edited_table: Name?,
+  change: Reshaping?,
+) -> Receipt {
+  reshaping = change.map(each => AsText(each))
+  row.required(tx.execute_one<Receipt>("""
+    insert into {access.changes_to_add(author)} (author_id, reason, edited_table, reshaping)
+    values ({author.id}, {reason}, {edited_table}, {reshaping}) returning id, status, revision
+    """))
 }
 
 fn add_draft(
@@ -108,6 +135,13 @@ fn add_draft(
   after: Table,
   change: Reshaping?,
 ) {
+  // Nothing comes between `rewrite` and the stored draft, so nothing can settle a collision.
+  proved require if change is some(reshaping) {
+    base is some(published)
+      and rewrite.rewrite(published.content.value, reshaping) returns rewritten
+      and rewritten == after
+  }
+
   totals = review.totals(base?.content.value, after, change)
   tx.execute("""
     insert into {access.drafts_to_add(author)} (change_id, name, based_on, before, after, totals)

@@ -101,9 +101,35 @@ pub fn Table.gaps(self) -> List<Region> {
   rules.gaps(@rows, @all_cases())
 }
 
+// It's `unsettled`, except that `chosen` replaces two of its rows' messages where those collide.
+pub spec fn Table.is_settled_from(
+  self,
+  unsettled: Table,
+  a: Rule,
+  b: Rule,
+  chosen: Message,
+) -> Bool {
+  @title == unsettled.title
+    and @questions == unsettled.questions
+    and @examples == unsettled.examples
+    and unsettled.rows.has(a)
+    and unsettled.rows.has(b)
+    and any case: Case { rules.disagree(a, b, case) }
+    and every case: Case, message: Text {
+      had = gives(unsettled.rows, case, message)
+      gives(@rows, case, message)
+        == if rules.disagree(a, b, case) {
+          message == chosen or (had and message != a.message and message != b.message)
+        } else {
+          had
+        }
+    }
+}
+
 // The table once `chosen` has been picked for the cases where its rows `a` and `b` collide.
 pub fn Table.settled(self, a: Rule, b: Rule, chosen: Message) -> Table {
   proved require @rows.has(a) and @rows.has(b) and rules.contradict(a, b)
+  claim result.is_settled_from(self, a, b, chosen)
 
   Table { ..self, rows: rules.settle(@rows, a, b, chosen) }
 }
