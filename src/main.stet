@@ -52,6 +52,40 @@ claim before decisions.replace_draft(_, party, change, draft, after) inside db.c
     }
 }
 
+// ## How a change is published
+
+claim never uses access.questions_to_reshape except [questions.reshape]
+claim never uses access.changes_to_review except [publishing.mark_published]
+claim never uses catalog.save except [publishing.publish]
+claim never uses questions.reshape except [publishing.publish]
+
+// Whether a change is current goes by how it's stored now.
+claim before changes.check_current(_, change, _) inside db.change {
+  any changes.find(_, _) returned found { found == change }
+}
+
+// What's published is a stored draft, unaltered, of a change that was found to be current.
+claim before catalog.save(_, _, id, name, content) inside db.change {
+  any changes.check_current(_, change, _) returned _ { change.id == id }
+    and any changes.find_draft(_, draft_id, draft_name) returned draft {
+      draft_id == id and draft_name == name and draft.after.value == content
+    }
+}
+
+// A question is only reshaped as such a change says.
+claim before questions.reshape(_, _, reshaping) inside db.change {
+  any changes.check_current(_, change, _) returned _ { change.reshaping?.value == some(reshaping) }
+}
+
+// A change is marked as published only in the transaction that has saved all of it.
+claim before publishing.mark_published(_, _, change) inside db.change {
+  changes.check_current(change: change) returned _
+    and (change.reshaping is none or questions.reshape returned _)
+    and any changes.draft_names(_, id) returned names {
+      id == change.id and every name in names { catalog.save(change_id: id, name: name) returned _ }
+    }
+}
+
 fn add_routes(edit router: http.Router<Text>) {
   accounts.add_routes(edit router)
   questions.add_routes(edit router)

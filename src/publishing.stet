@@ -7,7 +7,7 @@ import server/row
 import server/verbs { Verbs }
 import ./access { Participant, Party, Reviewer }
 import ./catalog
-import ./changes { Receipt, Status }
+import ./changes { Change, Receipt, Status }
 import ./model/rules
 import ./model/words { Remark }
 import ./questions
@@ -23,23 +23,36 @@ data Approval is Json { revision: Int }
 
 // A failure rolls back the tables that were saved before it.
 fn publish(reviewer: Reviewer, edit tx: Tx, id: Int, approval: Approval) -> Receipt {
+  // It's the revision that the reviewer read.
+  claim before changes.check_current(_, _, revision) { revision == approval.revision }
+  claim if succeeds { mark_published returned _ }
+
   change = changes.find(edit tx, id)
   changes.check_current(edit tx, change, approval.revision)
   if change.reshaping is some(reshaping) { questions.reshape(edit tx, reviewer, reshaping.value) }
 
-  for name in changes.draft_names(edit tx, id) {
-    content = changes.find_draft(edit tx, id, name).after.value
+  names = changes.draft_names(edit tx, change.id)
+  for done, name in names {
+    invariant every i in 0..done {
+      catalog.save(change_id: change.id, name: names[i]) returned _
+    }
+
+    content = changes.find_draft(edit tx, change.id, name).after.value
     if not rules.contradictions(content.rows).is_empty() {
       fail error.conflict("Some rows still contradict each other.", code: "contradictions")
     }
 
-    catalog.save(edit tx, reviewer, id, name, content)
+    catalog.save(edit tx, reviewer, change.id, name, content)
   }
 
+  mark_published(edit tx, reviewer, change)
+}
+
+fn mark_published(edit tx: Tx, reviewer: Reviewer, change: Change) -> Receipt {
   row.required(tx.execute_one<Receipt>("""
     update {access.changes_to_review(reviewer)}
     set status = 'published', closed_by = {reviewer.id}, closed_at = now()
-    where id = {id} returning id, status, revision
+    where id = {change.id} returning id, status, revision
     """))
 }
 
