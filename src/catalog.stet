@@ -58,6 +58,12 @@ fn list_tables(_: SignedIn<Text>, filter: Filter, paging: owned.Wanted<100>) -> 
 data TableView is Json { name: Name, version: Int, change_id: Int, content: WrittenTable }
 
 fn show_table(_: SignedIn<Text>, edit tx: Tx, name: Name) -> TableView {
+  claim if succeeds {
+    last find(name: name) returned some(stored)
+      and result.version == stored.version
+      and written.is_written_as(stored.content.value, result.content)
+  }
+
   found = error.found(find(edit tx, name))
   content = written.write_table(found.content.value)
   TableView { name, version: found.version, change_id: found.change_id, content }

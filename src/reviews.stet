@@ -7,10 +7,10 @@ import server/http { SignedIn }
 import server/owned
 import server/verbs { Verbs }
 import ./access
-import ./changes { Change, Status }
+import ./changes { Change, Draft, Status }
 import ./model/review { Findings, Totals, Window }
 import ./model/words { Name }
-import ./model/written { WrittenTable }
+import ./model/written { WrittenTable, is_written_as }
 
 pub fn add_routes(edit router: http.Router<Text>) {
   router.read("GET /changes", list_changes)
@@ -50,11 +50,36 @@ data DraftView is Json {
   after: WrittenTable,
 }
 
+// The reviewer is shown the stored draft and its findings, under the revision that they'll approve.
 fn show_draft(_: SignedIn<Text>, edit tx: Tx, id: Int, name: Name, wanted: Wanted) -> DraftView {
+  claim before view_of(change, draft, window) {
+    any changes.find(_, asked) returned found { asked == id and found == change }
+      and any changes.find_draft(_, asked, asked_name) returned found {
+        asked == id and asked_name == name and found == draft
+      }
+      and window.skip == wanted.skip
+      and window.limit == wanted.limit
+  }
+
+  claim if succeeds { last view_of returned view and identical(view, result) }
+
   change = changes.find(edit tx, id)
   draft = changes.find_draft(edit tx, id, name)
+  view_of(change, draft, Window { skip: wanted.skip, limit: wanted.limit })
+}
+
+fn view_of(change: Change, draft: Draft, window: Window) -> DraftView {
+  claim result.revision == change.revision and is_written_as(draft.after.value, result.after)
+  claim if draft.before is some(published) {
+    result.before is some(shown) and is_written_as(published.value, shown)
+  }
+
+  claim identical(
+    result.findings.value,
+    review.findings(draft.before?.value, draft.after.value, change.reshaping?.value, window),
+  )
+
   (before, after) = (draft.before?.value, draft.after.value)
-  window = Window { skip: wanted.skip, limit: wanted.limit }
   DraftView {
     revision: change.revision,
     findings: format.Flat(review.findings(before, after, change.reshaping?.value, window)),
