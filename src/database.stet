@@ -96,5 +96,72 @@ pub Migrations is db.Schema {
     ),
     db.step("add_comment", "alter table change add column comment text"),
     db_rules.on_update("closed_change_is_final", "change", "old.status = 'open'"),
+
+    // A published table's copy of each question is the current one. With `always`, adding a
+    // question would read every published table.
+    db_rules.on_insert("new_table_has_current_questions", "published", has_current_questions),
+    db_rules.on_update("table_has_current_questions", "published", has_current_questions),
+    db_rules.on_update(
+      "reshaping_reaches_every_table",
+      "question",
+      """
+        not exists (
+          select 1 from published where old.name = any(published.questions)
+            and published.content->'questions'->(array_position(published.questions, old.name) - 1)
+              is distinct from
+              jsonb_build_object('name', new.name, 'wording', new.wording, 'categories', new.categories))
+        """,
+    ),
+    db_rules.on_delete(
+      "deletion_reaches_every_table",
+      "question",
+      """
+        not exists (select 1 from published where old.name = any(published.questions))
+        """,
+    ),
+
+    // A table is only ever the draft of a published change, and replaces what that was based on.
+    db_rules.on_insert(
+      "new_table_is_its_draft",
+      "published",
+      """
+        new.version = 1 and exists (
+          select 1 from draft join change on change.id = draft.change_id
+          where draft.change_id = new.change_id and draft.name = new.name
+            and change.status = 'published' and draft.after = new.content and draft.based_on is null)
+        """,
+    ),
+    db_rules.on_update(
+      "table_is_its_draft",
+      "published",
+      """
+        new.name = old.name and new.version = old.version + 1 and exists (
+          select 1 from draft join change on change.id = draft.change_id
+          where draft.change_id = new.change_id and draft.name = new.name
+            and change.status = 'published' and draft.after = new.content
+            and draft.based_on = old.version and draft.before = old.content)
+        """,
+    ),
+    db_rules.on_delete("table_is_kept", "published", "false"),
+    db_rules.on_update(
+      "change_is_published_whole",
+      "change",
+      """
+        new.status <> 'published' or not exists (
+          select 1 from draft where draft.change_id = new.id and not exists (
+            select 1 from published where published.name = draft.name and published.change_id = new.id))
+        """,
+    ),
   ]
 }
+
+// This is part of two steps that have run, so don't edit it. It also ties the `questions` column,
+// by which a reshaping finds its tables, to the content.
+const has_current_questions: Literal = """
+  new.content->'questions' = (
+    select coalesce(jsonb_agg(
+      jsonb_build_object('name', question.name, 'wording', question.wording, 'categories', question.categories)
+      order by asked.place), '[]')
+    from unnest(new.questions) with ordinality as asked (name, place)
+      left join question on question.name = asked.name)
+  """

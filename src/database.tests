@@ -1,0 +1,114 @@
+// No route should be able to break the database's rules, so these tests send it plain statements.
+import keys
+import sql { Sql }
+import server/scenarios
+import server/test_db
+import ./scene { Team, at_age, content, with_team }
+
+with scenarios
+with Keys, KeyChecks = scene.fake_keys()
+
+// Runs the statements in one transaction, and returns why it failed.
+fn refusal(statements: [Sql]) -> Text? {
+  with db.Pool = db.new_pool(), db.Db = test_db.of_scene() {
+    db.transaction(
+      tx => for statement in statements { tx.execute(db.unchecked(statement)) }
+    ) catch e {
+      return "{e}"
+    }
+  }
+
+  none
+}
+
+fn expect_breaks(rule: Str, statements: [Sql]) {
+  expect refusal(statements) is some(reason) and reason.contains(rule)
+}
+
+fn put_two_tables(team: Team) {
+  for name in ["eyes", "flu"] { team.put_table(name, content([at_age("senior", "Jab")])) }
+}
+
+const merge_age: Sql = "update question set categories = array['child', 'grown'] where name = 'age'"
+
+fn close(id: Int) -> Sql {
+  "update change set status = 'published', closed_by = 3 where id = {id}"
+}
+
+fn save(id: Int, name: Str) -> Sql {
+  save_with(id, name, "version = version + 1, content = draft.after")
+}
+
+fn save_with(id: Int, name: Str, columns: Sql) -> Sql {
+  """
+    update published set change_id = {id}, {columns} from draft
+    where draft.change_id = {id} and draft.name = {name} and published.name = {name}
+    """
+}
+
+fn add(id: Int) -> Sql { add_with(id, "after") }
+
+fn add_with(id: Int, table_content: Sql) -> Sql {
+  """
+    insert into published (name, version, change_id, title, questions, content)
+    select name, 1, change_id, 'T', array['age', 'smoker'], {table_content} from draft
+    where change_id = {id}
+    """
+}
+
+test "a question can't change without every table that asks it" {
+  with_team(team => {
+    put_two_tables(team)
+    (id, later) = (team.merge_adults(), team.propose_edit("new", content([])).int_at("id"))
+    (eyes, flu) = (save(id, "eyes"), save(id, "flu"))
+    expect_breaks("reshaping_reaches_every_table", [merge_age])
+    expect_breaks("deletion_reaches_every_table", ["delete from question where name = 'age'"])
+    expect_breaks("table_has_current_questions", [eyes, flu, close(id)])
+    expect_breaks("reshaping_reaches_every_table", [merge_age, eyes, close(id)])
+
+    expect refusal([merge_age, eyes, flu, close(id)]) is none
+    expect_breaks("new_table_has_current_questions", [add(later), close(later)])
+  })
+}
+
+fn bad_saves() -> List<(Text, Sql)> {
+  [
+    ("table_is_its_draft", "version = version + 1"),
+    ("table_is_its_draft", "content = draft.after"),
+    (
+      "table_has_current_questions",
+      "version = version + 1, content = draft.after, questions = array['age']",
+    ),
+  ]
+}
+
+test "a table can only be replaced by a published draft that was based on it" {
+  with_team(team => {
+    put_two_tables(team)
+    first = team.propose_edit("flu", content([]), 1).int_at("id")
+    second = team.propose_edit("flu", content([]), 1).int_at("id")
+    flu = save(first, "flu")
+    expect_breaks("table_is_its_draft", [flu])
+    expect_breaks("change_is_published_whole", [close(first)])
+    for (rule, columns) in bad_saves() {
+      expect_breaks(rule, [save_with(first, "flu", columns), close(first)])
+    }
+
+    expect_breaks("table_is_kept", ["delete from published where name = 'eyes'"])
+
+    expect refusal([flu, close(first)]) is none
+    expect_breaks("table_is_its_draft", [save(second, "flu"), close(second)])
+  })
+}
+
+test "a new table has to be a published draft too" {
+  with_team(team => {
+    id = team.propose_edit("flu", content([at_age("senior", "Jab")])).int_at("id")
+    expect_breaks("new_table_is_its_draft", [add(id)])
+    expect_breaks("new_table_is_its_draft", [
+      add_with(id, "jsonb_set(after, array['rows'], '[]')"),
+      close(id),
+    ])
+    expect refusal([add(id), close(id)]) is none
+  })
+}
