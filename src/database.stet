@@ -152,6 +152,46 @@ pub Migrations is db.Schema {
             select 1 from published where published.name = draft.name and published.change_id = new.id))
         """,
     ),
+
+    // A revision stands for one set of drafts, and each step from one to the next is on the record.
+    // A row whose time is `now()` was added by this same transaction.
+    db_rules.on_insert(
+      "draft_comes_with_its_change",
+      "draft",
+      """
+        exists (select 1 from change where change.id = new.change_id and change.proposed_at = now())
+        """,
+    ),
+    db_rules.on_update(
+      "only_a_decision_alters_a_draft",
+      "draft",
+      """
+        (new.change_id, new.name, new.based_on, new.before)
+          is not distinct from (old.change_id, old.name, old.based_on, old.before)
+        and exists (
+          select 1 from decision join change on change.id = decision.change_id
+          where decision.change_id = new.change_id and decision.table_name = new.name
+            and decision.decided_at = now() and change.status = 'open')
+        """,
+    ),
+    db_rules.on_delete("draft_is_kept", "draft", "false"),
+    db_rules.always(
+      "each_decision_is_a_revision",
+      "change",
+      """
+        revision = 1 + (select count(*) from decision where decision.change_id = change.id)
+        """,
+    ),
+    db_rules.on_update("decision_is_final", "decision", "false"),
+    db_rules.on_delete("decision_is_kept", "decision", "false"),
+    db_rules.on_update(
+      "proposal_is_fixed",
+      "change",
+      """
+        (new.author_id, new.edited_table, new.reshaping)
+          is not distinct from (old.author_id, old.edited_table, old.reshaping)
+        """,
+    ),
   ]
 }
 

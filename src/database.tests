@@ -1,7 +1,7 @@
 // No route should be able to break the database's rules, so these tests send it plain statements.
 import keys
 import sql { Sql }
-import server/scenarios
+import server/scenarios { wait }
 import server/test_db
 import ./scene { Team, at_age, content, with_team }
 
@@ -110,5 +110,62 @@ test "a new table has to be a published draft too" {
       close(id),
     ])
     expect refusal([add(id), close(id)]) is none
+  })
+}
+
+const empty_drafts: Sql =
+  "update draft set after = jsonb_set(after, array['rows'], '[]') where change_id = 3"
+
+const next_revision: Sql = "update change set revision = revision + 1 where id = 3"
+
+fn decision_on(name: Str, revision: Int) -> Sql {
+  """
+    insert into decision (change_id, revision, table_name, cases, messages, message, decided_by)
+    values (3, {revision}, {name}, '\{}', array['Jab', 'Scan'], 'Jab', 2)
+    """
+}
+
+test "a draft can only be altered along with a decision and a new revision" {
+  with_team(team => {
+    put_two_tables(team)
+    expect team.merge_adults() == 3
+    empty_flu: Sql = "{empty_drafts} and name = 'flu'"
+    expect_breaks("only_a_decision_alters_a_draft", [empty_flu])
+    expect_breaks("each_decision_is_a_revision", [decision_on("flu", 1), empty_flu])
+    expect_breaks("each_decision_is_a_revision", [next_revision])
+    expect_breaks("only_a_decision_alters_a_draft", [
+      next_revision,
+      decision_on("eyes", 1),
+      empty_flu,
+    ])
+    rebase: Sql = "update draft set based_on = 2 where change_id = 3 and name = 'flu'"
+    expect_breaks("only_a_decision_alters_a_draft", [next_revision, decision_on("flu", 1), rebase])
+
+    expect refusal([next_revision, decision_on("flu", 1), empty_flu]) is none
+
+    // That decision doesn't allow a second alteration, and can't be taken back.
+    wait(1s)
+    expect_breaks("only_a_decision_alters_a_draft", [empty_flu])
+    expect_breaks("decision_is_final", ["update decision set message = 'Scan'"])
+    expect_breaks("decision_is_kept", [
+      "delete from decision",
+      "update change set revision = 1 where id = 3",
+    ])
+  })
+}
+
+test "what a change proposes, and for which tables, is fixed" {
+  with_team(team => {
+    put_two_tables(team)
+    id = team.merge_adults()
+    wait(1s)
+    expect_breaks("draft_is_kept", ["delete from draft where change_id = {id} and name = 'flu'"])
+    expect_breaks("proposal_is_fixed", ["update change set reshaping = '\{}' where id = {id}"])
+    expect_breaks("draft_comes_with_its_change", [
+      """
+        insert into draft (change_id, name, after, totals)
+        select change_id, 'extra', after, totals from draft where change_id = {id} and name = 'flu'
+        """,
+    ])
   })
 }
