@@ -33,7 +33,8 @@ The spec leaves these open. Each says what the service does until the owner deci
 - An author's edit is kept as it's written. It's only folded by a decision or a later reshaping.
 - A draft is altered only by decisions, and a decision can't be undone. For anything else, propose again.
 - A change is stale once a table that it affects or a question that it relies on has changed, or another
-  table has begun to ask the question that it reshapes. It can then only be read, rejected or withdrawn.
+  table has begun to ask the question that it reshapes. It can then only be read, rejected or withdrawn,
+  even if all of that is put back.
 - A split copies an example for each part, under the same name. Examples that come to have the same name
   and answers are folded into one.
 - A review compares the published table's examples, even those that the draft leaves out. It doesn't

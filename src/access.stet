@@ -152,6 +152,13 @@ pub fn Party.change(self) -> sql.Writable<Changes, sql.Everyone> {
   Changes.rows().where("id = {@change_id}")
 }
 
+// The changes whose questions another change has reshaped, or put in a table, while they were open.
+pub type Overtaken {}
+Overtaken is tables.Shared { name = "overtaken" }
+
+pub fn overtaken() -> sql.Rows<Overtaken> { Overtaken.rows().read_only() }
+pub fn overtaken_to_add(_: Reviewer) -> sql.Writable<Overtaken, sql.Everyone> { Overtaken.rows() }
+
 pub type Drafts {}
 
 Drafts is tables.Shared {

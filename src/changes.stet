@@ -4,7 +4,7 @@ import error
 import json { AsText, Json }
 import sql { Row }
 import server/db { Tx }
-import ./access
+import ./access { Reviewer }
 import ./catalog
 import ./model/decision_table { Table }
 import ./model/reshaping { Reshaping }
@@ -64,6 +64,10 @@ pub fn check_current(edit tx: Tx, change: Change, revision: Int) {
 
 // Whether something that the drafts were made from has been changed since.
 pub fn is_stale(edit tx: Tx, change: Change) -> Bool {
+  overtaken =
+    tx.one<Int>("select change_id from {access.overtaken()} where change_id = {change.id}")
+  if overtaken is not none { return true }
+
   outdated = tx.one<Text>("""
     select draft.name from {access.drafts()} left join {access.published()} on published.name = draft.name
     where draft.change_id = {change.id} and draft.based_on is distinct from published.version limit 1
@@ -83,6 +87,26 @@ pub fn is_stale(edit tx: Tx, change: Change) -> Bool {
     asked = find_draft(edit tx, change.id, name).after.value.questions
     not asked.all(question => questions.is_current(edit tx, question))
   })
+}
+
+// A question has no version, so one that's changed and put back looks as it did. This notes the
+// open changes that `published` has just made stale, so that they stay so.
+pub fn note_overtaken(edit tx: Tx, reviewer: Reviewer, published: Change) {
+  reshaped = published.reshaping?.value.question().name
+  tx.execute("""
+    insert into {access.overtaken_to_add(reviewer)} (change_id)
+    select change.id from {access.changes()}
+    where change.status = 'open' and change.id <> {published.id} and (
+      change.reshaping->'question'->>'name' = {reshaped}
+      or exists (
+        select 1 from {access.published()} where published.change_id = {published.id}
+          and change.reshaping->'question'->>'name' = any(published.questions))
+      or exists (
+        select 1 from {access.drafts()}
+        where {reshaped}::text is not null and draft.change_id = change.id and draft.name = change.edited_table
+          and draft.after->'questions' @> jsonb_build_array(jsonb_build_object('name', {reshaped}::text))))
+    order by change.id on conflict do nothing
+    """)
 }
 
 pub fn draft_names(edit tx: Tx, id: Int) -> List<Name> {

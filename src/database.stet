@@ -192,6 +192,10 @@ pub Migrations is db.Schema {
           is not distinct from (old.author_id, old.edited_table, old.reshaping)
         """,
     ),
+    db.step(
+      "create_overtaken",
+      "create table overtaken (change_id bigint primary key references change)",
+    ),
   ]
 }
 

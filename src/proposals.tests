@@ -115,3 +115,34 @@ test "changes that have nothing in common don't make each other stale" {
     expect tasks.map_index(2, i => team.publish(ids[i]).status()) == [200, 200]
   })
 }
+
+test "a stale change stays stale, even if what it was based on is put back" {
+  undone = each(0..4)
+  with_team(team => {
+    is_edit = undone % 2 == 1
+    id = if is_edit {
+      team.propose_edit("new", content([])).int_at("id")
+    } else {
+      team.merge_adults()
+    }
+
+    match undone {
+      0 => {
+        team.put_table("flu", content([]))
+        team.put_table("flu", `{"title":"T","questions":["smoker"],"rows":[]}`, 1)
+      }
+      1 => {
+        expect team.publish(team.split_seniors()).status() == 200
+        merge = team.reshape("age", "merge", [`"categories":["65_79","80_up"]`, `"into":"senior"`])
+        expect team.publish(merge.int_at("id")).status() == 200
+      }
+      else => {
+        expect team.publish(team.delete("age")).status() == 200
+        team.add_question("age", ["child", "adult", "senior"])
+      }
+    }
+
+    expect team.rex.get("/changes/{id}").json_at("is_stale") == "true"
+    expect team.publish(id).text_at("code") == "stale"
+  })
+}

@@ -45,6 +45,7 @@ fn publish(reviewer: Reviewer, edit tx: Tx, id: Int, approval: Approval) -> Rece
     catalog.save(edit tx, reviewer, change.id, name, content)
   }
 
+  changes.note_overtaken(edit tx, reviewer, change)
   mark_published(edit tx, reviewer, change)
 }
 
