@@ -19,7 +19,7 @@ data Version is Json { version: Int, content: Content }
 data World { categories: Map<Text, List<Text>>, tables: Map<Text, Version> }
 
 type Action =
-  | edit_table(Text)
+  | edit_table(Text, Content)
   | merge(Text, List<Text>, Text)
   | split(Text, Text, List<Text>)
   | delete(Text)
@@ -94,10 +94,10 @@ fn propose(team: Team, world: World, edit rng: Rng, fresh: Str) -> (Int, Action)
     4 => (team.delete(question), :delete(question))
     else => {
       name = pick(edit rng, ["flu", "eyes"])
-      content = json.encode(random_content(world, edit rng))
+      content = random_content(world, edit rng)
       (
-        team.propose_edit(name, content, world.tables.get(name)?.version).int_at("id"),
-        :edit_table(name),
+        team.propose_edit(name, json.encode(content), world.tables.get(name)?.version).int_at("id"),
+        :edit_table(name, content),
       )
     }
   }
@@ -120,11 +120,9 @@ fn random_content(world: World, edit rng: Rng) -> Content {
   Content { title: "T", questions, rows }
 }
 
-// Returns the change's revision once nothing is left to settle, or none if it's stale.
-fn settle_all(team: Team, id: Int) -> Int? {
+// Returns the change's revision once nothing is left to settle.
+fn settle_all(team: Team, id: Int) -> Int {
   change = team.rex.get("/changes/{id}")
-  if change.json_at("is_stale") == "true" { return none }
-
   var revision = change.int_at("revision")
   for at in 0..change.int_at("tables.size") {
     name = change.text_at("tables.{at}.name")
@@ -155,52 +153,134 @@ fn Action.cases_after(self, case: Case) -> List<Case> {
   }
 }
 
+fn Action.question(self) -> Text? {
+  match self {
+    :merge(question, _, _) | :split(question, _, _) | :delete(question) => question
+    :edit_table(_, _) => none
+  }
+}
+
+// The version of each table that it affects.
+fn Action.bases(self, world: World) -> Map<Text, Int> {
+  var versions = Map<Text, Int>()
+  for name, shown in world.tables {
+    is_affected = match self {
+      :edit_table(edited, _) => edited == name
+      else => shown.content.questions.any(question => @question() == some(question))
+    }
+
+    if is_affected { versions[name] = shown.version }
+  }
+
+  versions
+}
+
+// By NOTES.md's words.
+fn Action.is_made_stale(self, before: World, after: World) -> Bool {
+  relied_on: List<Text> = match self {
+    :edit_table(_, content) => content.questions
+    :merge(question, _, _) | :split(question, _, _) | :delete(question) => [question]
+  }
+
+  @bases(before) != @bases(after)
+    or relied_on.any(question => before.categories.get(question) != after.categories.get(question))
+}
+
+// A case's answers to just this table's questions.
+fn Content.answers(self, case: Case) -> List<Text> {
+  @questions.map(question => case.get(question) else panic("every question is answered"))
+}
+
+// Each case has one of the messages that were offered for it, or none if none was.
+fn expect_chosen_from(offered: Map<List<Text>, Set<Text>>, world: World, content: Content) {
+  for case in world.cases(content) {
+    choices = offered.get(content.answers(case)) else panic("a case came from nowhere")
+    now = content.messages(case)
+    expect now.size == min(choices.size, 1) and choices.has_all(now)
+  }
+}
+
 fn expect_sound(before: World, after: World, action: Action) {
   for name, shown in after.tables {
     content = shown.content
-    expect after.cases(content).all(case => content.messages(case).size <= 1)
     expect content.rows.all(
       row => row.when.all(
         (question, allowed) => allowed.all(one => after.categories_of(question).has(one))
       )
     )
-    if action == :edit_table(name) { continue }
 
-    // A case that had a message still has one, and after a split it's exactly as it was.
-    earlier = before.tables.get(name)?.content else panic("a table came from nowhere")
-    for case in before.cases(earlier) {
-      was = earlier.messages(case)
-      for now in action.cases_after(case).map(later => content.messages(later)) {
-        if action is :split(_, _, _) | :edit_table(_) {
-          expect now == was
-        } else {
-          expect now.size >= was.size
+    var offered = Map<List<Text>, Set<Text>>()
+    if action is :edit_table(edited, wanted) and edited == name {
+      for case in after.cases(wanted) { offered[wanted.answers(case)] = wanted.messages(case) }
+    } else {
+      earlier = before.tables.get(name) else panic("a table came from nowhere")
+      if not action.bases(before).has(name) { expect shown == earlier }
+      for case in before.cases(earlier.content) {
+        for later in action.cases_after(case) {
+          offered.get_or_insert(content.answers(later), Set())
+            .add_all(earlier.content.messages(case))
         }
       }
     }
+
+    expect_chosen_from(offered, after, content)
   }
 }
+
+// The totals that were stored with a change, after its decisions, are those of what it published.
+fn expect_totals(team: Team, id: Int, before: World, after: World, action: Action) {
+  change = team.rex.get("/changes/{id}")
+  for at in 0..change.int_at("tables.size") {
+    name = change.text_at("tables.{at}.name")
+    content = after.tables.get(name)?.content else panic("a draft wasn't published")
+    expect change.int_at("tables.{at}.totals.contradictions") == 0
+    expect change.int_at("tables.{at}.totals.uncovered_cases")
+      == after.cases(content).count(case => content.messages(case).is_empty())
+    if action is :edit_table(_, _) { continue }
+
+    earlier = before.tables.get(name)?.content else panic("a table came from nowhere")
+    expect change.int_at("tables.{at}.totals.newly_covered_cases")
+      == before.cases(earlier).count(case => {
+        earlier.messages(case).is_empty()
+          and action.cases_after(case).any(later => not content.messages(later).is_empty())
+      })
+  }
+}
+
+data Open { id: Int, action: Action, is_stale: Bool = false }
 
 test "whatever is proposed and in whatever order, what's published keeps the rules" {
   set_time_limit(120s)
   seed = each(0..4)
   with_team(team => {
-    var rng = random.new(u64(seed)), open = List<(Int, Action)>(), published = 0
+    var rng = random.new(u64(seed)), open = List<Open>(), published = 0
     team.add_question("risk", ["low", "high"])
     for step in 0..30 {
       before = look(team)
-      open.push(propose(team, before, edit rng, "n{step}"))
+      (id, action) = propose(team, before, edit rng, "n{step}")
+      open.push(Open { id, action })
       if rng.below(4) == 0 { continue }  // Changes pile up, so some go stale.
 
-      (id, action) = open.remove(rng.below(open.size))
-      revision = settle_all(team, id)
+      next = open.remove(rng.below(open.size))
+      expect team.rex.get("/changes/{next.id}").json_at("is_stale") == "{next.is_stale}"
+      if next.is_stale {
+        expect team.publish(next.id).text_at("code") == "stale" and look(team) == before
+        continue
+      }
+
+      revision = settle_all(team, next.id)
       expect look(team) == before
-      expect team.publish(id, revision else 1).status() == if revision is none { 409 } else { 200 }
-      expect_sound(before, look(team), if revision is none { :edit_table("") } else { action })
-      if revision is none { continue }
+      expect next.action is not :split(_, _, _) or revision == 1
+      expect team.publish(next.id, revision).status() == 200
+      after = look(team)
+      expect_sound(before, after, next.action)
+      expect_totals(team, next.id, before, after, next.action)
+      for edit other in open {
+        if other.action.is_made_stale(before, after) { other.is_stale = true }
+      }
 
       published += 1
-      if action is :delete(question) { team.add_question(question, ["x", "y", "z"]) }
+      if next.action is :delete(question) { team.add_question(question, ["x", "y", "z"]) }
     }
 
     expect published >= 8
