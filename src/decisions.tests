@@ -69,3 +69,58 @@ test "when two people decide at once, one of them is told to look again" {
     expect log.int_at("items.size") == 1 and log.text_at("items.0.message") == messages[winner]
   })
 }
+
+test "a decision is recorded and applied together or not at all, whatever fails" {
+  set_time_limit(5m)
+  with_team(team => {
+    id = colliding_merge(team)
+    _ = simulate(() => scene.decide(team.rex, id, "Jab"))
+
+    decided = team.rex.get("/changes/{id}/decisions").int_at("items.size")
+    draft = team.rex.get("/changes/{id}/tables/flu")
+    expect draft.int_at("revision") == 1 + decided
+    expect draft.int_at("contradictions.total") == 1 - decided
+    expect team.rex.get("/changes/{id}").int_at("tables.0.totals.contradictions") == 1 - decided
+  })
+}
+
+test "a decision that races with a withdrawal either comes first or is refused" {
+  with_team(team => {
+    id = colliding_merge(team)
+    replies = simulate(only: [], () => tasks.map_index(2, i => {
+      if i == 0 {
+        scene.decide(team.rex, id, "Jab")
+      } else {
+        team.ann.post("/changes/{id}/withdraw", `{"comment":"No"}`)
+      }
+    }))
+
+    is_decided = replies[0].status() == 200
+    expect is_decided or replies[0].text_at("code") == "closed"
+    expect replies[1].int_at("revision") == 1 + Int(is_decided)
+    expect team.rex.get("/changes/{id}/decisions").int_at("items.size") == Int(is_decided)
+  })
+}
+
+test "a decision alters one draft of one change, and brings its totals up to date" {
+  with_team(team => {
+    rows = [at_age("adult", "Jab"), at_age("senior", "High dose")]
+    examples = ["adult", "senior"].map(
+      age => `{"name":"E","answers":{"age":"#","smoker":"no"}}`.replace("#", age)
+    )
+    for name in ["eyes", "flu"] {
+      team.put_table(name, content([rows[0], rows[1]], [examples[0], examples[1]]))
+    }
+
+    (id, other) = (team.merge_adults(), team.merge_adults())
+    paths = ["/changes/{id}/tables/eyes", "/changes/{other}/tables/flu"]
+    untouched = paths.map(path => team.rex.get(path).json_at("after"))
+    expect team.rex.get("/changes/{id}").int_at("tables.1.totals.changed_examples") == 2
+
+    expect scene.decide(team.rex, id, "Jab").status() == 200
+    expect paths.map(path => team.rex.get(path).json_at("after")) == untouched
+    expect team.rex.get("/changes/{id}").json_at("tables.1.totals")
+      == `{"contradictions":0,"uncovered_cases":2,"newly_covered_cases":0,"changed_examples":1}`
+    expect team.publish(id, 2).text_at("code") == "contradictions"
+  })
+}

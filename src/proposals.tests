@@ -146,3 +146,17 @@ test "a stale change stays stale, even if what it was based on is put back" {
     expect team.publish(id).text_at("code") == "stale"
   })
 }
+
+test "a merge that's proposed while a table is published either includes it or is stale" {
+  with_team(team => {
+    edit_id = team.propose_edit("flu", content([at_age("senior", "Jab")])).int_at("id")
+    answers = simulate(only: [], () => tasks.map_index(2, i => {
+      if i == 0 { team.merge_adults() } else { team.publish(edit_id).status() }
+    }))
+
+    expect answers[1] == 200
+    is_included = team.rex.get("/changes/{answers[0]}").int_at("tables.size") == 1
+    expect team.publish(answers[0]).status() == if is_included { 200 } else { 409 }
+    expect team.rows_of("flu") == "[{at_age(if is_included { "grown" } else { "senior" }, "Jab")}]"
+  })
+}
