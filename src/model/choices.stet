@@ -65,7 +65,6 @@ pub fn Choices.without(self, other: Choices) -> Choices {
 pub fn Choices.is_empty(self) -> Bool {
   claim result == every category: Category { not @has(category) }
 
-  prove u64(self) == 0 or @has(u64(self).trailing_zeros())
   u64(self) == 0
 }
 

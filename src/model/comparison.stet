@@ -230,11 +230,6 @@ pub fn Comparison.outcome_in_draft(self, published_cases: Region) -> Outcome {
     or @draft_gaps.any(gap => region.overlap(gap, cases))
   prove if is_mixed and fits(published_cases, @before.questions) { @is_mixed(published_cases) } by {
     prove any one: Case { covers(cases, one) and gives(@after.rows, one, message) }
-    prove any other: Case {
-      covers(cases, other) and differs(@after.rows, other, message)
-    }
-
-    two_cases_are_mixed(self, published_cases, message)
   }
 
   if is_mixed { :mixed_rows(matching) } else { :message(message) }

@@ -32,8 +32,6 @@ pub fn Question.names_in(self, cell: Choices) -> List<Name> {
       names.has(@categories[i]) == (i < at and cell.has(i))
     }
 
-    invariant names.size <= at and (names.size < at or every i in 0..at { cell.has(i) })
-
     if cell.has(at) { names.push(name) }
   }
 

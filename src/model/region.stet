@@ -179,6 +179,7 @@ pub fn subtract(region: Region, hole: Region) -> List<Region> {
       (any_covers(pieces, case) or covers(rest, case)) == covers(region, case)
     }
 
+    // The hole's cases all stay in `rest`, which is dropped at the end.
     invariant every case: Case { not (any_covers(pieces, case) and covers(hole, case)) }
     invariant every case: Case {
       times_covered(pieces, case)
@@ -186,9 +187,6 @@ pub fn subtract(region: Region, hole: Region) -> List<Region> {
     }
 
     invariant rest.size == region.size and every i in at..region.size { rest[i] == region[i] }
-    invariant every questions: List<Question> {
-      if fits(region, questions) { fits(rest, questions) and all_fit(pieces, questions) }
-    }
 
     outside = rest[at].without(hole[at])
     if not outside.is_empty() { pieces.push(with_cell(rest, at, outside)) }

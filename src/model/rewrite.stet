@@ -244,9 +244,6 @@ fn move_example(example: Example, at: Size, moves: [Choices]) -> List<Example> {
     if not targets.has(category) { continue }
     var case = example.case
     case[at] = category
-    prove every other: Case {
-      if agree_except(example.case, other, at) and other[at] == category { other == case }
-    }
 
     moved.push(Example { name: example.name, case })
   }

@@ -73,8 +73,6 @@ pub fn contradictions(rows: [Rule]) -> List<(Size, Size)> {
 
   var pairs = List<(Size, Size)>()
   for first in 0..rows.size {
-    invariant every pair in pairs { pair.0 < first }
-
     for second in first + 1..rows.size {
       invariant every pair in pairs { pair.0 < first or (pair.0 == first and pair.1 < second) }
 

@@ -121,7 +121,6 @@ fn read_when(within: Table, when: When, field: Str) -> Region {
 
   var cells = within.all_cases()
   for name, categories in when {
-    invariant fits(cells, within.questions)
     invariant every i in 0..cells.size {
       every category: Category {
         cells[i].has(category)

@@ -64,7 +64,6 @@ proof fn translation_is_exact(
       from = range_list(0, cases.size).map(at => source_answer(cases, by, to, at))
       prove covers(cases, from)
       prove is_case_of(from, before)
-      prove links(by, from, to)
     }
   }
 }
@@ -92,23 +91,10 @@ spec fn answer_leading_to(cell: Choices, moves: [Choices], now: Category) -> Cat
   0
 }
 
-proof fn two_cases_are_mixed(compared: Comparison, cases: Region, message: Text) {
-  require any one: Case {
-    compared.leads_from(cases, one) and gives(compared.after.rows, one, message)
-  }
-
-  require any other: Case {
-    compared.leads_from(cases, other) and differs(compared.after.rows, other, message)
-  }
-
-  claim compared.is_mixed(cases)
-}
-
 proof fn outcomes_show_changes(compared: Comparison, case: Case, before: Outcome, after: Outcome) {
   require is_consistent(compared.before.rows) and compared.has_outcomes(case, before, after)
   claim (before != after) == compared.changes(case)
 
-  rules.consistent_means_one_message(compared.before.rows)
   prove every to: Case {
     compared.leads_from(region.of_case(case), to)
       == can_become(compared.before, compared.after, compared.change, case, to)
@@ -131,24 +117,6 @@ proof fn outcomes_show_changes(compared: Comparison, case: Case, before: Outcome
             and differs(compared.after.rows, to, given) {
           compared.changes(case)
         }
-      } by {
-        cases gives(compared.after.rows, to, given)
-      }
-
-      if after is :mixed_rows(_) {
-        prove any to: Case {
-          compared.leads_from(region.of_case(case), to) and differs(compared.after.rows, to, given)
-        }
-      } else {
-        if after is :message(other) {
-          prove every to: Case {
-            if compared.leads_from(region.of_case(case), to) {
-              gives(compared.after.rows, to, other)
-            }
-          }
-        }
-
-        prove compared.changes(case)
       }
     } else {
       if after is :message(other) {
@@ -156,8 +124,6 @@ proof fn outcomes_show_changes(compared: Comparison, case: Case, before: Outcome
           if compared.leads_from(region.of_case(case), to) { gives(compared.after.rows, to, other) }
         }
       }
-
-      prove compared.changes(case)
     }
   }
 }

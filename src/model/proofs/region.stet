@@ -81,11 +81,7 @@ proof fn covered_continuation(region: Region, start: Case, count: Int) {
   claim continuations(start, count).count(case => covers(region, case))
     == if covers(region[..at], start) { region[at].count_below(count) } else { 0 }
 
-  if count > 0 {
-    covered_continuation(region, start, count - 1)
-    prove covers(region, start + [count - 1])
-      == (covers(region[..at], start) and region[at].has(count - 1))
-  }
+  if count > 0 { covered_continuation(region, start, count - 1) }
 }
 
 proof fn counts_add_up(regions: [Region], questions: [Question]) {

@@ -48,7 +48,6 @@ pub proof fn every_old_case_leads_somewhere(before: Table, change: Reshaping, fr
         and leads_to(before, after, change, from, from.without(at))
     } else {
       name = before.questions[at].categories[from[at]]
-      prove any to in after.questions[at].categories { change.becomes(name, to) }
       if after.questions[at].categories.find_where(to => change.becomes(name, to))
           is some(category) {
         to = from.with_item_at(at, category)
