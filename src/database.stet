@@ -97,6 +97,9 @@ pub Migrations is db.Schema {
     db.step("add_comment", "alter table change add column comment text"),
     db_rules.on_update("closed_change_is_final", "change", "old.status = 'open'"),
 
+    // A rule with a subquery keeps a copy of each `new` or `old` column that it names until the
+    // commit. A table's content can be megabytes, so these look that up instead.
+
     // A published table's copy of each question is the current one. With `always`, adding a
     // question would read every published table.
     db_rules.on_insert("new_table_has_current_questions", "published", has_current_questions),
@@ -127,8 +130,9 @@ pub Migrations is db.Schema {
       """
         new.version = 1 and exists (
           select 1 from draft join change on change.id = draft.change_id
-          where draft.change_id = new.change_id and draft.name = new.name
-            and change.status = 'published' and draft.after = new.content and draft.based_on is null)
+            join published on published.name = draft.name
+          where draft.change_id = new.change_id and draft.name = new.name and draft.based_on is null
+            and change.status = 'published' and draft.after = published.content)
         """,
     ),
     db_rules.on_update(
@@ -137,9 +141,9 @@ pub Migrations is db.Schema {
       """
         new.name = old.name and new.version = old.version + 1 and exists (
           select 1 from draft join change on change.id = draft.change_id
-          where draft.change_id = new.change_id and draft.name = new.name
-            and change.status = 'published' and draft.after = new.content
-            and draft.based_on = old.version and draft.before = old.content)
+            join published on published.name = draft.name
+          where draft.change_id = new.change_id and draft.name = new.name and draft.based_on = old.version
+            and change.status = 'published' and draft.after = published.content)
         """,
     ),
     db_rules.on_delete("table_is_kept", "published", "false"),
@@ -163,12 +167,18 @@ pub Migrations is db.Schema {
         """,
     ),
     db_rules.on_update(
-      "only_a_decision_alters_a_draft",
+      "draft_keeps_its_base",
       "draft",
       """
         (new.change_id, new.name, new.based_on, new.before)
           is not distinct from (old.change_id, old.name, old.based_on, old.before)
-        and exists (
+        """,
+    ),
+    db_rules.on_update(
+      "only_a_decision_alters_a_draft",
+      "draft",
+      """
+        exists (
           select 1 from decision join change on change.id = decision.change_id
           where decision.change_id = new.change_id and decision.table_name = new.name
             and decision.decided_at = now() and change.status = 'open')
@@ -202,7 +212,7 @@ pub Migrations is db.Schema {
 // This is part of two steps that have run, so don't edit it. It also ties the `questions` column,
 // by which a reshaping finds its tables, to the content.
 const has_current_questions: Literal = """
-  new.content->'questions' = (
+  (select published.content->'questions' from published where published.name = new.name) = (
     select coalesce(jsonb_agg(
       jsonb_build_object('name', question.name, 'wording', question.wording, 'categories', question.categories)
       order by asked.place), '[]')

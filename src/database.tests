@@ -139,7 +139,7 @@ test "a draft can only be altered along with a decision and a new revision" {
       empty_flu,
     ])
     rebase: Sql = "update draft set based_on = 2 where change_id = 3 and name = 'flu'"
-    expect_breaks("only_a_decision_alters_a_draft", [next_revision, decision_on("flu", 1), rebase])
+    expect_breaks("draft_keeps_its_base", [next_revision, decision_on("flu", 1), rebase])
 
     expect refusal([next_revision, decision_on("flu", 1), empty_flu]) is none
 
