@@ -56,6 +56,8 @@ claim before decisions.replace_draft(_, party, change, draft, after) inside db.c
 
 claim never uses access.questions_to_reshape except [questions.reshape]
 claim never uses access.changes_to_review except [publishing.mark_published]
+claim never uses access.questions_to_add except [questions.add_question]
+claim never uses access.Party.change except [decisions.next_revision, publishing.abandon]
 claim never uses catalog.save except [publishing.publish]
 claim never uses questions.reshape except [publishing.publish]
 

@@ -82,6 +82,8 @@ fn party_to_open_change(caller: Participant, edit tx: Tx, id: Int) -> Party {
 }
 
 fn abandon(edit tx: Tx, party: Party, id: Int, status: Status, comment: Remark) -> Receipt {
+  proved require status is :rejected | :withdrawn
+
   row.required(tx.execute_one<Receipt>("""
     update {party.change()}
     set status = {status}, comment = {comment}, closed_by = {party.id}, closed_at = now()

@@ -2,7 +2,7 @@
 import json { Json }
 import ./comparison { ChangedExample, Comparison, Outcome }
 import ./decision_table { Table }
-import ./region { Case, Region, cases_of, covers, fits, is_case_of }
+import ./region { Region, cases_of, fits, is_case_of }
 import ./reshaping { Reshaping }
 import ./rules { is_consistent, is_covered }
 import ./words { Label, Message }
@@ -177,6 +177,10 @@ pub fn findings(before: Table?, after: Table, change: Reshaping?, window: Window
       and every k, item in result.changed_examples.items {
         item.shows(published, changed[window.skip + k])
       }
+  }
+
+  claim if before is none {
+    window.is_filled_by(result.newly_covered, 0) and window.is_filled_by(result.changed_examples, 0)
   }
 
   compared: Comparison? = if before is some(published) {

@@ -1,6 +1,6 @@
 // Rewrites a table for a reshaped question. Rows that come to collide are all kept.
 import ./choices { Category, Choices }
-import ./decision_table { Example, Table, examples_fit }
+import ./decision_table { Example, Table }
 import ./question { Question, max_categories }
 import ./region { Case, Region, covers, is_case_of }
 import ./reshaping { Reshaping }
