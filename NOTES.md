@@ -20,6 +20,7 @@ The spec leaves these open. Each says what the service does until the owner deci
 5. A change reaches every table that asks its question, or none of them.
 6. What's published is what a reviewer saw, and it never overwrites work that its author hadn't seen.
 7. A review leaves out no contradiction, uncovered combination or changed example.
+8. A table's rows and examples fit its questions, and a published table's questions are the current ones.
 
 ## Other rules
 - An account has one role for good, so nobody publishes their own change. The admin is trusted not to

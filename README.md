@@ -96,25 +96,68 @@ which other requests on its core wait. A request has ten minutes for all of its 
 
 ## What's proved
 
-- **No table is published with two rows that match the same case and give different messages.** That's
-  checked at each publication. It's proved that the check misses no such pair, and that the one
-  function that saves a published table is only called once it has passed.
-- **Rewriting a table never drops a case's message,** so rows that collide stay until they're settled.
-- **Rewriting a table for a split changes no outcome.** Each part gets exactly the messages of the
-  category that it came from, and the other categories keep theirs.
+**Of every table, in memory:**
+
+- **Its rows and examples fit its questions.** It asks each question once, a row allows some of each
+  one's categories and nothing else, and an example answers them all.
+- **Its names mean what's stored.** Reading what an author wrote, and writing a table out, both keep
+  each row's cases and message, and each example's answers.
+- **A merge or a split moves just the people that it names.** Each part comes from the split category
+  alone, a merged category has everyone from those that it replaces and nobody else, and the others
+  stay themselves. A reshaping is accepted exactly when its names make sense and 64 categories are enough.
+- **A rewritten case has exactly the messages of the old cases that lead to it.** None is dropped and
+  none is invented, so rows that collide stay as a contradiction. Every old case leads to a new one,
+  every new case has an old one behind it, and the examples follow their cases.
+- **A split changes no outcome,** and makes no contradiction.
 - **Folding changes no outcome.**
 - **Settling two rows changes only the cases that both match.** There the chosen message replaces
   those two, and any third message stays.
-- **The search for uncovered combinations finds all of them, and nothing else.**
+- **A review lists every contradiction, uncovered combination, newly covered combination and changed
+  example, once, and nothing else.** Each page is the part of its list that was asked for, with the
+  right names, rows and outcomes, and each count of combinations is what counting them one by one
+  would give. Which examples changed takes it as given that the published table has no contradiction.
 
-Those are about tables in memory. The rest is only tested:
+**Of the routes.** These say what's handed to the functions that hold the SQL, within one transaction.
+Only those functions can write a draft, a decision or a published table, or reshape a question.
 
-- Against trying every case of small tables: which new category each old one becomes, which the claims
-  about rewriting take as given, that a merge or a deletion invents no message, that each
-  contradiction is real, that folding leaves nothing to fold, the counts, the newly covered
-  combinations, and the changed examples.
-- Through the API, on Postgres: reading, storing and showing tables and reviews, who may do what,
-  refusing stale changes, and that a change reaches all of its tables or none. That includes races,
-  crashes, lost replies and random histories of changes. test/largest.py sends the largest tables.
+- **No table is published with two rows that match the same case and give different messages.** That's
+  checked at each publication. It's proved that the check misses no such pair, refuses no other table,
+  and can't be skipped.
+- **A new draft is what its author wrote, or just what rewriting the published table gave.** Every
+  table that's found to ask the question gets one, and an edit has to name the version that it replaces.
+- **Only a decision alters a draft,** just as its record says, and it raises the revision. A reviewer
+  can only choose one of the two messages.
+- **A reviewer is shown the stored draft,** with its findings and its change's revision.
+- **What's published is the stored draft, unaltered,** once the change is found to be open, at the
+  revision that the reviewer named, and not stale. It's only marked as published when its question has
+  been reshaped and each of its drafts has been saved.
+
+The proofs stop at the SQL and at HTTP. They don't say which rows a statement reads or writes, that a
+failed transaction is rolled back, or that a request is ever accepted. They're about calls that return,
+so they don't rule out a panic.
+
+## What's checked as it runs
+
+A stored table is refused when it's read if its rows or examples don't fit its questions. And whichever
+route or program writes, Postgres refuses a commit (src/database.stet) that would:
+
+- leave a published table with a question that isn't the current one;
+- publish anything but a published change's draft, or replace a version that the draft wasn't based on;
+- mark a change as published without all of its drafts, or alter a closed change;
+- alter a draft without a decision and a new revision, or add or remove one after it was proposed;
+- alter or remove a decision, or alter which table or reshaping a change proposes.
+
+Those checks add about 25 ms to publishing a table that's at all of the limits.
+
+## What's only tested
+
+- **Against trying every case of small tables:** that folding leaves nothing to fold, and that settling
+  comes to an end. The same tests check rewriting and comparing a second way.
+- **Through the API, on Postgres:** that valid requests are accepted, who may do what, the limits, which
+  changes are stale, finding the tables that ask a question, storing a change's totals, trying a case,
+  and that each statement does what its function says. That includes races, crashes and lost replies,
+  and random histories whose outcomes, totals and staleness are checked against a plain model.
+- **By plain SQL:** that each of the database's rules refuses a bad write.
+- **On the built program:** test/largest.py sends the largest tables.
 
 The logic is in src/model/, and the routes are in src/. NOTES.md has the open questions.
