@@ -19,6 +19,17 @@ test "only the admin hands out tokens, and can end them" {
   })
 }
 
+test "the first admin's token is a setting, so no route claims to replace or end it" {
+  with_server(() => {
+    for reply in [admin().delete("/accounts/1/token"), admin().post("/accounts/1/token", "")] {
+      expect reply.status() == 409
+      expect reply.text_at("code") == "token_is_a_setting"
+    }
+
+    expect admin().get("/accounts").status() == 200
+  })
+}
+
 test "a change reaches all of its tables or none, whatever fails while it's published" {
   set_time_limit(5m)
   with_team(team => {
