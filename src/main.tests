@@ -30,6 +30,22 @@ test "the first admin's token is a setting, so no route claims to replace or end
   })
 }
 
+test "an account's token stops working exactly when the admin is told that it has" {
+  (at, is_replaced) = (each(0..4), each(true, false))
+  with_server(() => {
+    holders = [admin()] + ["author", "reviewer", "admin"].map(role => add_account(role, role))
+    accounts = admin().get("/accounts")
+    expect accounts.int_at("items.size") == holders.size
+
+    path = "/accounts/{accounts.int_at("items.{at}.id")}/token"
+    reply = if is_replaced { admin().post(path, "") } else { admin().delete(path) }
+    for i, holder in holders {
+      is_ended = i == at and reply.status() < 300
+      expect holder.get("/accounts").status() == if is_ended { 401 } else { 200 }
+    }
+  })
+}
+
 test "a change reaches all of its tables or none, whatever fails while it's published" {
   set_time_limit(5m)
   with_team(team => {
