@@ -54,7 +54,7 @@ The order of rows means nothing. An example answers every question.
 | Route | Who | Body, or what it shows |
 |-|-|-|
 | `POST /accounts` | admin | `name`, and a `role` of `author`, `reviewer` or `admin` |
-| `POST`, `DELETE /accounts/:id/token` | admin | Replaces or ends the account's token |
+| `POST`, `DELETE /accounts/:id/token` | admin | Replaces or ends the account's token. Account 1's is `ADMIN_TOKEN`, so change that and restart instead |
 | `POST /questions` | author | `name`, `wording`, `categories` |
 | `POST /tables/:name/edit` | author | `reason`, `content`, and `based_on`, the table's version if it exists |
 | `POST /questions/:name/merge` | author | `reason`, `categories`, and the name to merge them `into` |
@@ -76,7 +76,8 @@ The order of rows means nothing. An example answers every question.
 An edit, a merge, a split and a deletion each propose a *change*, and reply with its `id`. A list
 has up to 100 `items`, and a `next` to pass as `?after=`. A write that's repeated with the same
 `Idempotency-Key` header is done once. A refusal has an `error`, and may have a `field` or a `code`:
-`name_taken`, `contradictions`, `wrong_revision`, `stale` or `closed` with 409, or `too_large` with 422.
+`name_taken`, `contradictions`, `wrong_revision`, `stale`, `closed` or `token_is_a_setting` with 409,
+or `too_large` with 422.
 
 A review has four lists. Each has a `total` and up to 100 `items`, and `?skip=` gets the rest.
 

@@ -1,4 +1,5 @@
 // The admin adds accounts, and hands out their tokens.
+import error
 import json { Json }
 import sql { Row }
 import server/auth
@@ -34,15 +35,24 @@ fn add_account(admin: Staff<Text>, edit tx: Tx, new: NewAccount) -> Created<Adde
     """)))
 }
 
-// The account's last token stops working.
 fn replace_token(admin: Staff<Text>, edit tx: Tx, id: Int) -> http.Response {
   token = auth.new_token()
-  tx.must_change(
-    "update {access.accounts_for_admin(admin)} set token_hash = {token.hash} where id = {id}"
-  )
+  set_token(edit tx, admin, id, token.hash)
   http.json_with_token(201, "token", token)
 }
 
-fn revoke_token(admin: Staff<Text>, edit tx: Tx, id: Int) {
-  tx.must_change("update {access.accounts_for_admin(admin)} set token_hash = null where id = {id}")
+fn revoke_token(admin: Staff<Text>, edit tx: Tx, id: Int) { set_token(edit tx, admin, id, none) }
+
+// The account's last token stops working.
+fn set_token(edit tx: Tx, admin: Staff<Text>, id: Int, hash: [u8; 32]?) {
+  if id == access.first_admin_id {
+    fail error.conflict(
+      "That account's token is ADMIN_TOKEN. Change that setting, and restart.",
+      code: "token_is_a_setting",
+    )
+  }
+
+  tx.must_change(
+    "update {access.accounts_for_admin(admin)} set token_hash = {hash} where id = {id}"
+  )
 }

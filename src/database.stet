@@ -206,6 +206,16 @@ pub Migrations is db.Schema {
       "create_overtaken",
       "create table overtaken (change_id bigint primary key references change)",
     ),
+
+    // Its token is ADMIN_TOKEN, and a stored one would outlast a change of that.
+    db.step(
+      "first_admin_has_no_stored_token",
+      """
+        update account set token_hash = null where id = 1;
+        alter table account
+          add constraint first_admin_has_no_stored_token check (id <> 1 or token_hash is null)
+        """,
+    ),
   ]
 }
 

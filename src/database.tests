@@ -169,3 +169,11 @@ test "what a change proposes, and for which tables, is fixed" {
     ])
   })
 }
+
+test "the first admin can't be given a stored token" {
+  with_team(_ => {
+    // A plain constraint's failure doesn't give its name.
+    expect refusal(["update account set token_hash = 'x' where id = 1"]) == "a value is invalid"
+    expect refusal(["update account set token_hash = 'x' where id = 2"]) is none
+  })
+}
