@@ -31,3 +31,50 @@ test "a merge of many tables is drafted while an author proposes other tables" {
     expect merge.status() == 201
   })
 }
+
+type LongWrite = merge | split | deletion | publication
+
+// Returns the reply's status. `proposed` is an open merge of all of the tables.
+fn LongWrite.send(self, team: Team, proposed: Int) -> Int {
+  reply = match self {
+    :merge => team.reshape("age", "merge", [`"categories":["adult","senior"]`, `"into":"grown"`])
+    :split => team.reshape("age", "split", [`"category":"senior"`, `"into":["a","b"]`])
+    :deletion => team.reshape("age", "delete")
+    :publication => team.publish(proposed)
+  }
+
+  reply.status()
+}
+
+// Every route that writes, on things that have nothing to do with age.
+fn write_other_things(team: Team, round: Int) {
+  _ = scene.add_account("bo{round}", "author")
+  team.add_question("q{round}", ["yes", "no"])
+  expect team.publish(team.delete("q{round}")).status() == 200
+
+  id = team.propose_edit("flu", unrelated, if round == 0 { none } else { round }).int_at("id")
+  expect scene.decide(team.rex, id, "A").status() == 200
+  expect team.publish(id, 2).status() == 200
+
+  for (client, action) in [(team.ann, "withdraw"), (team.rex, "reject")] {
+    path = "/changes/{team.propose_edit("quit", unrelated).int_at("id")}/{action}"
+    expect client.post(path, `{"comment":"No"}`).status() == 200
+  }
+}
+
+test "no write fails because of unrelated ones, and a long one doesn't have to start again" {
+  long = each(LongWrite.all)
+  with_team(team => {
+    put_many_tables(team)
+    proposed = team.merge_adults()
+    set_peer("sql", :slow(100ms))
+    _ = tasks.all(
+      () => {
+        started = Clock.monotonic()
+        expect long.send(team, proposed) == if long == :publication { 200 } else { 201 }
+        expect Clock.monotonic() - started < 6s  // Alone, the slowest takes 4.5 s.
+      },
+      () => for round in 0..8 { write_other_things(team, round) },
+    )
+  })
+}
