@@ -25,6 +25,7 @@ The spec leaves these open. Each says what the service does until the owner deci
 ## Other rules
 - An account has one role for good, so nobody publishes their own change. The admin is trusted not to
   give one person two accounts, and can't propose, decide or publish.
+- A write never fails because an unrelated one overlaps it. It waits, within its own ten minutes.
 - A question is added without review. Its name and wording never change, and it gains a category only
   by a split, where a part may keep the old name.
 - The name of a question, a category or a table is 1 to 64 lower-case letters, digits, `_` or `-`.

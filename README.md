@@ -95,6 +95,9 @@ A question has up to 64 categories. A table has up to 16 questions, 100,000 comb
 and 500 examples. One that's at all of those limits takes about a second to draft or review, during
 which other requests on its core wait. A request has ten minutes for all of its tables.
 
+Writes take turns, so others wait while a large change is drafted or published. Each one that waits
+holds a database connection, and once 14 are held, most reads wait too. `SQL_POOL` raises that.
+
 ## What's proved
 
 **Of every table, in memory:**
@@ -124,6 +127,7 @@ Only those functions can write a draft, a decision or a published table, or resh
 - **No table is published with two rows that match the same case and give different messages.** That's
   checked at each publication. It's proved that the check misses no such pair, refuses no other table,
   and can't be skipped.
+- **A write waits for its turn** before it reads or writes any question, table or change.
 - **A new draft is what its author wrote, or just what rewriting the published table gave.** Every
   table that's found to ask the question gets one, and an edit has to name the version that it replaces.
 - **Only a decision alters a draft,** just as its record says, and it raises the revision. A reviewer
@@ -156,8 +160,9 @@ Those checks add about 25 ms to publishing a table that's at all of the limits.
   comes to an end. The same tests check rewriting and comparing a second way.
 - **Through the API, on Postgres:** that valid requests are accepted, who may do what, the limits, which
   changes are stale, finding the tables that ask a question, storing a change's totals, trying a case,
-  and that each statement does what its function says. That includes races, crashes and lost replies,
-  and random histories whose outcomes, totals and staleness are checked against a plain model.
+  and that each statement does what its function says. That includes races, long writes among short
+  ones, crashes and lost replies, and random histories whose outcomes, totals and staleness are
+  checked against a plain model.
 - **By plain SQL:** that each of the database's rules refuses a bad write.
 - **On the built program:** test/largest.py sends the largest tables.
 

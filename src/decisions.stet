@@ -15,6 +15,7 @@ import ./model/review
 import ./model/rules { Rule }
 import ./model/words { Message, Name }
 import ./model/written { When, invalid }
+import ./turns
 
 pub fn add_routes(edit router: http.Router<Text>) {
   router.change("POST /changes/:id/decisions", decide)
@@ -35,6 +36,7 @@ fn decide(caller: Participant, edit tx: Tx, id: Int, wanted: NewDecision) -> Rec
 
   claim if succeeds { replace_draft returned _ }
 
+  turns.wait(edit tx)
   change = changes.find(edit tx, id)
   party = caller.as_party(change.id, change.author_id)
   changes.check_current(edit tx, change, wanted.revision)
@@ -54,8 +56,6 @@ fn decide(caller: Participant, edit tx: Tx, id: Int, wanted: NewDecision) -> Rec
   after = unsettled.settled(a, b, wanted.message)
   after.check_size()
 
-  // This comes first, so that a rival decision conflicts here and is run again. Otherwise it would
-  // break the record's primary key.
   receipt = next_revision(edit tx, party)
   record(edit tx, party, change, draft, a, b, wanted.message)
   replace_draft(edit tx, party, change, draft, after)

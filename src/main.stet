@@ -18,9 +18,38 @@ import ./proposals
 import ./publishing
 import ./questions
 import ./reviews
+import ./turns
 
 // Only `save` writes a published table, and its callers have to prove that the table is consistent.
 claim never uses access.published_to_replace except [catalog.save]
+
+// ## Writes take turns
+
+// A route has waited for its turn before it writes a question or a change. By the claims further
+// down, a draft or a table is only written along with a change.
+claim before access.questions_to_add(_) inside db.change { turns.wait returned _ }
+claim before access.changes_to_add(_) inside db.change { turns.wait returned _ }
+claim before access.changes_to_review(_) inside db.change { turns.wait returned _ }
+claim before access.Party.change(_) inside db.change { turns.wait returned _ }
+
+// It reads nothing until then, since that could change while it waits. This lists the handlers,
+// because db.change may run one again.
+claim before turns.wait(_) inside questions.add_question,
+    proposals.propose_edit,
+    proposals.propose_merge,
+    proposals.propose_split,
+    proposals.propose_deletion,
+    decisions.decide,
+    publishing.publish,
+    publishing.reject,
+    publishing.withdraw {
+  access.questions never called
+    and access.published never called
+    and access.changes never called
+    and access.overtaken never called
+    and access.drafts never called
+    and access.decisions never called
+}
 
 // ## How a draft is made and altered
 // These hold for every route. They say which functions are called with which values, and
@@ -90,11 +119,12 @@ claim before publishing.mark_published(_, _, change) inside db.change {
 
 fn add_routes(edit router: http.Router<Text>) {
   accounts.add_routes(edit router)
-  questions.add_routes(edit router)
   catalog.add_routes(edit router)
 
-  // These work through a change's tables one at a time, and `cpu` is the limit for each.
+  // These work through a change's tables one at a time, or wait for a write that does. `cpu` is
+  // the limit for each table.
   router.with(http.Options { cpu: 10s, time_limit: 10m }, group => {
+    questions.add_routes(edit group)
     proposals.add_routes(edit group)
     reviews.add_routes(edit group)
     decisions.add_routes(edit group)
@@ -119,9 +149,9 @@ fn main() {
   // Check the settings first, since a migration can't be undone.
   http_config.validate(host)
 
-  // Transactions behave as if they ran one at a time, across all copies of the server. So what a
-  // handler has checked is still true when it commits.
-  var opened = db.open_from_settings(db.all_serializable())
+  // Writes take turns (turns.stet), and at this level each sees what was saved while it waited.
+  // At serializable, any short write would make a long one start again.
+  var opened = db.open_from_settings(db.all_read_committed())
 
   // Reviewing a large table takes a while between statements.
   opened.idle_transaction_timeout = 60s

@@ -16,6 +16,7 @@ import ./model/rewrite
 import ./model/words { Name, Remark }
 import ./model/written { WrittenTable }
 import ./questions
+import ./turns
 
 pub fn add_routes(edit router: http.Router<Text>) {
   router.with(http.Options { max_body: 8 << 20 }, group => {
@@ -40,6 +41,7 @@ fn propose_edit(author: Author, edit tx: Tx, name: Name, wanted: Edit) -> Create
 
   claim if succeeds { add_draft returned _ }
 
+  turns.wait(edit tx)
   current = catalog.find(edit tx, name)
   if wanted.based_on != current?.version {
     fail error.conflict(
@@ -58,6 +60,7 @@ fn propose_edit(author: Author, edit tx: Tx, name: Name, wanted: Edit) -> Create
 data NewMerge is Json { reason: Remark, categories: Categories, into: Name }
 
 fn propose_merge(author: Author, edit tx: Tx, name: Name, wanted: NewMerge) -> Created<Receipt> {
+  turns.wait(edit tx)
   question = error.found(questions.find(edit tx, name))
   merge = Merge { question, categories: wanted.categories, into: wanted.into }
   propose_reshaping(edit tx, author, wanted.reason, :merge(merge))
@@ -66,6 +69,7 @@ fn propose_merge(author: Author, edit tx: Tx, name: Name, wanted: NewMerge) -> C
 data NewSplit is Json { reason: Remark, category: Name, into: Categories }
 
 fn propose_split(author: Author, edit tx: Tx, name: Name, wanted: NewSplit) -> Created<Receipt> {
+  turns.wait(edit tx)
   question = error.found(questions.find(edit tx, name))
   split = Split { question, category: wanted.category, into: wanted.into }
   propose_reshaping(edit tx, author, wanted.reason, :split(split))
@@ -79,6 +83,7 @@ fn propose_deletion(
   name: Name,
   wanted: NewDeletion,
 ) -> Created<Receipt> {
+  turns.wait(edit tx)
   question = error.found(questions.find(edit tx, name))
   propose_reshaping(edit tx, author, wanted.reason, :delete(Deletion { question }))
 }

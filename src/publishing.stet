@@ -11,6 +11,7 @@ import ./changes { Change, Receipt, Status }
 import ./model/rules
 import ./model/words { Remark }
 import ./questions
+import ./turns
 
 pub fn add_routes(edit router: http.Router<Text>) {
   router.change("POST /changes/:id/publish", publish)
@@ -27,6 +28,7 @@ fn publish(reviewer: Reviewer, edit tx: Tx, id: Int, approval: Approval) -> Rece
   claim before changes.check_current(_, _, revision) { revision == approval.revision }
   claim if succeeds { mark_published returned _ }
 
+  turns.wait(edit tx)
   change = changes.find(edit tx, id)
   changes.check_current(edit tx, change, approval.revision)
   if change.reshaping is some(reshaping) { questions.reshape(edit tx, reviewer, reshaping.value) }
@@ -75,6 +77,7 @@ fn withdraw(caller: Participant, edit tx: Tx, id: Int, closing: Closing) -> Rece
 }
 
 fn party_to_open_change(caller: Participant, edit tx: Tx, id: Int) -> Party {
+  turns.wait(edit tx)
   change = changes.find(edit tx, id)
   party = caller.as_party(id, change.author_id)
   changes.check_open(change)

@@ -8,6 +8,7 @@ import ./access { Author, Reviewer }
 import ./model/question { Question }
 import ./model/reshaping { Reshaping }
 import ./model/words { Name }
+import ./turns
 
 pub fn add_routes(edit router: http.Router<Text>) {
   router.change("POST /questions", add_question)
@@ -16,6 +17,7 @@ pub fn add_routes(edit router: http.Router<Text>) {
 }
 
 fn add_question(author: Author, edit tx: Tx, new: Question) -> http.Response {
+  turns.wait(edit tx)
   added = tx.execute_and_count("""
     insert into {access.questions_to_add(author)} (name, wording, categories)
     values ({new.name}, {new.wording}, {new.categories}::text[])

@@ -2,7 +2,7 @@
 // does when they're large.
 import keys
 import tasks
-import server/scenarios { Reply, set_peer }
+import server/scenarios { set_peer }
 import ./scene { Team, at_age, content, with_team }
 
 with scenarios
@@ -75,6 +75,22 @@ test "no write fails because of unrelated ones, and a long one doesn't have to s
         expect Clock.monotonic() - started < 6s  // Alone, the slowest takes 4.5 s.
       },
       () => for round in 0..8 { write_other_things(team, round) },
+    )
+  })
+}
+
+test "a write waits for as long as the one before it takes" {
+  with_team(team => {
+    put_many_tables(team)
+    set_peer("sql", :slow(1s))
+    _ = tasks.all(
+      () => team.merge_adults(),
+      () => {
+        scenarios.wait(3s)
+        started = Clock.monotonic()
+        expect team.propose_edit("quit", unrelated).status() == 201
+        expect Clock.monotonic() - started > 35s  // A route usually has 30 s.
+      },
     )
   })
 }
