@@ -177,3 +177,23 @@ test "the first admin can't be given a stored token" {
     expect refusal(["update account set token_hash = 'x' where id = 2"]) is none
   })
 }
+
+test "a change can't be added as already published, or removed once it's closed" {
+  with_team(team => {
+    team.put_table("flu", content([]))
+    expect_breaks("change_begins_open", [
+      """
+        insert into change (id, author_id, reason, edited_table, status, closed_by)
+        values (9, 2, 'R', 'new', 'published', 3)
+        """,
+      """
+        insert into draft (change_id, name, after, totals) select 9, 'new', after, totals from draft
+        """,
+    ])
+
+    team.add_question("risk", ["low", "high"])
+    id = team.delete("risk")
+    expect team.publish(id).status() == 200
+    expect_breaks("change_is_kept", ["delete from change where id = {id}"])
+  })
+}
