@@ -148,7 +148,7 @@ route or program writes, Postgres refuses a commit (src/database.stet) that woul
 
 - leave a published table with a question that isn't the current one;
 - publish anything but a published change's draft, or replace a version that the draft wasn't based on;
-- mark a change as published without all of its drafts, or alter a closed change;
+- mark a change as published without all of its drafts, alter a closed change, or remove any change;
 - alter a draft without a decision and a new revision, or add or remove one after it was proposed;
 - alter or remove a decision, or alter which table or reshaping a change proposes.
 

@@ -216,6 +216,10 @@ pub Migrations is db.Schema {
           add constraint first_admin_has_no_stored_token check (id <> 1 or token_hash is null)
         """,
     ),
+
+    // A change is only closed by an update, which the rules above check.
+    db_rules.on_insert("change_begins_open", "change", "new.status = 'open'"),
+    db_rules.on_delete("change_is_kept", "change", "false"),
   ]
 }
 
