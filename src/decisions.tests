@@ -1,6 +1,6 @@
 import keys
 import tasks
-import server/scenarios
+import server/scenarios { wait }
 import ./scene { Team, add_account, admin, at_age, content, with_team }
 
 with scenarios
@@ -75,6 +75,7 @@ test "a decision is recorded and applied together or not at all, whatever fails"
   with_team(team => {
     id = colliding_merge(team)
     _ = simulate(() => scene.decide(team.rex, id, "Jab"))
+    wait(1m)  // A write goes on after its caller is cut off.
 
     decided = team.rex.get("/changes/{id}/decisions").int_at("items.size")
     draft = team.rex.get("/changes/{id}/tables/flu")

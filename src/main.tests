@@ -1,5 +1,5 @@
 // These tests run the real server beside an empty database, on a simulated network and clock.
-import server/scenarios { anonymous }
+import server/scenarios { anonymous, wait }
 import ./scene { Team, add_account, admin, at_age, content, with_server, with_team }
 
 with scenarios
@@ -52,6 +52,7 @@ test "a change reaches all of its tables or none, whatever fails while it's publ
     for name in ["eyes", "flu"] { team.put_table(name, content([at_age("senior", "Jab")])) }
     id = team.merge_adults()
     _ = simulate(() => team.publish(id))
+    wait(1m)  // A write goes on after its caller is cut off.
 
     status = team.rex.get("/changes/{id}").text_at("status")
     age = if status == "published" { "grown" } else { "senior" }
