@@ -11,6 +11,20 @@ The spec leaves these open. Each says what the service does until the owner deci
 - **Who is the person that a collision goes to?** The change's author or any reviewer. Only the
   author may write a new message, since a reviewer could then publish their own words unread.
 - **Does a split need review, although it changes no outcome?** Yes, like every change.
+- **What if settling a change's contradictions needs more than 500 rows?** The decision is refused, so
+  the change can be stranded partway, and its decisions don't carry over. Each one can cut a row into
+  pieces that need decisions of their own. In a trial, a merge in a table of 301 rows had 531
+  contradictions, and reached the limit after 590 decisions with 398 left. The way around is to edit
+  the table first so that the categories agree. The alternatives are a higher limit, or letting one
+  decision settle many pairs.
+- **Should one table's examples be able to block a split for every table?** They can: 51 examples in a
+  category that's split ten ways come to more than 500. The alternative is to copy each into just one part.
+- **Should a review list every combination whose message changes?** It doesn't. If an edit replaces a
+  message where the published table has no example, all four lists can be empty, and the reviewer has to
+  compare `before` with `after`.
+- **Should an admin be unable to act as someone else?** An admin is shown each token, so could propose
+  with an author's and publish with a reviewer's. They're trusted not to. Preventing it needs people
+  to sign in elsewhere.
 
 ## Rules that must always hold
 1. No published table has two rows that match the same case and give different messages.
@@ -23,9 +37,10 @@ The spec leaves these open. Each says what the service does until the owner deci
 8. A table's rows and examples fit its questions, and a published table's questions are the current ones.
 
 ## Other rules
-- An account has one role for good, so nobody publishes their own change. The admin is trusted not to
-  give one person two accounts, and can't propose, decide or publish.
-- A write never fails because an unrelated one overlaps it. It waits, within its own ten minutes.
+- An account has one role for good, so nobody publishes their own change. An admin is trusted not to
+  give one person two accounts, and an admin's own account can't propose, decide or publish.
+- A write that overlaps another waits for it. The wait counts toward its time limit, which is ten
+  minutes, or 30 seconds for an admin's.
 - A question is added without review. Its name and wording never change, and it gains a category only
   by a split, where a part may keep the old name.
 - The name of a question, a category or a table is 1 to 64 lower-case letters, digits, `_` or `-`.

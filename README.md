@@ -75,11 +75,12 @@ The order of rows means nothing. An example answers every question.
 
 An edit, a merge, a split and a deletion each propose a *change*, and reply with its `id`. A list
 has up to 100 `items`, and a `next` to pass as `?after=`. A write that's repeated with the same
-`Idempotency-Key` header is done once. A refusal has an `error`, and may have a `field` or a `code`:
-`name_taken`, `contradictions`, `wrong_revision`, `stale`, `closed` or `token_is_a_setting` with 409,
-or `too_large` with 422.
+`Idempotency-Key` header is done once, except that replacing a token makes a new one each time.
+A refusal has an `error`, and may have a `field` or a `code`: `name_taken`, `contradictions`,
+`wrong_revision`, `stale`, `closed` or `token_is_a_setting` with 409, or `too_large` with 422.
 
 A review has four lists. Each has a `total` and up to 100 `items`, and `?skip=` gets the rest.
+Combinations come in groups, so `total` counts groups, and each has its number of `cases`.
 
 - `contradictions`: two `rows` of the draft, counted from 0, their `messages`, `when` both match, and
   the `published_rows` that matched those cases before.
@@ -105,7 +106,8 @@ holds a database connection, and once 14 are held, most reads wait too. `SQL_POO
 - **Its rows and examples fit its questions.** It asks each question once, a row allows some of each
   one's categories and nothing else, and an example answers them all.
 - **Its names mean what's stored.** Reading what an author wrote, and writing a table out, both keep
-  each row's cases and message, and each example's answers.
+  each row's cases and message, and each example's answers. That a misspelled question or category in a
+  row is refused, and not ignored, is only tested.
 - **A merge or a split moves just the people that it names.** Each part comes from the split category
   alone, a merged category has everyone from those that it replaces and nobody else, and the others
   stay themselves. A reshaping is accepted exactly when its names make sense and 64 categories are enough.
@@ -130,6 +132,7 @@ Only those functions can write a draft, a decision or a published table, or resh
 - **A write waits for its turn** before it reads or writes any question, table or change.
 - **A new draft is what its author wrote, or just what rewriting the published table gave.** Every
   table that's found to ask the question gets one, and an edit has to name the version that it replaces.
+  That the merge or split is the one that the request named is only tested.
 - **Only a decision alters a draft,** just as its record says, and it raises the revision. A reviewer
   can only choose one of the two messages.
 - **A reviewer is shown the stored draft,** with its findings and its change's revision.
@@ -138,8 +141,8 @@ Only those functions can write a draft, a decision or a published table, or resh
   been reshaped and each of its drafts has been saved.
 
 The proofs stop at the SQL and at HTTP. They don't say which rows a statement reads or writes, that a
-failed transaction is rolled back, or that a request is ever accepted. They're about calls that return,
-so they don't rule out a panic.
+turn keeps other writes out, that a failed transaction is rolled back, or that a request is ever
+accepted. They're about calls that return, so they don't rule out a panic.
 
 ## What's checked as it runs
 
