@@ -1,30 +1,7 @@
 # Notes
 
 ## Open questions
-The spec leaves these open. Each says what the service does until the owner decides.
-
-- **May a table with uncovered combinations be published?** Yes. A combination with no row means
-  no reminder, so gaps are reported and don't block. Only contradictions block.
-- **What if a merge or a deletion joins a combination that has a message to one that has none?** The
-  message spreads to both. That isn't a collision between rows, so it doesn't block, but the review
-  lists it as newly covered.
-- **Who is the person that a collision goes to?** The change's author or any reviewer. Only the
-  author may write a new message, since a reviewer could then publish their own words unread.
-- **Does a split need review, although it changes no outcome?** Yes, like every change.
-- **What if settling a change's contradictions needs more than 500 rows?** The decision is refused, so
-  the change can be stranded partway, and its decisions don't carry over. Each one can cut a row into
-  pieces that need decisions of their own. In a trial, a merge in a table of 301 rows had 531
-  contradictions, and reached the limit after 590 decisions with 398 left. The way around is to edit
-  the table first so that the categories agree. The alternatives are a higher limit, or letting one
-  decision settle many pairs.
-- **Should one table's examples be able to block a split for every table?** They can: 51 examples in a
-  category that's split ten ways come to more than 500. The alternative is to copy each into just one part.
-- **Should a review list every combination whose message changes?** It doesn't. If an edit replaces a
-  message where the published table has no example, all four lists can be empty, and the reviewer has to
-  compare `before` with `after`.
-- **Should an admin be unable to act as someone else?** An admin is shown each token, so could propose
-  with an author's and publish with a reviewer's. They're trusted not to. Preventing it needs people
-  to sign in elsewhere.
+None.
 
 ## Rules that must always hold
 1. No published table has two rows that match the same case and give different messages.
@@ -35,8 +12,24 @@ The spec leaves these open. Each says what the service does until the owner deci
 6. What's published is what a reviewer saw, and it never overwrites work that its author hadn't seen.
 7. A review leaves out no contradiction, uncovered combination or changed example.
 8. A table's rows and examples fit its questions, and a published table's questions are the current ones.
+9. Following a category leaves that table with no contradiction and no more rows than it has published,
+   so the row limit never strands a merge or a deletion.
+10. Following a category keeps its published outcomes, and those of every category that the change
+    doesn't merge or delete.
+11. Every published combination whose outcome would change is listed exactly once, in `newly_covered` or
+    `changed_outcomes`, and no other is.
 
 ## Other rules
+- Only contradictions block publishing. An uncovered combination means no reminder, so it's reported and
+  doesn't block, and nor does a changed outcome.
+- If a merge or a deletion joins a combination that has a message to one that has none, the message
+  spreads to both, and the review lists it as newly covered.
+- The change's author or any reviewer settles a pair of rows. Only the author may write a new message,
+  since a reviewer could then publish their own words unread.
+- Only the change's author may follow a category, since that can take away a message where no rows
+  collide. It needs no contradiction.
+- A split needs review, like every change. One table's examples may block it for every table.
+- An admin is shown each token, and is trusted not to act as someone else.
 - An account has one role for good, so nobody publishes their own change. An admin is trusted not to
   give one person two accounts, and an admin's own account can't propose, decide or publish.
 - A write that overlaps another waits for it. The wait counts toward its time limit, which is ten
@@ -48,7 +41,8 @@ The spec leaves these open. Each says what the service does until the owner deci
 - Rows are equivalent if they have the same message, and one contains the other or they differ in just
   one question. Folding doesn't search for the fewest rows possible.
 - An author's edit is kept as it's written. It's only folded by a decision or a later reshaping.
-- A draft is altered only by decisions, and a decision can't be undone. For anything else, propose again.
+- A draft is altered only by decisions. Following a category replaces that table's earlier decisions,
+  which stay in the record. Nothing else undoes one, so for anything else, propose again.
 - A change is stale once a table that it affects or a question that it relies on has changed, or another
   table has begun to ask the question that it reshapes. It can then only be read, rejected or withdrawn,
   even if all of that is put back.
@@ -56,5 +50,8 @@ The spec leaves these open. Each says what the service does until the owner deci
   and answers are folded into one.
 - A review compares the published table's examples, even those that the draft leaves out. It doesn't
   compare those that an edit adds.
-- A split or a decision that would take any table past a limit is refused whole. Shrink that table first.
+- A draft that was last altered before reviews had `changed_outcomes` shows that list too, but its
+  `changed_cases` is null until its next decision.
+- The limit stays at 500 rows. A split, or settling a pair, that would take any table past a limit is
+  refused whole. Shrink that table first, or in a merge or a deletion, follow a category.
 - A table that loses its last question has one combination. Tables aren't deleted, but one can be emptied.
