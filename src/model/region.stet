@@ -226,6 +226,24 @@ pub fn with_cell(take region: Region, at: Size, cell: Choices) -> Region {
   region
 }
 
+// Returns the cases whose answer to the question `at` is in `side`, and then the others.
+pub fn cut(region: Region, at: Size, side: Choices) -> (Region, Region) {
+  require at < region.size
+  claim every case: Case {
+    Int(covers(result.0, case)) + Int(covers(result.1, case)) == Int(covers(region, case))
+  }
+
+  claim every questions: List<Question> {
+    if fits(region, questions)
+        and not region[at].common(side).is_empty()
+        and not region[at].without(side).is_empty() {
+      fits(result.0, questions) and fits(result.1, questions)
+    }
+  }
+
+  (with_cell(region, at, region[at].common(side)), with_cell(region, at, region[at].without(side)))
+}
+
 // Returns one region with exactly the cases of both, if one contains the other or they differ in
 // just one question.
 pub fn join(a: Region, b: Region) -> Region? {
@@ -245,7 +263,7 @@ pub fn join(a: Region, b: Region) -> Region? {
   with_cell(a, at, a[at].union(b[at]))
 }
 
-fn contains(outer: Region, inner: Region) -> Bool {
+pub fn contains(outer: Region, inner: Region) -> Bool {
   require outer.size == inner.size
   claim if result {
     every case: Case {
