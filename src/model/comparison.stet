@@ -2,6 +2,7 @@
 import json { Json }
 import ./choices { Category, Choices }
 import ./decision_table { Example, Table }
+import ./layers { Layer, Reading, Stack }
 import ./question { Question, max_categories }
 import ./region {
   Case, Region, all_fit, any_covers, covers, fits, is_case_of, some_category, times_covered,
@@ -333,6 +334,95 @@ pub fn Comparison.newly_covered(self) -> List<Region> {
   }
 
   found
+}
+
+pub spec fn Comparison.can_get(self, from: Case, message: Str) -> Bool {
+  any to: Case {
+    can_become(@before, @after, @change, from, to) and gives(@after.rows, to, message)
+  }
+}
+
+pub spec fn Comparison.can_get_none(self, from: Case) -> Bool {
+  any to: Case {
+    can_become(@before, @after, @change, from, to) and not is_covered(@after.rows, to)
+  }
+}
+
+// An `Outcome` that doesn't say which rows are mixed, so that more cases can share it. There can be
+// one for every case, so they share their messages too.
+pub type BriefOutcome = no_message | message(Frozen<Message>) | mixed
+pub BriefOutcome is Json
+
+// It's what someone with this case of the published table gets in the draft.
+pub spec fn Comparison.is_brief_outcome_of(self, outcome: BriefOutcome, from: Case) -> Bool {
+  match outcome {
+    :no_message => every message: Text { not @can_get(from, message) }
+    :message(given) => not @can_get_none(from)
+      and every message: Text { @can_get(from, message) == (message == given.value) }
+    :mixed => any one: Text {
+      @can_get(from, one)
+        and (@can_get_none(from) or any other: Text { other != one and @can_get(from, other) })
+    }
+  }
+}
+
+pub data ChangedGroup { cells: Region, before: Frozen<Message>, after: BriefOutcome }
+
+// Each one of its cases has those outcomes.
+pub spec fn Comparison.is_true_of_all(self, group: ChangedGroup) -> Bool {
+  fits(group.cells, @before.questions) and every from: Case {
+    if covers(group.cells, from) {
+      gives(@before.rows, from, group.before.value) and @is_brief_outcome_of(group.after, from)
+    }
+  }
+}
+
+pub spec fn Comparison.loses_its_message(self, from: Case) -> Bool {
+  is_covered(@before.rows, from) and @changes(from)
+}
+
+// Returns the published table's cases that have a message and wouldn't have just that one, in
+// groups that don't overlap.
+pub fn Comparison.changed_outcomes(self) -> List<ChangedGroup> {
+  claim every group in result { @is_true_of_all(group) }
+  claim if is_consistent(@before.rows) {
+    every from: Case {
+      result.count(group => covers(group.cells, from)) == Int(@loses_its_message(from))
+    }
+  }
+
+  messages = (@before.rows + @after.rows).map(row => Frozen.of(row.message))
+  layers.differences(@published_layers(messages), @draft_layers(messages), @before.all_cases())
+    .map(difference => ChangedGroup {
+      cells: difference.cells,
+      before: messages[difference.before],
+      after: brief_outcome(difference.after, messages),
+    })
+}
+
+// A message's number is its first position in `messages`.
+fn layer_of(cells: Region, message: Str, messages: [Frozen<Message>]) -> Frozen<Layer> {
+  number =
+    messages.find_where(each => each.value == message) else panic("every message is numbered")
+  Frozen.of(Layer { cells, message: number })
+}
+
+fn Comparison.published_layers(self, messages: [Frozen<Message>]) -> Stack {
+  @before.rows.map(row => layer_of(row.cells, row.message, messages))
+}
+
+// The draft's rows and gaps, in the published table's terms.
+fn Comparison.draft_layers(self, messages: [Frozen<Message>]) -> Stack {
+  rows = @after.rows.map(row => layer_of(@in_published(row.cells), row.message, messages))
+  rows + @draft_gaps.map(gap => Frozen.of(Layer { cells: @in_published(gap), message: none }))
+}
+
+fn brief_outcome(reading: Reading, messages: [Frozen<Message>]) -> BriefOutcome {
+  match reading {
+    :no_message => :no_message
+    :message(number) => :message(messages[number])
+    :mixed => :mixed
+  }
 }
 
 pub spec fn Comparison.are_rows_behind(self, positions: List<Size>, cases: Region) -> Bool {
