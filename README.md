@@ -3,8 +3,9 @@
 An HTTP service, on Postgres, for the authors of reminder rules. A *table* maps combinations of
 answers to messages, and tables share their *questions*. When an author merges categories, splits
 one or deletes a question, the service drafts every affected table and folds its equivalent rows.
-Reviewers see the contradictions, the uncovered combinations and the examples whose outcomes would
-change. Once people have settled each contradiction, a reviewer publishes all of the drafts at once.
+Reviewers see the contradictions, the uncovered combinations, and the combinations and examples whose
+outcomes would change. Once people have settled each contradiction, a reviewer publishes all of the
+drafts at once.
 
 It's for invented examples. Don't put patient data in it.
 
@@ -79,7 +80,7 @@ has up to 100 `items`, and a `next` to pass as `?after=`. A write that's repeate
 A refusal has an `error`, and may have a `field` or a `code`: `name_taken`, `contradictions`,
 `wrong_revision`, `stale`, `closed` or `token_is_a_setting` with 409, or `too_large` with 422.
 
-A review has four lists. Each has a `total` and up to 100 `items`, and `?skip=` gets the rest.
+A review has five lists. Each has a `total` and up to 100 `items`, and `?skip=` gets the rest.
 Combinations come in groups, so `total` counts groups, and each has its number of `cases`.
 
 - `contradictions`: two `rows` of the draft, counted from 0, their `messages`, `when` both match, and
@@ -89,6 +90,9 @@ Combinations come in groups, so `total` counts groups, and each has its number o
 - `changed_examples`: each with its outcome `before` and `after`. An outcome is `"no_message"`,
   `{"message": …}`, or `{"mixed_rows": […]}` if those rows of the draft contradict each other, or
   it depends on a question that the example doesn't answer.
+- `changed_outcomes`: combinations of the published table that have a message, and wouldn't have exactly
+  that one. All of a group's have the same `before` and `after`. Those are outcomes like an example's,
+  with plain `"mixed"` in place of `{"mixed_rows": […]}`. A table's totals count them as `changed_cases`.
 
 ## Limits
 

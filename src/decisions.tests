@@ -121,7 +121,7 @@ test "a decision alters one draft of one change, and brings its totals up to dat
     expect scene.decide(team.rex, id, "Jab").status() == 200
     expect paths.map(path => team.rex.get(path).json_at("after")) == untouched
     expect team.rex.get("/changes/{id}").json_at("tables.1.totals")
-      == `{"contradictions":0,"uncovered_cases":2,"newly_covered_cases":0,"changed_examples":1}`
+      == `{"contradictions":0,"uncovered_cases":2,"newly_covered_cases":0,"changed_examples":1,"changed_cases":2}`
     expect team.publish(id, 2).text_at("code") == "contradictions"
   })
 }

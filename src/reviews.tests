@@ -1,6 +1,6 @@
 import keys
 import server/scenarios
-import ./scene { Team, content, with_team }
+import ./scene { Team, age_content, age_group, at_age, content, with_doses, with_team }
 
 with scenarios
 with Keys, KeyChecks = scene.fake_keys()
@@ -28,7 +28,7 @@ test "a reviewer receives a merge's contradictions, gaps and changed examples" {
     queue = team.rex.get("/changes?status=open")
     expect queue.int_at("items.size") == 1 and queue.text_at("items.0.reshaping.type") == "merge"
     expect team.rex.get("/changes/{id}").json_at("tables.0.totals")
-      == `{"contradictions":1,"uncovered_cases":2,"newly_covered_cases":1,"changed_examples":2}`
+      == `{"contradictions":1,"uncovered_cases":2,"newly_covered_cases":1,"changed_examples":2,"changed_cases":2}`
 
     draft = team.rex.get("/changes/{id}/tables/flu")
     clash = draft.json_at("contradictions.items.0")
@@ -49,7 +49,7 @@ test "a split's review shows the gaps, and nothing changed" {
   with_team(team => {
     put_flu(team)
     expect team.rex.get("/changes/{team.split_seniors()}").json_at("tables.0.totals")
-      == `{"contradictions":0,"uncovered_cases":3,"newly_covered_cases":0,"changed_examples":0}`
+      == `{"contradictions":0,"uncovered_cases":3,"newly_covered_cases":0,"changed_examples":0,"changed_cases":0}`
   })
 }
 
@@ -85,5 +85,49 @@ test "a stale change says so, and its review can still be read" {
     expect team.rex.get("/changes/{split}").json_at("is_stale") == "false"
     expect team.rex.get("/changes/{merge}/tables/flu").body == earlier
     expect team.rex.get("/changes/{merge}/tables/eyes").status() == 404
+  })
+}
+
+test "an edit that swaps two messages shows both, in parts if asked, and can be published" {
+  with_doses(team => {
+    swapped = age_content([at_age("adult", "High dose"), at_age("senior", "Standard dose")])
+    id = team.propose_edit("flu", swapped, 1).int_at("id")
+    adult = age_group("adult", "Standard dose", `{"message":"High dose"}`)
+    senior = age_group("senior", "High dose", `{"message":"Standard dose"}`)
+    team.expect_changed(id, "flu", [adult, senior])
+
+    for (query, items) in [("limit=1", adult[..]), ("skip=1", senior[..]), ("skip=2", "")] {
+      expect team.rex.get("/changes/{id}/tables/flu?{query}").json_at("changed_outcomes")
+        == "\{\"total\":2,\"items\":[{items}]}"
+    }
+
+    expect team.publish(id).status() == 200
+  })
+}
+
+test "an edit that removes a row shows who loses its message" {
+  with_doses(team => {
+    id = team.propose_edit("flu", age_content([at_age("adult", "Standard dose")]), 1).int_at("id")
+    team.expect_changed(id, "flu", [age_group("senior", "High dose", `"no_message"`)])
+  })
+}
+
+test "a new title, a split and a new table change no outcome" {
+  with_doses(team => {
+    retitled =
+      age_content([at_age("adult", "Standard dose"), at_age("senior", "High dose")], "Jabs")
+    team.expect_changed(team.propose_edit("flu", retitled, 1).int_at("id"), "flu", [])
+    team.expect_changed(team.split_seniors(), "flu", [])
+    team.expect_changed(team.propose_edit("new", retitled).int_at("id"), "new", [])
+  })
+}
+
+test "a message that comes to depend on a new question is mixed" {
+  with_doses(team => {
+    edited = `{"title":"Flu","questions":["age","pregnant"],"rows":[`
+      + `{"when":{"age":["adult"],"pregnant":["no"]},"message":"Standard dose"},`
+      + `{"when":{"age":["senior"]},"message":"High dose"}]}`
+    id = team.propose_edit("flu", edited, 1).int_at("id")
+    team.expect_changed(id, "flu", [age_group("adult", "Standard dose", `"mixed"`)])
   })
 }

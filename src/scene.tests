@@ -89,6 +89,47 @@ pub fn at_age(age: Str, message: Str) -> Text {
   "\{\"when\":\{\"age\":[\"{age}\"]},\"message\":\"{message}\"}"
 }
 
+// A table that only asks about age, and has no examples.
+pub fn age_content(rows: [Str], title: Str = "Flu") -> Text {
+  "\{\"title\":\"{title}\",\"questions\":[\"age\"],\"rows\":[{rows.join(",")}]}"
+}
+
+// Adds the question "pregnant" (no, yes). Publishes "flu", which has a dose for adults and one for
+// seniors, and "refer", which has a row for a pregnant child.
+pub fn with_doses(scene: fn(Team)) {
+  with_team(team => {
+    team.add_question("pregnant", ["no", "yes"])
+    team.put_table("flu", age_content([
+      at_age("adult", "Standard dose"),
+      at_age("senior", "High dose"),
+    ]))
+    team.put_table(
+      "refer",
+      `{"title":"Refer","questions":["age","pregnant"],`
+        + `"rows":[{"when":{"age":["child"],"pregnant":["yes"]},"message":"Refer"}]}`,
+    )
+    scene(team)
+  })
+}
+
+// Each group of the table's `changed_outcomes` is given as JSON, and has one case.
+pub fn Team.expect_changed(self, id: Int, name: Str, groups: [Str]) {
+  draft = @rex.get("/changes/{id}/tables/{name}")
+  expect draft.json_at("changed_outcomes")
+    == "\{\"total\":{groups.size},\"items\":[{groups.join(",")}]}"
+
+  change = @rex.get("/changes/{id}")
+  for at in 0..change.int_at("tables.size") {
+    if change.text_at("tables.{at}.name") != name { continue }
+    expect change.int_at("tables.{at}.totals.changed_cases") == groups.size
+  }
+}
+
+// One of `changed_outcomes` in a table that only asks about age. `after` is JSON.
+pub fn age_group(age: Str, before: Str, after: Str) -> Text {
+  "\{\"when\":\{\"age\":[\"{age}\"]},\"cases\":1,\"before\":\{\"message\":\"{before}\"},\"after\":{after}}"
+}
+
 // Settles the contradiction between the first two rows of the table "flu".
 pub fn decide(
   client: TestClient,

@@ -1,6 +1,6 @@
 // What a reviewer is told about one draft.
 import json { Json }
-import ./comparison { ChangedExample, Comparison, Outcome }
+import ./comparison { BriefOutcome, ChangedExample, ChangedGroup, Comparison, Outcome }
 import ./decision_table { Table }
 import ./region { Region, cases_of, fits, is_case_of }
 import ./reshaping { Reshaping }
@@ -13,9 +13,13 @@ pub data Totals {
   uncovered_cases: Int,
   newly_covered_cases: Int,
   changed_examples: Int,
+  changed_cases: Int? = none,  // Totals that were stored before it was counted don't have it.
 }
 
-pub Totals is Json { is_saved = true }
+pub Totals is Json {
+  is_saved = true
+  writes_null = true
+}
 
 // A new table has nothing `before` it.
 pub fn totals(before: Table?, after: Table, change: Reshaping?) -> Totals {
@@ -28,12 +32,16 @@ pub fn totals(before: Table?, after: Table, change: Reshaping?) -> Totals {
       result.newly_covered_cases
         == cases_of(published.questions).count(case => compared.gains_a_message(case))
     }
-    none => result.newly_covered_cases == 0 and result.changed_examples == 0
+    none => result.newly_covered_cases == 0
+      and result.changed_examples == 0
+      and result.changed_cases == some(0)
   }
 
   claim if before is some(published) and is_consistent(published.rows) {
     compared = comparison.compare(published, after, change)
     result.changed_examples == published.examples.count(example => compared.changes(example.case))
+      and result.changed_cases is some(count)
+      and count == cases_of(published.questions).count(case => compared.loses_its_message(case))
   }
 
   var found = Totals {
@@ -41,12 +49,14 @@ pub fn totals(before: Table?, after: Table, change: Reshaping?) -> Totals {
     uncovered_cases: uncovered_count(after),
     newly_covered_cases: 0,
     changed_examples: 0,
+    changed_cases: 0,
   }
 
   if before is some(published) {
     compared = comparison.compare(published, after, change)
     found.newly_covered_cases = newly_covered_count(compared)
     found.changed_examples = compared.changed_examples().size
+    found.changed_cases = changed_count(compared)
   }
 
   found
@@ -73,6 +83,14 @@ fn newly_covered_count(compared: Comparison) -> Int {
   region.total_cases(compared.newly_covered())
 }
 
+fn changed_count(compared: Comparison) -> Int {
+  claim if is_consistent(compared.before.rows) {
+    result == cases_of(compared.before.questions).count(case => compared.loses_its_message(case))
+  }
+
+  region.total_cases(compared.changed_outcomes().map(group => group.cells))
+}
+
 // The part of each list to show, since one can have many thousands of items.
 pub data Window { skip: Size, limit: Size }
 
@@ -93,6 +111,7 @@ pub data Findings is Json {
   uncovered: Listing<Gap>,
   newly_covered: Listing<NewlyCovered> = Listing {},
   changed_examples: Listing<ExampleChange> = Listing {},
+  changed_outcomes: Listing<OutcomeChange> = Listing {},
 }
 
 // Two `rows` of the draft, which both match `when`. `published_rows` are those that were behind
@@ -145,6 +164,16 @@ spec fn ExampleChange.shows(self, published: Table, changed: ChangedExample) -> 
     and @after == changed.after
 }
 
+// `when` has the published table's categories.
+pub data OutcomeChange { when: When, cases: Int, before: BriefOutcome, after: BriefOutcome }
+
+spec fn OutcomeChange.shows(self, published: Table, group: ChangedGroup) -> Bool {
+  describes(@when, published.questions, group.cells)
+    and @cases == region.count_in(group.cells, published.questions)
+    and @before == :message(group.before)
+    and @after == group.after
+}
+
 pub fn findings(before: Table?, after: Table, change: Reshaping?, window: Window) -> Findings {
   spec pairs = rules.contradictions(after.rows)
   spec gaps = after.gaps()
@@ -179,8 +208,18 @@ pub fn findings(before: Table?, after: Table, change: Reshaping?, window: Window
       }
   }
 
+  claim if before is some(published) {
+    groups = comparison.compare(published, after, change).changed_outcomes()
+    window.is_filled_by(result.changed_outcomes, groups.size)
+      and every k, item in result.changed_outcomes.items {
+        item.shows(published, groups[window.skip + k])
+      }
+  }
+
   claim if before is none {
-    window.is_filled_by(result.newly_covered, 0) and window.is_filled_by(result.changed_examples, 0)
+    window.is_filled_by(result.newly_covered, 0)
+      and window.is_filled_by(result.changed_examples, 0)
+      and window.is_filled_by(result.changed_outcomes, 0)
   }
 
   compared: Comparison? = if before is some(published) {
@@ -200,6 +239,8 @@ pub fn findings(before: Table?, after: Table, change: Reshaping?, window: Window
     found.newly_covered = window.show(both.newly_covered(), cases => describe_gain(both, cases))
     found.changed_examples =
       window.show(both.changed_examples(), entry => describe_example(both, entry))
+    found.changed_outcomes =
+      window.show(both.changed_outcomes(), group => describe_change(both.before, group))
   }
 
   found
@@ -261,5 +302,16 @@ fn describe_example(compared: Comparison, changed: ChangedExample) -> ExampleCha
     answers: shown.answers,
     before: changed.before,
     after: changed.after,
+  }
+}
+
+fn describe_change(published: Table, group: ChangedGroup) -> OutcomeChange {
+  claim if fits(group.cells, published.questions) { result.shows(published, group) }
+
+  OutcomeChange {
+    when: written.write_when(published, group.cells),
+    cases: region.case_count(group.cells),
+    before: :message(group.before),
+    after: group.after,
   }
 }
