@@ -35,6 +35,15 @@ pub fn Reshaping.becomes(self, from: Name, to: Name) -> Bool {
   }
 }
 
+// Whether it's one of the old categories that can no longer be told apart.
+pub fn Reshaping.joins(self, category: Name) -> Bool {
+  match self {
+    :merge(merge) => merge.categories.has(category)
+    :split(_) => false
+    :delete(deletion) => deletion.question.categories.has(category)
+  }
+}
+
 pub spec fn Reshaping.is_valid(self) -> Bool {
   match self {
     :merge(merge) => merge.is_valid()

@@ -87,6 +87,7 @@ pub fn rewrite(before: Table, change: Reshaping) -> Table {
     result.title == before.title and has_new_questions(before, result, change)
   }
 
+  claim if succeeds { result.rows.size <= before.rows.size }
   claim succeeds == change.is_valid()
 
   asked = change.question()
@@ -111,6 +112,7 @@ pub fn rewrite(before: Table, change: Reshaping) -> Table {
 // Examples that are now the same, name and all, are folded too.
 fn folded(draft: Table) -> Table {
   claim result.title == draft.title and result.questions == draft.questions
+  claim result.rows.size <= draft.rows.size
   claim every example: Example { result.examples.has(example) == draft.examples.has(example) }
   claim every case: Case, message: Text {
     gives(result.rows, case, message) == gives(draft.rows, case, message)

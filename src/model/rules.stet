@@ -169,8 +169,30 @@ fn pieces_outside(row: Rule, cases: Region) -> List<Rule> {
   region.subtract(row.cells, cases).map(cells => Rule { cells, message: row.message })
 }
 
+// Cuts each row down to these cases, and leaves out those that have none of them.
+pub fn rows_within(rows: [Rule], cases: Region) -> List<Rule> {
+  claim result.size <= rows.size
+  claim every case: Case, message: Text {
+    gives(result, case, message) == (gives(rows, case, message) and covers(cases, case))
+  }
+
+  claim every questions: List<Question> {
+    if rows_fit(rows, questions) { rows_fit(result, questions) }
+  }
+
+  var kept = List<Rule>()
+  for row in rows {
+    if region.overlap(row.cells, cases) {
+      kept.push(Rule { cells: region.common(row.cells, cases), message: row.message })
+    }
+  }
+
+  kept
+}
+
 // Joins rows that have the same message, until no two of them can be written as one.
 pub fn fold(rows: [Rule]) -> List<Rule> {
+  claim result.size <= rows.size
   claim every case: Case, message: Text {
     gives(result, case, message) == gives(rows, case, message)
   }
@@ -186,6 +208,7 @@ pub fn fold(rows: [Rule]) -> List<Rule> {
 }
 
 fn fold_in(edit folded: List<Rule>, row: Rule) {
+  claim folded.size <= (old folded).size + 1
   claim every case: Case, message: Text {
     gives(folded, case, message)
       == (gives(old folded, case, message) or gives([row], case, message))
