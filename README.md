@@ -62,6 +62,7 @@ The order of rows means nothing. An example answers every question.
 | `POST /questions/:name/split` | author | `reason`, `category`, and the names to split it `into` |
 | `POST /questions/:name/delete` | author | `reason` |
 | `POST /changes/:id/decisions` | its author, or a reviewer | `revision`, `table_name`, two `rows`, and the `message` for the cases that both match |
+| `POST /changes/:id/decisions` | its author | `revision`, `table_name`, and a category to `follow` |
 | `POST /changes/:id/publish` | reviewer | The `revision` that they read |
 | `POST /changes/:id/reject` | reviewer | `comment` |
 | `POST /changes/:id/withdraw` | its author | `comment` |
@@ -79,6 +80,11 @@ has up to 100 `items`, and a `next` to pass as `?after=`. A write that's repeate
 `Idempotency-Key` header is done once, except that replacing a token makes a new one each time.
 A refusal has an `error`, and may have a `field` or a `code`: `name_taken`, `contradictions`,
 `wrong_revision`, `stale`, `closed` or `token_is_a_setting` with 409, or `too_large` with 422.
+
+In a merge or a deletion, the author can settle a whole table by following one of the categories that
+are merged or deleted. Everyone in those then gets what the published table gives the followed one, or no
+message where it has none. That replaces the table's earlier decisions, and leaves no contradiction and
+no more rows than are published. So it finishes a change where settling pairs is refused as `too_large`.
 
 A review has five lists. Each has a `total` and up to 100 `items`, and `?skip=` gets the rest.
 Combinations come in groups, so `total` counts groups, and each has its number of `cases`.

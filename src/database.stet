@@ -220,6 +220,18 @@ pub Migrations is db.Schema {
     // A change is only closed by an update, which the rules above check.
     db_rules.on_insert("change_begins_open", "change", "new.status = 'open'"),
     db_rules.on_delete("change_is_kept", "change", "false"),
+    db.step(
+      "add_follow",
+      """
+        alter table decision
+          add column follow text,
+          alter column cases drop not null,
+          alter column messages drop not null,
+          alter column message drop not null,
+          add constraint settles_a_pair_or_follows
+            check (num_nonnulls(cases, messages, message) = case when follow is null then 3 else 0 end)
+        """,
+    ),
   ]
 }
 

@@ -125,6 +125,13 @@ fn decision_on(name: Str, revision: Int) -> Sql {
     """
 }
 
+fn decision_with(message: Sql, follow: Sql) -> Sql {
+  """
+    insert into decision (change_id, revision, table_name, message, follow, decided_by)
+    values (3, 1, 'flu', {message}, {follow}, 2)
+    """
+}
+
 test "a draft can only be altered along with a decision and a new revision" {
   with_team(team => {
     put_two_tables(team)
@@ -151,6 +158,17 @@ test "a draft can only be altered along with a decision and a new revision" {
       "delete from decision",
       "update change set revision = 1 where id = 3",
     ])
+  })
+}
+
+test "a decision either settles a pair or follows a category" {
+  with_team(team => {
+    put_two_tables(team)
+    expect team.merge_adults() == 3
+    expect refusal([next_revision, decision_with("'Jab'", "'senior'")]) == "a value is invalid"
+    expect refusal([next_revision, decision_with("'Jab'", "null")]) == "a value is invalid"
+    expect refusal([next_revision, decision_with("null", "null")]) == "a value is invalid"
+    expect refusal([next_revision, decision_with("null", "'senior'")]) is none
   })
 }
 

@@ -1,7 +1,10 @@
+import json
 import keys
 import tasks
 import server/scenarios { wait }
-import ./scene { Team, add_account, admin, at_age, content, with_team }
+import ./scene {
+  Team, add_account, admin, age_content, age_group, at_age, content, follow, with_doses, with_team,
+}
 
 with scenarios
 with Keys, KeyChecks = scene.fake_keys()
@@ -123,5 +126,159 @@ test "a decision alters one draft of one change, and brings its totals up to dat
     expect team.rex.get("/changes/{id}").json_at("tables.1.totals")
       == `{"contradictions":0,"uncovered_cases":2,"newly_covered_cases":0,"changed_examples":1,"changed_cases":2}`
     expect team.publish(id, 2).text_at("code") == "contradictions"
+  })
+}
+
+// ## Following a category
+
+fn draft_rows(team: Team, id: Int, name: Str) -> Text {
+  team.rex.get("/changes/{id}/tables/{name}").json_at("after.rows")
+}
+
+test "an author follows one merged category and then the other, and both are recorded" {
+  with_doses(team => {
+    id = team.merge_adults()
+    refer = team.rex.get("/changes/{id}/tables/refer").json_at("after")
+    expect team.rex.get("/changes/{id}").int_at("tables.0.totals.contradictions") == 1
+    team.expect_changed(id, "flu", [
+      age_group("adult", "Standard dose", `"mixed"`),
+      age_group("senior", "High dose", `"mixed"`),
+    ])
+
+    expect follow(team.ann, id, "flu", "senior").int_at("revision") == 2
+    expect draft_rows(team, id, "flu") == "[{at_age("grown", "High dose")}]"
+    team.expect_changed(id, "flu", [age_group("adult", "Standard dose", `{"message":"High dose"}`)])
+
+    expect follow(team.ann, id, "flu", "adult", 2).int_at("revision") == 3
+    expect draft_rows(team, id, "flu") == "[{at_age("grown", "Standard dose")}]"
+    team.expect_changed(id, "flu", [
+      age_group("senior", "High dose", `{"message":"Standard dose"}`),
+    ])
+
+    log = team.rex.get("/changes/{id}/decisions")
+    expect log.int_at("items.size") == 2
+    for at, category in ["senior", "adult"] {
+      expect log.json_at("items.{at}")
+        == json.object()
+          .int("revision", at + 1)
+          .text("table_name", "flu")
+          .text("follow", category)
+          .int("decided_by", 2)
+          .text("decided_at", log.text_at("items.{at}.decided_at"))
+          .finish()
+    }
+
+    expect team.rex.get("/changes/{id}/tables/refer").json_at("after") == refer
+    expect team.publish(id, 2).text_at("code") == "wrong_revision"
+    expect team.publish(id, 3).status() == 200
+    expect team.rows_of("flu") == "[{at_age("grown", "Standard dose")}]"
+  })
+}
+
+test "only its author follows, and only a category that the change merges or deletes" {
+  with_doses(team => {
+    id = team.merge_adults()
+    for outsider in [team.rex, add_account("bo", "author"), admin()] {
+      expect follow(outsider, id, "flu", "senior").status() == 403
+    }
+
+    for category in ["child", "grown"] {
+      expect follow(team.ann, id, "flu", category).status() == 400
+    }
+
+    reply = follow(team.ann, id, "flu", "senior", 2)
+    expect reply.status() == 409 and reply.text_at("code") == "wrong_revision"
+    expect follow(team.ann, id, "eyes", "senior").status() == 404
+
+    edited = team.propose_edit("flu", age_content([]), 1).int_at("id")
+    added = team.propose_edit("new", age_content([])).int_at("id")
+    (split, deletion) = (team.split_seniors(), team.delete("pregnant"))
+    for (other, name) in [(edited, "flu"), (added, "new"), (split, "flu"), (deletion, "refer")] {
+      expect follow(team.ann, other, name, "senior").status() == 400
+    }
+
+    for each_id in [id, edited, added, split, deletion] {
+      expect team.rex.get("/changes/{each_id}").int_at("revision") == 1
+    }
+  })
+}
+
+test "a decision has rows and a message, or else just a category to follow" {
+  with_doses(team => {
+    id = team.merge_adults()
+    for (fields, fault) in [
+      (`,"follow":"senior","rows":[0,1]`, "follow"),
+      (`,"follow":"senior","message":"High dose"`, "follow"),
+      (`,"follow":"senior","rows":[0,1],"message":"High dose"`, "follow"),
+      (`,"follow":null`, "follow"),
+      (`,"rows":[0,1]`, "message"),
+      (`,"message":"High dose"`, "rows"),
+      ("", "rows"),
+    ] {
+      reply =
+        team.ann.post("/changes/{id}/decisions", `{"revision":1,"table_name":"flu"` + fields + "}")
+      expect reply.status() == 400 and reply.text_at("field") == fault
+    }
+
+    expect team.rex.get("/changes/{id}").int_at("revision") == 1
+  })
+}
+
+test "a stale or a closed change can't be followed" {
+  with_doses(team => {
+    (merge, deletion) = (team.merge_adults(), team.delete("pregnant"))
+    expect team.publish(deletion).status() == 200
+    expect follow(team.ann, merge, "flu", "senior").text_at("code") == "stale"
+    expect follow(team.ann, deletion, "refer", "yes").text_at("code") == "closed"
+  })
+}
+
+test "following in a deletion can take away a message where no rows collide, and put it back" {
+  with_doses(team => {
+    id = team.delete("pregnant")
+    totals = team.rex.get("/changes/{id}").json_at("tables.0.totals")
+    expect draft_rows(team, id, "refer") == "[{at_age("child", "Refer")}]"
+    expect totals
+      == `{"contradictions":0,"uncovered_cases":2,"newly_covered_cases":1,"changed_examples":0,"changed_cases":0}`
+
+    expect follow(team.ann, id, "refer", "no").status() == 200
+    expect draft_rows(team, id, "refer") == "[]"
+    expect team.rex.get("/changes/{id}").json_at("tables.0.totals")
+      == `{"contradictions":0,"uncovered_cases":3,"newly_covered_cases":0,"changed_examples":0,"changed_cases":1}`
+    team.expect_changed(id, "refer", [
+      `{"when":{"age":["child"],"pregnant":["yes"]},"cases":1,"before":{"message":"Refer"},"after":"no_message"}`,
+    ])
+
+    expect follow(team.ann, id, "refer", "yes", 2).status() == 200
+    expect draft_rows(team, id, "refer") == "[{at_age("child", "Refer")}]"
+    expect team.rex.get("/changes/{id}").json_at("tables.0.totals") == totals
+  })
+}
+
+test "following replaces a settled pair, which stays in the record" {
+  with_doses(team => {
+    id = team.merge_adults()
+    expect scene.decide(team.ann, id, "Ask a nurse").status() == 200
+    settled = team.rex.get("/changes/{id}/decisions").json_at("items.0")
+
+    expect follow(team.ann, id, "flu", "adult", 2).status() == 200
+    expect draft_rows(team, id, "flu") == "[{at_age("grown", "Standard dose")}]"
+    expect team.rex.get("/changes/{id}/decisions").json_at("items.0") == settled
+  })
+}
+
+test "a follow that races with a publication either comes first or is refused" {
+  with_doses(team => {
+    id = team.delete("pregnant")
+    (followed, published) = simulate(only: [], () => {
+      tasks.all(() => follow(team.ann, id, "refer", "no"), () => team.publish(id))
+    })
+
+    if followed.status() == 200 {
+      expect published.text_at("code") == "wrong_revision"
+    } else {
+      expect followed.text_at("code") == "closed"
+      expect team.rows_of("refer") == "[{at_age("child", "Refer")}]"
+    }
   })
 }

@@ -14,6 +14,7 @@ import ./catalog
 import ./changes
 import ./database
 import ./decisions
+import ./model/following
 import ./proposals
 import ./publishing
 import ./questions
@@ -58,7 +59,7 @@ claim before turns.wait(_) inside questions.add_question,
 claim never uses access.changes_to_add except [proposals.add_change]
 claim never uses access.drafts_to_add except [proposals.add_draft]
 claim never uses access.Party.drafts except [decisions.replace_draft]
-claim never uses access.decisions_to_add except [decisions.record]
+claim never uses access.decisions_to_add except [decisions.record_pair, decisions.record_follow]
 
 // A draft is added along with its change, from the table that's published then.
 claim before proposals.add_draft(_, _, id, name, base, _, change) inside db.change {
@@ -74,11 +75,21 @@ claim before decisions.replace_draft(_, party, change, draft, after) inside db.c
     and any decisions.next_revision(_, by) returned _ { by.change_id == change.id }
     and changes.check_current(change: change) returned _
     and any changes.find_draft(_, id, _) returned found { id == change.id and found == draft }
-    and any decisions.record(_, _, recorded_in, recorded_for, a, b, message) returned _ {
+    and (any decisions.record_pair(_, _, recorded_in, recorded_for, a, b, message) returned _ {
       recorded_in == change
         and recorded_for == draft
         and after.is_settled_from(draft.after.value, a, b, message)
     }
+      or any decisions.record_follow(_, _, recorded_in, recorded_for, category) returned _ {
+        recorded_in == change
+          and recorded_for == draft
+          and draft.before is some(published)
+          and change.reshaping is some(reshaping)
+          and following.follow(
+            draft.after.value, published.value, reshaping.value, category,
+          ) returns followed
+          and followed == after
+      })
 }
 
 // ## How a change is published

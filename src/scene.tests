@@ -141,3 +141,8 @@ pub fn decide(
   body = json.object().int("revision", revision).text("table_name", "flu").put("rows", rows)
   client.post("/changes/{id}/decisions", body.text("message", message).finish())
 }
+
+pub fn follow(client: TestClient, id: Int, name: Str, category: Str, revision: Int = 1) -> Reply {
+  body = json.object().int("revision", revision).text("table_name", name).text("follow", category)
+  client.post("/changes/{id}/decisions", body.finish())
+}
