@@ -59,13 +59,12 @@ fn answered(take case: Case, question: Str, answer: Str) -> Case {
   case
 }
 
+fn matches(when: Map<Text, List<Text>>, case: Case) -> Bool {
+  when.all((question, allowed) => case.get(question) is some(answer) and allowed.has(answer))
+}
+
 fn Content.messages(self, case: Case) -> Set<Text> {
-  matching = @rows.filter(
-    row => row.when.all(
-      (question, allowed) => case.get(question) is some(answer) and allowed.has(answer)
-    )
-  )
-  Set.of(matching.map(row => row.message))
+  Set.of(@rows.filter(row => matches(row.when, case)).map(row => row.message))
 }
 
 fn pick(edit rng: Rng, names: [Text]) -> Text { names[rng.below(names.size)] }
@@ -120,14 +119,16 @@ fn random_content(world: World, edit rng: Rng) -> Content {
   Content { title: "T", questions, rows }
 }
 
-// Returns the change's revision once nothing is left to settle.
-fn settle_all(team: Team, id: Int) -> Int {
+// Returns the change's revision once nothing is left to settle. Then it follows a category in each
+// table that `followed` has one for.
+fn settle_all(team: Team, id: Int, world: World, action: Action, followed: Map<Text, Text>) -> Int {
   change = team.rex.get("/changes/{id}")
   var revision = change.int_at("revision")
   for at in 0..change.int_at("tables.size") {
     name = change.text_at("tables.{at}.name")
     loop {
       draft = team.rex.get("/changes/{id}/tables/{name}")
+      expect_changes_listed(team, id, at, world, action)
       if draft.int_at("contradictions.total") == 0 { break }
       expect team.publish(id, revision).text_at("code") == "contradictions"
       decision = json.object()
@@ -136,6 +137,11 @@ fn settle_all(team: Team, id: Int) -> Int {
         .put("rows", decoded<List<Int>>(draft.json_at("contradictions.items.0.rows")))
         .text("message", draft.text_at("contradictions.items.0.messages.0"))
       revision = team.rex.post("/changes/{id}/decisions", decision.finish()).int_at("revision")
+    }
+
+    if followed.get(name) is some(category) {
+      revision = scene.follow(team.ann, id, name, category, revision).int_at("revision")
+      expect_changes_listed(team, id, at, world, action)
     }
   }
 
@@ -150,6 +156,86 @@ fn Action.cases_after(self, case: Case) -> List<Case> {
     :split(question, whole, parts) if case.get(question) == some(whole) =>
       parts.map(part => answered(case, question, part))
     else => [case]
+  }
+}
+
+// The categories that it merges or deletes.
+fn Action.joined(self, world: World) -> List<Text> {
+  match self {
+    :merge(_, merged, _) => merged
+    :delete(question) => world.categories_of(question)
+    :split(_, _, _) | :edit_table(_, _) => []
+  }
+}
+
+// Picks a category to follow for most of the tables that have one.
+fn Action.pick_followed(self, world: World, edit rng: Rng) -> Map<Text, Text> {
+  joined = @joined(world)
+  var followed = Map<Text, Text>()
+  for name, _ in @bases(world) {
+    if not joined.is_empty() and rng.below(3) > 0 { followed[name] = pick(edit rng, joined) }
+  }
+
+  followed
+}
+
+// Whose published outcome this case gets, if a category is followed.
+fn Action.source_of(self, world: World, case: Case, followed: Text?) -> Case {
+  if followed is some(category)
+      and @question() is some(question)
+      and case.get(question) is some(answer)
+      and @joined(world).has(answer) {
+    return answered(case, question, category)
+  }
+
+  case
+}
+
+type Outcome = no_message | message(Text) | mixed
+Outcome is Json
+
+data Gain is Json { when: Map<Text, List<Text>> }
+data Changed is Json { when: Map<Text, List<Text>>, cases: Int, before: Outcome, after: Outcome }
+
+// A question that the cases don't answer could have any answer.
+fn World.outcome(self, content: Content, take cases: List<Case>) -> Outcome {
+  for question in content.questions {
+    if cases[0].has(question) { continue }
+    cases = cases.flat_map(
+      case => @categories_of(question).map(answer => answered(case, question, answer))
+    )
+  }
+
+  messages = content.messages(cases[0])
+  if messages.size > 1 or cases.any(case => content.messages(case) != messages) { return :mixed }
+  :message(messages.keys().first() else return :no_message)
+}
+
+// The review of the change's table `at` lists each case whose outcome changes, once, and no other.
+fn expect_changes_listed(team: Team, id: Int, at: Int, world: World, action: Action) {
+  change = team.rex.get("/changes/{id}")
+  name = change.text_at("tables.{at}.name")
+  review = team.rex.get("/changes/{id}/tables/{name}")
+  draft = decoded<Content>(review.json_at("after"))
+  gains = decoded<List<Gain>>(review.json_at("newly_covered.items"))
+  groups = decoded<List<Changed>>(review.json_at("changed_outcomes.items"))
+  expect change.int_at("tables.{at}.totals.changed_cases") == groups.sum(group => group.cases)
+
+  published = world.tables.get(name)?.content else {
+    expect gains.is_empty() and groups.is_empty()
+    return
+  }
+
+  cases = world.cases(published)
+  expect groups.all(group => group.cases == cases.count(case => matches(group.when, case)))
+  for case in cases {
+    (before, after) =
+      (world.outcome(published, [case]), world.outcome(draft, action.cases_after(case)))
+    listed = groups.filter(group => matches(group.when, case))
+    expect gains.count(gain => matches(gain.when, case))
+      == Int(before != after and before is :no_message)
+    expect listed.size == Int(before != after and before is not :no_message)
+    expect listed.all(group => group.before == before and group.after == after)
   }
 }
 
@@ -200,7 +286,7 @@ fn expect_chosen_from(offered: Map<List<Text>, Set<Text>>, world: World, content
   }
 }
 
-fn expect_sound(before: World, after: World, action: Action) {
+fn expect_sound(before: World, after: World, action: Action, followed: Map<Text, Text>) {
   for name, shown in after.tables {
     content = shown.content
     expect content.rows.all(
@@ -216,9 +302,10 @@ fn expect_sound(before: World, after: World, action: Action) {
       earlier = before.tables.get(name) else panic("a table came from nowhere")
       if not action.bases(before).has(name) { expect shown == earlier }
       for case in before.cases(earlier.content) {
+        source = action.source_of(before, case, followed.get(name))
         for later in action.cases_after(case) {
           offered.get_or_insert(content.answers(later), Set())
-            .add_all(earlier.content.messages(case))
+            .add_all(earlier.content.messages(source))
         }
       }
     }
@@ -251,10 +338,20 @@ data Open { id: Int, action: Action, is_stale: Bool = false }
 
 test "whatever is proposed and in whatever order, what's published keeps the rules" {
   set_time_limit(120s)
-  seed = each(0..4)
+  (seed, has_tables) = (each(0..4), each(false, true))
   with_team(team => {
-    var rng = random.new(u64(seed)), open = List<Open>(), published = 0
+    var rng = random.new(u64(seed)), open = List<Open>(), published = 0, follows = 0
     team.add_question("risk", ["low", "high"])
+    if has_tables {
+      for name in ["flu", "eyes"] {
+        world = look(team)
+        content = random_content(world, edit rng)
+        id = team.propose_edit(name, json.encode(content)).int_at("id")
+        revision = settle_all(team, id, world, :edit_table(name, content), Map())
+        expect team.publish(id, revision).status() == 200
+      }
+    }
+
     for step in 0..30 {
       before = look(team)
       (id, action) = propose(team, before, edit rng, "n{step}")
@@ -268,21 +365,26 @@ test "whatever is proposed and in whatever order, what's published keeps the rul
         continue
       }
 
-      revision = settle_all(team, next.id)
+      followed = next.action.pick_followed(before, edit rng)
+      revision = settle_all(team, next.id, before, next.action, followed)
       expect look(team) == before
       expect next.action is not :split(_, _, _) or revision == 1
       expect team.publish(next.id, revision).status() == 200
       after = look(team)
-      expect_sound(before, after, next.action)
+      expect_sound(before, after, next.action, followed)
       expect_totals(team, next.id, before, after, next.action)
       for edit other in open {
         if other.action.is_made_stale(before, after) { other.is_stale = true }
       }
 
       published += 1
+      follows += followed.size
       if next.action is :delete(question) { team.add_question(question, ["x", "y", "z"]) }
     }
 
     expect published >= 8
+
+    // With none to start from, a history may never get a table.
+    expect follows > 0 or not has_tables
   })
 }
