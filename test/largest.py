@@ -3,14 +3,14 @@
 
 An argument sets how many of them share the reshaped question.
 """
-import json, os, random, secrets, subprocess, sys, time, urllib.error, urllib.request
+import itertools, json, os, random, secrets, subprocess, sys, time, urllib.error, urllib.request
 
 TABLES = int(sys.argv[1]) if len(sys.argv) > 1 else 3
 ADMIN = secrets.token_hex(16)
 random.seed(1)
 
 
-def call(token, path, body=None, status=200):
+def call(token, path, body=None, *statuses):
     data = None if body is None else json.dumps(body, ensure_ascii=False).encode()
     headers = {"Authorization": f"Bearer {token}", "Content-Type": "application/json"}
     started = time.monotonic()
@@ -21,7 +21,7 @@ def call(token, path, body=None, status=200):
     text = reply.read()
     if time.monotonic() - started > 0.5:
         print(f"{path}: {time.monotonic() - started:.1f} s", flush=True)
-    assert reply.status == status, (path, reply.status, text[:300])
+    assert reply.status in (statuses or [200]), (path, reply.status, text[:300])
     return json.loads(text) if text else None
 
 
@@ -61,21 +61,82 @@ def large_table(message_of):
     }
 
 
-def run():
-    ann, rex = add_account("author"), add_account("reviewer")
-    for name, categories in QUESTIONS.items():
+def add_questions(questions):
+    for name, categories in questions.items():
         call(ann, "/questions", {"name": name, "wording": "?", "categories": categories}, 201)
 
-    def propose(path, status=201, **fields):
-        return call(ann, path, {"reason": "Size", **fields}, status).get("id")
 
-    def publish(change, status=200):
-        return call(rex, f"/changes/{change}/publish", {"revision": 1}, status)
+def propose(path, status=201, **fields):
+    return call(ann, path, {"reason": "Size", **fields}, status).get("id")
 
-    def review(change, table):
-        assert not call(rex, f"/changes/{change}")["is_stale"]
-        return call(rex, f"/changes/{change}/tables/{table}")
 
+def publish(change, status=200, revision=1):
+    return call(rex, f"/changes/{change}/publish", {"revision": revision}, status)
+
+
+def review(change, table, query=""):
+    assert not call(rex, f"/changes/{change}")["is_stale"]
+    return call(rex, f"/changes/{change}/tables/{table}{query}")
+
+
+def totals(change):
+    return call(rex, f"/changes/{change}")["tables"][0]["totals"]
+
+
+def follow(change, table, category, revision=1):
+    body = {"revision": revision, "table_name": table, "follow": category}
+    return call(ann, f"/changes/{change}/decisions", body)["revision"]
+
+
+def grid(questions, names):
+    """A row's `when` for each combination of these questions."""
+    return [dict(zip(names, ([c] for c in case))) for case in itertools.product(*(questions[n] for n in names))]
+
+
+def try_stranded_merge():
+    """Settling pairs runs into the row limit, and following finishes the merge."""
+    questions = {"site": ["north", "south"]} | {f"s{i}": list("abcde") for i in range(6)}
+    add_questions(questions)
+    rows = [
+        {"when": when | {"site": [site]}, "message": f"{site} {i}"}
+        for site, names in [("north", ["s0", "s1", "s2"]), ("south", ["s3", "s4", "s5"])]
+        for i, when in enumerate(grid(questions, names))
+    ]
+    publish(propose("/tables/sites/edit", content={"title": "Sites", "questions": list(questions), "rows": rows}))
+    change = propose("/questions/site/merge", categories=["north", "south"], into="both")
+    assert totals(change)["contradictions"] == 15_625
+
+    for revision in itertools.count(1):
+        skip = random.randrange(totals(change)["contradictions"])
+        clash = review(change, "sites", f"?limit=1&skip={skip}")["contradictions"]["items"][0]
+        body = {"revision": revision, "table_name": "sites", "rows": clash["rows"], "message": min(clash["messages"])}
+        if call(ann, f"/changes/{change}/decisions", body, 200, 422).get("code") == "too_large":
+            break
+
+    revision = follow(change, "sites", "north", revision)
+    draft = review(change, "sites")
+    assert len(draft["after"]["rows"]) == 125 and draft["contradictions"]["total"] == 0
+    assert totals(change)["changed_cases"] == 15_625
+    publish(change, revision=revision)
+
+
+def try_most_changed_outcomes():
+    """No two of 100,000 combinations have the same pair of messages before and after."""
+    questions = {f"m{i}": [str(c) for c in range(size)] for i, size in enumerate([50, 10, 50, 4])}
+    add_questions(questions)
+
+    def content(names, word):
+        rows = [{"when": when, "message": f"{word} {i}".rjust(1000, "𝄞")} for i, when in enumerate(grid(questions, names))]
+        return {"title": "Most", "questions": list(questions), "rows": rows}
+
+    publish(propose("/tables/most/edit", content=content(["m0", "m1"], "old")))
+    change = propose("/tables/most/edit", based_on=1, content=content(["m2", "m3"], "new"))
+    last = review(change, "most", "?skip=99950")["changed_outcomes"]
+    assert (last["total"], len(last["items"]), totals(change)["changed_cases"]) == (100_000, 50, 100_000)
+
+
+def try_largest_tables():
+    add_questions(QUESTIONS)
     content = large_table(lambda _: "same")
     for i in range(TABLES):
         publish(propose(f"/tables/t{i}/edit", content=content))
@@ -85,6 +146,12 @@ def run():
     clashing = propose("/tables/t0/edit", based_on=1, content=large_table(str))
     assert review(clashing, "t0")["contradictions"]["total"] > 1000
     assert publish(clashing, 409)["code"] == "contradictions"
+
+    # The draft asks another question in place of the last, so each of its gaps has to be traced back.
+    add_questions({"extra": ["a" * 64, "b" * 64]})
+    last = list(QUESTIONS)[-1]
+    swapped = json.loads(json.dumps(large_table(lambda _: "same")).replace(last, "extra"))
+    assert review(propose("/tables/t0/edit", based_on=1, content=swapped), "t0")["changed_outcomes"]["total"] > 1000
 
     # Each example of a table with one question stands for thousands of the draft's cases.
     examples = [{"name": str(i), "answers": {FIRST: A}} for i in range(500)]
@@ -108,14 +175,18 @@ def run():
     ]:
         change = propose(f"/questions/{FIRST}/{action}", **fields)
         assert (review(change, "t0")["newly_covered"]["total"] == 0) == (action == "split")
-        publish(change)
+        revision = 1 if action == "split" else follow(change, "t0", B)
+        publish(change, revision=revision)
     assert call(rex, f"/tables/t{TABLES - 1}")["version"] == 4
 
 
 server = subprocess.Popen([os.environ["PROGRAM"]], env=os.environ | {"ADMIN_TOKEN": ADMIN})
 try:
     wait_until_up()
-    run()
+    ann, rex = add_account("author"), add_account("reviewer")
+    try_largest_tables()
+    try_most_changed_outcomes()
+    try_stranded_merge()
 finally:
     server.terminate()
     server.wait()
