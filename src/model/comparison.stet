@@ -2,7 +2,7 @@
 import json { Json }
 import ./choices { Category, Choices }
 import ./decision_table { Example, Table }
-import ./layers { Layer, Reading, Stack }
+import ./layers { Difference, Layer, Stack }
 import ./question { Question, max_categories }
 import ./region {
   Case, Region, all_fit, any_covers, covers, fits, is_case_of, some_category, times_covered,
@@ -12,7 +12,7 @@ import ./rewrite
 import ./rules { Rule, gives, is_consistent, is_covered }
 import ./words { Message, Name }
 
-part proofs/comparison
+part proofs/comparison, proofs/changed_outcomes
 
 // Whether someone whose case is `from` in the published table can have the case `to` in the draft.
 // They answer a question that both ask in the same way, unless it's the one that's reshaped.
@@ -67,6 +67,7 @@ pub type Comparison {
       == (is_case_of(to, @after.questions) and links(@back, to, from))
   }
 
+  claim all_fit(@draft_gaps, @after.questions)
   claim every case: Case {
     any_covers(@draft_gaps, case)
       == (is_case_of(case, @after.questions) and not is_covered(@after.rows, case))
@@ -392,37 +393,48 @@ pub fn Comparison.changed_outcomes(self) -> List<ChangedGroup> {
   }
 
   messages = (@before.rows + @after.rows).map(row => Frozen.of(row.message))
-  layers.differences(@published_layers(messages), @draft_layers(messages), @before.all_cases())
-    .map(difference => ChangedGroup {
-      cells: difference.cells,
-      before: messages[difference.before],
-      after: brief_outcome(difference.after, messages),
-    })
+  (had, gets) = (@published_layers(messages), @draft_layers(messages))
+  found = layers.differences(had, gets, @before.all_cases())
+  groups = found.map(difference => group_of(difference, messages))
+  proof differences_are_the_changed_outcomes(self, messages, had, gets, found, groups)
+  groups
 }
 
 // A message's number is its first position in `messages`.
 fn layer_of(cells: Region, message: Str, messages: [Frozen<Message>]) -> Frozen<Layer> {
+  claim result.cells == cells and is_layer_for(result, messages, message)
+
   number =
     messages.find_where(each => each.value == message) else panic("every message is numbered")
   Frozen.of(Layer { cells, message: number })
 }
 
 fn Comparison.published_layers(self, messages: [Frozen<Message>]) -> Stack {
+  claim @are_published_layers(result, messages)
+
   @before.rows.map(row => layer_of(row.cells, row.message, messages))
 }
 
 // The draft's rows and gaps, in the published table's terms.
 fn Comparison.draft_layers(self, messages: [Frozen<Message>]) -> Stack {
+  claim @are_draft_layers(result, messages)
+
   rows = @after.rows.map(row => layer_of(@in_published(row.cells), row.message, messages))
-  rows + @draft_gaps.map(gap => Frozen.of(Layer { cells: @in_published(gap), message: none }))
+  gaps = @draft_gaps.map(gap => Frozen.of(Layer { cells: @in_published(gap), message: none }))
+  proof rows_and_gaps_are_draft_layers(self, messages, rows, gaps)
+  rows + gaps
 }
 
-fn brief_outcome(reading: Reading, messages: [Frozen<Message>]) -> BriefOutcome {
-  match reading {
+fn group_of(difference: Difference, messages: [Frozen<Message>]) -> ChangedGroup {
+  claim is_group_of(result, difference, messages)
+
+  after: BriefOutcome = match difference.after {
     :no_message => :no_message
     :message(number) => :message(messages[number])
     :mixed => :mixed
   }
+
+  ChangedGroup { cells: difference.cells, before: messages[difference.before], after }
 }
 
 pub spec fn Comparison.are_rows_behind(self, positions: List<Size>, cases: Region) -> Bool {

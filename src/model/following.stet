@@ -9,19 +9,24 @@ import ./rules { Rule, gives, is_consistent, rows_fit }
 import ./words { Name }
 import ./written { invalid }
 
-// Someone with this published case is in the followed category, or in one that isn't joined to it.
-pub spec fn is_kept(published: Table, change: Reshaping, followed: Name, from: Case) -> Bool {
-  at = published.position(change.question().name) else return false
-  is_case_of(from, published.questions)
-    and published.questions[at].categories.get(from[at]) is some(name)
-    and (name == followed or not change.joins(name))
+part proofs/following
+
+// The same answers, with the followed category in place of any that the change joins to it.
+pub spec fn stand_in(published: Table, change: Reshaping, followed: Name, from: Case) -> Case {
+  at = published.position(change.question().name) else return from
+  names = published.questions[at].categories
+  answer = from.get(at) else return from
+  name = names.get(answer) else return from
+  category = names.find_where(each => each == followed) else return from
+  if change.joins(name) { from.with_item_at(at, category) } else { from }
 }
 
-// The rows of `after` give each case just the messages of the kept case that leads to it.
+// In `after`, everyone gets just what their stand-in gets in the published table.
 pub spec fn follows(after: Table, published: Table, change: Reshaping, followed: Name) -> Bool {
   every from: Case, to: Case, message: Text {
-    if is_kept(published, change, followed, from) and leads_to(published, after, change, from, to) {
-      gives(after.rows, to, message) == gives(published.rows, from, message)
+    if is_case_of(from, published.questions) and leads_to(published, after, change, from, to) {
+      gives(after.rows, to, message)
+        == gives(published.rows, stand_in(published, change, followed, from), message)
     }
   }
 }
@@ -29,7 +34,11 @@ pub spec fn follows(after: Table, published: Table, change: Reshaping, followed:
 // Only the rows of `draft` are replaced, and the new ones owe nothing to them.
 pub fn follow(draft: Table, published: Table, change: Reshaping, followed: Name) -> Table {
   claim succeeds == (change.is_valid() and change.joins(followed))
-  claim if succeeds { follows(result, published, change, followed) }
+  claim if succeeds {
+    rewrite.has_new_questions(published, result, change)
+      and follows(result, published, change, followed)
+  }
+
   claim if succeeds {
     result.title == draft.title
       and result.questions == draft.questions
@@ -45,12 +54,20 @@ pub fn follow(draft: Table, published: Table, change: Reshaping, followed: Name)
   }
 
   // With no rows for the others, rewriting spreads the followed category's rows over them.
-  rewritten = rewrite.rewrite(keep_only(published, change, followed), change)
+  kept = keep_only(published, change, followed)
+  rewritten = rewrite.rewrite(kept, change)
   if rewritten.questions != draft.questions {
     panic("a decision doesn't alter a draft's questions")
   }
 
-  Table(draft.title, draft.questions, rewritten.rows, draft.examples)
+  spec spread = rewritten
+  after = Table(draft.title, draft.questions, rewritten.rows, draft.examples)
+  prove every from: Case, to: Case {
+    leads_to(published, after, change, from, to) == leads_to(kept, spread, change, from, to)
+  }
+
+  proof rewriting_kept_cases_follows(published, kept, change, followed, after)
+  after
 }
 
 fn keep_only(published: Table, change: Reshaping, followed: Name) -> Table {

@@ -10,7 +10,7 @@ pub data Layer { cells: Region, message: Size? }
 // Each step of the search has its own stack, so they share their layers.
 pub type Stack = List<Frozen<Layer>>
 
-pub spec fn offers(stack: Stack, case: Case, message: Size?) -> Bool {
+pub spec fn offers(stack: [Frozen<Layer>], case: Case, message: Size?) -> Bool {
   any layer in stack { layer.message == message and covers(layer.cells, case) }
 }
 
@@ -78,6 +78,8 @@ pub fn differences(before: Stack, after: Stack, within: Region) -> List<Differen
   // where a cut along an edge of `before` could leave all of them in both halves.
   if (find_edge(later, within) else find_edge(earlier, within)) is some((at, side)) {
     (inside, outside) = region.cut(within, at, side)
+
+    // allow(may-not-terminate): each half has fewer categories, and a table has at most 16 * 64.
     return rejoin(differences(earlier, later, inside), differences(earlier, later, outside), at)
   }
 
