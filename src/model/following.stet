@@ -60,12 +60,7 @@ pub fn follow(draft: Table, published: Table, change: Reshaping, followed: Name)
     panic("a decision doesn't alter a draft's questions")
   }
 
-  spec spread = rewritten
   after = Table(draft.title, draft.questions, rewritten.rows, draft.examples)
-  prove every from: Case, to: Case {
-    leads_to(published, after, change, from, to) == leads_to(kept, spread, change, from, to)
-  }
-
   proof rewriting_kept_cases_follows(published, kept, change, followed, after)
   after
 }

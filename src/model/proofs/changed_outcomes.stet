@@ -101,20 +101,8 @@ proof fn rows_and_gaps_are_draft_layers(
 
   claim compared.are_draft_layers(rows + gaps, messages)
 
-  prove every from: Case {
-    layers.offers(gaps, from, none) == compared.can_get_none(from)
-  }
-
   prove every from: Case, message: Text {
     offers_text(rows, messages, from, message) == compared.can_get(from, message)
-  }
-
-  prove every from: Case {
-    layers.offers(rows + gaps, from, none) == layers.offers(gaps, from, none)
-  }
-
-  prove every from: Case, message: Text {
-    offers_text(rows + gaps, messages, from, message) == offers_text(rows, messages, from, message)
   }
 }
 
@@ -188,7 +176,6 @@ proof fn differences_are_the_changed_outcomes(
   } by {
     same_cells_count_the_same(found, groups, from)
     layers_differ_where_messages_do(compared, messages, had, gets, from)
-    prove if compared.loses_its_message(from) { is_case_of(from, compared.before.questions) }
   }
 }
 
@@ -218,15 +205,9 @@ proof fn readings_are_outcomes(
   claim gives(compared.before.rows, from, group.before.value)
   claim compared.is_brief_outcome_of(group.after, from)
 
-  prove offers_text(had, messages, from, group.before.value)
-  prove layers.offers(gets, from, none) == compared.can_get_none(from)
   prove every layer in gets {
     if covers(layer.cells, from) and layer.message is some(number) {
       number < messages.size and compared.can_get(from, messages[number].value)
-    }
-  } by {
-    if covers(layer.cells, from) and layer.message is some(number) {
-      prove offers_text(gets, messages, from, messages[number].value)
     }
   }
 }
@@ -247,22 +228,15 @@ proof fn layers_differ_where_messages_do(
     message = messages[number].value
     prove offers_text(had, messages, from, message)
     rules.consistent_means_one_message(compared.before.rows)
-    prove every other: Text {
-      gives(compared.before.rows, from, other) == (other == message)
-    }
 
     one_text_is_one_number(had, messages, from, number)
     one_text_is_one_number(gets, messages, from, number)
-    prove layers.reads(had, from, :message(number))
-    prove layers.differs(had, gets, from) == not layers.reads(gets, from, :message(number))
     keeping_a_message(compared, from, message)
   } else {
     prove every row in compared.before.rows {
       not offers_text(had, messages, from, row.message)
         and not gives(compared.before.rows, from, row.message)
     }
-
-    prove not is_covered(compared.before.rows, from)
   }
 }
 
@@ -307,15 +281,5 @@ proof fn keeping_a_message(compared: Comparison, from: Case, message: Text) {
   prove if compared.changes(from) and not compared.can_get_none(from) {
     not compared.can_get(from, message)
       or any other: Text { other != message and compared.can_get(from, other) }
-  }
-
-  prove if not compared.changes(from) {
-    not compared.can_get_none(from) and compared.can_get(from, message)
-  }
-
-  prove if not compared.changes(from) {
-    every other: Text {
-      if compared.can_get(from, other) { other == message }
-    }
   }
 }

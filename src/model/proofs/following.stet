@@ -34,11 +34,9 @@ proof fn stand_in_is_the_kept_source(
     if is_kept(published, change, followed, other)
         and leads_to(published, after, change, other, to)
         and published.position(change.question().name) is some(at) {
-      prove other[at] == source[at]
       prove every i in 0..other.size { other[i] == source[i] } by {
         if change is :delete(_) and i != at {
           prove other[i] == to[if i < at { i } else { i - 1 }]
-          prove from[i] == to[if i < at { i } else { i - 1 }]
         }
       }
     }
