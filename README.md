@@ -19,6 +19,9 @@ tables, and listens on 127.0.0.1:8080 unless you set `HOST` or `PORT`. Copies ca
 
 To try it on a development database, run `kit/bin/with-database tmp/main` in place of the second line.
 
+A build from before following existed can't list the decisions of a change that has been followed, so
+stop older copies before anyone follows.
+
 ## An example
 
 ```sh
@@ -103,8 +106,8 @@ Combinations come in groups, so `total` counts groups, and each has its number o
 ## Limits
 
 A question has up to 64 categories. A table has up to 16 questions, 100,000 combinations, 500 rows
-and 500 examples. One that's at all of those limits takes about a second to draft or review, during
-which other requests on its core wait. A request has ten minutes for all of its tables.
+and 500 examples. One that's at all of those limits takes up to about two seconds to draft or review,
+during which other requests on its core wait. A request has ten minutes for all of its tables.
 
 Writes take turns, so others wait while a large change is drafted or published. Each one that waits
 holds a database connection, and once 14 are held, most reads wait too. `SQL_POOL` raises that.
@@ -128,10 +131,17 @@ holds a database connection, and once 14 are held, most reads wait too. `SQL_POO
 - **Folding changes no outcome.**
 - **Settling two rows changes only the cases that both match.** There the chosen message replaces
   those two, and any third message stays.
+- **Following gives everyone in the merged or deleted categories just what the published table gives the
+  followed one,** and the other categories keep their published outcomes. The title and the examples stay.
+  It leaves no more rows than are published, and no contradiction, given that the published table has
+  none. A category can be followed exactly when the change merges or deletes it.
 - **A review lists every contradiction, uncovered combination, newly covered combination and changed
   example, once, and nothing else.** Each page is the part of its list that was asked for, with the
   right names, rows and outcomes, and each count of combinations is what counting them one by one
   would give. Which examples changed takes it as given that the published table has no contradiction.
+- **Every published combination whose outcome would change is listed once,** in `newly_covered` or
+  `changed_outcomes`, and no other is. Each combination in a group of `changed_outcomes` has that group's
+  `before` and `after`, and `changed_cases` is their number. This takes the same thing as given.
 
 **Of the routes.** These say what's handed to the functions that hold the SQL, within one transaction.
 Only those functions can write a draft, a decision or a published table, or reshape a question.
@@ -144,7 +154,7 @@ Only those functions can write a draft, a decision or a published table, or resh
   table that's found to ask the question gets one, and an edit has to name the version that it replaces.
   That the merge or split is the one that the request named is only tested.
 - **Only a decision alters a draft,** just as its record says, and it raises the revision. A reviewer
-  can only choose one of the two messages.
+  can only choose one of the two messages, and can't follow a category.
 - **A reviewer is shown the stored draft,** with its findings and its change's revision.
 - **What's published is the stored draft, unaltered,** once the change is found to be open, at the
   revision that the reviewer named, and not stale. It's only marked as published when its question has
@@ -163,20 +173,23 @@ route or program writes, Postgres refuses a commit (src/database.stet) that woul
 - publish anything but a published change's draft, or replace a version that the draft wasn't based on;
 - mark a change as published without all of its drafts, alter a closed change, or remove any change;
 - alter a draft without a decision and a new revision, or add or remove one after it was proposed;
+- record a decision that isn't either a settled pair or a followed category;
 - alter or remove a decision, or alter which table or reshaping a change proposes.
 
 Those checks add about 25 ms to publishing a table that's at all of the limits.
 
 ## What's only tested
 
-- **Against trying every case of small tables:** that folding leaves nothing to fold, and that settling
-  comes to an end. The same tests check rewriting and comparing a second way.
+- **Against trying every case of small tables:** that folding leaves nothing to fold, after following
+  too, that settling comes to an end, and that a removed row isn't listed in pieces. The same tests check
+  rewriting, following and comparing a second way.
 - **Through the API, on Postgres:** that valid requests are accepted, who may do what, the limits, which
   changes are stale, finding the tables that ask a question, storing a change's totals, trying a case,
   and that each statement does what its function says. That includes races, long writes among short
-  ones, crashes and lost replies, and random histories whose outcomes, totals and staleness are
-  checked against a plain model.
+  ones, crashes and lost replies, a merge that an earlier build left half settled, and random histories
+  whose outcomes, reviews, totals and staleness are checked against a plain model.
 - **By plain SQL:** that each of the database's rules refuses a bad write.
-- **On the built program:** test/largest.py sends the largest tables.
+- **On the built program:** test/largest.py sends the largest tables, and finishes a merge that settling
+  pairs has taken to the row limit.
 
-The logic is in src/model/, and the routes are in src/. NOTES.md has the open questions.
+The logic is in src/model/, and the routes are in src/. NOTES.md has the rules.
