@@ -18,6 +18,10 @@ None.
     doesn't merge or delete.
 11. Every published combination whose outcome would change is listed exactly once, in `newly_covered` or
     `changed_outcomes`, and no other is.
+12. A refresh carries a decision over only where the published outcomes are just those that it was made on.
+    Every other collision goes to a person.
+13. A refreshed edit never overwrites an edit or a decision that has been published since.
+14. A change is replaced at most once, and it's withdrawn for that exactly when its replacement is made.
 
 ## Other rules
 - Only contradictions block publishing. An uncovered combination means no reminder, so it's reported and
@@ -42,10 +46,20 @@ None.
   one question. Folding doesn't search for the fewest rows possible.
 - An author's edit is kept as it's written. It's only folded by a decision or a later reshaping.
 - A draft is altered only by decisions. Following a category replaces that table's earlier decisions,
-  which stay in the record. Nothing else undoes one, so for anything else, propose again.
+  carried ones included, which stay in the record. Nothing else undoes one, so for anything else, propose again.
 - A change is stale once a table that it affects or a question that it relies on has changed, or another
-  table has begun to ask the question that it reshapes. It can then only be read, rejected or withdrawn,
-  even if all of that is put back.
+  table has begun to ask the question that it reshapes. It can then only be read, refreshed, rejected or
+  withdrawn, even if all of that is put back.
+- A question that's deleted and added again is another question, so a change to the first can't be
+  refreshed onto the second, and a refreshed edit no longer asks it.
+- Decisions have altered a combination if its messages differ from what rewriting the published table gave.
+  So a follow that alters nothing, or is undone, isn't counted in `lost_cases` and holds back no edit.
+- An old combination isn't wholly carried over if any part of it has since been merged, or is touched.
+  It's counted in `lost_cases` even if the fresh draft happens to give what was decided.
+- A table that asks the same questions in another order has neither gained nor lost one.
+- A refreshed edit is `too_large` if any one of the splits that rewrite it would take it past a limit,
+  even if a later change would shrink it again.
+- A change that's withdrawn by a refresh has no `comment`.
 - A split copies an example for each part, under the same name. Examples that come to have the same name
   and answers are folded into one.
 - A review compares the published table's examples, even those that the draft leaves out. It doesn't
