@@ -92,6 +92,10 @@ pub fn Participant.as_party(self, change_id: Int, author_id: Int) -> Party {
   Party { id: @id, is_author, change_id }
 }
 
+pub fn Author.as_party(self, change_id: Int, author_id: Int) -> Party {
+  Participant { id: @id, is_reviewer: false }.as_party(change_id, author_id)
+}
+
 // ## Tables
 // Everyone who is signed in may read all but the hashes of tokens.
 
@@ -141,7 +145,7 @@ pub type Changes {}
 
 Changes is tables.Shared {
   name = "change"
-  fixed = ["author_id"]
+  fixed = ["author_id", "replaces"]
 }
 
 pub fn changes() -> sql.Rows<Changes> { Changes.rows().read_only() }

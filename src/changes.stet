@@ -27,6 +27,8 @@ pub data Change is Json, Row {
   closed_by: Int?,
   closed_at: Moment?,
   comment: Remark?,  // Why it was rejected or withdrawn.
+  replaces: Int?,    // The stale change that it was refreshed from.
+  replaced_by: Int?,
 }
 
 // `before` is the published table that it was made from, whose version is `based_on`. A new table
@@ -44,6 +46,14 @@ pub fn check_open(change: Change) {
   }
 }
 
+// Fails unless the change is open, and is as the caller saw it.
+pub fn check_revision(change: Change, revision: Int) {
+  check_open(change)
+  if change.revision != revision {
+    fail error.conflict("That change is now at revision {change.revision}.", code: "wrong_revision")
+  }
+}
+
 // Fails unless the change is open, is as the caller saw it, and can still be published.
 pub fn check_current(edit tx: Tx, change: Change, revision: Int) {
   claim if succeeds {
@@ -52,11 +62,7 @@ pub fn check_current(edit tx: Tx, change: Change, revision: Int) {
       and is_stale(change: change) returned false
   }
 
-  check_open(change)
-  if change.revision != revision {
-    fail error.conflict("That change is now at revision {change.revision}.", code: "wrong_revision")
-  }
-
+  check_revision(change, revision)
   if is_stale(edit tx, change) {
     fail error.conflict("What it was based on has changed. Propose it again.", code: "stale")
   }

@@ -232,6 +232,38 @@ pub Migrations is db.Schema {
             check (num_nonnulls(cases, messages, message) = case when follow is null then 3 else 0 end)
         """,
     ),
+
+    // Timestamps say when a transaction began, which isn't always the order of the turns. Ids are
+    // given out in turn, so `published_after` is the newest change's id when this one was
+    // published.
+    db.step("add_published_after", "alter table change add column published_after bigint"),
+
+    // A replaced change is closed, so it's final. It and its replacement name each other.
+    db.step(
+      "add_replacement",
+      """
+        alter table change
+          add column replaces bigint unique references change,
+          add column replaced_by bigint unique references change,
+          add constraint replaced_is_withdrawn check (replaced_by is null or status = 'withdrawn')
+        """,
+    ),
+    db_rules.on_insert(
+      "replacement_withdraws_the_old",
+      "change",
+      """
+        new.replaces is null or exists (
+          select 1 from change replaced where replaced.id = new.replaces and replaced.replaced_by = new.id)
+        """,
+    ),
+    db_rules.on_update(
+      "replaced_change_has_a_replacement",
+      "change",
+      """
+        new.replaces is not distinct from old.replaces and (new.replaced_by is null or exists (
+          select 1 from change replacement where replacement.id = new.replaced_by and replacement.replaces = new.id))
+        """,
+    ),
   ]
 }
 

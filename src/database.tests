@@ -215,3 +215,30 @@ test "a change can't be added as already published, or removed once it's closed"
     expect_breaks("change_is_kept", ["delete from change where id = {id}"])
   })
 }
+
+fn replacement_of(id: Int, new_id: Int) -> Sql {
+  """
+    insert into change (id, author_id, reason, edited_table, replaces) values ({new_id}, 2, 'R', 'new', {id})
+    """
+}
+
+fn withdraw_for(id: Int, new_id: Int) -> Sql {
+  "update change set status = 'withdrawn', closed_by = 2, replaced_by = {new_id} where id = {id}"
+}
+
+test "a change is replaced once, and only along with its withdrawal" {
+  with_team(team => {
+    (id, other) = (team.merge_adults(), team.merge_adults())
+    expect_breaks("replacement_withdraws_the_old", [replacement_of(id, 8)])
+    expect_breaks("replaced_change_has_a_replacement", [withdraw_for(id, other)])
+    expect_breaks("replaced_change_has_a_replacement", [
+      "update change set replaces = {id} where id = {other}",
+      withdraw_for(id, other),
+    ])
+    expect refusal([replacement_of(id, 8), "update change set replaced_by = 8 where id = {id}"])
+      == "a value is invalid"
+
+    expect refusal([replacement_of(id, 8), withdraw_for(id, 8)]) is none
+    expect refusal([replacement_of(id, 9), withdraw_for(id, 9)]) == "it already exists"
+  })
+}

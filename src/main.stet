@@ -18,6 +18,7 @@ import ./model/following
 import ./proposals
 import ./publishing
 import ./questions
+import ./refreshing
 import ./reviews
 import ./turns
 
@@ -41,6 +42,7 @@ claim before turns.wait(_) inside questions.add_question,
     proposals.propose_split,
     proposals.propose_deletion,
     decisions.decide,
+    refreshing.refresh_change,
     publishing.publish,
     publishing.reject,
     publishing.withdraw {
@@ -63,7 +65,7 @@ claim never uses access.decisions_to_add except [decisions.record_pair, decision
 
 // A draft is added along with its change, from the table that's published then.
 claim before proposals.add_draft(_, _, id, name, base, _, change) inside db.change {
-  any proposals.add_change(_, _, _, _, proposed) returned receipt {
+  any proposals.add_change(_, _, _, _, proposed, _) returned receipt {
     receipt.id == id and proposed == change
   } and any catalog.find(_, asked) returned found { asked == name and found == base }
 }
@@ -97,7 +99,13 @@ claim before decisions.replace_draft(_, party, change, draft, after) inside db.c
 claim never uses access.questions_to_reshape except [questions.reshape]
 claim never uses access.changes_to_review except [publishing.mark_published]
 claim never uses access.questions_to_add except [questions.add_question]
-claim never uses access.Party.change except [decisions.next_revision, publishing.abandon]
+
+claim never uses access.Party.change except [
+  decisions.next_revision,
+  publishing.abandon,
+  refreshing.mark_replaced,
+]
+
 claim never uses catalog.save except [publishing.publish]
 claim never uses questions.reshape except [publishing.publish]
 
@@ -139,6 +147,7 @@ fn add_routes(edit router: http.Router<Text>) {
     proposals.add_routes(edit group)
     reviews.add_routes(edit group)
     decisions.add_routes(edit group)
+    refreshing.add_routes(edit group)
     publishing.add_routes(edit group)
   })
 

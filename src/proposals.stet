@@ -7,7 +7,7 @@ import server/row
 import server/verbs { Verbs }
 import ./access { Author }
 import ./catalog { Published }
-import ./changes { Receipt }
+import ./changes { Change, Receipt }
 import ./model/decision_table { Table }
 import ./model/question { Categories }
 import ./model/reshaping { Deletion, Merge, Reshaping, Split }
@@ -52,7 +52,7 @@ fn propose_edit(author: Author, edit tx: Tx, name: Name, wanted: Edit) -> Create
 
   known = questions.find_all(edit tx, wanted.content.questions)
   after = written.read_table(wanted.content, known, "content")
-  receipt = add_change(edit tx, author, wanted.reason, name, none)
+  receipt = add_change(edit tx, author, wanted.reason, name, none, none)
   add_draft(edit tx, author, receipt.id, name, current, after, none)
   Created(receipt)
 }
@@ -63,7 +63,7 @@ fn propose_merge(author: Author, edit tx: Tx, name: Name, wanted: NewMerge) -> C
   turns.wait(edit tx)
   question = error.found(questions.find(edit tx, name))
   merge = Merge { question, categories: wanted.categories, into: wanted.into }
-  propose_reshaping(edit tx, author, wanted.reason, :merge(merge))
+  Created(propose_reshaping(edit tx, author, wanted.reason, :merge(merge)))
 }
 
 data NewSplit is Json { reason: Remark, category: Name, into: Categories }
@@ -72,7 +72,7 @@ fn propose_split(author: Author, edit tx: Tx, name: Name, wanted: NewSplit) -> C
   turns.wait(edit tx)
   question = error.found(questions.find(edit tx, name))
   split = Split { question, category: wanted.category, into: wanted.into }
-  propose_reshaping(edit tx, author, wanted.reason, :split(split))
+  Created(propose_reshaping(edit tx, author, wanted.reason, :split(split)))
 }
 
 data NewDeletion is Json { reason: Remark }
@@ -85,15 +85,17 @@ fn propose_deletion(
 ) -> Created<Receipt> {
   turns.wait(edit tx)
   question = error.found(questions.find(edit tx, name))
-  propose_reshaping(edit tx, author, wanted.reason, :delete(Deletion { question }))
+  Created(propose_reshaping(edit tx, author, wanted.reason, :delete(Deletion { question })))
 }
 
-fn propose_reshaping(
+// `replaced` is the stale change that this one refreshes.
+pub fn propose_reshaping(
   edit tx: Tx,
   author: Author,
   reason: Remark,
   change: Reshaping,
-) -> Created<Receipt> {
+  replaced: Change? = none,
+) -> Receipt {
   // Every table that asks the question gets a draft.
   claim if succeeds {
     any catalog.names_asking(_, question) returned names {
@@ -103,7 +105,7 @@ fn propose_reshaping(
   }
 
   _ = change.reshaped()  // A bad request is refused even if no table asks the question.
-  receipt = add_change(edit tx, author, reason, none, change)
+  receipt = add_change(edit tx, author, reason, none, change, replaced?.id)
   names = catalog.names_asking(edit tx, change.question().name)
   for done, name in names {
     invariant every i in 0..done { add_draft(name: names[i]) returned _ }
@@ -114,7 +116,7 @@ fn propose_reshaping(
     add_draft(edit tx, author, receipt.id, name, base, after, change)
   }
 
-  Created(receipt)
+  receipt
 }
 
 fn add_change(
@@ -123,11 +125,12 @@ fn add_change(
   reason: Remark,
   edited_table: Name?,
   change: Reshaping?,
+  replaces: Int?,
 ) -> Receipt {
   reshaping = change.map(each => AsText(each))
   row.required(tx.execute_one<Receipt>("""
-    insert into {access.changes_to_add(author)} (author_id, reason, edited_table, reshaping)
-    values ({author.id}, {reason}, {edited_table}, {reshaping}) returning id, status, revision
+    insert into {access.changes_to_add(author)} (author_id, reason, edited_table, reshaping, replaces)
+    values ({author.id}, {reason}, {edited_table}, {reshaping}, {replaces}) returning id, status, revision
     """))
 }
 

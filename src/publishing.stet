@@ -54,7 +54,8 @@ fn publish(reviewer: Reviewer, edit tx: Tx, id: Int, approval: Approval) -> Rece
 fn mark_published(edit tx: Tx, reviewer: Reviewer, change: Change) -> Receipt {
   row.required(tx.execute_one<Receipt>("""
     update {access.changes_to_review(reviewer)}
-    set status = 'published', closed_by = {reviewer.id}, closed_at = now()
+    set status = 'published', closed_by = {reviewer.id}, closed_at = now(),
+      published_after = (select max(newest.id) from {access.changes()} newest)
     where id = {change.id} returning id, status, revision
     """))
 }

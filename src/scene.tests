@@ -149,3 +149,7 @@ pub fn follow(client: TestClient, id: Int, name: Str, category: Str, revision: I
   body = json.object().int("revision", revision).text("table_name", name).text("follow", category)
   client.post("/changes/{id}/decisions", body.finish())
 }
+
+pub fn refresh(client: TestClient, id: Int, revision: Int = 1) -> Reply {
+  client.post("/changes/{id}/refresh", json.object().int("revision", revision).finish())
+}

@@ -1,0 +1,50 @@
+// What has been published since a change was proposed.
+import json { AsText }
+import sql { Row }
+import server/db { Tx }
+import ./access
+import ./changes { Change }
+import ./model/question { Question }
+import ./model/reshaping { Reshaping }
+import ./questions
+
+// `published_after` is the id of the newest change then. Earlier builds didn't record it.
+data Reshaped is Row {
+  id: Int,
+  reshaping: AsText<Reshaping>,
+  published_after: Int?,
+  closed_at: Moment,
+}
+
+// Returns the reshapings of questions with these names, in the order of their publication. `seen`
+// are the questions as they were when the change was proposed.
+pub fn reshapings(edit tx: Tx, change: Change, seen: [Question]) -> List<Reshaping> {
+  var found = List<Reshaped>()
+  for question in seen { found.append(reshapings_of(edit tx, change, question)) }
+  found.sort_by(each => (each.published_after else 0, each.closed_at))
+  found.map(each => each.reshaping.value)
+}
+
+// Publishing a reshaping makes the question's other ones stale. So they're published in the order
+// of their ids, and of those that are older than the change, only the last can have come after it.
+fn reshapings_of(edit tx: Tx, change: Change, seen: Question) -> List<Reshaped> {
+  published = tx.all<Reshaped>("""
+    select id, reshaping, published_after, closed_at from {access.changes()}
+    where status = 'published' and reshaping is not null and closed_at is not null
+      and reshaping->'question'->>'name' = {seen.name}
+    order by id
+    """)
+  newer = published.filter(each => each.id > change.id)
+  older = published.last_where(each => each.id < change.id) else return newer
+
+  came_after = if older.published_after is some(newest) {
+    newest >= change.id
+  } else {
+    // The question shows whether it did, unless that was deleted and then added just as it was.
+    next = newer.first()?.reshaping.value.question() else questions.find(edit tx, seen.name)
+    older.reshaping.value.question() == seen
+      and (next != some(seen) or older.closed_at >= change.proposed_at)
+  }
+
+  if came_after { [older] + newer } else { newer }
+}
