@@ -264,6 +264,7 @@ pub Migrations is db.Schema {
           select 1 from change replacement where replacement.id = new.replaced_by and replacement.replaces = new.id))
         """,
     ),
+    db.step("index_draft_by_name", "create index draft_by_name on draft (name)"),
   ]
 }
 

@@ -119,7 +119,7 @@ pub fn propose_reshaping(
   receipt
 }
 
-fn add_change(
+pub fn add_change(
   edit tx: Tx,
   author: Author,
   reason: Remark,
@@ -134,7 +134,7 @@ fn add_change(
     """))
 }
 
-fn add_draft(
+pub fn add_draft(
   edit tx: Tx,
   author: Author,
   change_id: Int,

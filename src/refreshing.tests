@@ -201,3 +201,118 @@ test "a split that no longer fits a table or its question is too large" {
     expect_refused(team, id, 1, "too_large", 422)
   })
 }
+
+// ## Edits
+
+const monthly: Str = `{"when":{"age":["senior"]},"message":"Check monthly"}`
+
+fn bone() -> Text { age_content([at_age("adult", "A"), at_age("senior", "B")]) }
+
+fn draft_rows(team: Team, id: Int, name: Str) -> Text {
+  team.rex.get("/changes/{id}/tables/{name}").json_at("after.rows")
+}
+
+// The scene is given Bob in place of Ann, her merge, and his edits of "bp" and of the new "bone".
+fn with_bobs_edits(run: fn(Team, Int, Int, Int)) {
+  with_settled_merge((team, id) => {
+    bob = Team { ..team, ann: add_account("bob", "author") }
+    bp = bob.propose_edit("bp", age_content([yearly, monthly]), 1).int_at("id")
+    run(bob, id, bp, bob.propose_edit("bone", bone()).int_at("id"))
+  })
+}
+
+test "an edit is rewritten by a split, and based on today's version" {
+  with_bobs_edits((team, _, bp, _) => {
+    publish(team, split(team, "age", "senior", ["senior", "elder"]))
+    id = refreshed(team, bp)
+    change = team.rex.get("/changes/{id}")
+    expect change.int_at("replaces") == bp and change.text_at("edited_table") == "bp"
+    expect change.int_at("tables.0.based_on") == 2
+    expect change.int_at("tables.0.totals.changed_cases") == 2
+
+    publish(team, id)
+    expect team.rows_of("bp")
+      == "[{yearly}," + `{"when":{"age":["senior","elder"]},"message":"Check monthly"}]`
+  })
+}
+
+test "an edit isn't refreshed over a decision, but a new table's collisions go to a person" {
+  with_bobs_edits((team, settled, bp, new_table) => {
+    publish(team, settled, 3)
+    expect_refused(team, bp, 1, "cannot_refresh")
+
+    id = refreshed(team, new_table)
+    draft = team.rex.get("/changes/{id}/tables/bone")
+    expect draft.int_at("contradictions.total") == 1
+    expect draft.json_at("contradictions.items.0.when") == `{"age":["grown"]}`
+    expect team.publish(id).text_at("code") == "contradictions"
+  })
+}
+
+test "an edit isn't refreshed over another edit, even of the title or behind a split" {
+  is_split_later = each(false, true)
+  with_bobs_edits((team, _, bp, new_table) => {
+    team.put_table("bp", age_content([yearly, twice], "Pressure"), 1)
+    team.put_table("bone", bone())
+    if is_split_later { publish(team, team.split_seniors()) }
+    for id in [bp, new_table] { expect_refused(team, id, 1, "cannot_refresh") }
+  })
+}
+
+test "an edit is held back by a follow only if that altered its table's outcomes" {
+  followed: List<Text> = each(["no"], ["yes"], ["no", "yes"])
+  scene.with_doses(team => {
+    id = team.propose_edit("refer", age_content([at_age("adult", "Call")]), 1).int_at("id")
+    deletion = team.delete("pregnant")
+    for at, category in followed {
+      expect follow(team.ann, deletion, "refer", category, at + 1).status() == 200
+    }
+
+    publish(team, deletion, followed.size + 1)
+    if followed.has("yes") {
+      expect draft_rows(team, refreshed(team, id), "refer") == "[{at_age("adult", "Call")}]"
+    } else {
+      expect_refused(team, id, 1, "cannot_refresh")
+    }
+  })
+}
+
+test "an edit keeps its decisions, and is rewritten by just what was published after it, in order" {
+  with_team(team => {
+    publish(team, split(team, "age", "child", ["infant", "child"]))
+    older = team.split_seniors()
+    smokers = `{"when":{"age":["senior"],"smoker":["yes"]},"message":"Quit"}`
+    id = team.propose_edit("flu", scene.content([smokers, high_dose, standard_dose])).int_at("id")
+    expect scene.decide(team.ann, id, "High dose").status() == 200
+
+    publish(team, older)
+    publish(team, team.delete("smoker"))
+    team.add_question("smoker", ["yes", "no"])
+    publish(team, merge(team, "smoker", ["yes", "no"], "any"))
+    publish(team, merge(team, "age", ["infant", "80_up"], "senior"))
+    publish(team, refreshed(team, id, 2))
+    expect team.rex.get("/tables/flu").json_at("content.questions") == `["age"]`
+    expect team.rows_of("flu")
+      == "[{standard_dose}," + `{"when":{"age":["senior","65_79"]},"message":"High dose"}]`
+  })
+}
+
+test "an edit is too large if a split takes it past a limit, unless an earlier change made room" {
+  is_deleted_first = each(false, true)
+  with_team(team => {
+    examples = List.filled_by(252, i => {
+      smoker = if i % 2 == 0 { "yes" } else { "no" }
+      "\{\"name\":\"{i / 2}\",\"answers\":\{\"age\":\"senior\",\"smoker\":\"{smoker}\"}}"
+    })
+
+    id = team.propose_edit("many", scene.content([], examples.map(each => each[..]))).int_at("id")
+    splitting = team.split_seniors()
+    if is_deleted_first { publish(team, team.delete("smoker")) }
+    publish(team, splitting)
+    if is_deleted_first {
+      publish(team, refreshed(team, id))
+    } else {
+      expect_refused(team, id, 1, "too_large", 422)
+    }
+  })
+}

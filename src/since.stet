@@ -3,7 +3,7 @@ import json { AsText }
 import sql { Row }
 import server/db { Tx }
 import ./access
-import ./changes { Change }
+import ./changes { Change, Draft }
 import ./model/question { Question }
 import ./model/reshaping { Reshaping }
 import ./questions
@@ -47,4 +47,20 @@ fn reshapings_of(edit tx: Tx, change: Change, seen: Question) -> List<Reshaped> 
   }
 
   if came_after { [older] + newer } else { newer }
+}
+
+// ## A table's versions
+
+// The change that published it is an edit if it has no reshaping.
+pub data Version is Row { change_id: Int, reshaping: AsText<Reshaping>? }
+
+// Returns the versions of a draft's table that came after its base, in order.
+pub fn versions(edit tx: Tx, base: Draft) -> List<Version> {
+  tx.all<Version>("""
+    select draft.change_id, change.reshaping
+    from {access.drafts()} join {access.changes()} on change.id = draft.change_id
+    where draft.name = {base.name} and change.status = 'published'
+      and coalesce(draft.based_on, 0) >= {base.based_on else 0}
+    order by draft.based_on nulls first
+    """)
 }

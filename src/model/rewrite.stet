@@ -132,7 +132,7 @@ fn replace_question(before: Table, at: Size, reshaped: Question, moves: [Choices
   proved require reshaped.name == before.questions[at].name
   proved require every targets in moves { targets.is_some_of(reshaped.categories.size) }
 
-  var questions = before.questions
+  var questions = copy before.questions
   questions[at] = reshaped
   rows = move_rows(before.rows, at, moves)
   Table(before.title, questions, rows, move_examples(before.examples, at, moves))
@@ -259,7 +259,12 @@ fn drop_question(before: Table, at: Size) -> Table {
   require at < before.questions.size
 
   rows = drop_from_rows(before.rows, at)
-  Table(before.title, without(before.questions, at), rows, drop_from_examples(before.examples, at))
+  Table(
+    before.title,
+    without(copy before.questions, at),
+    rows,
+    drop_from_examples(before.examples, at),
+  )
 }
 
 fn drop_from_rows(rows: [Rule], at: Size) -> List<Rule> {
