@@ -75,7 +75,7 @@ pub type Comparison {
 
 // Where one table's question gets its answer from in the other: the question at a position, with
 // what each of its categories becomes, or nowhere, so that it could be any of these.
-type Source = asked(Size, List<Choices>) | unasked(Choices)
+pub type Source = asked(Size, List<Choices>) | unasked(Choices)
 
 // `change` is none for an author's own edit.
 pub fn compare(before: Table, after: Table, change: Reshaping?) -> Comparison {
@@ -99,7 +99,11 @@ fn becomes(change: Reshaping?, question: Name, was: Name, now: Name) -> Bool {
   was == now
 }
 
-fn sources(from: Table, to: Table, leads_to: pure fn(Name, Name, Name) -> Bool) -> List<Source> {
+pub fn sources(
+  from: Table,
+  to: Table,
+  leads_to: pure fn(Name, Name, Name) -> Bool,
+) -> List<Source> {
   claim translates(result, from.questions, to.questions)
   claim every j in 0..result.size {
     if result[j] is :asked(at, moves) {
@@ -129,7 +133,7 @@ fn sources(from: Table, to: Table, leads_to: pure fn(Name, Name, Name) -> Bool) 
   found
 }
 
-fn translate(cases: Region, by: [Source]) -> Region {
+pub fn translate(cases: Region, by: [Source]) -> Region {
   claim result.size == by.size and every j in 0..by.size {
     every now: Category { result[j].has(now) == reaches(cases, by[j], now) }
   }

@@ -25,6 +25,15 @@ pub fn Reshaping.question(self) -> Question {
   }
 }
 
+// This doesn't copy the question, as `question` does.
+pub fn Reshaping.is_of(self, name: Str) -> Bool {
+  match self {
+    :merge(merge) => merge.question.name == name
+    :split(split) => split.question.name == name
+    :delete(deletion) => deletion.question.name == name
+  }
+}
+
 // Whether someone in the old category `from` can be in the new category `to`.
 pub fn Reshaping.becomes(self, from: Name, to: Name) -> Bool {
   match self {
