@@ -157,7 +157,7 @@ pub spec fn Comparison.leads_into(self, from: Case, draft_cases: Region) -> Bool
 }
 
 // The draft's cases that these cases of the published table can become.
-fn Comparison.in_draft(self, cases: Region) -> Region {
+pub fn Comparison.in_draft(self, cases: Region) -> Region {
   claim if fits(cases, @before.questions) {
     every to: Case { covers(result, to) == @leads_from(cases, to) }
   }

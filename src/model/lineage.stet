@@ -74,10 +74,15 @@ pub fn trace(earlier: Table, today: Table, history: History) -> Lineage {
 }
 
 // Today's cases that stand for these earlier ones.
-pub fn Lineage.descendants(self, cases: Region) -> Region { comparison.translate(cases, @forward) }
+fn Lineage.descendants(self, cases: Region) -> Region { comparison.translate(cases, @forward) }
 
 // The earlier cases that these of today's stand for.
 pub fn Lineage.ancestors(self, cases: Region) -> Region { comparison.translate(cases, @back) }
+
+// Today's cases that stand for no earlier one.
+pub fn Lineage.new_cases(self) -> List<Region> {
+  region.subtract(@today.all_cases(), @descendants(@earlier.all_cases()))
+}
 
 // The earlier table's rows, in today's terms. A row that nothing stands for any more is left out.
 pub fn Lineage.earlier_rows(self) -> List<Rule> {
