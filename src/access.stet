@@ -167,7 +167,7 @@ pub type Drafts {}
 
 Drafts is tables.Shared {
   name = "draft"
-  fixed = ["change_id", "name", "based_on", "before"]
+  fixed = ["change_id", "name", "based_on", "before", "lost_cases"]
 }
 
 pub fn drafts() -> sql.Rows<Drafts> { Drafts.rows().read_only() }

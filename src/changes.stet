@@ -121,7 +121,11 @@ pub fn draft_names(edit tx: Tx, id: Int) -> List<Name> {
 
 // A change may have more drafts than fit in memory, so they're loaded one at a time.
 pub fn find_draft(edit tx: Tx, id: Int, name: Str) -> Draft {
-  error.found(tx.one<Draft>("""
+  error.found(draft_if_any(edit tx, id, name))
+}
+
+pub fn draft_if_any(edit tx: Tx, id: Int, name: Str) -> Draft? {
+  tx.one<Draft>("""
     select name, based_on, before, after from {access.drafts()} where change_id = {id} and name = {name}
-    """))
+    """)
 }

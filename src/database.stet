@@ -265,6 +265,8 @@ pub Migrations is db.Schema {
         """,
     ),
     db.step("index_draft_by_name", "create index draft_by_name on draft (name)"),
+    db.step("add_lost_cases", "alter table draft add column lost_cases bigint not null default 0"),
+    db_rules.on_update("draft_keeps_its_lost_cases", "draft", "new.lost_cases = old.lost_cases"),
   ]
 }
 

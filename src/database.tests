@@ -147,6 +147,8 @@ test "a draft can only be altered along with a decision and a new revision" {
     ])
     rebase: Sql = "update draft set based_on = 2 where change_id = 3 and name = 'flu'"
     expect_breaks("draft_keeps_its_base", [next_revision, decision_on("flu", 1), rebase])
+    recount: Sql = "update draft set lost_cases = 1 where change_id = 3 and name = 'flu'"
+    expect_breaks("draft_keeps_its_lost_cases", [next_revision, decision_on("flu", 1), recount])
 
     expect refusal([next_revision, decision_on("flu", 1), empty_flu]) is none
 

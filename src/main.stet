@@ -14,12 +14,15 @@ import ./catalog
 import ./changes
 import ./database
 import ./decisions
+import ./model/carrying
 import ./model/following
+import ./model/rewrite
 import ./proposals
 import ./publishing
 import ./questions
 import ./refreshing
 import ./reviews
+import ./since
 import ./turns
 
 // Only `save` writes a published table, and its callers have to prove that the table is consistent.
@@ -64,10 +67,32 @@ claim never uses access.Party.drafts except [decisions.replace_draft]
 claim never uses access.decisions_to_add except [decisions.record_pair, decisions.record_follow]
 
 // A draft is added along with its change, from the table that's published then.
-claim before proposals.add_draft(_, _, id, name, base, _, change) inside db.change {
+claim before proposals.add_draft(_, _, id, name, base, _, change, _) inside db.change {
   any proposals.add_change(_, _, _, _, proposed, _) returned receipt {
     receipt.id == id and proposed == change
   } and any catalog.find(_, asked) returned found { asked == name and found == base }
+}
+
+// A reshaping's draft is what `rewrite` gave, or what `carry` made of that and the same table's old
+// draft. So nothing else can settle a collision.
+claim before proposals.add_draft(_, _, _, name, base, after, change, lost_cases) inside db.change {
+  if change is some(reshaping) {
+    base is some(published)
+      and rewrite.rewrite(published.content.value, reshaping) returns rewritten
+      and ((after == rewritten and lost_cases == 0)
+        or any carrying.carry(earlier, today, repeated, fresh) returned carried {
+          any since.old_draft(_, _, asked) returned found {
+            asked == name and found == some(earlier)
+          }
+            and today == published.content.value
+            and repeated == reshaping
+            and fresh == rewritten
+            and carried.draft == after
+            and carried.lost_cases == lost_cases
+        })
+  } else {
+    lost_cases == 0
+  }
 }
 
 // After that it's only altered by a decision that's on the record, and only as that says. The

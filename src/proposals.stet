@@ -8,6 +8,7 @@ import server/verbs { Verbs }
 import ./access { Author }
 import ./catalog { Published }
 import ./changes { Change, Receipt }
+import ./model/carrying { Carried }
 import ./model/decision_table { Table }
 import ./model/question { Categories }
 import ./model/reshaping { Deletion, Merge, Reshaping, Split }
@@ -16,6 +17,7 @@ import ./model/rewrite
 import ./model/words { Name, Remark }
 import ./model/written { WrittenTable }
 import ./questions
+import ./since
 import ./turns
 
 pub fn add_routes(edit router: http.Router<Text>) {
@@ -33,7 +35,7 @@ data Edit is Json { reason: Remark, based_on: Int? = none, content: WrittenTable
 
 fn propose_edit(author: Author, edit tx: Tx, name: Name, wanted: Edit) -> Created<Receipt> {
   // The draft is what the author wrote, and it replaces the version that they saw.
-  claim before add_draft(_, _, _, drafted, base, after, _) {
+  claim before add_draft(_, _, _, drafted, base, after, _, _) {
     drafted == name
       and base?.version == wanted.based_on
       and written.is_written_as(after, wanted.content)
@@ -111,9 +113,14 @@ pub fn propose_reshaping(
     invariant every i in 0..done { add_draft(name: names[i]) returned _ }
 
     base = row.required(catalog.find(edit tx, name))
-    after = rewrite.rewrite(base.content.value, change)
-    after.check_size() catch e { fail error.with_field(e, "tables.{name}") }
-    add_draft(edit tx, author, receipt.id, name, base, after, change)
+    fresh = rewrite.rewrite(base.content.value, change)
+    fresh.check_size() catch e { fail error.with_field(e, "tables.{name}") }
+    if replaced is some(stale) and since.old_draft(edit tx, stale, name) is some(earlier) {
+      Carried { draft, lost_cases } = carrying.carry(earlier, base.content.value, change, fresh)
+      add_draft(edit tx, author, receipt.id, name, base, draft, change, lost_cases)
+    } else {
+      add_draft(edit tx, author, receipt.id, name, base, fresh, change)
+    }
   }
 
   receipt
@@ -142,17 +149,11 @@ pub fn add_draft(
   base: Published?,
   after: Table,
   change: Reshaping?,
+  lost_cases: Int = 0,
 ) {
-  // Nothing comes between `rewrite` and the stored draft, so nothing can settle a collision.
-  proved require if change is some(reshaping) {
-    base is some(published)
-      and rewrite.rewrite(published.content.value, reshaping) returns rewritten
-      and rewritten == after
-  }
-
   totals = review.totals(base?.content.value, after, change)
   tx.execute("""
-    insert into {access.drafts_to_add(author)} (change_id, name, based_on, before, after, totals)
-    values ({change_id}, {name}, {base?.version}, {base?.content}, {AsText(after)}, {AsText(totals)})
+    insert into {access.drafts_to_add(author)} (change_id, name, based_on, before, after, totals, lost_cases)
+    values ({change_id}, {name}, {base?.version}, {base?.content}, {AsText(after)}, {AsText(totals)}, {lost_cases})
     """)
 }

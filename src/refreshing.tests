@@ -202,15 +202,168 @@ test "a split that no longer fits a table or its question is too large" {
   })
 }
 
+// ## Carrying decisions over
+
+fn draft_rows(team: Team, id: Int, name: Str) -> Text {
+  team.rex.get("/changes/{id}/tables/{name}").json_at("after.rows")
+}
+
+// Each of the change's tables, with its contradictions and its lost cases.
+fn summary(team: Team, id: Int) -> List<(Text, Int, Int)> {
+  change = team.rex.get("/changes/{id}")
+  List.filled_by(
+    change.int_at("tables.size"),
+    at => (
+      change.text_at("tables.{at}.name"),
+      change.int_at("tables.{at}.totals.contradictions"),
+      change.int_at("tables.{at}.lost_cases"),
+    ),
+  )
+}
+
+fn grown(message: Str) -> Text { "[{at_age("grown", message)}]" }
+
+test "decisions outlast an edit of each title, and two refreshes" {
+  with_settled_merge((team, id) => {
+    expect summary(team, id) == [("bp", 0, 0), ("flu", 0, 0)]
+    retitle_flu(team)
+    second = refreshed(team, id, 3)
+    expect summary(team, second) == [("bp", 0, 0), ("flu", 0, 0)]
+
+    team.put_table("bp", age_content([yearly, twice], "Pressure"), 1)
+    publish(team, refreshed(team, second))
+    expect team.rows_of("flu") == grown("High dose") and team.rows_of("bp") == grown("Check yearly")
+    expect team.rex.get("/tables/flu").text_at("content.title") == "Jabs"
+  })
+}
+
+fn adults_at(risk: Str, message: Str) -> Text {
+  "\{\"when\":\{\"age\":[\"adult\"],\"risk\":[\"{risk}\"]},\"message\":\"{message}\"}"
+}
+
+fn refer_high_risk_adults(team: Team, based_on: Int) {
+  (low, high) = (adults_at("low", "Standard dose"), adults_at("high", "Ask a doctor"))
+  team.put_table("flu", flu([low, high, high_dose]), based_on)
+}
+
+test "a combination whose published outcomes have changed goes back to a person" {
+  is_carried_once = each(false, true)
+  with_settled_merge((team, first) => {
+    if is_carried_once { retitle_flu(team) }
+    (stale, revision) = if is_carried_once { (refreshed(team, first, 3), 1) } else { (first, 3) }
+    refer_high_risk_adults(team, 1 + Int(is_carried_once))
+    id = refreshed(team, stale, revision)
+    expect summary(team, id) == [("bp", 0, 0), ("flu", 1, 1)]
+    expect team.publish(id).text_at("code") == "contradictions"
+
+    clash = team.rex.get("/changes/{id}/tables/flu")
+    expect clash.json_at("contradictions.items.0.when") == `{"age":["grown"],"risk":["high"]}`
+    expect clash.json_at("contradictions.items.0.messages") == `["Ask a doctor","High dose"]`
+
+    expect scene.decide(team.rex, id, "Ask a doctor").status() == 200
+    expect summary(team, id) == [("bp", 0, 0), ("flu", 0, 1)]
+    publish(team, id, 2)
+    trial = team.ann.post("/tables/flu/try", `{"answers":{"age":"grown","risk":"low"}}`)
+    expect trial.text_at("message") == "High dose"
+  })
+}
+
+test "swapping two messages loses the decision between them" {
+  with_settled_merge((team, stale) => {
+    team.put_table("flu", flu([at_age("adult", "High dose"), at_age("senior", "Standard dose")]), 1)
+    id = refreshed(team, stale, 3)
+    expect summary(team, id) == [("bp", 0, 0), ("flu", 1, 2)]
+    expect team.rex.get("/changes/{id}/tables/flu").json_at("contradictions.items.0.when")
+      == `{"age":["grown"]}`
+  })
+}
+
+test "a decision outlasts a split, a change of order, or an edit that's undone" {
+  event = each(0..4)
+  with_settled_merge((team, stale) => {
+    match event {
+      0 => publish(team, split(team, "risk", "high", ["high", "severe"]))
+      1 => publish(team, split(team, "age", "child", ["infant", "child"]))
+      2 => team.put_table("flu", flu([high_dose, standard_dose], "Flu", `["risk","age"]`), 1)
+      else => {
+        refer_high_risk_adults(team, 1)
+        team.put_table("flu", flu([standard_dose, high_dose]), 2)
+      }
+    }
+
+    id = refreshed(team, stale, 3)
+    expect summary(team, id) == [("bp", 0, 0), ("flu", 0, 0)]
+    expect draft_rows(team, id, "flu") == grown("High dose")
+    expect draft_rows(team, id, "bp") == grown("Check yearly")
+  })
+}
+
+test "a category that a merge has made is new, even under an old name" {
+  with_settled_merge((team, stale) => {
+    publish(team, merge(team, "risk", ["low", "high"], "high"))
+    id = refreshed(team, stale, 3)
+    expect summary(team, id) == [("bp", 0, 0), ("flu", 1, 2)]
+    expect draft_rows(team, id, "bp") == grown("Check yearly")
+  })
+}
+
+test "a combination is lost if only a part of it has been merged" {
+  with_settled_merge((team, stale) => {
+    publish(team, split(team, "risk", "high", ["raised", "high", "severe"]))
+    publish(team, merge(team, "risk", ["high", "severe"], "high"))
+    id = refreshed(team, stale, 3)
+    expect summary(team, id) == [("bp", 0, 0), ("flu", 1, 1)]
+    expect team.rex.get("/changes/{id}/tables/flu").json_at("contradictions.items.0.when")
+      == `{"age":["grown"],"risk":["high"]}`
+  })
+}
+
+fn ask_smoker(team: Team) {
+  team.put_table("flu", flu([standard_dose, high_dose], "Flu", `["age","risk","smoker"]`), 1)
+}
+
+test "a refresh reaches the tables that ask the question today, and one that gained another starts afresh" {
+  with_settled_merge((team, stale) => {
+    team.put_table("bone", bone())
+    team.put_table("bp", flu([], "Pressure", `["risk"]`), 1)
+    ask_smoker(team)
+    expect summary(team, refreshed(team, stale, 3)) == [("bone", 1, 0), ("flu", 1, 2)]
+  })
+}
+
+test "a table starts afresh even if it has its old questions back" {
+  with_settled_merge((team, stale) => {
+    ask_smoker(team)
+    publish(team, team.delete("smoker"))
+    team.put_table("bp", flu([], "Pressure", `["risk"]`), 1)
+    team.put_table("bp", age_content([yearly, twice]), 2)
+    expect summary(team, refreshed(team, stale, 3)) == [("bp", 1, 1), ("flu", 1, 2)]
+  })
+}
+
+test "a follow that took a message away is carried over, unless that message has changed" {
+  is_reworded = each(false, true)
+  scene.with_doses(team => {
+    stale = team.delete("pregnant")
+    expect follow(team.ann, stale, "refer", "no").status() == 200
+    child = `{"when":{"age":["child"],"pregnant":["yes"]},"message":"Refer"}`
+    adult = `{"when":{"age":["adult"],"pregnant":["yes"]},"message":"See midwife"}`
+    rows: Text = if is_reworded { child.replace("Refer", "Refer today") } else { "{child},{adult}" }
+    team.put_table("refer", flu([rows], "Refer", `["age","pregnant"]`), 1)
+
+    id = refreshed(team, stale, 2)
+    row = if is_reworded { at_age("child", "Refer today") } else { at_age("adult", "See midwife") }
+    expect draft_rows(team, id, "refer") == "[{row}]"
+    expect summary(team, id) == [("refer", 0, Int(is_reworded))]
+    expect team.rex.get("/changes/{id}").int_at("tables.0.totals.newly_covered_cases") == 1
+  })
+}
+
 // ## Edits
 
 const monthly: Str = `{"when":{"age":["senior"]},"message":"Check monthly"}`
 
 fn bone() -> Text { age_content([at_age("adult", "A"), at_age("senior", "B")]) }
-
-fn draft_rows(team: Team, id: Int, name: Str) -> Text {
-  team.rex.get("/changes/{id}/tables/{name}").json_at("after.rows")
-}
 
 // The scene is given Bob in place of Ann, her merge, and his edits of "bp" and of the new "bone".
 fn with_bobs_edits(run: fn(Team, Int, Int, Int)) {
@@ -227,7 +380,7 @@ test "an edit is rewritten by a split, and based on today's version" {
     id = refreshed(team, bp)
     change = team.rex.get("/changes/{id}")
     expect change.int_at("replaces") == bp and change.text_at("edited_table") == "bp"
-    expect change.int_at("tables.0.based_on") == 2
+    expect change.int_at("tables.0.based_on") == 2 and change.int_at("tables.0.lost_cases") == 0
     expect change.int_at("tables.0.totals.changed_cases") == 2
 
     publish(team, id)
@@ -246,6 +399,14 @@ test "an edit isn't refreshed over a decision, but a new table's collisions go t
     expect draft.int_at("contradictions.total") == 1
     expect draft.json_at("contradictions.items.0.when") == `{"age":["grown"]}`
     expect team.publish(id).text_at("code") == "contradictions"
+  })
+}
+
+test "an edit isn't refreshed over a decision that was carried over" {
+  with_bobs_edits((team, settled, bp, _) => {
+    retitle_flu(team)
+    publish(team, refresh(scene.sign_in("ann", 2), settled, 3).int_at("id"))
+    expect_refused(team, bp, 1, "cannot_refresh")
   })
 }
 

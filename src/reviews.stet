@@ -26,7 +26,7 @@ fn list_changes(_: SignedIn<Text>, filter: Filter, paging: owned.Wanted<100>) ->
   db.page<Change>(rows, "id", paging.page())
 }
 
-data Affected is Json, Row { name: Name, based_on: Int?, totals: AsText<Totals> }
+data Affected is Json, Row { name: Name, based_on: Int?, lost_cases: Int, totals: AsText<Totals> }
 data ChangeView is Json { change: format.Flat<Change>, is_stale: Bool, tables: List<Affected> }
 
 fn show_change(_: SignedIn<Text>, edit tx: Tx, id: Int) -> ChangeView {
@@ -35,7 +35,7 @@ fn show_change(_: SignedIn<Text>, edit tx: Tx, id: Int) -> ChangeView {
     change: format.Flat(change),
     is_stale: change.status == :open and changes.is_stale(edit tx, change),
     tables: tx.all<Affected>(
-      "select name, based_on, totals from {access.drafts()} where change_id = {id} order by name"
+      "select name, based_on, lost_cases, totals from {access.drafts()} where change_id = {id} order by name"
     ),
   }
 }

@@ -4,8 +4,10 @@ import sql { Row }
 import server/db { Tx }
 import ./access
 import ./changes { Change, Draft }
+import ./model/carrying { OldDraft }
 import ./model/question { Question }
 import ./model/reshaping { Reshaping }
+import ./model/words { Name }
 import ./questions
 
 // `published_after` is the id of the newest change then. Earlier builds didn't record it.
@@ -52,15 +54,37 @@ fn reshapings_of(edit tx: Tx, change: Change, seen: Question) -> List<Reshaped> 
 // ## A table's versions
 
 // The change that published it is an edit if it has no reshaping.
-pub data Version is Row { change_id: Int, reshaping: AsText<Reshaping>? }
+pub data Version is Row { change_id: Int, reshaping: AsText<Reshaping>?, questions: List<Name> }
 
 // Returns the versions of a draft's table that came after its base, in order.
 pub fn versions(edit tx: Tx, base: Draft) -> List<Version> {
   tx.all<Version>("""
-    select draft.change_id, change.reshaping
+    select draft.change_id, change.reshaping,
+      array(select jsonb_array_elements(draft.after->'questions')->>'name') as questions
     from {access.drafts()} join {access.changes()} on change.id = draft.change_id
     where draft.name = {base.name} and change.status = 'published'
       and coalesce(draft.based_on, 0) >= {base.based_on else 0}
     order by draft.based_on nulls first
     """)
+}
+
+// Returns a stale reshaping's draft of a table, if it has one, with what has become of that table.
+pub fn old_draft(edit tx: Tx, stale: Change, name: Name) -> OldDraft? {
+  draft = try changes.draft_if_any(edit tx, stale.id, name)
+  change = stale.reshaping else panic("only a reshaping's decisions are carried over")
+  published = draft.before else panic("only a published table is reshaped")
+
+  later = versions(edit tx, draft)
+  asked = Set.of(published.value.questions.map(question => question.name))
+  has_same_questions = later.all(version => Set.of(version.questions) == asked)
+  OldDraft {
+    published: published.value,
+    change: change.value,
+    settled: draft.after.value,
+    since: if has_same_questions {
+      later.filter_map(version => version.reshaping?.value)
+    } else {
+      none
+    },
+  }
 }

@@ -1,4 +1,3 @@
-import ./question { Question }
 import ./reshaping { Merge, Split }
 import ./rewrite
 import ./small { Sketch, all_cases, messages_for, published_of, questions_named }
