@@ -74,3 +74,106 @@ test "a merge that was half settled before there was following can be reviewed a
     expect team.rows_of("flu") == "[{at_age("grown", "High dose")}]"
   })
 }
+
+// ## Changes from before there was refreshing
+
+// The scene starts with the accounts of Ann and Rex, and these rows.
+fn with_unrefreshed(inserts: List<Sql>, run: fn(Team)) {
+  accounts: List<Sql> = [
+    "insert into account (name, role) values ('ann', 'author'), ('rex', 'reviewer')",
+  ]
+  test_db.run(main.main, database.Migrations.steps[..31], inserts: accounts + inserts, () => {
+    run(Team { ann: scene.sign_in("ann", 2), rex: scene.sign_in("rex", 3) })
+  })
+}
+
+// Change 2 deletes "pregnant", and has followed "no", so its draft of "refer" has no rows.
+fn followed_deletion() -> List<Sql> {
+  pregnant = `{"name":"pregnant","wording":"?","categories":["no","yes"]}`
+  head = `{"title":"Refer","examples":[],"questions":[` + age
+  published = "{head},{pregnant}]," + `"rows":[{"cells":[1,2],"message":"Refer"}]}`
+  draft = head + `],"rows":[]}`
+  deletion = `{"type":"delete","question":` + pregnant + "}"
+  totals = `{"contradictions":0,"uncovered_cases":3,"newly_covered_cases":0,"changed_examples":0}`
+  [
+    """
+      with questions as (
+          insert into question (name, wording, categories)
+          values ('age', '?', array['child', 'adult', 'senior']), ('pregnant', '?', array['no', 'yes'])),
+        changes as (
+          insert into change (author_id, reason, edited_table, reshaping, revision)
+          values (2, 'R', 'refer', null, 1), (2, 'R', null, {deletion}::jsonb, 2)),
+        drafts as (
+          insert into draft (change_id, name, based_on, before, after, totals)
+          values (1, 'refer', null, null, {published}::jsonb, {totals}::jsonb),
+            (2, 'refer', 1, {published}::jsonb, {draft}::jsonb, {totals}::jsonb))
+      insert into decision (change_id, revision, table_name, follow, decided_by) values (2, 1, 'refer', 'no', 2)
+      """,
+    """
+      with closed as (update change set status = 'published', closed_by = 3, closed_at = now() where id = 1)
+      insert into published (name, version, change_id, title, questions, content)
+      values ('refer', 1, 1, 'Refer', array['age', 'pregnant'], {published}::jsonb)
+      """,
+  ]
+}
+
+test "an older follow that took a message away is carried over, unless that message has changed" {
+  is_reworded = each(false, true)
+  with_unrefreshed(followed_deletion(), team => {
+    child = `{"when":{"age":["child"],"pregnant":["yes"]},"message":"Refer"}`
+    adult = `{"when":{"age":["adult"],"pregnant":["yes"]},"message":"See midwife"}`
+    rows: Text = if is_reworded { child.replace("Refer", "Refer today") } else { "{child},{adult}" }
+    team.put_table(
+      "refer",
+      `{"title":"Refer","questions":["age","pregnant"],"rows":[` + rows + "]}",
+      1,
+    )
+
+    id = scene.refresh(team.ann, 2, 2).int_at("id")
+    change = team.rex.get("/changes/{id}")
+    expect change.int_at("tables.0.lost_cases") == Int(is_reworded)
+    expect change.int_at("tables.0.totals.newly_covered_cases") == 1
+
+    expect team.publish(id).status() == 200
+    row = if is_reworded { at_age("child", "Refer today") } else { at_age("adult", "See midwife") }
+    expect team.rows_of("refer") == "[{row}]"
+  })
+}
+
+// Change 1 has been published, and change 2 is a merge that's still open. `categories` are those
+// of "age" today, and `lead` is how long change 1's publication began before change 2's proposal.
+fn rivals(published: Str, seen: Str, categories: List<Text>, lead: Duration) -> List<Sql> {
+  merge = `{"type":"merge","categories":["adult","senior"],"into":"grown","question":` + seen + "}"
+  [
+    "insert into question (name, wording, categories) values ('age', '?', {categories}::text[])",
+    """
+      insert into change (author_id, reason, reshaping)
+      values (2, 'R', {published}::jsonb), (2, 'R', {merge}::jsonb)
+      """,
+    "update change set status = 'published', closed_by = 3, closed_at = proposed_at - {lead} where id = 1",
+  ]
+}
+
+// Returns the status of refreshing change 2, once it's stale.
+fn refresh_status(team: Team) -> Int {
+  team.put_table("flu", scene.age_content([]))
+  scene.refresh(team.ann, 2).status()
+}
+
+test "whether an older split came before a proposal goes by the question, and not by the clock" {
+  (came_first, lead) = (each(false, true), each(1s, -1s))
+  split = `{"type":"split","category":"senior","into":["senior","elder"],"question":` + age + "}"
+  seen: Text = if came_first { age.replace(`"senior"`, `"senior","elder"`) } else { age }
+  with_unrefreshed(rivals(split, seen, ["child", "adult", "senior", "elder"], lead), team => {
+    expect refresh_status(team) == if came_first { 201 } else { 409 }
+  })
+}
+
+test "an older deletion of a question that's back as it was goes by the clock" {
+  came_first = each(false, true)
+  deletion = `{"type":"delete","question":` + age + "}"
+  lead = if came_first { 1s } else { -1s }
+  with_unrefreshed(rivals(deletion, age, ["child", "adult", "senior"], lead), team => {
+    expect refresh_status(team) == if came_first { 201 } else { 409 }
+  })
+}
