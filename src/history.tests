@@ -388,3 +388,283 @@ test "whatever is proposed and in whatever order, what's published keeps the rul
     expect follows > 0 or not has_tables
   })
 }
+
+// ## Refreshing
+
+// What the model remembers of a proposal, and of all that has been published since.
+data Waiting {
+  id: Int,
+  action: Action,
+  world: World,  // as it was then
+  drafts: Map<Text, Content>,
+  is_stale: Bool = false,
+  since: List<Action> = [],
+
+  // By question and category. One that has no entry stands for itself.
+  origins: Map<(Text, Text), Text?> = Map(),
+  partly_merged: Set<(Text, Text)> = Set(),
+
+  // These are tables that have gained or lost a question, and those with somebody's work in them.
+  regrouped: Set<Text> = Set(),
+  written: Set<Text> = Set(),
+}
+
+fn drafts_of(team: Team, id: Int) -> Map<Text, Content> {
+  change = team.rex.get("/changes/{id}")
+  names = List.filled_by(change.int_at("tables.size"), at => change.text_at("tables.{at}.name"))
+  var drafts = Map<Text, Content>()
+  for name in names {
+    drafts[name] = decoded<Content>(team.rex.get("/changes/{id}/tables/{name}").json_at("after"))
+  }
+
+  drafts
+}
+
+fn World.content(self, name: Str) -> Content {
+  @tables.get(name)?.content else panic("no such table")
+}
+
+// Like `cases_after`, but a deleted question's answer is gone.
+fn Action.moved(self, take case: Case) -> List<Case> {
+  if self is :delete(question) { case.retain((other, _) => other != question) }
+  @cases_after(case)
+}
+
+// A case of a draft, with the published cases that lead to it and all of their messages.
+data Target { case: Case, sources: List<Case> = [], offered: Set<Text> = Set() }
+
+fn World.targets(self, content: Content, actions: [Action]) -> List<Target> {
+  var targets = Map<List<(Text, Text)>, Target>()
+  for source in @cases(content) {
+    var cases: List<Case> = [source]
+    for action in actions { cases = cases.flat_map(case => action.moved(case)) }
+    for case in cases {
+      key = case.map((question, answer) => (copy question, copy answer)).sorted()
+      edit target = targets.get_or_insert(key, Target { case })
+      target.sources.push(source)
+      target.offered.add_all(content.messages(source))
+    }
+  }
+
+  targets.values()
+}
+
+fn Waiting.origin(self, question: Text, category: Text) -> Text? {
+  @origins.get((question, category)) else some(category)
+}
+
+fn Waiting.note(edit self, action: Action, before: World, after: World) {
+  if @action.is_made_stale(before, after) { @is_stale = true }
+  @since.push(action)
+  match action {
+    :merge(question, merged, into) => {
+      for category in merged {
+        if @origin(question, category) is some(origin) { @partly_merged.add((question, origin)) }
+      }
+
+      @origins[(question, into)] = none
+    }
+    :split(question, whole, parts) => {
+      origin = @origin(question, whole)
+      for part in parts { @origins[(question, part)] = origin }
+    }
+    :edit_table(name, _) => @written.add(name)
+    :delete(_) => {}
+  }
+
+  for name, _ in action.bases(before) {
+    (was, now) = (before.content(name), after.content(name))
+    if Set.of(was.questions) != Set.of(now.questions) { @regrouped.add(name) }
+    if before.targets(was, [action]).any(target => now.messages(target.case) != target.offered) {
+      @written.add(name)
+    }
+  }
+}
+
+fn Action.taken(self) -> List<Text> {
+  match self {
+    :merge(_, merged, _) => merged
+    :split(_, whole, _) => [whole]
+    :delete(_) | :edit_table(_, _) => []
+  }
+}
+
+fn Action.made(self) -> List<Text> {
+  match self {
+    :merge(_, _, into) => [into]
+    :split(_, _, parts) => parts
+    :delete(_) | :edit_table(_, _) => []
+  }
+}
+
+fn Waiting.can_refresh(self, today: World) -> Bool {
+  if @action is :edit_table(name, _) { return not @written.has(name) }
+  question = @action.question() else panic("a reshaping has a question")
+  rivals = @since.filter(later => later.question() == some(question))
+  if @action is :delete(_) { return rivals.is_empty() }
+
+  taken = @action.taken()
+  rivals.all(later => later is not :delete(_) and not later.taken().any(name => taken.has(name)))
+    and @action.made().all(name => taken.has(name) or not today.categories_of(question).has(name))
+}
+
+// Whether it's a category that the change itself puts in its drafts.
+fn Waiting.drafted(self, question: Text, category: Text) -> Bool {
+  @action.question() == some(question) and @action.made().has(category)
+}
+
+fn Waiting.earlier_case(self, case: Case, is_in_draft: Bool) -> Case? {
+  var earlier = copy case
+  for question, answer in case {
+    if is_in_draft and @drafted(question, answer) { continue }
+    earlier[question] = try @origin(question, answer)
+  }
+
+  earlier
+}
+
+// Checks a reshaping's new draft of one table. Returns how many of the old draft's altered cases
+// are kept, and how many are lost.
+fn Waiting.expect_carried(self, name: Text, today: World, draft: Content) -> (Int, Int) {
+  is_afresh = not @drafts.has(name) or @regrouped.has(name)
+  var touched = List<Case?>()
+  for target in today.targets(today.content(name), [@action]) {
+    earlier = @earlier_case(target.case, true)
+    is_untouched = not is_afresh and target.sources.all(source => {
+      @earlier_case(source, false) is some(was)
+        and @world.content(name).messages(was) == today.content(name).messages(source)
+    })
+
+    if is_untouched and earlier is some(was) and @drafts.get(name) is some(settled) {
+      expect draft.messages(target.case) == settled.messages(was)
+    } else {
+      expect draft.messages(target.case) == target.offered
+      touched.push(earlier)
+    }
+  }
+
+  settled = @drafts.get(name) else return (0, 0)
+  altered = @world.targets(@world.content(name), [@action])
+    .filter(target => settled.messages(target.case) != target.offered)
+  lost = altered.count(target => {
+    is_afresh
+      or touched.has(some(target.case))
+      or target.case.any((question, answer) => @partly_merged.has((question, answer)))
+  })
+
+  (altered.size - lost, lost)
+}
+
+// Checks the change that replaced this one, and returns the kept and lost cases of all its tables.
+fn Waiting.expect_refreshed(self, team: Team, id: Int, today: World) -> (Int, Int) {
+  (change, drafts) = (team.rex.get("/changes/{id}"), drafts_of(team, id))
+  expect change.json_at("is_stale") == "false"
+  if @action is :edit_table(name, _) {
+    (settled, draft) = (@drafts.values()[0], drafts.values()[0])
+    for target in @world.targets(settled, @since) {
+      expect Set.of(draft.questions) == Set.of(target.case.keys())
+      expect draft.messages(target.case) == target.offered
+    }
+
+    expect change.json_at("tables.0.based_on") == json.encode(today.tables.get(name)?.version)
+    return (0, 0)
+  }
+
+  expect drafts.keys() == @action.bases(today).keys().sorted()
+  var all_kept = 0, all_lost = 0
+  for at, name in drafts.keys() {
+    (kept, lost) = @expect_carried(name, today, drafts.values()[at])
+    expect change.int_at("tables.{at}.lost_cases") == lost
+    all_kept += kept
+    all_lost += lost
+  }
+
+  (all_kept, all_lost)
+}
+
+// Like `propose`, but it often alters just one row of a table, and it uses old names again.
+fn propose_similar(team: Team, world: World, edit rng: Rng) -> (Int, Action) {
+  if rng.below(3) == 0 {
+    name = pick(edit rng, world.tables.keys())
+    var content = world.content(name)
+    rng.shuffle(edit content.questions)
+    if not content.rows.is_empty() { content.rows[rng.below(content.rows.size)].message = "scan" }
+    id = team.propose_edit(name, json.encode(content), world.tables.get(name)?.version).int_at("id")
+    return (id, :edit_table(name, content))
+  }
+
+  used = world.categories.values().flat_map(names => names)
+  free = List.filled_by(40, n => "n{n}").filter(name => not used.has(name))
+  propose(team, world, edit rng, pick(edit rng, free[..4]))
+}
+
+fn settle_randomly(team: Team, id: Int, world: World, action: Action, edit rng: Rng) -> Int {
+  settle_all(team, id, world, action, action.pick_followed(world, edit rng))
+}
+
+test "a refresh carries over just what the ticket's words say, whatever has been published" {
+  set_time_limit(120s)
+  seed = each(0..4)
+  with_team(team => {
+    var rng = random.new(u64(seed)), waiting = List<Waiting>()
+    var kept = 0, lost = 0, refused = 0, edits = 0
+    team.add_question("risk", ["low", "mid", "high"])
+    for step in 0..40 {
+      before = look(team)
+      (id, action) = if step < 2 {
+        (name, content) = (["flu", "eyes"][step], random_content(before, edit rng))
+        (
+          team.propose_edit(name, json.encode(content)).int_at("id"),
+          Action.edit_table(name, content),
+        )
+      } else {
+        propose_similar(team, before, edit rng)
+      }
+
+      if step >= 2 and rng.below(2) == 0 {
+        if rng.below(4) > 0 { _ = settle_randomly(team, id, before, action, edit rng) }
+        waiting.push(Waiting { id, action, world: before, drafts: drafts_of(team, id) })
+        continue
+      }
+
+      expect team.publish(id, settle_randomly(team, id, before, action, edit rng)).status() == 200
+      after = look(team)
+      for edit one in waiting { one.note(action, before, after) }
+      if action is :delete(question) { team.add_question(question, before.categories_of(question)) }
+      today = look(team)
+
+      for one in replace(edit waiting, []) {
+        if rng.below(2) == 0 {
+          waiting.push(one)
+          continue
+        }
+
+        reply =
+          scene.refresh(team.ann, one.id, team.rex.get("/changes/{one.id}").int_at("revision"))
+        if not one.is_stale {
+          expect reply.text_at("code") == "not_stale"
+          waiting.push(one)
+        } else if not one.can_refresh(today) {
+          expect reply.text_at("code") == "cannot_refresh"
+          refused += 1
+        } else {
+          new_id = reply.int_at("id")
+          counts = one.expect_refreshed(team, new_id, today)
+          kept += counts.0
+          lost += counts.1
+          edits += Int(one.action is :edit_table(_, _))
+          drafts = drafts_of(team, new_id)
+          repeated = if one.action is :edit_table(name, _) {
+            Action.edit_table(name, drafts.values()[0])
+          } else {
+            one.action
+          }
+
+          waiting.push(Waiting { id: new_id, action: repeated, world: today, drafts })
+        }
+      }
+    }
+
+    expect kept > 0 and lost > 0 and refused > 0 and edits > 0
+  })
+}
