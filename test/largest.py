@@ -3,7 +3,7 @@
 
 An argument sets how many of them share the reshaped question.
 """
-import itertools, json, os, random, secrets, subprocess, sys, time, urllib.error, urllib.request
+import itertools, json, os, random, re, secrets, subprocess, sys, time, urllib.error, urllib.request
 
 TABLES = int(sys.argv[1]) if len(sys.argv) > 1 else 3
 ADMIN = secrets.token_hex(16)
@@ -88,6 +88,18 @@ def follow(change, table, category, revision=1):
     return call(ann, f"/changes/{change}/decisions", body)["revision"]
 
 
+def refresh(change, revision=1, status=201):
+    return call(ann, f"/changes/{change}/refresh", {"revision": revision}, status).get("id")
+
+
+def lost_cases(change):
+    return call(rex, f"/changes/{change}")["tables"][0]["lost_cases"]
+
+
+def edit(table, content):
+    publish(propose(f"/tables/{table}/edit", based_on=call(rex, f"/tables/{table}")["version"], content=content))
+
+
 def grid(questions, names):
     """A row's `when` for each combination of these questions."""
     return [dict(zip(names, ([c] for c in case))) for case in itertools.product(*(questions[n] for n in names))]
@@ -168,6 +180,7 @@ def try_largest_tables():
     assert review(worst, "t0")["contradictions"]["total"] == 499 * 498 // 2
 
     propose(f"/questions/{FIRST}/split", 422, category=C, into=["x", "y"])
+    waiting = propose("/tables/t1/edit", based_on=1, content=large_table(str))
     for action, fields in [
         ("merge", {"categories": [B, C], "into": "m"}),
         ("split", {"category": "m", "into": [B, C]}),
@@ -178,6 +191,54 @@ def try_largest_tables():
         revision = 1 if action == "split" else follow(change, "t0", B)
         publish(change, revision=revision)
     assert call(rex, f"/tables/t{TABLES - 1}")["version"] == 4
+    assert len(review(refresh(waiting), "t1")["after"]["questions"]) == 15
+    refresh(worst, 2, 409)
+
+
+def try_largest_refreshes():
+    """A followed merge of one of the largest tables is refreshed after larger and larger edits."""
+    def renamed(value):
+        return json.loads(re.sub(r'"q(?=\d)', '"r', json.dumps(value)))
+
+    add_questions(renamed(QUESTIONS))
+    content = renamed(large_table(lambda _: "same"))
+    publish(propose("/tables/wide/edit", content=content))
+    change = propose(f"/questions/{renamed(FIRST)}/merge", categories=[B, C], into="m")
+    revision = follow(change, "wide", B)
+    rows = review(change, "wide")["after"]["rows"]
+
+    edit("wide", content | {"title": "Retitled"})
+    change = refresh(change, revision)
+    assert review(change, "wide")["after"]["rows"] == rows and lost_cases(change) == 0
+
+    edit("wide", content | {"rows": content["rows"][1:]})
+    change = refresh(change)
+    assert totals(change)["changed_cases"] > 1000 > lost_cases(change)
+
+    # The two tables differ in thousands of scattered pieces, so this one starts afresh.
+    edit("wide", renamed(large_table(lambda _: "same")))
+    change = refresh(change)
+    assert totals(change)["changed_cases"] == 0 and lost_cases(change) > 1000
+
+
+def try_refresh_of_most_messages():
+    """Half of a table's 500 messages are reworded after a deletion has followed a category."""
+    questions = {f"n{i}": [str(c) for c in range(size)] for i, size in enumerate([2, 50, 5, 50, 4])}
+    add_questions(questions)
+
+    def content(is_reworded):
+        rows = [
+            {"when": when, "message": f"{i} {is_reworded and i % 2}".rjust(1000, "𝄞")}
+            for i, when in enumerate(grid(questions, ["n0", "n1", "n2"]))
+        ]
+        return {"title": "Many", "questions": list(questions), "rows": rows}
+
+    publish(propose("/tables/many/edit", content=content(0)))
+    change = propose("/questions/n0/delete")
+    revision = follow(change, "many", "0")
+    edit("many", content(1))
+    change = refresh(change, revision)
+    assert (totals(change)["contradictions"], lost_cases(change)) == (125, 25_000)
 
 
 server = subprocess.Popen([os.environ["PROGRAM"]], env=os.environ | {"ADMIN_TOKEN": ADMIN})
@@ -187,6 +248,8 @@ try:
     try_largest_tables()
     try_most_changed_outcomes()
     try_stranded_merge()
+    try_largest_refreshes()
+    try_refresh_of_most_messages()
 finally:
     server.terminate()
     server.wait()
