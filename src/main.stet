@@ -75,7 +75,9 @@ claim before proposals.add_draft(_, _, id, name, base, _, change, _) inside db.c
 
 // A reshaping's draft is what `rewrite` gave, or what `carry` made of that and the same table's old
 // draft. So nothing else can settle a collision.
-claim before proposals.add_draft(_, _, _, name, base, after, change, lost_cases) inside db.change {
+claim before proposals.add_draft(
+  _, _, _, name, base, after, change, lost_cases,
+) inside proposals.propose_edit, proposals.propose_reshaping, refreshing.refresh_edit {
   if change is some(reshaping) {
     base is some(published)
       and rewrite.rewrite(published.content.value, reshaping) returns rewritten

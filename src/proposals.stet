@@ -55,7 +55,7 @@ fn propose_edit(author: Author, edit tx: Tx, name: Name, wanted: Edit) -> Create
   known = questions.find_all(edit tx, wanted.content.questions)
   after = written.read_table(wanted.content, known, "content")
   receipt = add_change(edit tx, author, wanted.reason, name, none, none)
-  add_draft(edit tx, author, receipt.id, name, current, after, none)
+  add_draft(edit tx, author, receipt.id, name, current, after, none, 0)
   Created(receipt)
 }
 
@@ -119,7 +119,7 @@ pub fn propose_reshaping(
       Carried { draft, lost_cases } = carrying.carry(earlier, base.content.value, change, fresh)
       add_draft(edit tx, author, receipt.id, name, base, draft, change, lost_cases)
     } else {
-      add_draft(edit tx, author, receipt.id, name, base, fresh, change)
+      add_draft(edit tx, author, receipt.id, name, base, fresh, change, 0)
     }
   }
 
@@ -149,7 +149,7 @@ pub fn add_draft(
   base: Published?,
   after: Table,
   change: Reshaping?,
-  lost_cases: Int = 0,
+  lost_cases: Int,
 ) {
   totals = review.totals(base?.content.value, after, change)
   tx.execute("""

@@ -23,6 +23,24 @@ pub fn add_routes(edit router: http.Router<Text>) {
 data Refresh is Json { revision: Int }
 
 fn refresh_change(author: Author, edit tx: Tx, id: Int, wanted: Refresh) -> Created<Receipt> {
+  // The change is the caller's own, is as they saw it, and is stale. It's withdrawn for the one
+  // that has just been made to replace it.
+  claim before mark_replaced(_, party, replacement_id) {
+    any changes.find(_, asked) returned stale {
+      asked == id
+        and party.change_id == stale.id
+        and stale.author_id == author.id
+        and stale.status == :open
+        and stale.revision == wanted.revision
+        and changes.is_stale(change: stale) returned true
+        and any proposals.add_change(_, _, reason, _, _, replaces) returned receipt {
+          receipt.id == replacement_id and replaces == some(stale.id) and reason == stale.reason
+        }
+    }
+  }
+
+  claim if succeeds { mark_replaced returned _ }
+
   turns.wait(edit tx)
   stale = changes.find(edit tx, id)
   party = author.as_party(stale.id, stale.author_id)
@@ -48,21 +66,54 @@ fn refresh_reshaping(edit tx: Tx, author: Author, stale: Change, request: Reshap
 }
 
 fn refresh_edit(edit tx: Tx, author: Author, stale: Change) -> Receipt {
+  // Each version since the old draft's base has been checked, and the new draft is the old one,
+  // replayed.
+  claim before proposals.add_draft(_, _, _, drafted, _, after, _, _) {
+    any changes.find_draft(_, id, asked) returned draft {
+      id == stale.id
+        and asked == drafted
+        and any since.versions(_, base) returned versions {
+          base == draft and every version in versions {
+            check_nobody_wrote(name: drafted, version: version) returned _
+          }
+        }
+        and any replay.replay(settled, _) returned replayed {
+          settled == draft.after.value and replayed == after
+        }
+    }
+  }
+
   name = stale.edited_table else panic("a change is an edit or a reshaping")
   draft = changes.find_draft(edit tx, stale.id, name)
-  for version in since.versions(edit tx, draft) { check_nobody_wrote(edit tx, name, version) }
+  versions = since.versions(edit tx, draft)
+  for done, version in versions {
+    invariant every i in 0..done {
+      check_nobody_wrote(name: name, version: versions[i]) returned _
+    }
+
+    check_nobody_wrote(edit tx, name, version)
+  }
 
   reshapings = since.reshapings(edit tx, stale, draft.after.value.questions)
   after = replay.replay(draft.after.value, reshapings)
   current = catalog.find(edit tx, name)
   receipt = proposals.add_change(edit tx, author, stale.reason, name, none, stale.id)
-  proposals.add_draft(edit tx, author, receipt.id, name, current, after, none)
+  proposals.add_draft(edit tx, author, receipt.id, name, current, after, none, 0)
   receipt
 }
 
 // Fails unless that version of the table is only a rewriting of the one before it. Anything else is
 // somebody's work, which the edit would overwrite.
 fn check_nobody_wrote(edit tx: Tx, name: Name, version: Version) {
+  claim if succeeds {
+    version.reshaping is some(change) and any changes.find_draft(_, id, asked) returned draft {
+      id == version.change_id
+        and asked == name
+        and draft.before is some(base)
+        and replay.was_decided(base.value, draft.after.value, change.value) returned false
+    }
+  }
+
   reshaping =
     version.reshaping else fail cannot_refresh("Another edit of that table has been published.")
   published = changes.find_draft(edit tx, version.change_id, name)

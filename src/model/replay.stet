@@ -1,6 +1,7 @@
 // Brings an edit's draft past the reshapings that have been published since it was proposed.
 import ./contrast
 import ./decision_table { Table }
+import ./region { Case, is_case_of }
 import ./reshaping { Reshaping }
 import ./rewrite
 
@@ -18,6 +19,18 @@ pub fn replay(take draft: Table, since: [Reshaping]) -> Table {
 
 // Whether decisions gave some case of `after` other messages than rewriting `before` did.
 pub fn was_decided(before: Table, after: Table, change: Reshaping) -> Bool {
+  claim if succeeds {
+    rewrite.rewrite(before, change) returns rewritten
+      and result == any case: Case {
+        is_case_of(case, after.questions) and not contrast.agree(after.rows, rewritten.rows, case)
+      }
+  }
+
   fresh = rewrite.rewrite(before, change)
-  not contrast.between(after.rows, fresh.rows, after.all_cases()).is_empty()
+  altered = contrast.between(after.rows, fresh.rows, after.all_cases())
+  prove if altered.first() is some(cases) {
+    region.covers(cases, cases.map(cell => region.some_category(cell)))
+  }
+
+  not altered.is_empty()
 }

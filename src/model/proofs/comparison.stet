@@ -2,7 +2,7 @@
 part of comparison
 
 // `by` has a source among `from` for each of `to`, and that's the question with the same name.
-spec fn translates(by: [Source], from: [Question], to: [Question]) -> Bool {
+pub spec fn translates(by: [Source], from: [Question], to: [Question]) -> Bool {
   decision_table.asks_each_once(to)
     and by.size == to.size
     and every j in 0..by.size { is_source(by[j], from, to[j]) }
@@ -23,7 +23,7 @@ spec fn is_source(source: Source, from: [Question], asked: Question) -> Bool {
   }
 }
 
-spec fn links(by: [Source], from: Case, to: Case) -> Bool {
+pub spec fn links(by: [Source], from: Case, to: Case) -> Bool {
   to.size == by.size and every j in 0..by.size { allows(by[j], from, to[j]) }
 }
 
@@ -43,7 +43,7 @@ spec fn reaches(cases: Region, source: Source, now: Category) -> Bool {
   }
 }
 
-proof fn translation_is_exact(
+pub proof fn translation_is_exact(
   cases: Region,
   by: [Source],
   before: [Question],
