@@ -138,7 +138,6 @@ fn touched_cases(versions: Lineage, drafts: Lineage, change: Reshaping) -> List<
   changed = changed_cases(versions)
   var touched = drafts.new_cases()
   for done, cases in changed {
-    invariant all_fit(touched, drafts.today.questions)
     invariant every to: Case {
       any_covers(touched, to)
         == (is_case_of(to, drafts.today.questions)
