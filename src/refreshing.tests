@@ -477,3 +477,23 @@ test "an edit is too large if a split takes it past a limit, unless an earlier c
     }
   })
 }
+
+test "an edit that's refreshed while another is published can't overwrite it" {
+  with_team(team => {
+    stale = team.propose_edit("bone", bone()).int_at("id")
+    publish(team, split(team, "age", "child", ["infant", "child"]))
+    rival = team.propose_edit("bone", age_content([yearly])).int_at("id")
+    (reply, _) = simulate(only: [], () => {
+      tasks.all(() => refresh(team.ann, stale), () => publish(team, rival))
+    })
+
+    if reply.status() == 201 {
+      expect team.publish(reply.int_at("id")).text_at("code") == "stale"
+      expect_refused(team, reply.int_at("id"), 1, "cannot_refresh")
+    } else {
+      expect reply.text_at("code") == "cannot_refresh"
+    }
+
+    expect team.rows_of("bone") == "[{yearly}]"
+  })
+}

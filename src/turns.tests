@@ -50,7 +50,10 @@ fn LongWrite.send(self, team: Team, proposed: Int) -> Int {
 fn write_other_things(team: Team, round: Int) {
   _ = scene.add_account("bo{round}", "author")
   team.add_question("q{round}", ["yes", "no"])
+  asking = "\{\"title\":\"T\",\"questions\":[\"q{round}\"],\"rows\":[]}"
+  stale = team.propose_edit("spare", asking).int_at("id")
   expect team.publish(team.delete("q{round}")).status() == 200
+  expect scene.refresh(team.ann, stale).status() == 201
 
   id = team.propose_edit("flu", unrelated, if round == 0 { none } else { round }).int_at("id")
   expect scene.decide(team.rex, id, "A").status() == 200
