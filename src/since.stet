@@ -23,7 +23,10 @@ data Reshaped is Row {
 pub fn reshapings(edit tx: Tx, change: Change, seen: [Question]) -> List<Reshaping> {
   var found = List<Reshaped>()
   for question in seen { found.append(reshapings_of(edit tx, change, question)) }
-  found.sort_by(each => (each.published_after else 0, each.closed_at))
+
+  // The clock can only misplace publications that overlap. Those are of different questions, so
+  // either order gives the same outcomes.
+  found.sort_by(each => each.closed_at)
   found.map(each => each.reshaping.value)
 }
 
