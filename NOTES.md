@@ -59,6 +59,8 @@ None.
 - A table that asks the same questions in another order has neither gained nor lost one.
 - A refreshed edit is `too_large` if any one of the splits that rewrite it would take it past a limit,
   even if a later change would shrink it again.
+- Carrying doesn't search for the fewest rows either, so a table may start afresh that could have been
+  written in 500.
 - A change that's withdrawn by a refresh has no `comment`.
 - A split copies an example for each part, under the same name. Examples that come to have the same name
   and answers are folded into one.

@@ -5,7 +5,7 @@ answers to messages, and tables share their *questions*. When an author merges c
 one or deletes a question, the service drafts every affected table and folds its equivalent rows.
 Reviewers see the contradictions, the uncovered combinations, and the combinations and examples whose
 outcomes would change. Once people have settled each contradiction, a reviewer publishes all of the
-drafts at once.
+drafts at once. If a change goes stale while it waits, its author can refresh it and keep what was decided.
 
 It's for invented examples. Don't put patient data in it.
 
@@ -69,8 +69,9 @@ The order of rows means nothing. An example answers every question.
 | `POST /changes/:id/publish` | reviewer | The `revision` that they read |
 | `POST /changes/:id/reject` | reviewer | `comment` |
 | `POST /changes/:id/withdraw` | its author | `comment` |
+| `POST /changes/:id/refresh` | its author | The `revision` of a stale change |
 | `GET /changes?status=open` | any account | The reviewers' queue. Others are `published`, `rejected` and `withdrawn` |
-| `GET /changes/:id` | any account | Whether it `is_stale`, and each affected table with its totals |
+| `GET /changes/:id` | any account | Whether it `is_stale`, and each affected table with its `lost_cases` and totals |
 | `GET /changes/:id/tables/:name` | any account | The table `before` and `after`, and its review |
 | `GET /changes/:id/decisions` | any account | Who decided what |
 | `GET /accounts`, `/questions`, `/questions/:name` | any account | |
@@ -78,11 +79,12 @@ The order of rows means nothing. An example answers every question.
 | `POST /tables/:name/try` | any account | `answers`. It replies with their `message` or null, and saves nothing |
 | `GET /healthz` | anyone | |
 
-An edit, a merge, a split and a deletion each propose a *change*, and reply with its `id`. A list
+An edit, a merge, a split, a deletion and a refresh each propose a *change*, and reply with its `id`. A list
 has up to 100 `items`, and a `next` to pass as `?after=`. A write that's repeated with the same
 `Idempotency-Key` header is done once, except that replacing a token makes a new one each time.
 A refusal has an `error`, and may have a `field` or a `code`: `name_taken`, `contradictions`,
-`wrong_revision`, `stale`, `closed` or `token_is_a_setting` with 409, or `too_large` with 422.
+`wrong_revision`, `stale`, `not_stale`, `cannot_refresh`, `closed` or `token_is_a_setting` with 409, or
+`too_large` with 422.
 
 In a merge or a deletion, the author can settle a whole table by following one of the categories that
 are merged or deleted. Everyone in those then gets what the published table gives the followed one, or no
@@ -103,10 +105,33 @@ Combinations come in groups, so `total` counts groups, and each has its number o
   that one. All of a group's have the same `before` and `after`. Those are outcomes like an example's,
   with plain `"mixed"` in place of `{"mixed_rows": […]}`. A table's totals count them as `changed_cases`.
 
+## Refreshing a stale change
+
+A refresh proposes a new change with the same reason, at revision 1 and with no decisions of its own. That
+shows the old one's id as `replaces`. The old one is withdrawn and shows `replaced_by`, and can still be read.
+
+**A merge, a split or a deletion** is made again of today's question, for every table that asks it today.
+It gets `cannot_refresh` if the question has been deleted, a category that it merges, splits or deletes has
+been merged or split, or a name that it needs is taken.
+
+- A combination is *untouched* if the old draft had it, and each published combination that leads to it has
+  the outcome that it had then. It gets just what the old draft gave it, and any other is drafted afresh.
+- Each part of a category that has since been split stands for that category. One that a merge has made is
+  new, even under an old name.
+- A whole table starts afresh if it has at any time gained or lost a question, or if carrying would take it
+  past 500 rows. One that has had no change, or only to its title or examples, keeps its draft's rows.
+- A table's `lost_cases` says where to look again. It counts the old draft's combinations that decisions had
+  altered, carried ones included, and that aren't wholly carried over. It's 0 if there was no old draft, and
+  in an edit, and later decisions don't alter it.
+
+**An edit,** as settled so far, is rewritten by each merge, split and deletion of its questions since, and is
+based on today's version. Rows that then collide go to a person. It gets `cannot_refresh` if another edit of
+the table has been published, or a change in which decisions altered the table's outcomes.
+
 ## Limits
 
 A question has up to 64 categories. A table has up to 16 questions, 100,000 combinations, 500 rows
-and 500 examples. One that's at all of those limits takes up to about two seconds to draft or review,
+and 500 examples. One that's at all of those limits takes up to about two seconds to draft, refresh or review,
 during which other requests on its core wait. A request has ten minutes for all of its tables.
 
 Writes take turns, so others wait while a large change is drafted or published. Each one that waits
@@ -142,6 +167,11 @@ holds a database connection, and once 14 are held, most reads wait too. `SQL_POO
 - **Every published combination whose outcome would change is listed once,** in `newly_covered` or
   `changed_outcomes`, and no other is. Each combination in a group of `changed_outcomes` has that group's
   `before` and `after`, and `changed_cases` is their number. This takes the same thing as given.
+- **A refresh carries a decision over only to untouched combinations.** Either the table starts afresh, or
+  each untouched combination has just the old draft's messages and every other has just a fresh draft's, so
+  its collisions stay. Either way `lost_cases` is what counting one by one would give, the title and the
+  examples are the fresh draft's, and carrying never takes it past 500 rows. That a table only starts afresh
+  when it has to, and that an unchanged one keeps its very rows, is only tested.
 
 **Of the routes.** These say what's handed to the functions that hold the SQL, within one transaction.
 Only those functions can write a draft, a decision or a published table, or reshape a question.
@@ -150,9 +180,16 @@ Only those functions can write a draft, a decision or a published table, or resh
   checked at each publication. It's proved that the check misses no such pair, refuses no other table,
   and can't be skipped.
 - **A write waits for its turn** before it reads or writes any question, table or change.
-- **A new draft is what its author wrote, or just what rewriting the published table gave.** Every
-  table that's found to ask the question gets one, and an edit has to name the version that it replaces.
-  That the merge or split is the one that the request named is only tested.
+- **A new draft is what its author wrote, or just what rewriting the published table gave,** unless it's
+  from a refresh. Every table that's found to ask the question gets one, and an edit has to name the version
+  that it replaces. That the merge or split is the one that the request named is only tested.
+- **A refreshed merge, split or deletion has that rewriting, or what carrying made of it.** Finding the old
+  draft and what has been published since, and when to refuse, are only tested.
+- **An edit is only refreshed if each later version that's found of its table is a plain rewriting,** with no
+  edit and no outcome that a decision altered. Finding those versions, and which reshapings then rewrite the
+  edit, are only tested.
+- **A change is only marked as replaced by its author,** while it's open, stale and at the revision that they
+  named, and for the change that has just been added to replace it. Every refresh that succeeds does that.
 - **Only a decision alters a draft,** just as its record says, and it raises the revision. A reviewer
   can only choose one of the two messages, and can't follow a category.
 - **A reviewer is shown the stored draft,** with its findings and its change's revision.
@@ -173,6 +210,8 @@ route or program writes, Postgres refuses a commit (src/database.stet) that woul
 - publish anything but a published change's draft, or replace a version that the draft wasn't based on;
 - mark a change as published without all of its drafts, alter a closed change, or remove any change;
 - alter a draft without a decision and a new revision, or add or remove one after it was proposed;
+- replace a change twice, add its replacement without withdrawing it, or mark it as replaced without one;
+- alter a draft's `lost_cases`;
 - record a decision that isn't either a settled pair or a followed category;
 - alter or remove a decision, or alter which table or reshaping a change proposes.
 
@@ -182,14 +221,14 @@ Those checks add about 25 ms to publishing a table that's at all of the limits.
 
 - **Against trying every case of small tables:** that folding leaves nothing to fold, after following
   too, that settling comes to an end, and that a removed row isn't listed in pieces. The same tests check
-  rewriting, following and comparing a second way.
+  rewriting, following, comparing and carrying a second way.
 - **Through the API, on Postgres:** that valid requests are accepted, who may do what, the limits, which
   changes are stale, finding the tables that ask a question, storing a change's totals, trying a case,
   and that each statement does what its function says. That includes races, long writes among short
-  ones, crashes and lost replies, a merge that an earlier build left half settled, and random histories
-  whose outcomes, reviews, totals and staleness are checked against a plain model.
+  ones, crashes and lost replies, changes that an earlier build left half settled or stale, and random
+  histories whose outcomes, reviews, totals, staleness and refreshes are checked against a plain model.
 - **By plain SQL:** that each of the database's rules refuses a bad write.
-- **On the built program:** test/largest.py sends the largest tables, and finishes a merge that settling
-  pairs has taken to the row limit.
+- **On the built program:** test/largest.py sends and refreshes the largest tables, and finishes a merge
+  that settling pairs has taken to the row limit.
 
 The logic is in src/model/, and the routes are in src/. NOTES.md has the rules.
