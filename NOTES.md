@@ -1,7 +1,9 @@
 # Notes
 
 ## Open questions
-None.
+- Which versions "can't be brought back"? The ticket names only today's. For now a version is rewritten
+  past the splits and merges since, where that leaves everyone's outcome as it was. One that asks a question
+  that has since been deleted is refused, even if no row depended on it, since its questions can't come back.
 
 ## Rules that must always hold
 1. No published table has two rows that match the same case and give different messages.
@@ -22,6 +24,9 @@ None.
     Every other collision goes to a person.
 13. A refreshed edit never overwrites an edit or a decision that has been published since.
 14. A change is replaced at most once, and it's withdrawn for that exactly when its replacement is made.
+15. A restore's draft gives everyone what the named version gave them.
+16. Restoring alters no published table until a reviewer publishes it, and version numbers never go back.
+17. Only a refresh carries decisions over, and only from the change that it replaces.
 
 ## Other rules
 - Only contradictions block publishing. An uncovered combination means no reminder, so it's reported and
@@ -62,6 +67,14 @@ None.
 - Carrying doesn't search for the fewest rows either, so a table may start afresh that could have been
   written in 500.
 - A change that's withdrawn by a refresh has no `comment`.
+- A restore goes by the reshapings that have been published, and not by names. So a merge of categories that
+  the version treated differently rules it out for good, even if a split brings the old names back. So does
+  deleting one of its questions, even if that's added again.
+- A restore gets `cannot_restore`, and not `too_large`, if any one of the splits that rewrite the version
+  would take it past a limit, even if a later merge would shrink it again.
+- An earlier version can be restored even if today's is just the same.
+- A restore isn't marked as one. It's refreshed as any edit is, so a merge or a deletion that's published
+  while it waits may then alter its outcomes, and its collisions go to a person.
 - A split copies an example for each part, under the same name. Examples that come to have the same name
   and answers are folded into one.
 - A review compares the published table's examples, even those that the draft leaves out. It doesn't
