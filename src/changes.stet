@@ -64,7 +64,10 @@ pub fn check_current(edit tx: Tx, change: Change, revision: Int) {
 
   check_revision(change, revision)
   if is_stale(edit tx, change) {
-    fail error.conflict("What it was based on has changed. Propose it again.", code: "stale")
+    fail error.conflict(
+      "What it was based on has changed. Its author can refresh it.",
+      code: "stale",
+    )
   }
 }
 

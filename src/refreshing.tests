@@ -87,6 +87,17 @@ test "a refresh withdraws a stale change for a new one, and each names the other
   })
 }
 
+test "publishing or deciding a stale change says that its author can refresh it" {
+  with_settled_merge((team, id) => {
+    retitle_flu(team)
+    for reply in [team.publish(id, 3), follow(team.ann, id, "flu", "adult", 3)] {
+      expect reply.status() == 409 and reply.text_at("code") == "stale"
+      expect reply.text_at("error")
+        == "What it was based on has changed. Its author can refresh it."
+    }
+  })
+}
+
 test "only its author refreshes a change, at its revision, and only once it's stale" {
   with_settled_merge((team, id) => {
     expect_refused(team, id, 3, "not_stale")
