@@ -21,6 +21,7 @@ import ./proposals
 import ./publishing
 import ./questions
 import ./refreshing
+import ./restoring
 import ./reviews
 import ./since
 import ./turns
@@ -46,6 +47,7 @@ claim before turns.wait(_) inside questions.add_question,
     proposals.propose_deletion,
     decisions.decide,
     refreshing.refresh_change,
+    restoring.propose_restore,
     publishing.publish,
     publishing.reject,
     publishing.withdraw {
@@ -77,7 +79,10 @@ claim before proposals.add_draft(_, _, id, name, base, _, change, _) inside db.c
 // draft. So nothing else can settle a collision.
 claim before proposals.add_draft(
   _, _, _, name, base, after, change, lost_cases,
-) inside proposals.propose_edit, proposals.propose_reshaping, refreshing.refresh_edit {
+) inside proposals.propose_edit,
+    proposals.propose_reshaping,
+    refreshing.refresh_edit,
+    restoring.propose_restore {
   if change is some(reshaping) {
     base is some(published)
       and rewrite.rewrite(published.content.value, reshaping) returns rewritten
@@ -175,6 +180,7 @@ fn add_routes(edit router: http.Router<Text>) {
     reviews.add_routes(edit group)
     decisions.add_routes(edit group)
     refreshing.add_routes(edit group)
+    restoring.add_routes(edit group)
     publishing.add_routes(edit group)
   })
 

@@ -45,18 +45,22 @@ fn propose_edit(author: Author, edit tx: Tx, name: Name, wanted: Edit) -> Create
 
   turns.wait(edit tx)
   current = catalog.find(edit tx, name)
-  if wanted.based_on != current?.version {
-    fail error.conflict(
-      "based_on has to be the table's version, or absent for a new table.",
-      code: "stale",
-    )
-  }
+  check_base(wanted.based_on, current?.version)
 
   known = questions.find_all(edit tx, wanted.content.questions)
   after = written.read_table(wanted.content, known, "content")
   receipt = add_change(edit tx, author, wanted.reason, name, none, none)
   add_draft(edit tx, author, receipt.id, name, current, after, none, 0)
   Created(receipt)
+}
+
+pub fn check_base(based_on: Int?, current_version: Int?) {
+  if based_on != current_version {
+    fail error.conflict(
+      "based_on has to be the table's version, or absent for a new table.",
+      code: "stale",
+    )
+  }
 }
 
 data NewMerge is Json { reason: Remark, categories: Categories, into: Name }

@@ -153,3 +153,8 @@ pub fn follow(client: TestClient, id: Int, name: Str, category: Str, revision: I
 pub fn refresh(client: TestClient, id: Int, revision: Int = 1) -> Reply {
   client.post("/changes/{id}/refresh", json.object().int("revision", revision).finish())
 }
+
+pub fn restore(client: TestClient, name: Str, version: Int, based_on: Int) -> Reply {
+  body = json.object().text("reason", "It was right").int("version", version)
+  client.post("/tables/{name}/restore", body.int("based_on", based_on).finish())
+}

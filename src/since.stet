@@ -71,6 +71,14 @@ pub fn versions(edit tx: Tx, base: Draft) -> List<Version> {
     """)
 }
 
+// Returns the id of the change whose draft became this version of the table, if it has had one.
+pub fn publishing_change(edit tx: Tx, name: Str, version: Int) -> Int? {
+  tx.one<Int>("""
+    select draft.change_id from {access.drafts()} join {access.changes()} on change.id = draft.change_id
+    where draft.name = {name} and change.status = 'published' and coalesce(draft.based_on, 0) + 1 = {version}
+    """)
+}
+
 // Returns a stale reshaping's draft of a table, if it has one, with what has become of that table.
 pub fn old_draft(edit tx: Tx, stale: Change, name: Name) -> OldDraft? {
   draft = try changes.draft_if_any(edit tx, stale.id, name)

@@ -1,0 +1,182 @@
+import keys
+import server/scenarios { Reply, TestClient }
+import ./scene { Team, add_account, admin, age_content, at_age, refresh, restore, with_team }
+
+with scenarios
+with Keys, keys.KeyChecks = scene.fake_keys()
+
+const first_flu: Str = `{"title":"Flu vaccine","questions":["age"],"rows":[{"when":{"age":["adult"]},"message":"Standard dose"},{"when":{"age":["senior"]},"message":"High dose"}],"examples":[{"name":"Ida","answers":{"age":"senior"}}]}`
+
+fn swapped_flu(title: Str = "Flu") -> Text {
+  age_content([at_age("adult", "High dose"), at_age("senior", "Standard dose")], title)
+}
+
+// Ann has published two versions of "flu". The scene is given Bob, who is another author.
+fn with_swapped_doses(run: fn(Team, TestClient)) {
+  with_team(team => {
+    team.add_question("risk", ["low", "high"])
+    team.put_table("flu", first_flu)
+    team.put_table("flu", swapped_flu(), 1)
+    run(team, add_account("bob", "author"))
+  })
+}
+
+// Returns the id of a restore of "flu".
+fn proposed(author: TestClient, version: Int, based_on: Int) -> Int {
+  reply = restore(author, "flu", version, based_on)
+  expect reply.status() == 201
+  reply.int_at("id")
+}
+
+// Returns the table "flu" afterward.
+fn published(team: Team, id: Int) -> Reply {
+  expect team.publish(id).status() == 200
+  team.rex.get("/tables/flu")
+}
+
+fn message_at(team: Team, age: Str) -> Text {
+  team.rex.post("/tables/flu/try", "\{\"answers\":\{\"age\":\"{age}\"}}").text_at("message")
+}
+
+// Returns the refusal, which has to change nothing.
+fn refused(team: Team, status: Int, send: fn() -> Reply) -> Reply {
+  paths = ["/changes", "/tables/flu"]
+  earlier = paths.map(path => team.rex.get(path).body)
+  reply = send()
+  expect reply.status() == status and paths.map(path => team.rex.get(path).body) == earlier
+  reply
+}
+
+fn expect_cannot_restore(team: Team, version: Int, based_on: Int) {
+  reply = refused(team, 409, () => restore(team.ann, "flu", version, based_on))
+  expect reply.text_at("code") == "cannot_restore"
+}
+
+test "a restore is reviewed against today's table, and published as the next version" {
+  with_swapped_doses((team, bob) => {
+    reply = restore(bob, "flu", 1, 2)
+    id = reply.int_at("id")
+    expect reply.status() == 201
+      and reply.body == "\{\"id\":{id},\"status\":\"open\",\"revision\":1}"
+
+    change = team.rex.get("/changes/{id}")
+    expect change.text_at("edited_table") == "flu" and change.text_at("reason") == "It was right"
+    expect change.int_at("author_id") == 4 and change.int_at("tables.0.based_on") == 2
+    expect change.int_at("tables.0.totals.contradictions") == 0
+    expect change.int_at("tables.0.totals.changed_cases") == 2
+    expect change.int_at("tables.0.totals.uncovered_cases") == 1
+    expect message_at(team, "senior") == "Standard dose"
+
+    flu = published(team, id)
+    expect flu.int_at("version") == 3 and flu.json_at("content") == first_flu
+    expect message_at(team, "senior") == "High dose"
+  })
+}
+
+test "the version that a restore replaced can be restored in turn" {
+  with_swapped_doses((team, bob) => {
+    second = team.rex.get("/tables/flu").json_at("content")
+    _ = published(team, proposed(bob, 1, 2))
+
+    id = proposed(team.ann, 2, 3)
+    expect team.rex.get("/changes/{id}/tables/flu").json_at("changed_examples.items")
+      == `[{"name":"Ida","answers":{"age":"senior"},"before":{"message":"High dose"},"after":{"message":"Standard dose"}}]`
+
+    flu = published(team, id)
+    expect flu.int_at("version") == 4 and flu.json_at("content") == second
+    expect flu.text_at("content.title") == "Flu" and flu.int_at("content.examples.size") == 0
+  })
+}
+
+test "a restore asks just the questions that its version did" {
+  with_swapped_doses((team, bob) => {
+    row = `{"when":{"age":["child"],"risk":["high"]},"message":"Refer"}`
+    team.put_table("flu", `{"title":"Flu","questions":["age","risk"],"rows":[` + row + "]}", 2)
+    expect team.rex.get("/tables?question=risk").int_at("items.size") == 1
+
+    id = proposed(bob, 1, 3)
+    expect team.rex.get("/changes/{id}/tables/flu").json_at("after.questions") == `["age"]`
+    change = team.rex.get("/changes/{id}")
+    expect change.int_at("tables.0.totals.newly_covered_cases") == 4
+    expect change.int_at("tables.0.totals.changed_cases") == 1
+
+    _ = published(team, id)
+    expect team.rex.get("/tables?question=risk").int_at("items.size") == 0
+  })
+}
+
+test "a restore is refused for its caller, its table, its base and then its version" {
+  with_swapped_doses((team, bob) => {
+    for outsider in [team.rex, admin()] {
+      _ = refused(team, 403, () => restore(outsider, "flu", 1, 2))
+    }
+
+    _ = refused(team, 404, () => restore(bob, "nope", 9, 9))
+    as_an_edit = team.propose_edit("flu", first_flu, 1)
+    expect as_an_edit.text_at("code") == "stale"
+    for version in [1, 2, 9] {
+      expect refused(team, 409, () => restore(bob, "flu", version, 1)).body == as_an_edit.body
+    }
+
+    no_base = `{"reason":"It was right","version":1}`
+    expect refused(team, 409, () => bob.post("/tables/flu/restore", no_base)).body
+      == as_an_edit.body
+
+    for version in [0, 3, -1, Int.min_value(), Int.max_value()] {
+      reply = refused(team, 400, () => restore(bob, "flu", version, 2))
+      expect reply.text_at("field") == "version"
+    }
+
+    expect_cannot_restore(team, 2, 2)
+  })
+}
+
+test "a draft that was never published isn't a version, and nor is another table's" {
+  with_swapped_doses((team, bob) => {
+    rejected = team.propose_edit("flu", swapped_flu("Rejected"), 2).int_at("id")
+    expect team.rex.post("/changes/{rejected}/reject", `{"comment":"No"}`).status() == 200
+    expect team.propose_edit("flu", swapped_flu("Open"), 2).status() == 201
+    for based_on in [none, some(1), some(2)] { team.put_table("bp", age_content([]), based_on) }
+
+    expect refused(team, 400, () => restore(bob, "flu", 3, 2)).text_at("field") == "version"
+    expect published(team, proposed(bob, 1, 2)).json_at("content") == first_flu
+  })
+}
+
+test "a restore goes stale like any edit, and isn't refreshed over another" {
+  with_swapped_doses((team, bob) => {
+    id = proposed(bob, 1, 2)
+    team.put_table("flu", swapped_flu("Jabs"), 2)
+    reply = refused(team, 409, () => team.publish(id))
+    expect reply.text_at("code") == "stale" and reply.text_at("error").contains("refresh")
+    expect refused(team, 409, () => refresh(bob, id)).text_at("code") == "cannot_refresh"
+
+    flu = published(team, proposed(bob, 1, 3))
+    expect flu.int_at("version") == 4 and flu.json_at("content") == first_flu
+  })
+}
+
+test "after a restore, a merge that's proposed again has no decisions, and a refreshed one loses its own" {
+  with_swapped_doses((team, bob) => {
+    first = team.merge_adults()
+    expect scene.decide(team.ann, first, "High dose").status() == 200
+    _ = published(team, proposed(bob, 1, 2))
+
+    for lost_cases, id in [team.merge_adults(), refresh(team.ann, first, 2).int_at("id")] {
+      change = team.rex.get("/changes/{id}")
+      expect change.int_at("tables.0.totals.contradictions") == 1
+      expect change.int_at("tables.0.lost_cases") == lost_cases
+    }
+  })
+}
+
+// ## Questions that have been reshaped since
+
+test "a version isn't restored once a merge has joined people whom it told different things" {
+  with_swapped_doses((team, _) => {
+    merge = team.merge_adults()
+    expect scene.decide(team.ann, merge, "High dose").status() == 200
+    expect team.publish(merge, 2).status() == 200
+    expect_cannot_restore(team, 1, 3)
+  })
+}
