@@ -1,8 +1,10 @@
-import json
 import keys
 import tasks
 import server/scenarios { Reply, wait }
-import ./scene { Team, add_account, admin, age_content, at_age, follow, refresh, with_team }
+import ./scene {
+  Team, add_account, admin, age_content, at_age, follow, many_seniors, merge, refresh, split,
+  with_team,
+}
 
 with scenarios
 with Keys, keys.KeyChecks = scene.fake_keys()
@@ -33,16 +35,6 @@ fn with_settled_merge(run: fn(Team, Int)) {
 
 fn retitle_flu(team: Team) {
   team.put_table("flu", flu([standard_dose, high_dose], "Jabs"), 1)
-}
-
-fn split(team: Team, question: Str, category: Str, into: List<Text>) -> Int {
-  (whole, parts) = ("\"category\":\"{category}\"", "\"into\":{json.encode(into)}")
-  team.reshape(question, "split", [whole, parts]).int_at("id")
-}
-
-fn merge(team: Team, question: Str, categories: List<Text>, into: Str) -> Int {
-  (parts, whole) = ("\"categories\":{json.encode(categories)}", "\"into\":\"{into}\"")
-  team.reshape(question, "merge", [parts, whole]).int_at("id")
 }
 
 fn publish(team: Team, id: Int, revision: Int = 1) {
@@ -191,13 +183,6 @@ test "a question that was deleted and added again only holds back the changes fr
     publish(team, refreshed(team, later))
     expect team.rows_of("bp") == "[{at_age("grown", "Check yearly")}]"
   })
-}
-
-// A table that asks about age, with as many examples of a senior as a split in two would allow,
-// and one more.
-fn many_seniors() -> Text {
-  examples = List.filled_by(251, i => "\{\"name\":\"{i}\",\"answers\":\{\"age\":\"senior\"}}")
-  `{"title":"Many","questions":["age"],"rows":[],"examples":[` + examples.join(",") + "]}"
 }
 
 test "a split that no longer fits a table or its question is too large" {

@@ -7,6 +7,7 @@ import server/verbs { Verbs }
 import ./access { Author }
 import ./catalog
 import ./changes { Receipt }
+import ./model/restore { cannot_restore }
 import ./model/words { Name, Remark }
 import ./model/written { invalid }
 import ./proposals
@@ -28,16 +29,11 @@ fn propose_restore(author: Author, edit tx: Tx, name: Name, wanted: Restore) -> 
     else fail invalid("version", "The table has never had that version.")
   if wanted.version == current.version { fail cannot_restore("That's today's version.") }
 
-  after = changes.find_draft(edit tx, id, name).after.value
-  if not since.reshapings(edit tx, changes.find(edit tx, id), after.questions).is_empty() {
-    fail cannot_restore("One of its questions has been reshaped.")
-  }
-
+  // It wasn't stale when it was published, so what came after its proposal came after that too.
+  publication = changes.find(edit tx, id)
+  version = changes.find_draft(edit tx, id, name).after.value
+  after = restore.restore(version, since.reshapings(edit tx, publication, version.questions))
   receipt = proposals.add_change(edit tx, author, wanted.reason, name, none, none)
   proposals.add_draft(edit tx, author, receipt.id, name, current, after, none, 0)
   Created(receipt)
-}
-
-fn cannot_restore(reason: error.Sentence) -> error.Error {
-  error.conflict(reason, code: "cannot_restore")
 }

@@ -172,11 +172,125 @@ test "after a restore, a merge that's proposed again has no decisions, and a ref
 
 // ## Questions that have been reshaped since
 
-test "a version isn't restored once a merge has joined people whom it told different things" {
-  with_swapped_doses((team, _) => {
-    merge = team.merge_adults()
-    expect scene.decide(team.ann, merge, "High dose").status() == 200
-    expect team.publish(merge, 2).status() == 200
+fn publish_split(team: Team, category: Str, into: List<Text>) {
+  _ = published(team, scene.split(team, "age", category, into))
+}
+
+// Where the merged categories of "flu" collide, they follow the first.
+fn publish_merge(team: Team, categories: List<Text>, into: Str) {
+  id = scene.merge(team, "age", categories, into)
+  expect scene.follow(team.ann, id, "flu", categories[0]).status() == 200
+  expect team.publish(id, 2).status() == 200
+}
+
+test "each part of a category that has been split gets what the version gave the whole" {
+  with_swapped_doses((team, bob) => {
+    publish_split(team, "senior", ["elder", "senior"])
+    flu = published(team, proposed(bob, 1, 3))
+    expect flu.int_at("version") == 4 and flu.text_at("content.title") == "Flu vaccine"
+    expect flu.json_at("content.rows")
+      == "[{at_age("adult", "Standard dose")},"
+        + `{"when":{"age":["elder","senior"]},"message":"High dose"}]`
+    expect flu.json_at("content.examples")
+      == `[{"name":"Ida","answers":{"age":"elder"}},{"name":"Ida","answers":{"age":"senior"}}]`
+  })
+}
+
+test "a version is restored past a merge of categories that it treated alike" {
+  with_swapped_doses((team, bob) => {
+    publish_split(team, "senior", ["senior", "elder"])
+    publish_merge(team, ["senior", "elder"], "senior")
+    expect published(team, proposed(bob, 1, 4)).json_at("content") == first_flu
+
+    // These two were published by the split and by the merge.
+    for at, version in [3, 4] {
+      expect published(team, proposed(bob, version, 5 + at)).json_at("content.rows")
+        == "[{at_age("adult", "High dose")},{at_age("senior", "Standard dose")}]"
+    }
+  })
+}
+
+test "a version isn't restored once a merge has joined people whom it treated differently" {
+  merged: List<Text> = each(["adult", "senior"], ["adult", "child"])  // A child had no message.
+  with_swapped_doses((team, bob) => {
+    publish_merge(team, merged, "adult")
     expect_cannot_restore(team, 1, 3)
+
+    // The merge's own version has the decision in it.
+    decided = team.rex.get("/tables/flu").json_at("content")
+    team.put_table("flu", age_content([]), 3)
+    expect published(team, proposed(bob, 3, 4)).json_at("content") == decided
+  })
+}
+
+test "a version isn't restored onto the old names once they mean other people" {
+  event = each(0..3)
+  with_swapped_doses((team, _) => {
+    age = team.rex.get("/questions/age").body
+    match event {
+      0 => {
+        publish_merge(team, ["adult", "senior"], "grown")
+        publish_split(team, "grown", ["adult", "senior"])
+      }
+      1 => {
+        publish_split(team, "adult", ["adult", "older"])
+        publish_merge(team, ["senior", "older"], "senior")
+      }
+      else => {
+        team.put_table("flu", age_content([]), 2)
+        _ = published(team, team.delete("age"))
+        expect_cannot_restore(team, 1, 4)
+        team.add_question("age", ["child", "adult", "senior"])
+      }
+    }
+
+    expect team.rex.get("/questions/age").body == age
+    expect_cannot_restore(team, 1, 4)
+  })
+}
+
+test "a reshaping counts even if the table didn't ask its question then" {
+  is_merged = each(false, true)
+  with_swapped_doses((team, bob) => {
+    team.put_table("flu", `{"title":"Flu","questions":["risk"],"rows":[]}`, 2)
+    _ = published(team, team.split_seniors())
+    if is_merged {
+      _ = published(team, scene.merge(team, "age", ["adult", "65_79"], "adult"))
+      expect_cannot_restore(team, 1, 3)
+    } else {
+      _ = published(team, proposed(bob, 1, 3))
+      expect message_at(team, "65_79") == "High dose" and message_at(team, "80_up") == "High dose"
+    }
+  })
+}
+
+test "a version isn't held back by what came before it, or by a question that it didn't ask" {
+  with_swapped_doses((team, bob) => {
+    team.put_table("flu", age_content([]), 2)
+    _ = published(team, team.delete("age"))
+    team.add_question("age", ["child", "adult", "senior"])
+    team.put_table("flu", first_flu, 4)
+    team.put_table("flu", scene.content([]), 5)
+    _ = published(team, team.delete("smoker"))
+    expect published(team, proposed(bob, 5, 7)).json_at("content") == first_flu
+    expect_cannot_restore(team, 6, 8)
+  })
+}
+
+test "a version can't be restored if a split would take it past a limit" {
+  with_swapped_doses((team, _) => {
+    team.put_table("flu", scene.many_seniors(), 2)
+    team.put_table("flu", swapped_flu(), 3)
+    _ = published(team, team.split_seniors())
+    expect_cannot_restore(team, 3, 5)
+  })
+}
+
+test "a restore that a split has made stale is refreshed like any edit" {
+  with_swapped_doses((team, bob) => {
+    id = proposed(bob, 1, 2)
+    _ = published(team, team.split_seniors())
+    expect published(team, refresh(bob, id).int_at("id")).int_at("version") == 4
+    expect message_at(team, "80_up") == "High dose"
   })
 }

@@ -85,6 +85,16 @@ pub fn Team.split_seniors(self) -> Int {
 
 pub fn Team.delete(self, question: Str) -> Int { @reshape(question, "delete").int_at("id") }
 
+pub fn split(team: Team, question: Str, category: Str, into: List<Text>) -> Int {
+  (whole, parts) = ("\"category\":\"{category}\"", "\"into\":{json.encode(into)}")
+  team.reshape(question, "split", [whole, parts]).int_at("id")
+}
+
+pub fn merge(team: Team, question: Str, categories: List<Text>, into: Str) -> Int {
+  (parts, whole) = ("\"categories\":{json.encode(categories)}", "\"into\":\"{into}\"")
+  team.reshape(question, "merge", [parts, whole]).int_at("id")
+}
+
 pub fn Team.rows_of(self, name: Str) -> Text { @ann.get("/tables/{name}").json_at("content.rows") }
 
 // A row for one age, whatever the other answers are.
@@ -95,6 +105,13 @@ pub fn at_age(age: Str, message: Str) -> Text {
 // A table that only asks about age, and has no examples.
 pub fn age_content(rows: [Str], title: Str = "Flu") -> Text {
   "\{\"title\":\"{title}\",\"questions\":[\"age\"],\"rows\":[{rows.join(",")}]}"
+}
+
+// A table that asks about age, with as many examples of a senior as a split in two would allow,
+// and one more.
+pub fn many_seniors() -> Text {
+  examples = List.filled_by(251, i => "\{\"name\":\"{i}\",\"answers\":\{\"age\":\"senior\"}}")
+  `{"title":"Many","questions":["age"],"rows":[],"examples":[` + examples.join(",") + "]}"
 }
 
 // Adds the question "pregnant" (no, yes). Publishes "flu", which has a dose for adults and one for

@@ -123,7 +123,7 @@ fn folded(draft: Table) -> Table {
 
 // ## Merging and splitting
 
-spec fn moves_to(from: Case, to: Case, at: Int, moves: [Choices]) -> Bool {
+pub spec fn moves_to(from: Case, to: Case, at: Int, moves: [Choices]) -> Bool {
   agree_except(from, to, at) and from[at] < moves.size and moves[from[at]].has(to[at])
 }
 
@@ -185,7 +185,7 @@ pub fn move_cell(cell: Choices, moves: [Choices]) -> Choices {
   moved
 }
 
-fn move_rows(rows: [Rule], at: Size, moves: [Choices]) -> List<Rule> {
+pub fn move_rows(rows: [Rule], at: Size, moves: [Choices]) -> List<Rule> {
   require moves.size <= max_categories
   claim every from: Case, to: Case, message: Text {
     if moves_to(from, to, at, moves) and gives(rows, from, message) { gives(result, to, message) }
