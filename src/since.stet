@@ -19,7 +19,7 @@ data Reshaped is Row {
 }
 
 // Returns the reshapings of questions with these names, in the order of their publication. `seen`
-// are the questions as they were when the change was proposed.
+// are the questions as they were when the change was proposed, or as its publication left them.
 pub fn reshapings(edit tx: Tx, change: Change, seen: [Question]) -> List<Reshaping> {
   var found = List<Reshaped>()
   for question in seen { found.append(reshapings_of(edit tx, change, question)) }
@@ -32,6 +32,7 @@ pub fn reshapings(edit tx: Tx, change: Change, seen: [Question]) -> List<Reshapi
 
 // Publishing a reshaping makes the question's other ones stale. So they're published in the order
 // of their ids, and of those that are older than the change, only the last can have come after it.
+// None has, if the change is one of them.
 fn reshapings_of(edit tx: Tx, change: Change, seen: Question) -> List<Reshaped> {
   published = tx.all<Reshaped>("""
     select id, reshaping, published_after, closed_at from {access.changes()}
@@ -40,6 +41,7 @@ fn reshapings_of(edit tx: Tx, change: Change, seen: Question) -> List<Reshaped> 
     order by id
     """)
   newer = published.filter(each => each.id > change.id)
+  if published.any(each => each.id == change.id) { return newer }
   older = published.last_where(each => each.id < change.id) else return newer
 
   came_after = if older.published_after is some(newest) {

@@ -177,3 +177,52 @@ test "an older deletion of a question that's back as it was goes by the clock" {
     expect refresh_status(team) == if came_first { 201 } else { 409 }
   })
 }
+
+// ## Versions from before there was restoring
+
+// Change `id` publishes version `id` of "flu", which asks about age as `asked` has it. Its times
+// say nothing about the order.
+fn older_version(id: Int, reshaping: Text?, asked: Str, rows: Str) -> List<Sql> {
+  content = "\{\"title\":\"Flu\",\"examples\":[],\"questions\":[{asked}],\"rows\":{rows}}"
+  edited: Text? = if reshaping is none { "flu" } else { none }
+  totals = `{"contradictions":0,"uncovered_cases":1,"newly_covered_cases":0,"changed_examples":0}`
+  [
+    """
+      with changes as (
+        insert into change (author_id, reason, edited_table, reshaping)
+        values (2, 'R', {edited}, {reshaping}::jsonb))
+      insert into draft (change_id, name, based_on, before, after, totals)
+      values ({id}, 'flu', (select version from published), (select content from published),
+        {content}::jsonb, {totals}::jsonb)
+      """,
+    """
+      with closed as (
+          update change set status = 'published', closed_by = 3, closed_at = '2999-01-01' where id = {id}),
+        questions as (
+          insert into question (name, wording, categories)
+          values ('age', '?', array(select jsonb_array_elements_text({asked}::jsonb->'categories')))
+          on conflict (name) do update set categories = excluded.categories)
+      insert into published (name, version, change_id, title, questions, content)
+      values ('flu', {id}, {id}, 'Flu', array['age'], {content}::jsonb)
+      on conflict (name) do update
+        set version = excluded.version, change_id = excluded.change_id, content = excluded.content
+      """,
+  ]
+}
+
+test "each version that an earlier build published is restored in today's categories" {
+  version = each(1..=3)
+  split_age = age.replace(`"senior"`, `"senior","elder"`)
+  split = `{"type":"split","category":"senior","into":["senior","elder"],"question":` + age + "}"
+  merge =
+    `{"type":"merge","categories":["senior","elder"],"into":"senior","question":` + split_age + "}"
+  history = older_version(1, none, age, `[{"cells":[4],"message":"Jab"}]`)
+    + older_version(2, split, split_age, `[{"cells":[12],"message":"Jab"}]`)
+    + older_version(3, merge, age, `[{"cells":[4],"message":"Jab"}]`)
+    + older_version(4, none, age, `[{"cells":[1],"message":"Wrong"}]`)
+  with_unrefreshed(history, team => {
+    expect team.publish(scene.restore(team.ann, "flu", version, 4).int_at("id")).status() == 200
+    expect team.rows_of("flu") == "[{at_age("senior", "Jab")}]"
+    expect team.rex.get("/tables/flu").int_at("version") == 5
+  })
+}
