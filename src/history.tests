@@ -668,3 +668,85 @@ test "a refresh carries over just what the ticket's words say, whatever has been
     expect kept > 0 and lost > 0 and refused > 0 and edits > 0
   })
 }
+
+// ## Restoring
+
+// A version that was published, with all that has been published since.
+data Past { name: Text, shown: Version, world: World, since: List<Action> = [] }
+
+// Returns what each of today's cases has to get, or none if the version can't be brought back.
+fn Past.targets(self) -> List<Target>? {
+  content = @shown.content
+  if @since.any(later => later is :delete(question) and content.questions.has(question)) {
+    return none
+  }
+
+  targets = @world.targets(content, @since)
+  is_same_for_all =
+    targets.all(target => target.sources.all(source => content.messages(source) == target.offered))
+  if is_same_for_all { targets } else { none }
+}
+
+// Returns the restore's id and its draft, or none if it's refused.
+fn Past.expect_restored(self, team: Team, today: World) -> (Int, Content)? {
+  current = today.tables.get(@name)?.version else panic("tables aren't deleted")
+  reply = scene.restore(team.ann, @name, @shown.version, current)
+  expect look(team) == today
+  if @shown.version != current and @targets() is some(targets) {
+    id = reply.int_at("id")
+    draft = drafts_of(team, id).values()[0]
+    expect draft.questions == @shown.content.questions and today.cases(draft).size == targets.size
+    expect targets.all(target => draft.messages(target.case) == target.offered)
+    return (id, draft)
+  }
+
+  expect reply.status() == 409 and reply.text_at("code") == "cannot_restore"
+  none
+}
+
+test "a restore gives everyone what its version gave them, and is only refused if it can't" {
+  set_time_limit(120s)
+  seed = each(0..4)
+  with_team(team => {
+    var rng = random.new(u64(seed)), history = List<Past>(), rewritten = 0, refused = 0
+    team.add_question("risk", ["low", "mid", "high"])
+    for step in 0..24 {
+      before = look(team)
+      var restored: (Int, Action)? = none
+      for past in history {
+        if rng.below(history.size) >= 4 { continue }
+        if past.expect_restored(team, before) is some((id, draft)) {
+          restored = (id, :edit_table(past.name, draft))
+          rewritten += Int(draft != past.shown.content)
+        } else {
+          refused += Int(before.tables.get(past.name) != some(past.shown))
+        }
+      }
+
+      (id, action) = if step < 2 {
+        (name, content) = (["flu", "eyes"][step], random_content(before, edit rng))
+        (
+          team.propose_edit(name, json.encode(content)).int_at("id"),
+          Action.edit_table(name, content),
+        )
+      } else if restored is some(proposal) and rng.below(4) == 0 {
+        proposal
+      } else {
+        propose_similar(team, before, edit rng)
+      }
+
+      expect team.publish(id, settle_randomly(team, id, before, action, edit rng)).status() == 200
+      after = look(team)
+      for edit past in history { past.since.push(action) }
+      for name, shown in after.tables {
+        if before.tables.get(name) == some(shown) { continue }
+        expect shown.version == (before.tables.get(name)?.version else 0) + 1
+        history.push(Past { name, shown, world: after })
+      }
+
+      if action is :delete(question) { team.add_question(question, before.categories_of(question)) }
+    }
+
+    expect rewritten > 0 and refused > 0
+  })
+}

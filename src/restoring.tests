@@ -1,4 +1,5 @@
 import keys
+import tasks
 import server/scenarios { Reply, TestClient }
 import ./scene { Team, add_account, admin, age_content, at_age, refresh, restore, with_team }
 
@@ -170,6 +171,22 @@ test "after a restore, a merge that's proposed again has no decisions, and a ref
   })
 }
 
+test "of two restores that are published at the same time, one is the next version" {
+  with_swapped_doses((team, bob) => {
+    team.put_table("flu", swapped_flu("Jabs"), 2)
+    replies = simulate(only: [], () => tasks.map_index(2, i => {
+      reply = restore(if i == 0 { bob } else { team.ann }, "flu", i + 1, 3)
+      if reply.status() == 201 { team.publish(reply.int_at("id")) } else { reply }
+    }))
+
+    winner = replies.find_where(reply => reply.status() == 200) else panic("neither was published")
+    expect replies[1 - winner].text_at("code") == "stale"
+    flu = team.rex.get("/tables/flu")
+    expect flu.int_at("version") == 4
+    expect flu.text_at("content.title") == ["Flu vaccine", "Flu"][winner]
+  })
+}
+
 // ## Questions that have been reshaped since
 
 fn publish_split(team: Team, category: Str, into: List<Text>) {
@@ -292,5 +309,22 @@ test "a restore that a split has made stale is refreshed like any edit" {
     _ = published(team, team.split_seniors())
     expect published(team, refresh(bob, id).int_at("id")).int_at("version") == 4
     expect message_at(team, "80_up") == "High dose"
+  })
+}
+
+test "a restore that's proposed while a split is published either has its parts or is stale" {
+  with_swapped_doses((team, bob) => {
+    // The split gives the table no new version, since it has stopped asking about age.
+    team.put_table("flu", `{"title":"Flu","questions":["risk"],"rows":[]}`, 2)
+    split = team.split_seniors()
+    (id, _) = simulate(only: [], () => {
+      tasks.all(() => proposed(bob, 1, 3), () => published(team, split))
+    })
+
+    if team.rex.get("/changes/{id}/tables/flu").contains("80_up") {
+      expect published(team, id).int_at("version") == 4
+    } else {
+      expect team.publish(id).text_at("code") == "stale"
+    }
   })
 }

@@ -58,6 +58,9 @@ fn write_other_things(team: Team, round: Int) {
   id = team.propose_edit("flu", unrelated, if round == 0 { none } else { round }).int_at("id")
   expect scene.decide(team.rex, id, "A").status() == 200
   expect team.publish(id, 2).status() == 200
+  if round > 0 {
+    expect scene.restore(team.ann, "flu", 1, round + 1).status() == 201
+  }
 
   for (client, action) in [(team.ann, "withdraw"), (team.rex, "reject")] {
     path = "/changes/{team.propose_edit("quit", unrelated).int_at("id")}/{action}"
