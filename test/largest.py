@@ -92,6 +92,10 @@ def refresh(change, revision=1, status=201):
     return call(ann, f"/changes/{change}/refresh", {"revision": revision}, status).get("id")
 
 
+def restore(table, version, status=201):
+    return propose(f"/tables/{table}/restore", status, version=version, based_on=call(rex, f"/tables/{table}")["version"])
+
+
 def lost_cases(change):
     return call(rex, f"/changes/{change}")["tables"][0]["lost_cases"]
 
@@ -241,6 +245,35 @@ def try_refresh_of_most_messages():
     assert (totals(change)["contradictions"], lost_cases(change)) == (125, 25_000)
 
 
+def try_largest_restores():
+    """One of the largest tables is restored over another, and then past a long run of reshapings."""
+    def renamed(value):
+        return json.loads(re.sub(r'"q(?=\d)', '"v', json.dumps(value)))
+
+    # It treats B and C alike, but only between two rows, so each merge has to compare the cases.
+    first = renamed(FIRST)
+    add_questions(renamed(QUESTIONS))
+    content = renamed(large_table(lambda _: "same"))
+    for row in content["rows"]:
+        if row["when"].get(first, [A]) != [A]:
+            row["when"][first] = [B, C]
+    for row, part in zip(content["rows"], [B, C]):
+        row["when"] = content["rows"][0]["when"] | {first: [part]}
+    publish(propose("/tables/back/edit", content=content))
+    edit("back", renamed(large_table(lambda _: "same")))
+    publish(restore("back", 1))
+    assert call(rex, "/tables/back")["content"] == content
+
+    edit("back", {"title": "Empty", "questions": [], "rows": []})
+    for _ in range(100):
+        publish(propose(f"/questions/{first}/merge", categories=[B, C], into="m"))
+        publish(propose(f"/questions/{first}/split", category="m", into=[B, C]))
+    restore("back", 2, 409)
+    publish(restore("back", 1))
+    change = propose("/tables/back/edit", based_on=5, content=content)
+    assert totals(change)["changed_cases"] == totals(change)["newly_covered_cases"] == 0
+
+
 server = subprocess.Popen([os.environ["PROGRAM"]], env=os.environ | {"ADMIN_TOKEN": ADMIN})
 try:
     wait_until_up()
@@ -250,6 +283,7 @@ try:
     try_stranded_merge()
     try_largest_refreshes()
     try_refresh_of_most_messages()
+    try_largest_restores()
 finally:
     server.terminate()
     server.wait()
