@@ -7,6 +7,7 @@ import server/verbs { Verbs }
 import ./access { Author }
 import ./catalog
 import ./changes { Receipt }
+import ./model/decision_table { Table }
 import ./model/restore { cannot_restore }
 import ./model/words { Name, Remark }
 import ./model/written { invalid }
@@ -22,6 +23,21 @@ pub fn add_routes(edit router: http.Router<Text>) {
 data Restore is Json { reason: Remark, version: Int, based_on: Int? = none }
 
 fn propose_restore(author: Author, edit tx: Tx, name: Name, wanted: Restore) -> Created<Receipt> {
+  // The draft is what `restore` made of the named version and the reshapings since, and it replaces
+  // the version that the author saw.
+  claim before proposals.add_draft(_, _, _, drafted, base, after, change, _) {
+    drafted == name
+      and change is none
+      and base is some(today)
+      and wanted.based_on == some(today.version)
+      and wanted.version != today.version
+      and any since.publishing_change(_, table_name, number) returned some(id) {
+        table_name == name and number == wanted.version and is_restored_from(id, name, after)
+      }
+  }
+
+  claim if succeeds { proposals.add_draft returned _ }
+
   turns.wait(edit tx)
   current = error.found(catalog.find(edit tx, name))
   proposals.check_base(wanted.based_on, current.version)
@@ -36,4 +52,19 @@ fn propose_restore(author: Author, edit tx: Tx, name: Name, wanted: Restore) -> 
   receipt = proposals.add_change(edit tx, author, wanted.reason, name, none, none)
   proposals.add_draft(edit tx, author, receipt.id, name, current, after, none, 0)
   Created(receipt)
+}
+
+// `id` is the change that published the version.
+spec fn is_restored_from(id: Int, name: Name, after: Table) -> Bool {
+  any changes.find_draft(_, draft_id, draft_name) returned draft {
+    draft_id == id
+      and draft_name == name
+      and any since.reshapings(_, publication, seen) returned later {
+        any changes.find(_, asked) returned found { asked == id and found == publication }
+          and seen == draft.after.value.questions
+          and any restore.restore(version, reshapings) returned restored {
+            version == draft.after.value and reshapings == later and restored == after
+          }
+      }
+  }
 }
