@@ -76,9 +76,9 @@ claim before proposals.add_draft(_, _, id, name, base, _, change, _) inside db.c
 }
 
 // A reshaping's draft is what `rewrite` gave, or what `carry` made of that and the same table's old
-// draft. So nothing else can settle a collision.
+// draft, in the change that this one replaces. So nothing else can settle a collision.
 claim before proposals.add_draft(
-  _, _, _, name, base, after, change, lost_cases,
+  _, _, id, name, base, after, change, lost_cases,
 ) inside proposals.propose_edit,
     proposals.propose_reshaping,
     refreshing.refresh_edit,
@@ -88,8 +88,12 @@ claim before proposals.add_draft(
       and rewrite.rewrite(published.content.value, reshaping) returns rewritten
       and ((after == rewritten and lost_cases == 0)
         or any carrying.carry(earlier, today, repeated, fresh) returned carried {
-          any since.old_draft(_, _, asked) returned found {
-            asked == name and found == some(earlier)
+          any since.old_draft(_, stale, asked) returned found {
+            asked == name
+              and found == some(earlier)
+              and any proposals.add_change(_, _, _, _, _, replaces) returned receipt {
+                receipt.id == id and replaces == some(stale.id)
+              }
           }
             and today == published.content.value
             and repeated == reshaping
@@ -98,11 +102,22 @@ claim before proposals.add_draft(
             and carried.lost_cases == lost_cases
         })
   } else {
-    lost_cases == 0
+    // It's an edit, whose handler claims what it is. A reshaping can't pass a draft off as one.
+    lost_cases == 0 and catalog.names_asking never called
   }
 }
 
-// After that it's only altered by a decision that's on the record, and only as that says. The
+// Only a refresh reads an old draft to carry its decisions over, and that's from the change that it
+// was asked to replace. Nor can another route make the decisions again.
+claim before since.old_draft(_, stale, _) inside db.change {
+  any refreshing.find_stale(_, _, _, _) returned found { found.0 == stale }
+}
+
+claim never uses refreshing.find_stale except [refreshing.refresh_change]
+claim never uses refreshing.refresh_edit except [refreshing.refresh_change]
+claim never uses decisions.replace_draft except [decisions.decide]
+
+// A draft is then only altered by a decision that's on the record, and only as that says. The
 // revision goes up, so an approval of the earlier draft no longer counts.
 claim before decisions.replace_draft(_, party, change, draft, after) inside db.change {
   party.change_id == change.id

@@ -41,14 +41,17 @@ fn refresh_change(author: Author, edit tx: Tx, id: Int, wanted: Refresh) -> Crea
 
   claim if succeeds { mark_replaced returned _ }
 
-  turns.wait(edit tx)
-  stale = changes.find(edit tx, id)
-  party = author.as_party(stale.id, stale.author_id)
-  changes.check_revision(stale, wanted.revision)
-  if not changes.is_stale(edit tx, stale) {
-    fail error.conflict("That change is up to date.", code: "not_stale")
+  // That's the only change that it replaces, or carries anything from.
+  claim before proposals.add_change(_, _, _, _, _, replaces) {
+    any changes.find(_, asked) returned stale { asked == id and replaces == some(stale.id) }
   }
 
+  claim before since.old_draft(_, carried_from, _) {
+    any changes.find(_, asked) returned stale { asked == id and carried_from == stale }
+  }
+
+  turns.wait(edit tx)
+  (stale, party) = find_stale(edit tx, author, id, wanted.revision)
   receipt = match stale.reshaping {
     some(request) => refresh_reshaping(edit tx, author, stale, request.value)
     none => refresh_edit(edit tx, author, stale)
@@ -56,6 +59,18 @@ fn refresh_change(author: Author, edit tx: Tx, id: Int, wanted: Refresh) -> Crea
 
   mark_replaced(edit tx, party, receipt.id)
   Created(receipt)
+}
+
+// Returns the change that's to be replaced. Fails unless this author may refresh it now.
+fn find_stale(edit tx: Tx, author: Author, id: Int, revision: Int) -> (Change, Party) {
+  stale = changes.find(edit tx, id)
+  party = author.as_party(stale.id, stale.author_id)
+  changes.check_revision(stale, revision)
+  if not changes.is_stale(edit tx, stale) {
+    fail error.conflict("That change is up to date.", code: "not_stale")
+  }
+
+  (stale, party)
 }
 
 fn refresh_reshaping(edit tx: Tx, author: Author, stale: Change, request: Reshaping) -> Receipt {
@@ -67,20 +82,23 @@ fn refresh_reshaping(edit tx: Tx, author: Author, stale: Change, request: Reshap
 
 fn refresh_edit(edit tx: Tx, author: Author, stale: Change) -> Receipt {
   // Each version since the old draft's base has been checked, and the new draft is the old one,
-  // replayed.
-  claim before proposals.add_draft(_, _, _, drafted, _, after, _, _) {
-    any changes.find_draft(_, id, asked) returned draft {
-      id == stale.id
-        and asked == drafted
-        and any since.versions(_, base) returned versions {
-          base == draft and every version in versions {
-            check_nobody_wrote(name: drafted, version: version) returned _
-          }
-        }
-        and any replay.replay(settled, _) returned replayed {
-          settled == draft.after.value and replayed == after
-        }
+  // replayed, in the change that replaces it.
+  claim before proposals.add_draft(_, _, change_id, drafted, _, after, _, _) {
+    any proposals.add_change(_, _, _, _, _, replaces) returned receipt {
+      receipt.id == change_id and replaces == some(stale.id)
     }
+      and any changes.find_draft(_, id, asked) returned draft {
+        id == stale.id
+          and asked == drafted
+          and any since.versions(_, base) returned versions {
+            base == draft and every version in versions {
+              check_nobody_wrote(name: drafted, version: version) returned _
+            }
+          }
+          and any replay.replay(settled, _) returned replayed {
+            settled == draft.after.value and replayed == after
+          }
+      }
   }
 
   name = stale.edited_table else panic("a change is an edit or a reshaping")

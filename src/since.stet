@@ -83,6 +83,16 @@ pub fn publishing_change(edit tx: Tx, name: Str, version: Int) -> Int? {
 
 // Returns a stale reshaping's draft of a table, if it has one, with what has become of that table.
 pub fn old_draft(edit tx: Tx, stale: Change, name: Name) -> OldDraft? {
+  claim if succeeds and result is some(earlier) {
+    stale.reshaping?.value == some(earlier.change)
+      and any changes.draft_if_any(_, id, asked) returned some(draft) {
+        id == stale.id
+          and asked == name
+          and draft.before?.value == some(earlier.published)
+          and draft.after.value == earlier.settled
+      }
+  }
+
   draft = try changes.draft_if_any(edit tx, stale.id, name)
   change = stale.reshaping else panic("only a reshaping's decisions are carried over")
   published = draft.before else panic("only a published table is reshaped")
