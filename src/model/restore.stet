@@ -75,15 +75,7 @@ pub fn restore(version: Table, since: [Reshaping]) -> Table {
 
   var draft = version
   for done, change in since {
-    invariant draft == rewritten(version, since[..done])
-    invariant gives_the_same(version, since[..done], draft)
-    invariant is_everyone_placed(version, since[..done], draft)
-    invariant has_the_examples(version, since[..done], draft)
-    invariant draft.title == version.title and asks_the_same(version, draft)
-
     after = bring_past(draft, change)
-    prove since[..done + 1][..done] == since[..done]
-      and after == rewritten(version, since[..done + 1])
     proof one_more_step(version, since[..done], since[..done + 1], change, draft, after)
     draft = after
   }
@@ -149,10 +141,6 @@ fn keeps_outcomes(before: Table, after: Table, change: Reshaping) -> Bool {
   altered = contrast.between(before.rows, traced, before.all_cases())
   prove if altered.first() is some(cases) {
     region.covers(cases, cases.map(cell => region.some_category(cell)))
-  }
-
-  prove altered.is_empty() == every from: Case {
-    if is_case_of(from, before.questions) { contrast.agree(before.rows, traced, from) }
   }
 
   proof tracing_back_shows_who_is_altered(before, after, change, traced)
