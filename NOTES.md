@@ -70,8 +70,7 @@
 - A restore goes by the reshapings that have been published, and not by names. So a merge of categories that
   the version treated differently rules it out for good, even if a split brings the old names back. So does
   deleting one of its questions, even if that's added again.
-- A restore gets `cannot_restore`, and not `too_large`, if any one of the splits that rewrite the version
-  would take it past a limit, even if a later merge would shrink it again.
+- A split that would take a version past a limit rules out restoring it, even if a later merge would shrink it.
 - An earlier version can be restored even if today's is just the same.
 - A restore isn't marked as one. It's refreshed as any edit is, so a merge or a deletion that's published
   while it waits may then alter its outcomes, and its collisions go to a person.

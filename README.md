@@ -6,6 +6,7 @@ one or deletes a question, the service drafts every affected table and folds its
 Reviewers see the contradictions, the uncovered combinations, and the combinations and examples whose
 outcomes would change. Once people have settled each contradiction, a reviewer publishes all of the
 drafts at once. If a change goes stale while it waits, its author can refresh it and keep what was decided.
+If a wrong table is published, an author can propose to restore the version that was right.
 
 It's for invented examples. Don't put patient data in it.
 
@@ -61,6 +62,7 @@ The order of rows means nothing. An example answers every question.
 | `POST`, `DELETE /accounts/:id/token` | admin | Replaces or ends the account's token. Account 1's is `ADMIN_TOKEN`, so change that and restart instead |
 | `POST /questions` | author | `name`, `wording`, `categories` |
 | `POST /tables/:name/edit` | author | `reason`, `content`, and `based_on`, the table's version if it exists |
+| `POST /tables/:name/restore` | author | `reason`, the `version` to bring back, and `based_on`, the table's version today |
 | `POST /questions/:name/merge` | author | `reason`, `categories`, and the name to merge them `into` |
 | `POST /questions/:name/split` | author | `reason`, `category`, and the names to split it `into` |
 | `POST /questions/:name/delete` | author | `reason` |
@@ -79,12 +81,12 @@ The order of rows means nothing. An example answers every question.
 | `POST /tables/:name/try` | any account | `answers`. It replies with their `message` or null, and saves nothing |
 | `GET /healthz` | anyone | |
 
-An edit, a merge, a split, a deletion and a refresh each propose a *change*, and reply with its `id`. A list
-has up to 100 `items`, and a `next` to pass as `?after=`. A write that's repeated with the same
+An edit, a restore, a merge, a split, a deletion and a refresh each propose a *change*, and reply with its `id`.
+A list has up to 100 `items`, and a `next` to pass as `?after=`. A write that's repeated with the same
 `Idempotency-Key` header is done once, except that replacing a token makes a new one each time.
 A refusal has an `error`, and may have a `field` or a `code`: `name_taken`, `contradictions`,
-`wrong_revision`, `stale`, `not_stale`, `cannot_refresh`, `closed` or `token_is_a_setting` with 409, or
-`too_large` with 422.
+`wrong_revision`, `stale`, `not_stale`, `cannot_refresh`, `cannot_restore`, `closed` or `token_is_a_setting`
+with 409, or `too_large` with 422.
 
 In a merge or a deletion, the author can settle a whole table by following one of the categories that
 are merged or deleted. Everyone in those then gets what the published table gives the followed one, or no
@@ -128,11 +130,25 @@ been merged or split, or a name that it needs is taken.
 based on today's version. Rows that then collide go to a person. It gets `cannot_refresh` if another edit of
 the table has been published, or a change in which decisions altered the table's outcomes.
 
+## Restoring a version
+
+A restore proposes an edit that has an earlier version's title, questions, rows and examples. It's reviewed
+against today's table, and published as the next version. An unknown table gets 404, then a `based_on` that
+isn't today's gets `stale`, and then a `version` that the table has never had gets 400.
+
+If the version's questions have been split or merged since, it's rewritten by each of those, so the draft has
+today's categories. It gets `cannot_restore` if it's today's version, or if since then:
+
+- categories have been merged that it gave different outcomes, counting no message as an outcome;
+- one of its questions has been deleted;
+- or a split has been published that would take it past a limit.
+
 ## Limits
 
 A question has up to 64 categories. A table has up to 16 questions, 100,000 combinations, 500 rows
 and 500 examples. One that's at all of those limits takes up to about two seconds to draft, refresh or review,
-during which other requests on its core wait. A request has ten minutes for all of its tables.
+during which other requests on its core wait. A request has ten minutes for all of its tables. Restoring such a
+table takes about a second more for each hundred reshapings of its questions since, up to a limit of ten seconds.
 
 Writes take turns, so others wait while a large change is drafted or published. Each one that waits
 holds a database connection, and once 14 are held, most reads wait too. `SQL_POOL` raises that.
@@ -172,6 +188,10 @@ holds a database connection, and once 14 are held, most reads wait too. `SQL_POO
   its collisions stay. Either way `lost_cases` is what counting one by one would give, the title and the
   examples are the fresh draft's, and carrying never takes it past 500 rows. That a table only starts afresh
   when it has to, and that an unchanged one keeps its very rows, is only tested.
+- **Restoring gives everyone just what the version gave them,** in whichever categories the reshapings since
+  have put them. Nobody is left out, the title and the names of the questions stay, and the examples follow
+  their cases. With no reshapings, it's the very version. Each merge is checked as it's replayed, and it's
+  proved that a split or a merge is only refused for its size, or if it would alter somebody's outcome.
 
 **Of the routes.** These say what's handed to the functions that hold the SQL, within one transaction.
 Only those functions can write a draft, a decision or a published table, or reshape a question.
@@ -181,10 +201,15 @@ Only those functions can write a draft, a decision or a published table, or resh
   and can't be skipped.
 - **A write waits for its turn** before it reads or writes any question, table or change.
 - **A new draft is what its author wrote, or just what rewriting the published table gave,** unless it's
-  from a refresh. Every table that's found to ask the question gets one, and an edit has to name the version
-  that it replaces. That the merge or split is the one that the request named is only tested.
-- **A refreshed merge, split or deletion has that rewriting, or what carrying made of it.** Finding the old
-  draft and what has been published since, and when to refuse, are only tested.
+  from a refresh or a restore. Every table that's found to ask the question gets one, and an edit has to name
+  the version that it replaces. That the merge or split is the one that the request named is only tested.
+- **A restore's draft is what restoring made of the version that's found for the number in the request.** It
+  has to name today's version as its base, and it writes no published table. Finding that version, and the
+  reshapings since, are only tested.
+- **Only a refresh carries decisions over, and only from the change that it replaces,** which is the one that
+  the request named. That goes for an edit's decisions too.
+- **A refreshed merge, split or deletion has the plain rewriting, or what carrying made of that** and the replaced
+  change's draft of the same table. Finding what has been published since, and when to refuse, are only tested.
 - **An edit is only refreshed if each later version that's found of its table is a plain rewriting,** with no
   edit and no outcome that a decision altered. Finding those versions, and which reshapings then rewrite the
   edit, are only tested.
@@ -208,6 +233,7 @@ route or program writes, Postgres refuses a commit (src/database.stet) that woul
 
 - leave a published table with a question that isn't the current one;
 - publish anything but a published change's draft, or replace a version that the draft wasn't based on;
+- give a table any version number but its next;
 - mark a change as published without all of its drafts, alter a closed change, or remove any change;
 - alter a draft without a decision and a new revision, or add or remove one after it was proposed;
 - replace a change twice, add its replacement without withdrawing it, or mark it as replaced without one;
@@ -221,14 +247,15 @@ Those checks add about 25 ms to publishing a table that's at all of the limits.
 
 - **Against trying every case of small tables:** that folding leaves nothing to fold, after following
   too, that settling comes to an end, and that a removed row isn't listed in pieces. The same tests check
-  rewriting, following, comparing and carrying a second way.
+  rewriting, following, comparing, carrying and restoring a second way.
 - **Through the API, on Postgres:** that valid requests are accepted, who may do what, the limits, which
   changes are stale, finding the tables that ask a question, storing a change's totals, trying a case,
   and that each statement does what its function says. That includes races, long writes among short
-  ones, crashes and lost replies, changes that an earlier build left half settled or stale, and random
-  histories whose outcomes, reviews, totals, staleness and refreshes are checked against a plain model.
+  ones, crashes and lost replies, changes that an earlier build left half settled or stale, versions that it
+  published, and random histories whose outcomes, reviews, totals, staleness, refreshes and restores are
+  checked against a plain model.
 - **By plain SQL:** that each of the database's rules refuses a bad write.
-- **On the built program:** test/largest.py sends and refreshes the largest tables, and finishes a merge
-  that settling pairs has taken to the row limit.
+- **On the built program:** test/largest.py sends, refreshes and restores the largest tables, and finishes a
+  merge that settling pairs has taken to the row limit.
 
 The logic is in src/model/, and the routes are in src/. NOTES.md has the rules.

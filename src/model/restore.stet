@@ -33,6 +33,7 @@ spec fn gives_the_same(version: Table, since: [Reshaping], draft: Table) -> Bool
   }
 }
 
+// `ends_up` leaves nobody out, and each of the draft's cases is somebody's.
 spec fn is_everyone_placed(version: Table, since: [Reshaping], draft: Table) -> Bool {
   every from: Case {
     if is_case_of(from, version.questions) {
@@ -58,7 +59,8 @@ spec fn has_the_examples(version: Table, since: [Reshaping], draft: Table) -> Bo
   }
 }
 
-// Returns the version in today's categories. Fails unless that gives everyone what it gave them.
+// Returns the version in today's categories. Fails unless that has all of its questions, keeps to
+// the limits, and gives everyone what the version gave them.
 pub fn restore(version: Table, since: [Reshaping]) -> Table {
   claim if succeeds {
     result == rewritten(version, since)
