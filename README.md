@@ -155,6 +155,9 @@ holds a database connection, and once 14 are held, most reads wait too. `SQL_POO
 
 ## What's proved
 
+A *case*, or combination, is one answer to each of a table's questions. A *reshaping* is a merge, a split or
+a deletion, and *rewriting* is what it does to a table before anyone has decided anything.
+
 **Of every table, in memory:**
 
 - **Its rows and examples fit its questions.** It asks each question once, a row allows some of each
@@ -164,7 +167,8 @@ holds a database connection, and once 14 are held, most reads wait too. `SQL_POO
   row is refused, and not ignored, is only tested.
 - **A merge or a split moves just the people that it names.** Each part comes from the split category
   alone, a merged category has everyone from those that it replaces and nobody else, and the others
-  stay themselves. A reshaping is accepted exactly when its names make sense and 64 categories are enough.
+  stay themselves. The question can be reshaped exactly when the names make sense and 64 categories are
+  enough, though the change may still be too large for one of its tables.
 - **A rewritten case has exactly the messages of the old cases that lead to it.** None is dropped and
   none is invented, so rows that collide stay as a contradiction. Every old case leads to a new one,
   every new case has an old one behind it, and the examples follow their cases.
@@ -174,15 +178,15 @@ holds a database connection, and once 14 are held, most reads wait too. `SQL_POO
   those two, and any third message stays.
 - **Following gives everyone in the merged or deleted categories just what the published table gives the
   followed one,** and the other categories keep their published outcomes. The title and the examples stay.
-  It leaves no more rows than are published, and no contradiction, given that the published table has
-  none. A category can be followed exactly when the change merges or deletes it.
+  It leaves no more rows than are published, and no contradiction. A category can be followed exactly
+  when the change merges or deletes it.
 - **A review lists every contradiction, uncovered combination, newly covered combination and changed
   example, once, and nothing else.** Each page is the part of its list that was asked for, with the
   right names, rows and outcomes, and each count of combinations is what counting them one by one
-  would give. Which examples changed takes it as given that the published table has no contradiction.
+  would give.
 - **Every published combination whose outcome would change is listed once,** in `newly_covered` or
   `changed_outcomes`, and no other is. Each combination in a group of `changed_outcomes` has that group's
-  `before` and `after`, and `changed_cases` is their number. This takes the same thing as given.
+  `before` and `after`, and `changed_cases` is their number.
 - **A refresh carries a decision over only to untouched combinations.** Either the table starts afresh, or
   each untouched combination has just the old draft's messages and every other has just a fresh draft's, so
   its collisions stay. Either way `lost_cases` is what counting one by one would give, the title and the
@@ -190,11 +194,17 @@ holds a database connection, and once 14 are held, most reads wait too. `SQL_POO
   when it has to, and that an unchanged one keeps its very rows, is only tested.
 - **Restoring gives everyone just what the version gave them,** in whichever categories the reshapings since
   have put them. Nobody is left out, the title and the names of the questions stay, and the examples follow
-  their cases. With no reshapings, it's the very version. Each merge is checked as it's replayed, and it's
-  proved that a split or a merge is only refused for its size, or if it would alter somebody's outcome.
+  their cases. With no reshapings, the draft is exactly that version. Each merge since is checked on every
+  restore, and it's proved that the check fails just when somebody's outcome would change. That nothing is
+  refused needlessly is only tested. **A refreshed restore may no longer give what the version gave.** It's
+  refreshed as an ordinary edit, so a merge or a deletion can alter its outcomes. Its review only compares it
+  with today's table, and may not show that.
 
-**Of the routes.** These say what's handed to the functions that hold the SQL, within one transaction.
-Only those functions can write a draft, a decision or a published table, or reshape a question.
+The proofs about following and about reviews assume that the published table has no contradiction. The next
+rule sees to that.
+
+**Of the routes.** These say what a request may save, within its transaction. A few functions hold the SQL
+that writes drafts, decisions, published tables and questions, and the proofs are about what those are given.
 
 - **No table is published with two rows that match the same case and give different messages.** That's
   checked at each publication. It's proved that the check misses no such pair, refuses no other table,
@@ -202,25 +212,32 @@ Only those functions can write a draft, a decision or a published table, or resh
 - **A write waits for its turn** before it reads or writes any question, table or change.
 - **A new draft is what its author wrote, or just what rewriting the published table gave,** unless it's
   from a refresh or a restore. Every table that's found to ask the question gets one, and an edit has to name
-  the version that it replaces. That the merge or split is the one that the request named is only tested.
-- **A restore's draft is what restoring made of the version that's found for the number in the request.** It
-  has to name today's version as its base, and it writes no published table. Finding that version, and the
-  reshapings since, are only tested.
+  the version that it replaces.
+- **A restore drafts the version that it finds for the requested number,** restored as above. It has to
+  name today's version as its base, and it writes no published table.
 - **Only a refresh carries decisions over, and only from the change that it replaces,** which is the one that
   the request named. That goes for an edit's decisions too.
-- **A refreshed merge, split or deletion has the plain rewriting, or what carrying made of that** and the replaced
-  change's draft of the same table. Finding what has been published since, and when to refuse, are only tested.
-- **An edit is only refreshed if each later version that's found of its table is a plain rewriting,** with no
-  edit and no outcome that a decision altered. Finding those versions, and which reshapings then rewrite the
-  edit, are only tested.
+- **A refreshed reshaping drafts each table afresh, or carries over that same table's old decisions** as above.
+  Which of these refreshes are refused is only tested.
+- **An edit isn't refreshed over a later edit or decision.** It's refused if it finds a later version of its
+  table that came from an edit, or has an outcome that a decision altered. That the new draft has the author's
+  rows, correctly rewritten, is only tested.
 - **A change is only marked as replaced by its author,** while it's open, stale and at the revision that they
   named, and for the change that has just been added to replace it. Every refresh that succeeds does that.
-- **Only a decision alters a draft,** just as its record says, and it raises the revision. A reviewer
-  can only choose one of the two messages, and can't follow a category.
+- **Only a decision alters a draft,** just as its record says, and it raises the revision. Only the
+  change's author can write a new message or follow a category, but telling the author from a reviewer is
+  only tested.
 - **A reviewer is shown the stored draft,** with its findings and its change's revision.
 - **What's published is the stored draft, unaltered,** once the change is found to be open, at the
   revision that the reviewer named, and not stale. It's only marked as published when its question has
   been reshaped and each of its drafts has been saved.
+
+Two jobs that these rules rely on are only tested:
+
+- **Finding a table's history:** the version to restore, and the versions and reshapings that came after a
+  version or a proposal. REVIEWS.md has a case where that goes wrong for a version from the first build.
+- **Acting on what was asked for:** that a new or refreshed reshaping is the one that its author requested, and
+  that a decision or a publication goes to the change and the table that the request named.
 
 The proofs stop at the SQL and at HTTP. They don't say which rows a statement reads or writes, that a
 turn keeps other writes out, that a failed transaction is rolled back, or that a request is ever
