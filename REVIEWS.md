@@ -67,3 +67,73 @@ README.md or NOTES.md names each of these, so they aren't counted as bugs. The f
 5. **Waiting writes can hold up every reader.** During a 26 s merge of 100 large tables, with 16 other writes
    waiting, `POST /tables/:name/try` on an unrelated table took 24 s. `/healthz` still said "ok".
    That matters if reminders are looked up live. Should reads have connections of their own?
+
+## 2027-01-09, of 20172da (where the review above didn't look)
+
+One bug, which again needs data from the first build, and two gaps for the owner. The code is the same as
+above, so that review's bug and gaps still stand.
+
+### Tried
+
+All of it was through the built program, on Postgres.
+
+- Upgrades from five earlier builds (25915c9, 327905e, 6ef600c, 331d72b and 7402c21), in about 200 random
+  histories of 200 steps. Each was compared with the same history on today's build alone. In 80, the old
+  copy kept running, and took turns with the new one. Only the bug below made a difference.
+- Connections that are cut during the publication of 300 tables, SIGTERM during a long merge, a dump and
+  restore of the database, a client that hangs up, and a write that waits 100 s for its turn.
+- An `Idempotency-Key` that's shared by two accounts, reused for another request, or repeated while the first
+  waits or after it's refused.
+- Paging through each route's list past 100 items, with names like `null`, `007` and `-`, and odd cursors.
+- A long history: 14,000 changes, half of them open, and a table with 3,500 versions. Restoring its first took 8 ms.
+- About 125 large tables that were shaped to be slow, each merged, most followed, then rewritten by an edit and refreshed.
+  All succeeded. The slowest refresh took 5.7 s, where README.md says about two, but that needed messages of
+  1,000 non-ASCII characters. With short ones it was 2.8 s.
+- Restoring the largest table past 500 reshapings took 8 s, and past 1,000 it got 500, at README.md's limit of
+  ten seconds. No real question is likely to be reshaped that often.
+
+### Bug: today's build publishes a stale change that the first build left open, and refreshes then go wrong
+
+It needs a change that was open while its question was reshaped and put back, on a build before feb2908, and
+that's still open at the upgrade.
+
+Input, on the build of 25915c9:
+
+1. Add `age`, with child, adult and senior.
+2. Propose splitting child into infant and child, as change 1. Leave it open.
+3. Publish a merge of adult and senior into grown, and then a split of grown into adult and senior.
+
+Then start today's build on that database:
+
+4. Propose a new table `flu` that asks `age`, as change 4, and a merge of child and adult into young, as change 5.
+5. Send `POST /changes/1/publish` with `revision` 1.
+
+The right answer is 409 `stale`. NOTES.md says that a change is stale once its question has changed, "even if all
+of that is put back". That's the answer if steps 1 to 3 are on today's build, or on 327905e.
+
+The program showed `is_stale` false, and published it. After that:
+
+- Refreshing change 5 got 201, and so proposes to merge the narrower child, without the infants. README.md says
+  `cannot_refresh`, since a category that it merges has been split.
+- Refreshing change 4 got 201, but the draft wasn't rewritten for the split. The new change was stale at once,
+  and so was each refresh of it, so it can never be published.
+- Once a split of senior had been published too, refreshing that edit got 500, from the panic "a published table
+  has the current questions".
+
+An edit that's left open in step 2 is published by today's build too, and restoring that version meets the bug in
+the review above. So that bug isn't limited to versions that an old build published.
+
+### For the owner to decide
+
+Both come from writes waiting their turn, which NOTES.md names. Each was seen during a merge of 170 large tables,
+which took about 65 s to draft.
+
+1. **A write that's waiting is still done after its token has been ended.** A reviewer sent a publication during
+   the merge. The admin ended that token and got 204, and its next request got 401. The table was published 62 s
+   later. Its `closed_at` is when the request began to wait, so the record puts it before the token was ended, and
+   a minute before anyone could get its messages. The wait can be ten minutes. Should a write's token be checked
+   again when its turn comes? And should `closed_at` say when the table took effect?
+2. **Waiting writes can keep the admin from ending a token.** With 16 of one author's edits waiting,
+   `DELETE /accounts/:id/token` got 503 after 30 s, and the token still worked. `POST /tables/:name/try` got 504,
+   so gap 5 above can be a failure as well as a delay. Any author's token is enough to cause this, a stolen one
+   included. Should the admin's routes have a connection of their own?
