@@ -493,3 +493,63 @@ test "an edit that's refreshed while another is published can't overwrite it" {
     expect team.rows_of("bone") == "[{yearly}]"
   })
 }
+
+// ## People whom an edit leaves out
+
+fn expect_held_back_by(team: Team, id: Int, question: Str) {
+  expect_refused(team, id, 1, "cannot_refresh")
+  expect refresh(team.ann, id).text_at("error").contains(" {question} ")
+}
+
+test "a restore that takes a message away isn't refreshed past a reshaping that gives it back" {
+  event = each(0..3)
+  with_team(team => {
+    adults = at_age("adult", "Live vaccine")
+    team.put_table("flu", age_content([adults]))
+    team.put_table("flu", age_content([adults, at_age("senior", "Live vaccine")]), 1)
+    var id = scene.restore(team.ann, "flu", 1, 2).int_at("id")
+    if event == 2 {
+      publish(team, split(team, "age", "senior", ["senior", "elder"]))
+      id = refreshed(team, id)
+      expect draft_rows(team, id, "flu") == "[{adults}]"
+    }
+
+    publish(team, if event == 1 { team.delete("age") } else { team.merge_adults() })
+    expect_held_back_by(team, id, "age")
+  })
+}
+
+test "an edit isn't refreshed past the deletion of a question by which it leaves people out" {
+  is_referred = each(false, true)
+  with_team(team => {
+    team.add_question("pregnant", ["no", "yes"])
+    team.put_table("flu", age_content([at_age("adult", "Give")]))
+    give = `{"when":{"age":["adult"],"pregnant":["no"]},"message":"Give"}`
+    refer = `{"when":{"age":["adult"],"pregnant":["yes"]},"message":"Refer"}`
+    rows: Text = if is_referred { "{give},{refer}" } else { give }
+    id = team.propose_edit("flu", flu([rows], "Flu", `["age","pregnant"]`), 1).int_at("id")
+    publish(team, team.delete("pregnant"))
+    if is_referred {
+      draft = team.rex.get("/changes/{refreshed(team, id)}/tables/flu")
+      expect draft.int_at("contradictions.total") == 1
+      expect draft.json_at("contradictions.items.0.when") == `{"age":["adult"]}`
+    } else {
+      expect_held_back_by(team, id, "pregnant")
+    }
+  })
+}
+
+test "a merge that would spread a new table's message holds it back, even once that's undone" {
+  merged: List<Text> = each(["adult", "senior"], ["child", "adult"], ["child", "adult", "senior"])
+  with_team(team => {
+    id = team.propose_edit("flu", age_content([standard_dose, high_dose])).int_at("id")
+    publish(team, merge(team, "age", merged, "joined"))
+    if merged.has("child") {
+      expect_held_back_by(team, id, "age")
+      publish(team, split(team, "age", "joined", merged))
+      expect_held_back_by(team, id, "age")
+    } else {
+      expect summary(team, refreshed(team, id)) == [("flu", 1, 0)]
+    }
+  })
+}
