@@ -18,11 +18,18 @@ data Reshaped is Row {
   closed_at: Moment,
 }
 
-// Returns the reshapings of questions with these names, in the order of their publication. `seen`
-// are the questions as they were when the change was proposed, or as its publication left them.
+// Returns the reshapings of these questions, in the order of their publication. `seen` are the
+// questions as they were when the change was proposed, or as its publication left them.
 pub fn reshapings(edit tx: Tx, change: Change, seen: [Question]) -> List<Reshaping> {
   var found = List<Reshaped>()
-  for question in seen { found.append(reshapings_of(edit tx, change, question)) }
+  for question in seen {
+    for each in reshapings_of(edit tx, change, question) {
+      found.push(each)
+
+      // A later one of that name is another question.
+      if each.reshaping.value is :delete(_) { break }
+    }
+  }
 
   // The clock can only misplace publications that overlap. Those are of different questions, so
   // either order gives the same outcomes.

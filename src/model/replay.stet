@@ -8,8 +8,6 @@ import ./rewrite
 // Rewrites the draft as if it had been a published table all along.
 pub fn replay(take draft: Table, since: [Reshaping]) -> Table {
   for change in since {
-    // Once a question is deleted, the draft doesn't ask a later one of the same name.
-    if draft.position(change.question().name) is none { continue }
     draft = rewrite.rewrite(draft, change)
     draft.check_size()
   }

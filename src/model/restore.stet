@@ -4,26 +4,10 @@ import ./contrast
 import ./decision_table { Example, Table }
 import ./region { Case, is_case_of }
 import ./reshaping { Reshaping }
-import ./rewrite { leads_to }
+import ./rewrite { ends_up, leads_to, rewritten }
 import ./rules { Rule, gives }
 
 part proofs/restore
-
-// The version, rewritten by each of the reshapings in turn.
-spec fn rewritten(version: Table, since: [Reshaping]) -> Table {
-  change = since.last() else return version
-  rewrite.rewrite(rewritten(version, since[..since.size - 1]), change) catch _ { version }
-}
-
-// Whether someone whose case was `from` in the version can have the case `to` today.
-spec fn ends_up(version: Table, since: [Reshaping], from: Case, to: Case) -> Bool {
-  change = since.last() else return from == to
-  earlier = since[..since.size - 1]
-  any middle: Case {
-    ends_up(version, earlier, from, middle)
-      and leads_to(rewritten(version, earlier), rewritten(version, since), change, middle, to)
-  }
-}
 
 spec fn gives_the_same(version: Table, since: [Reshaping], draft: Table) -> Bool {
   every from: Case, to: Case, message: Text {

@@ -33,6 +33,22 @@ spec fn is_without(from: Case, to: Case, at: Int) -> Bool {
   }
 }
 
+// The table, rewritten by each of the reshapings in turn.
+pub spec fn rewritten(first: Table, since: [Reshaping]) -> Table {
+  change = since.last() else return first
+  rewrite(rewritten(first, since[..since.size - 1]), change) catch _ { first }
+}
+
+// Whether someone whose case was `from` in the table can have the case `to` after all of them.
+pub spec fn ends_up(first: Table, since: [Reshaping], from: Case, to: Case) -> Bool {
+  change = since.last() else return from == to
+  earlier = since[..since.size - 1]
+  any middle: Case {
+    ends_up(first, earlier, from, middle)
+      and leads_to(rewritten(first, earlier), rewritten(first, since), change, middle, to)
+  }
+}
+
 // The old table had the question just as the change does, and only that question is different.
 pub spec fn has_new_questions(before: Table, after: Table, change: Reshaping) -> Bool {
   at = before.position(change.question().name) else return false
