@@ -498,7 +498,14 @@ fn Action.made(self) -> List<Text> {
 }
 
 fn Waiting.can_refresh(self, today: World) -> Bool {
-  if @action is :edit_table(name, _) { return not @written.has(name) }
+  if @action is :edit_table(name, _) {
+    settled = @drafts.values()[0]
+    return not @written.has(name) and @world.targets(settled, @since).all(target => {
+      target.offered.is_empty()
+        or target.sources.all(source => not settled.messages(source).is_empty())
+    })
+  }
+
   question = @action.question() else panic("a reshaping has a question")
   rivals = @since.filter(later => later.question() == some(question))
   if @action is :delete(_) { return rivals.is_empty() }
