@@ -1,9 +1,7 @@
 # Notes
 
 ## Open questions
-- Which versions "can't be brought back"? The ticket names only today's. For now a version is rewritten
-  past the splits and merges since, where that leaves everyone's outcome as it was. One that asks a question
-  that has since been deleted is refused, even if no row depended on it, since its questions can't come back.
+None.
 
 ## Rules that must always hold
 1. No published table has two rows that match the same case and give different messages.
@@ -27,11 +25,12 @@
 15. A restore's draft gives everyone what the named version gave them.
 16. Restoring alters no published table until a reviewer publishes it, and version numbers never go back.
 17. Only a refresh carries decisions over, and only from the change that it replaces.
+18. A refreshed edit or restore gives no message to anyone whom the draft that it replaces gave none.
 
 ## Other rules
 - Only contradictions block publishing. An uncovered combination means no reminder, so it's reported and
   doesn't block, and nor does a changed outcome.
-- If a merge or a deletion joins a combination that has a message to one that has none, the message
+- If a merge or a deletion joins a published combination that has a message to one that has none, the message
   spreads to both, and the review lists it as newly covered.
 - The change's author or any reviewer settles a pair of rows. Only the author may write a new message,
   since a reviewer could then publish their own words unread.
@@ -63,17 +62,18 @@
   It's counted in `lost_cases` even if the fresh draft happens to give what was decided.
 - A table that asks the same questions in another order has neither gained nor lost one.
 - A refreshed edit is `too_large` if any one of the splits that rewrite it would take it past a limit,
-  even if a later change would shrink it again.
+  even if a later change would shrink it again. If a merge or a deletion rules it out too, the earlier one's
+  refusal is given.
 - Carrying doesn't search for the fewest rows either, so a table may start afresh that could have been
   written in 500.
 - A change that's withdrawn by a refresh has no `comment`.
 - A restore goes by the reshapings that have been published, and not by names. So a merge of categories that
   the version treated differently rules it out for good, even if a split brings the old names back. So does
-  deleting one of its questions, even if that's added again.
+  deleting one of its questions, even if no row depended on it, or it's added again.
 - A split that would take a version past a limit rules out restoring it, even if a later merge would shrink it.
 - An earlier version can be restored even if today's is just the same.
 - A restore isn't marked as one. It's refreshed as any edit is, so a merge or a deletion that's published
-  while it waits may then alter its outcomes, and its collisions go to a person.
+  while it waits may then make its rows collide, and those go to a person.
 - A split copies an example for each part, under the same name. Examples that come to have the same name
   and answers are folded into one.
 - A review compares the published table's examples, even those that the draft leaves out. It doesn't

@@ -124,11 +124,16 @@ been merged or split, or a name that it needs is taken.
   past 500 rows. One that has had no change, or only to its title or examples, keeps its draft's rows.
 - A table's `lost_cases` says where to look again. It counts the old draft's combinations that decisions had
   altered, carried ones included, and that aren't wholly carried over. It's 0 if there was no old draft, and
-  in an edit, and later decisions don't alter it.
+  in an edit, and later decisions don't alter it. It only counts what was lost from the change that's replaced,
+  so look back along `replaces` for earlier losses.
 
 **An edit,** as settled so far, is rewritten by each merge, split and deletion of its questions since, and is
 based on today's version. Rows that then collide go to a person. It gets `cannot_refresh` if another edit of
 the table has been published, or a change in which decisions altered the table's outcomes.
+
+It also gets `cannot_refresh` if any one of those merges or deletions would join a combination to which it gives
+a message to one to which it gives none. That's so whatever today's table gives, and even if a later split has
+brought the old names back. The error names the question. A restore is refreshed as an edit is.
 
 ## Restoring a version
 
@@ -196,9 +201,11 @@ a deletion, and *rewriting* is what it does to a table before anyone has decided
   have put them. Nobody is left out, the title and the names of the questions stay, and the examples follow
   their cases. With no reshapings, the draft is exactly that version. Each merge since is checked on every
   restore, and it's proved that the check fails just when somebody's outcome would change. That nothing is
-  refused needlessly is only tested. **A refreshed restore may no longer give what the version gave.** It's
-  refreshed as an ordinary edit, so a merge or a deletion can alter its outcomes. Its review only compares it
-  with today's table, and may not show that.
+  refused needlessly is only tested. A refreshed restore is an ordinary edit, so a merge or a deletion can make
+  its rows collide.
+- **A refreshed edit or restore gives no message to anyone whom the old draft gave none.** It's the old draft,
+  rewritten by each of the reshapings that are found. Each merge and deletion is checked on every refresh, and
+  it's proved that the check fails just when somebody would gain a message.
 
 The proofs about following and about reviews assume that the published table has no contradiction. The next
 rule sees to that.
@@ -220,8 +227,8 @@ that writes drafts, decisions, published tables and questions, and the proofs ar
 - **A refreshed reshaping drafts each table afresh, or carries over that same table's old decisions** as above.
   Which of these refreshes are refused is only tested.
 - **An edit isn't refreshed over a later edit or decision.** It's refused if it finds a later version of its
-  table that came from an edit, or has an outcome that a decision altered. That the new draft has the author's
-  rows, correctly rewritten, is only tested.
+  table that came from an edit, or has an outcome that a decision altered. Otherwise the new draft is the old
+  one, rewritten as above.
 - **A change is only marked as replaced by its author,** while it's open, stale and at the revision that they
   named, and for the change that has just been added to replace it. Every refresh that succeeds does that.
 - **Only a decision alters a draft,** just as its record says, and it raises the revision. Only the

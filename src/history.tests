@@ -562,6 +562,8 @@ fn Waiting.expect_carried(self, name: Text, today: World, draft: Content) -> (In
   (altered.size - lost, lost)
 }
 
+data Affected is Json { based_on: Int? }
+
 // Checks the change that replaced this one, and returns the kept and lost cases of all its tables.
 fn Waiting.expect_refreshed(self, team: Team, id: Int, today: World) -> (Int, Int) {
   (change, drafts) = (team.rex.get("/changes/{id}"), drafts_of(team, id))
@@ -573,7 +575,7 @@ fn Waiting.expect_refreshed(self, team: Team, id: Int, today: World) -> (Int, In
       expect draft.messages(target.case) == target.offered
     }
 
-    expect change.json_at("tables.0.based_on") == json.encode(today.tables.get(name)?.version)
+    expect decoded<Affected>(change.json_at("tables.0")).based_on == today.tables.get(name)?.version
     return (0, 0)
   }
 
@@ -609,6 +611,15 @@ fn settle_randomly(team: Team, id: Int, world: World, action: Action, edit rng: 
   settle_all(team, id, world, action, action.pick_followed(world, edit rng))
 }
 
+// A new table that leaves nobody out, so no reshaping holds it back. It's refreshed at every step.
+fn edit_for_everyone(team: Team, seed: Int) -> Waiting {
+  world = look(team)
+  var rng = random.new(u64(seed)), content = random_content(world, edit rng)
+  content.rows.push(Line { when: Map(), message: "call" })
+  id = team.propose_edit("bone", json.encode(content)).int_at("id")
+  Waiting { id, action: :edit_table("bone", content), world, drafts: drafts_of(team, id) }
+}
+
 test "a refresh carries over just what the ticket's words say, whatever has been published" {
   set_time_limit(120s)
   seed = each(0..4)
@@ -616,6 +627,7 @@ test "a refresh carries over just what the ticket's words say, whatever has been
     var rng = random.new(u64(seed)), waiting = List<Waiting>()
     var kept = 0, lost = 0, refused = 0, edits = 0
     team.add_question("risk", ["low", "mid", "high"])
+    waiting.push(edit_for_everyone(team, seed))
     for step in 0..40 {
       before = look(team)
       (id, action) = if step < 2 {
@@ -641,7 +653,7 @@ test "a refresh carries over just what the ticket's words say, whatever has been
       today = look(team)
 
       for one in replace(edit waiting, []) {
-        if rng.below(2) == 0 {
+        if one.action is not :edit_table("bone", _) and rng.below(2) == 0 {
           waiting.push(one)
           continue
         }

@@ -439,7 +439,8 @@ test "an edit keeps its decisions, and is rewritten by just what was published a
     publish(team, split(team, "age", "child", ["infant", "child"]))
     older = team.split_seniors()
     smokers = `{"when":{"age":["senior"],"smoker":["yes"]},"message":"Quit"}`
-    id = team.propose_edit("flu", scene.content([smokers, high_dose, standard_dose])).int_at("id")
+    rows = scene.content([smokers, high_dose, standard_dose, at_age("infant", "High dose")])
+    id = team.propose_edit("flu", rows).int_at("id")
     expect scene.decide(team.ann, id, "High dose").status() == 200
 
     publish(team, older)

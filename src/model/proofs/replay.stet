@@ -1,0 +1,131 @@
+// Why checking one reshaping at a time keeps an edit's exclusions across all of them.
+part of replay
+
+proof fn joining_shows_what_spreads(before: Table, change: Reshaping, after: Table) {
+  require rewrite.rewrite(before, change) returns fresh and fresh == after
+  claim spreads_nothing(before, after, change)
+    == (change is :split(_) or every a: Case, b: Case {
+      if are_joined(before, change, a, b) and is_covered(before.rows, a) {
+        is_covered(before.rows, b)
+      }
+    })
+
+  prove every to: Case {
+    is_covered(after.rows, to) == any from: Case {
+      leads_to(before, after, change, from, to) and is_covered(before.rows, from)
+    }
+  } by {
+    covered_means_a_message(before.rows)
+    covered_means_a_message(after.rows)
+  }
+
+  prove every from: Case {
+    if is_covered(before.rows, from) { is_case_of(from, before.questions) }
+  }
+
+  if change is :split(_) {
+    covered_means_a_message(before.rows)
+    covered_means_a_message(after.rows)
+  } else {
+    prove every a: Case, b: Case, to: Case {
+      if is_case_of(a, before.questions)
+          and is_case_of(b, before.questions)
+          and leads_to(before, after, change, a, to) {
+        leads_to(before, after, change, b, to) == are_joined(before, change, a, b)
+      }
+    } by {
+      if is_case_of(a, before.questions)
+          and is_case_of(b, before.questions)
+          and leads_to(before, after, change, a, to) {
+        joined_cases_meet(before, change, after, a, b, to)
+      }
+    }
+
+    prove every from: Case {
+      if is_case_of(from, before.questions) {
+        any to: Case { leads_to(before, after, change, from, to) }
+      }
+    } by {
+      if is_case_of(from, before.questions) {
+        rewrite.every_old_case_leads_somewhere(before, change, from)
+      }
+    }
+  }
+}
+
+proof fn joined_cases_meet(
+  before: Table,
+  change: Reshaping,
+  after: Table,
+  a: Case,
+  b: Case,
+  to: Case,
+) {
+  require change is not :split(_) and rewrite.has_new_questions(before, after, change)
+  require is_case_of(a, before.questions) and is_case_of(b, before.questions)
+  require leads_to(before, after, change, a, to)
+  claim leads_to(before, after, change, b, to) == are_joined(before, change, a, b)
+
+  if change is :delete(_)
+      and before.position(change.question().name) is some(at)
+      and leads_to(before, after, change, b, to) {
+    prove every i in 0..a.size {
+      i == at or (a[i] == to[if i < at { i } else { i - 1 }] and b[i] == a[i])
+    }
+  }
+}
+
+proof fn covered_means_a_message(rows: [Rule]) {
+  claim every case: Case {
+    is_covered(rows, case) == any message: Text { gives(rows, case, message) }
+  }
+
+  prove every row in rows {
+    every case: Case {
+      if region.covers(row.cells, case) { gives(rows, case, row.message) }
+    }
+  }
+}
+
+spec fn are_all_cases(settled: Table, since: [Reshaping], draft: Table) -> Bool {
+  every from: Case, to: Case {
+    if is_case_of(from, settled.questions) and ends_up(settled, since, from, to) {
+      is_case_of(to, draft.questions)
+    }
+  }
+}
+
+proof fn one_more_step(
+  settled: Table,
+  earlier: [Reshaping],
+  since: [Reshaping],
+  change: Reshaping,
+  before: Table,
+  after: Table,
+) {
+  require since.last() == some(change) and earlier == since[..since.size - 1]
+  require before == rewritten(settled, earlier) and after == rewritten(settled, since)
+  require change.reshaped() returns _
+    and rewrite.has_new_questions(before, after, change)
+    and spreads_nothing(before, after, change)
+  require are_all_cases(settled, earlier, before) and keeps_exclusions(settled, earlier, before)
+  claim are_all_cases(settled, since, after) and keeps_exclusions(settled, since, after)
+
+  prove every from: Case, to: Case {
+    ends_up(settled, since, from, to) == any middle: Case {
+      ends_up(settled, earlier, from, middle) and leads_to(before, after, change, middle, to)
+    }
+  }
+
+  cases_lead_to_cases(before, after, change)
+}
+
+proof fn cases_lead_to_cases(before: Table, after: Table, change: Reshaping) {
+  claim if change.reshaped() returns _ and rewrite.has_new_questions(before, after, change) {
+    every from: Case, to: Case {
+      if is_case_of(from, before.questions) and leads_to(before, after, change, from, to) {
+        is_case_of(to, after.questions)
+      }
+    }
+  }
+}
