@@ -2,8 +2,9 @@
 // does when they're large.
 import keys
 import tasks
+import time
 import server/scenarios { set_peer }
-import ./scene { Team, at_age, content, with_team }
+import ./scene { Team, add_account, admin, at_age, content, with_team }
 
 with scenarios
 with Keys, keys.KeyChecks = scene.fake_keys()
@@ -98,5 +99,45 @@ test "a write waits for as long as the one before it takes" {
         expect Clock.monotonic() - started > 35s  // A route usually has 30 s.
       },
     )
+  })
+}
+
+// ## Tokens that are ended while a write waits
+
+fn closed_at(team: Team, id: Int) -> Moment {
+  time.parse(team.ann.get("/changes/{id}").text_at("closed_at")) else panic("not a time")
+}
+
+const no_questions: Str = `{"title":"T","questions":[],"rows":[]}`
+
+test "of the writes behind a long merge, those whose tokens have been ended or replaced get 401" {
+  with_team(team => {
+    others = Team { ann: add_account("bob", "author"), rex: add_account("roy", "reviewer") }
+    put_many_tables(team)
+    for_rex = team.propose_edit("a", no_questions).int_at("id")
+    for_roy = team.propose_edit("b", no_questions).int_at("id")
+    set_peer("sql", :slow(500ms))
+    (merge, statuses, ended_at) = tasks.all(
+      () => team.merge_adults(),
+      () => {
+        scenarios.wait(3s)
+        tasks.all(
+          () => team.publish(for_rex).status(),
+          () => others.propose_edit("c", no_questions).status(),
+          () => others.publish(for_roy).status(),
+        )
+      },
+      () => {
+        scenarios.wait(10s)
+        expect admin().delete("/accounts/3/token").status() == 204
+        expect admin().post("/accounts/4/token", "").status() == 201
+        Clock.now()
+      },
+    )
+
+    expect statuses == (401, 401, 200) and closed_at(team, for_roy) > ended_at
+    open = team.ann.get("/changes?status=open")
+    expect open.int_at("items.size") == 2
+    expect (open.int_at("items.0.id"), open.int_at("items.1.id")) == (for_rex, merge)
   })
 }
