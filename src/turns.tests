@@ -3,7 +3,9 @@
 import keys
 import tasks
 import time
-import server/scenarios { set_peer }
+import server/db
+import server/scenarios { Reply, set_peer }
+import server/test_db
 import ./scene { Team, add_account, admin, at_age, content, with_team }
 
 with scenarios
@@ -139,5 +141,130 @@ test "of the writes behind a long merge, those whose tokens have been ended or r
     open = team.ann.get("/changes?status=open")
     expect open.int_at("items.size") == 2
     expect (open.int_at("items.0.id"), open.int_at("items.1.id")) == (for_rex, merge)
+  })
+}
+
+// Runs `during` as if a long write on another copy of the server had its turn.
+fn with_turn_taken(during: fn()) {
+  var database = test_db.of_scene()
+  database.idle_transaction_timeout = none
+  with db.Pool = db.new_pool(), db.Db = database {
+    db.transaction_no_retry(tx => {
+      _ = tx.one<Text>("select pg_advisory_xact_lock(hashtext(current_schema() || ' writes'))")
+      during()
+    })
+  }
+}
+
+// Every route that takes a turn.
+type Write =
+  | question
+  | edit_table
+  | restore
+  | merge
+  | split
+  | deletion
+  | decision
+  | refresh
+  | publish
+  | reject
+  | withdraw
+
+// After this, each Write would succeed. Change 2 is stale, 4 has a contradiction, and 5 has none.
+fn prepare_writes(team: Team) {
+  team.put_table("old", content([]))
+  _ = team.merge_adults()
+  team.put_table("old", content([at_age("senior", "Jab")]), 1)
+  expect team.propose_edit("flu", unrelated).int_at("id") == 4
+  expect team.propose_edit("new", content([])).int_at("id") == 5
+}
+
+fn Write.send(self, team: Team) -> Reply {
+  match self {
+    :question => team.ann.post("/questions", `{"name":"q","wording":"?","categories":["a"]}`)
+    :edit_table => team.propose_edit("quit", unrelated)
+    :restore => scene.restore(team.ann, "old", 1, 2)
+    :merge => team.reshape("age", "merge", [`"categories":["adult","senior"]`, `"into":"grown"`])
+    :split => team.reshape("age", "split", [`"category":"senior"`, `"into":["a","b"]`])
+    :deletion => team.reshape("age", "delete")
+    :decision => scene.decide(team.ann, 4, "A")
+    :refresh => scene.refresh(team.ann, 2)
+    :publish => team.publish(5)
+    :reject => team.rex.post("/changes/5/reject", `{"comment":"No"}`)
+    :withdraw => team.ann.post("/changes/5/withdraw", `{"comment":"No"}`)
+  }
+}
+
+fn Write.account_id(self) -> Int {
+  if self is :publish | :reject { 3 } else { 2 }
+}
+
+fn everything() -> List<Text> {
+  ["/questions", "/tables", "/changes"].map(path => admin().get(path).body)
+}
+
+test "no write changes anything if its token is ended or replaced while it waits" {
+  (write, is_replaced) = (each(Write.all), each(false, true))
+  with_team(team => {
+    prepare_writes(team)
+    path = "/accounts/{write.account_id()}/token"
+    earlier = everything()
+    (_, reply) = tasks.all(
+      () => with_turn_taken(() => {
+        scenarios.wait(10s)
+        ended = if is_replaced { admin().post(path, "") } else { admin().delete(path) }
+        expect ended.status() < 300
+      }),
+      () => {
+        scenarios.wait(5s)
+        write.send(team)
+      },
+    )
+
+    expect reply.status() == 401 and everything() == earlier
+    stranger = write.send(team)
+    expect reply.body == stranger.body
+    expect reply.header("www-authenticate") == stranger.header("www-authenticate")
+  })
+}
+
+test "whichever write closes a change, its closed_at isn't earlier than that write's turn" {
+  write = each(Write.all)
+  with_team(team => {
+    prepare_writes(team)
+    turn_at = Clock.now() + 10s
+    (_, reply) = tasks.all(
+      () => with_turn_taken(() => scenarios.wait(10s)),
+      () => {
+        scenarios.wait(5s)
+        write.send(team)
+      },
+    )
+
+    expect reply.status() < 300
+    closed = [2, 4, 5].filter(id => team.ann.get("/changes/{id}").text_at("status") != "open")
+    expect closed.size == Int(write is :refresh | :publish | :reject | :withdraw)
+    expect closed.all(id => closed_at(team, id) >= turn_at)
+  })
+}
+
+test "an admin whose token is being ended can't get a new one" {
+  delay = 500ms * each(0..8)
+  with_team(_ => {
+    ada = add_account("ada", "admin")
+    set_peer("sql", :slow(1s))
+    _ = tasks.map_index(8, _ => ada.get("/questions/age"))  // so that connections are open already
+    _ = tasks.all(
+      () => {
+        scenarios.wait(delay)
+        ada.post("/accounts/4/token", "")
+      },
+      () => {
+        scenarios.wait(2s)
+        expect admin().delete("/accounts/4/token").status() == 204
+      },
+    )
+
+    expect test_db.rows("select id from account where id = 4 and token_hash is null").size == 1
   })
 }
