@@ -26,6 +26,7 @@ None.
 16. Restoring alters no published table until a reviewer publishes it, and version numbers never go back.
 17. Only a refresh carries decisions over, and only from the change that it replaces.
 18. A refreshed edit or restore gives no message to anyone whom the draft that it replaces gave none.
+19. A write changes nothing if its token was ended or replaced before its turn came.
 
 ## Other rules
 - Only contradictions block publishing. An uncovered combination means no reminder, so it's reported and
@@ -40,8 +41,9 @@ None.
 - An admin is shown each token, and is trusted not to act as someone else.
 - An account has one role for good, so nobody publishes their own change. An admin is trusted not to
   give one person two accounts, and an admin's own account can't propose, decide or publish.
-- A write that overlaps another waits for it. The wait counts toward its time limit, which is ten
-  minutes, or 30 seconds for an admin's.
+- A write that overlaps another waits for it, but an admin's only waits for other admins'. The wait counts
+  toward its time limit, which is ten minutes, or 30 seconds for an admin's.
+- `proposed_at` and `decided_at` say when a write began to wait, and not when its turn came.
 - A question is added without review. Its name and wording never change, and it gains a category only
   by a split, where a part may keep the old name.
 - The name of a question, a category or a table is 1 to 64 lower-case letters, digits, `_` or `-`.

@@ -157,6 +157,8 @@ table takes about a second more for each hundred reshapings of its questions sin
 
 Writes take turns, so others wait while a large change is drafted or published. Each one that waits
 holds a database connection, and once 14 are held, most reads wait too. `SQL_POOL` raises that.
+A write gets 401, and changes nothing, if its token has been ended or replaced when its turn comes. One whose
+turn has already come may finish. A change's `closed_at` is from during the turn that closed it.
 
 ## What's proved
 
@@ -216,7 +218,8 @@ that writes drafts, decisions, published tables and questions, and the proofs ar
 - **No table is published with two rows that match the same case and give different messages.** That's
   checked at each publication. It's proved that the check misses no such pair, refuses no other table,
   and can't be skipped.
-- **A write waits for its turn** before it reads or writes any question, table or change.
+- **A write waits for its turn, and then has its token checked again,** before it reads or writes any question,
+  table or change, or writes an account. That the check refuses an ended token is only tested.
 - **A new draft is what its author wrote, or just what rewriting the published table gave,** unless it's
   from a refresh or a restore. Every table that's found to ask the question gets one, and an edit has to name
   the version that it replaces.

@@ -6,6 +6,7 @@ import json { Json }
 import keys
 import sql { Row }
 import server/auth
+import server/db { Tx }
 import server/http { SignedIn, Staff }
 import server/tables
 import server/verbs
@@ -22,64 +23,79 @@ pub const first_admin_id = 1
 
 data TokenOwner is Row { id: Int, role: Role }
 
+// An account, and the token that it signed in with. The first admin's has no hash.
+pub type Bearer { account_id: Int, token_hash: [u8; 32]? }
+
 // The first admin's token is a setting. Every other is stored, as its hash.
-pub fn sign_in(request: http.SignInRequest, admin_token: keys.Key) -> auth.SignIn<Text> {
+pub fn sign_in(request: http.SignInRequest, admin_token: keys.Key) -> auth.SignIn<Bearer> {
   proof = auth.verify_key("ADMIN_TOKEN", request.bearer(), admin_token) catch e {
     return auth.key_unavailable(e)
   }
 
   if proof is not none {
-    return auth.by_proof_lookup(proof, _ => :found("{first_admin_id}", Int(Role.admin)))
+    return auth.by_proof_lookup_with_id(
+      proof,
+      _ => :found(Bearer { account_id: first_admin_id, token_hash: none }, Int(Role.admin)),
+      account_key,
+    )
   }
 
-  auth.by_hash(request.bearer(), hash => {
-    owner = Accounts.whole().find_by_token<TokenOwner>("token_hash", hash) else return :unknown
-    :found("{owner.id}", Int(owner.role))
-  })
+  auth.by_hash_with_id(request.bearer(), find_bearer, account_key)
+}
+
+fn find_bearer(take hash: [u8; 32]) -> auth.LookupResult<Bearer> {
+  owner = Accounts.whole().find_by_token<TokenOwner>("token_hash", hash) else return :unknown
+  :found(Bearer { account_id: owner.id, token_hash: hash }, Int(owner.role))
+}
+
+// An idempotency key belongs to the account, whichever of its tokens is used.
+fn account_key(bearer: Bearer) -> Text { "{bearer.account_id}" }
+
+// Fails if the token has been ended or replaced since it signed in.
+pub fn Bearer.check_token(self, edit tx: Tx) {
+  hash = @token_hash else return
+  owner = tx.one<Int>("select id from {Accounts.rows()} where token_hash = {hash}")
+  if owner is none { fail error.new(401, "sign in to do this") }
 }
 
 // Roles don't rank, so these test for exactly one.
-fn has_role(caller: SignedIn<Text>, role: Role) -> Bool { caller.role == Int(role) }
+fn has_role(caller: SignedIn<Bearer>, role: Role) -> Bool { caller.role == Int(role) }
 
-fn account_id(caller: SignedIn<Text>) -> Int {
-  caller.id.to_int() else panic("sign_in only gives numbers as ids")
-}
+pub check Author { pub id: Int, pub bearer: Bearer }
 
-pub check Author { pub id: Int }
-
-pub Author is verbs.Caller<Text> {
+pub Author is verbs.Caller<Bearer> {
   checks = ["author"]
 
-  fn admit(take by: SignedIn<Text>, _given: (), edit _tx: verbs.NoDatabase) -> Author {
+  fn admit(take by: SignedIn<Bearer>, _given: (), edit _tx: verbs.NoDatabase) -> Author {
     if not has_role(by, :author) { fail error.forbidden("Only an author may do that.") }
-    Author { id: account_id(by) }
+    Author { id: by.id.account_id, bearer: by.id }
   }
 }
 
-pub check Reviewer { pub id: Int }
+pub check Reviewer { pub id: Int, pub bearer: Bearer }
 
-pub Reviewer is verbs.Caller<Text> {
+pub Reviewer is verbs.Caller<Bearer> {
   checks = ["reviewer"]
 
-  fn admit(take by: SignedIn<Text>, _given: (), edit _tx: verbs.NoDatabase) -> Reviewer {
+  fn admit(take by: SignedIn<Bearer>, _given: (), edit _tx: verbs.NoDatabase) -> Reviewer {
     if not has_role(by, :reviewer) { fail error.forbidden("Only a reviewer may do that.") }
-    Reviewer { id: account_id(by) }
+    Reviewer { id: by.id.account_id, bearer: by.id }
   }
 }
 
 // An author or a reviewer.
-pub check Participant { id: Int, is_reviewer: Bool }
+pub check Participant { id: Int, pub bearer: Bearer, is_reviewer: Bool }
 
-pub Participant is verbs.Caller<Text> {
+pub Participant is verbs.Caller<Bearer> {
   checks = ["author or reviewer"]
 
-  fn admit(take by: SignedIn<Text>, _given: (), edit _tx: verbs.NoDatabase) -> Participant {
+  fn admit(take by: SignedIn<Bearer>, _given: (), edit _tx: verbs.NoDatabase) -> Participant {
     is_reviewer = has_role(by, :reviewer)
     if not is_reviewer and not has_role(by, :author) {
       fail error.forbidden("Only an author or a reviewer may do that.")
     }
 
-    Participant { id: account_id(by), is_reviewer }
+    Participant { id: by.id.account_id, bearer: by.id, is_reviewer }
   }
 }
 
@@ -93,7 +109,7 @@ pub fn Participant.as_party(self, change_id: Int, author_id: Int) -> Party {
 }
 
 pub fn Author.as_party(self, change_id: Int, author_id: Int) -> Party {
-  Participant { id: @id, is_reviewer: false }.as_party(change_id, author_id)
+  Participant { id: @id, bearer: @bearer, is_reviewer: false }.as_party(change_id, author_id)
 }
 
 // ## Tables
@@ -110,7 +126,7 @@ pub data Person is Json, Row { id: Int, name: Text, role: Role }
 
 pub fn people() -> sql.Rows<Person> { "select id, name, role from {Accounts.rows()}" }
 
-pub fn accounts_for_admin(_: Staff<Text>) -> sql.Writable<Accounts, sql.Everyone> {
+pub fn accounts_for_admin(_: Staff<Bearer>) -> sql.Writable<Accounts, sql.Everyone> {
   Accounts.rows()
 }
 

@@ -6,13 +6,13 @@ import server/db { Page, Tx }
 import server/http { SignedIn }
 import server/owned
 import server/verbs { Verbs }
-import ./access { Reviewer }
+import ./access { Bearer, Reviewer }
 import ./model/decision_table { Table }
 import ./model/rules
 import ./model/words { Label, Message, Name }
 import ./model/written { Answers, WrittenTable }
 
-pub fn add_routes(edit router: http.Router<Text>) {
+pub fn add_routes(edit router: http.Router<Bearer>) {
   router.read("GET /tables", list_tables)
   router.query("GET /tables/:name", show_table)
   router.query("POST /tables/:name/try", try_case)
@@ -49,7 +49,7 @@ pub fn save(edit tx: Tx, reviewer: Reviewer, change_id: Int, name: Str, content:
 data Listed is Json, Row { name: Name, version: Int, title: Label, questions: List<Name> }
 data Filter is http.Query { question: Name? = none }
 
-fn list_tables(_: SignedIn<Text>, filter: Filter, paging: owned.Wanted<100>) -> Page<Listed> {
+fn list_tables(_: SignedIn<Bearer>, filter: Filter, paging: owned.Wanted<100>) -> Page<Listed> {
   var rows = access.published()
   if filter.question is some(name) { rows = rows.where("{name} = any(questions)") }
   db.page<Listed>(rows, "name", paging.page())
@@ -57,7 +57,7 @@ fn list_tables(_: SignedIn<Text>, filter: Filter, paging: owned.Wanted<100>) -> 
 
 data TableView is Json { name: Name, version: Int, change_id: Int, content: WrittenTable }
 
-fn show_table(_: SignedIn<Text>, edit tx: Tx, name: Name) -> TableView {
+fn show_table(_: SignedIn<Bearer>, edit tx: Tx, name: Name) -> TableView {
   claim if succeeds {
     last find(name: name) returned some(stored)
       and result.version == stored.version
@@ -74,7 +74,7 @@ data Tried { version: Int, message: Message? }
 Tried is Json { writes_null = true }
 
 // Nothing is saved.
-fn try_case(_: SignedIn<Text>, edit tx: Tx, name: Name, trial: Trial) -> Tried {
+fn try_case(_: SignedIn<Bearer>, edit tx: Tx, name: Name, trial: Trial) -> Tried {
   found = error.found(find(edit tx, name))
   case = written.read_answers(found.content.value, trial.answers, "answers")
   Tried { version: found.version, message: found.content.value.message_for(case) }

@@ -7,7 +7,7 @@ import server/http { SignedIn }
 import server/owned
 import server/row
 import server/verbs { Verbs }
-import ./access { Participant, Party }
+import ./access { Bearer, Participant, Party }
 import ./changes { Change, Draft, Receipt }
 import ./model/decision_table { Table }
 import ./model/following
@@ -18,7 +18,7 @@ import ./model/words { Message, Name }
 import ./model/written { When, invalid }
 import ./turns
 
-pub fn add_routes(edit router: http.Router<Text>) {
+pub fn add_routes(edit router: http.Router<Bearer>) {
   router.change("POST /changes/:id/decisions", decide)
   router.query("GET /changes/:id/decisions", list_decisions)
 }
@@ -67,7 +67,7 @@ fn decide(caller: Participant, edit tx: Tx, id: Int, wanted: NewDecision) -> Rec
   claim if succeeds { replace_draft returned _ }
 
   choice = wanted.choice()
-  turns.wait(edit tx)
+  turns.wait(edit tx, caller.bearer)
   change = changes.find(edit tx, id)
   party = caller.as_party(change.id, change.author_id)
   changes.check_current(edit tx, change, wanted.revision)
@@ -189,7 +189,7 @@ Decision is Row
 Decision is Json { cases as "when" }
 
 fn list_decisions(
-  _: SignedIn<Text>,
+  _: SignedIn<Bearer>,
   edit tx: Tx,
   id: Int,
   paging: owned.Wanted<100>,

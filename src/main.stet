@@ -8,7 +8,7 @@ import system
 import server/config
 import server/db { Db, Tx }
 import server/http
-import ./access { Role }
+import ./access { Bearer, Role }
 import ./accounts
 import ./catalog
 import ./changes
@@ -31,8 +31,10 @@ claim never uses access.published_to_replace except [catalog.save]
 
 // ## Writes take turns
 
-// A route has waited for its turn before it writes a question or a change. By the claims further
-// down, a draft or a table is only written along with a change.
+// A route has waited for its turn, and found its token still good, before it writes an account, a
+// question or a change. By the claims further down, a draft or a table is only written along with
+// a change.
+claim before access.accounts_for_admin(_) inside db.change { turns.wait_for_accounts returned _ }
 claim before access.questions_to_add(_) inside db.change { turns.wait returned _ }
 claim before access.changes_to_add(_) inside db.change { turns.wait returned _ }
 claim before access.changes_to_review(_) inside db.change { turns.wait returned _ }
@@ -40,7 +42,7 @@ claim before access.Party.change(_) inside db.change { turns.wait returned _ }
 
 // It reads nothing until then, since that could change while it waits. This lists the handlers,
 // because db.change may run one again.
-claim before turns.wait(_) inside questions.add_question,
+claim before turns.wait(_, _) inside questions.add_question,
     proposals.propose_edit,
     proposals.propose_merge,
     proposals.propose_split,
@@ -183,7 +185,7 @@ claim before publishing.mark_published(_, _, change) inside db.change {
     }
 }
 
-fn add_routes(edit router: http.Router<Text>) {
+fn add_routes(edit router: http.Router<Bearer>) {
   accounts.add_routes(edit router)
   catalog.add_routes(edit router)
 

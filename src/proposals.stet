@@ -5,7 +5,7 @@ import server/db { Tx }
 import server/http { Created }
 import server/row
 import server/verbs { Verbs }
-import ./access { Author }
+import ./access { Author, Bearer }
 import ./catalog { Published }
 import ./changes { Change, Receipt }
 import ./model/carrying { Carried }
@@ -20,7 +20,7 @@ import ./questions
 import ./since
 import ./turns
 
-pub fn add_routes(edit router: http.Router<Text>) {
+pub fn add_routes(edit router: http.Router<Bearer>) {
   router.with(http.Options { max_body: 8 << 20 }, group => {
     group.change("POST /tables/:name/edit", propose_edit)
   })
@@ -43,7 +43,7 @@ fn propose_edit(author: Author, edit tx: Tx, name: Name, wanted: Edit) -> Create
 
   claim if succeeds { add_draft returned _ }
 
-  turns.wait(edit tx)
+  turns.wait(edit tx, author.bearer)
   current = catalog.find(edit tx, name)
   check_base(wanted.based_on, current?.version)
 
@@ -66,7 +66,7 @@ pub fn check_base(based_on: Int?, current_version: Int?) {
 data NewMerge is Json { reason: Remark, categories: Categories, into: Name }
 
 fn propose_merge(author: Author, edit tx: Tx, name: Name, wanted: NewMerge) -> Created<Receipt> {
-  turns.wait(edit tx)
+  turns.wait(edit tx, author.bearer)
   question = error.found(questions.find(edit tx, name))
   merge = Merge { question, categories: wanted.categories, into: wanted.into }
   Created(propose_reshaping(edit tx, author, wanted.reason, :merge(merge)))
@@ -75,7 +75,7 @@ fn propose_merge(author: Author, edit tx: Tx, name: Name, wanted: NewMerge) -> C
 data NewSplit is Json { reason: Remark, category: Name, into: Categories }
 
 fn propose_split(author: Author, edit tx: Tx, name: Name, wanted: NewSplit) -> Created<Receipt> {
-  turns.wait(edit tx)
+  turns.wait(edit tx, author.bearer)
   question = error.found(questions.find(edit tx, name))
   split = Split { question, category: wanted.category, into: wanted.into }
   Created(propose_reshaping(edit tx, author, wanted.reason, :split(split)))
@@ -89,7 +89,7 @@ fn propose_deletion(
   name: Name,
   wanted: NewDeletion,
 ) -> Created<Receipt> {
-  turns.wait(edit tx)
+  turns.wait(edit tx, author.bearer)
   question = error.found(questions.find(edit tx, name))
   Created(propose_reshaping(edit tx, author, wanted.reason, :delete(Deletion { question })))
 }

@@ -5,7 +5,7 @@ import server/db { Tx }
 import server/http
 import server/row
 import server/verbs { Verbs }
-import ./access { Participant, Party, Reviewer }
+import ./access { Bearer, Participant, Party, Reviewer }
 import ./catalog
 import ./changes { Change, Receipt, Status }
 import ./model/rules
@@ -13,7 +13,7 @@ import ./model/words { Remark }
 import ./questions
 import ./turns
 
-pub fn add_routes(edit router: http.Router<Text>) {
+pub fn add_routes(edit router: http.Router<Bearer>) {
   router.change("POST /changes/:id/publish", publish)
   router.change("POST /changes/:id/reject", reject)
   router.change("POST /changes/:id/withdraw", withdraw)
@@ -28,7 +28,7 @@ fn publish(reviewer: Reviewer, edit tx: Tx, id: Int, approval: Approval) -> Rece
   claim before changes.check_current(_, _, revision) { revision == approval.revision }
   claim if succeeds { mark_published returned _ }
 
-  turns.wait(edit tx)
+  turns.wait(edit tx, reviewer.bearer)
   change = changes.find(edit tx, id)
   changes.check_current(edit tx, change, approval.revision)
   if change.reshaping is some(reshaping) { questions.reshape(edit tx, reviewer, reshaping.value) }
@@ -54,7 +54,7 @@ fn publish(reviewer: Reviewer, edit tx: Tx, id: Int, approval: Approval) -> Rece
 fn mark_published(edit tx: Tx, reviewer: Reviewer, change: Change) -> Receipt {
   row.required(tx.execute_one<Receipt>("""
     update {access.changes_to_review(reviewer)}
-    set status = 'published', closed_by = {reviewer.id}, closed_at = now(),
+    set status = 'published', closed_by = {reviewer.id}, closed_at = clock_timestamp(),
       published_after = (select max(newest.id) from {access.changes()} newest)
     where id = {change.id} returning id, status, revision
     """))
@@ -78,7 +78,7 @@ fn withdraw(caller: Participant, edit tx: Tx, id: Int, closing: Closing) -> Rece
 }
 
 fn party_to_open_change(caller: Participant, edit tx: Tx, id: Int) -> Party {
-  turns.wait(edit tx)
+  turns.wait(edit tx, caller.bearer)
   change = changes.find(edit tx, id)
   party = caller.as_party(id, change.author_id)
   changes.check_open(change)
@@ -90,7 +90,7 @@ fn abandon(edit tx: Tx, party: Party, id: Int, status: Status, comment: Remark) 
 
   row.required(tx.execute_one<Receipt>("""
     update {party.change()}
-    set status = {status}, comment = {comment}, closed_by = {party.id}, closed_at = now()
+    set status = {status}, comment = {comment}, closed_by = {party.id}, closed_at = clock_timestamp()
     where id = {id} returning id, status, revision
     """))
 }

@@ -4,20 +4,20 @@ import server/db { Page, Tx }
 import server/http { SignedIn }
 import server/owned
 import server/verbs { Verbs }
-import ./access { Author, Reviewer }
+import ./access { Author, Bearer, Reviewer }
 import ./model/question { Question }
 import ./model/reshaping { Reshaping }
 import ./model/words { Name }
 import ./turns
 
-pub fn add_routes(edit router: http.Router<Text>) {
+pub fn add_routes(edit router: http.Router<Bearer>) {
   router.change("POST /questions", add_question)
   router.read("GET /questions", list_questions)
   router.query("GET /questions/:name", show_question)
 }
 
 fn add_question(author: Author, edit tx: Tx, new: Question) -> http.Response {
-  turns.wait(edit tx)
+  turns.wait(edit tx, author.bearer)
   added = tx.execute_and_count("""
     insert into {access.questions_to_add(author)} (name, wording, categories)
     values ({new.name}, {new.wording}, {new.categories}::text[])
@@ -30,11 +30,11 @@ fn add_question(author: Author, edit tx: Tx, new: Question) -> http.Response {
   http.empty(201)
 }
 
-fn list_questions(_: SignedIn<Text>, paging: owned.Wanted<100>) -> Page<Question> {
+fn list_questions(_: SignedIn<Bearer>, paging: owned.Wanted<100>) -> Page<Question> {
   db.page<Question>(access.questions(), "name", paging.page())
 }
 
-fn show_question(_: SignedIn<Text>, edit tx: Tx, name: Name) -> Question {
+fn show_question(_: SignedIn<Bearer>, edit tx: Tx, name: Name) -> Question {
   error.found(find(edit tx, name))
 }
 

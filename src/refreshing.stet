@@ -4,7 +4,7 @@ import json { Json }
 import server/db { Tx }
 import server/http { Created }
 import server/verbs { Verbs }
-import ./access { Author, Party }
+import ./access { Author, Bearer, Party }
 import ./catalog
 import ./changes { Change, Receipt }
 import ./model/replay
@@ -15,7 +15,7 @@ import ./questions
 import ./since { Version }
 import ./turns
 
-pub fn add_routes(edit router: http.Router<Text>) {
+pub fn add_routes(edit router: http.Router<Bearer>) {
   router.change("POST /changes/:id/refresh", refresh_change)
 }
 
@@ -50,7 +50,7 @@ fn refresh_change(author: Author, edit tx: Tx, id: Int, wanted: Refresh) -> Crea
     any changes.find(_, asked) returned stale { asked == id and carried_from == stale }
   }
 
-  turns.wait(edit tx)
+  turns.wait(edit tx, author.bearer)
   (stale, party) = find_stale(edit tx, author, id, wanted.revision)
   receipt = match stale.reshaping {
     some(request) => refresh_reshaping(edit tx, author, stale, request.value)
@@ -144,7 +144,7 @@ fn check_nobody_wrote(edit tx: Tx, name: Name, version: Version) {
 fn mark_replaced(edit tx: Tx, party: Party, replacement_id: Int) {
   tx.must_change("""
     update {party.change()}
-    set status = 'withdrawn', replaced_by = {replacement_id}, closed_by = {party.id}, closed_at = now()
+    set status = 'withdrawn', replaced_by = {replacement_id}, closed_by = {party.id}, closed_at = clock_timestamp()
     where id = {party.change_id}
     """)
 }

@@ -4,7 +4,7 @@ import json { Json }
 import server/db { Tx }
 import server/http { Created }
 import server/verbs { Verbs }
-import ./access { Author }
+import ./access { Author, Bearer }
 import ./catalog
 import ./changes { Receipt }
 import ./model/decision_table { Table }
@@ -15,7 +15,7 @@ import ./proposals
 import ./since
 import ./turns
 
-pub fn add_routes(edit router: http.Router<Text>) {
+pub fn add_routes(edit router: http.Router<Bearer>) {
   router.change("POST /tables/:name/restore", propose_restore)
 }
 
@@ -38,7 +38,7 @@ fn propose_restore(author: Author, edit tx: Tx, name: Name, wanted: Restore) -> 
 
   claim if succeeds { proposals.add_draft returned _ }
 
-  turns.wait(edit tx)
+  turns.wait(edit tx, author.bearer)
   current = error.found(catalog.find(edit tx, name))
   proposals.check_base(wanted.based_on, current.version)
   id = since.publishing_change(edit tx, name, wanted.version)

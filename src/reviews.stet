@@ -6,13 +6,13 @@ import server/db { Page, Tx }
 import server/http { SignedIn }
 import server/owned
 import server/verbs { Verbs }
-import ./access
+import ./access { Bearer }
 import ./changes { Change, Draft, Status }
 import ./model/review { Findings, Totals, Window }
 import ./model/words { Name }
 import ./model/written { WrittenTable, is_written_as }
 
-pub fn add_routes(edit router: http.Router<Text>) {
+pub fn add_routes(edit router: http.Router<Bearer>) {
   router.read("GET /changes", list_changes)
   router.query("GET /changes/:id", show_change)
   router.query("GET /changes/:id/tables/:name", show_draft)
@@ -20,7 +20,7 @@ pub fn add_routes(edit router: http.Router<Text>) {
 
 data Filter is http.Query { status: Status? = none }
 
-fn list_changes(_: SignedIn<Text>, filter: Filter, paging: owned.Wanted<100>) -> Page<Change> {
+fn list_changes(_: SignedIn<Bearer>, filter: Filter, paging: owned.Wanted<100>) -> Page<Change> {
   var rows = access.changes()
   if filter.status is some(status) { rows = rows.where("status = {status}") }
   db.page<Change>(rows, "id", paging.page())
@@ -29,7 +29,7 @@ fn list_changes(_: SignedIn<Text>, filter: Filter, paging: owned.Wanted<100>) ->
 data Affected is Json, Row { name: Name, based_on: Int?, lost_cases: Int, totals: AsText<Totals> }
 data ChangeView is Json { change: format.Flat<Change>, is_stale: Bool, tables: List<Affected> }
 
-fn show_change(_: SignedIn<Text>, edit tx: Tx, id: Int) -> ChangeView {
+fn show_change(_: SignedIn<Bearer>, edit tx: Tx, id: Int) -> ChangeView {
   change = changes.find(edit tx, id)
   ChangeView {
     change: format.Flat(change),
@@ -51,7 +51,7 @@ data DraftView is Json {
 }
 
 // The reviewer is shown the stored draft and its findings, under the revision that they'll approve.
-fn show_draft(_: SignedIn<Text>, edit tx: Tx, id: Int, name: Name, wanted: Wanted) -> DraftView {
+fn show_draft(_: SignedIn<Bearer>, edit tx: Tx, id: Int, name: Name, wanted: Wanted) -> DraftView {
   claim before view_of(change, draft, window) {
     any changes.find(_, asked) returned found { asked == id and found == change }
       and any changes.find_draft(_, asked, asked_name) returned found {

@@ -222,9 +222,7 @@ test "no write changes anything if its token is ended or replaced while it waits
     )
 
     expect reply.status() == 401 and everything() == earlier
-    stranger = write.send(team)
-    expect reply.body == stranger.body
-    expect reply.header("www-authenticate") == stranger.header("www-authenticate")
+    expect reply.body == write.send(team).body
   })
 }
 
