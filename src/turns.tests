@@ -266,3 +266,36 @@ test "an admin whose token is being ended can't get a new one" {
     expect test_db.rows("select id from account where id = 4 and token_hash is null").size == 1
   })
 }
+
+// ## Others, while writes wait
+
+test "forty waiting edits don't shut out readers or the admin" {
+  with_team(team => {
+    put_many_tables(team)
+    team.put_table("quit", `{"title":"T","questions":[],"rows":[{"when":{},"message":"Quit"}]}`)
+    set_peer("sql", :slow(500ms))
+    (merged_at, statuses, answered_at) = tasks.all(
+      () => {
+        _ = team.merge_adults()
+        set_peer("sql", :ok)
+        Clock.now()
+      },
+      () => {
+        scenarios.wait(2s)
+        tasks.map_index(40, max_tasks: 40, i => team.propose_edit("e{i}", no_questions).status())
+      },
+      () => {
+        scenarios.wait(10s)
+        expect team.ann.post("/tables/quit/try", `{"answers":{}}`).text_at("message") == "Quit"
+        expect team.ann.get("/changes?status=open").status() == 200
+        expect admin().delete("/accounts/3/token").status() == 204
+        Clock.now()
+      },
+    )
+
+    added = statuses.count(status => status == 201)
+    expect answered_at < merged_at
+    expect added >= 10 and statuses.all(status => status is 201 | 503)
+    expect team.ann.get("/changes?status=open").int_at("items.size") == added + 1
+  })
+}
