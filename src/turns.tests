@@ -1,10 +1,11 @@
 // Writes that overlap. The database is made slow, so that one on many tables takes seconds, as it
 // does when they're large.
 import keys
+import sql { Sql }
 import tasks
 import time
 import server/db
-import server/scenarios { Reply, set_peer }
+import server/scenarios { Reply, TestClient, set_peer }
 import server/test_db
 import ./scene { Team, add_account, admin, at_age, content, with_team }
 
@@ -144,13 +145,15 @@ test "of the writes behind a long merge, those whose tokens have been ended or r
   })
 }
 
-// Runs `during` as if a long write on another copy of the server had its turn.
-fn with_turn_taken(during: fn()) {
+// It's as if a long write on another copy of the server had its turn.
+const take_the_turn: Sql = "select pg_advisory_xact_lock(hashtext(current_schema() || ' writes'))"
+
+fn with_lock(statement: Sql, during: fn()) {
   var database = test_db.of_scene()
   database.idle_transaction_timeout = none
   with db.Pool = db.new_pool(), db.Db = database {
     db.transaction_no_retry(tx => {
-      _ = tx.one<Text>("select pg_advisory_xact_lock(hashtext(current_schema() || ' writes'))")
+      _ = tx.execute_and_count(db.unchecked(statement))
       during()
     })
   }
@@ -210,7 +213,7 @@ test "no write changes anything if its token is ended or replaced while it waits
     path = "/accounts/{write.account_id()}/token"
     earlier = everything()
     (_, reply) = tasks.all(
-      () => with_turn_taken(() => {
+      () => with_lock(take_the_turn, () => {
         scenarios.wait(10s)
         ended = if is_replaced { admin().post(path, "") } else { admin().delete(path) }
         expect ended.status() < 300
@@ -232,7 +235,7 @@ test "whichever write closes a change, its closed_at isn't earlier than that wri
     prepare_writes(team)
     turn_at = Clock.now() + 10s
     (_, reply) = tasks.all(
-      () => with_turn_taken(() => scenarios.wait(10s)),
+      () => with_lock(take_the_turn, () => scenarios.wait(10s)),
       () => {
         scenarios.wait(5s)
         write.send(team)
@@ -297,5 +300,66 @@ test "forty waiting edits don't shut out readers or the admin" {
     expect answered_at < merged_at
     expect added >= 10 and statuses.all(status => status is 201 | 503)
     expect team.ann.get("/changes?status=open").int_at("items.size") == added + 1
+  })
+}
+
+// Every route that takes no turn. The admin's act on the accounts of the writes' own callers.
+fn expect_others_answered(reader: TestClient) {
+  started = Clock.monotonic()
+  for path in [
+    "/healthz", "/accounts", "/questions", "/questions/age", "/tables", "/tables/old", "/changes",
+    "/changes/4", "/changes/4/tables/flu", "/changes/4/decisions",
+  ] {
+    expect reader.get(path).status() == 200
+  }
+
+  expect reader.post("/tables/old/try", `{"answers":{"age":"senior","smoker":"no"}}`).status()
+    == 200
+  _ = add_account("bob", "author")
+  for id in [2, 3] {
+    expect admin().post("/accounts/{id}/token", "").status() == 201
+    expect admin().delete("/accounts/{id}/token").status() == 204
+  }
+
+  expect Clock.monotonic() - started < 2s
+}
+
+test "whichever write has its turn, and whichever wait, no read or admin's route waits for them" {
+  set_time_limit(120s)
+  (write, is_retried) = (each(Write.all), each(false, true))
+  with_team(team => {
+    prepare_writes(team)
+    reader = add_account("eve", "reviewer")
+    crowd = if is_retried {
+      Team {
+        ann: team.ann.with_header("idempotency-key", "k"),
+        rex: team.rex.with_header("idempotency-key", "k"),
+      }
+    } else {
+      team
+    }
+
+    // This stops a write late in its turn, with what it has locked by then. Those that write none
+    // of these tables are stopped by the first edit instead.
+    stop: Sql = "lock table draft, overtaken in share mode"
+    first: Write = if write is :question | :reject | :withdraw { :edit_table } else { write }
+    (_, in_turn, waiting) = tasks.all(
+      () => with_lock(stop, () => {
+        scenarios.wait(4s)
+        expect_others_answered(reader)
+      }),
+      () => {
+        scenarios.wait(1s)
+        first.send(team).status()
+      },
+      () => {
+        scenarios.wait(2s)
+        tasks.map_index(20, max_tasks: 20, _ => write.send(crowd).status())
+      },
+    )
+
+    expect in_turn < 300
+    expect waiting.count(status => status == 401) >= 10
+      and waiting.all(status => status is 401 | 503)
   })
 }
