@@ -27,6 +27,7 @@ None.
 17. Only a refresh carries decisions over, and only from the change that it replaces.
 18. A refreshed edit or restore gives no message to anyone whom the draft that it replaces gave none.
 19. A write changes nothing if its token was ended or replaced before its turn came.
+20. Reads and the admin's routes never wait for an author's or a reviewer's turn to end.
 
 ## Other rules
 - Only contradictions block publishing. An uncovered combination means no reminder, so it's reported and

@@ -86,7 +86,7 @@ A list has up to 100 `items`, and a `next` to pass as `?after=`. A write that's 
 `Idempotency-Key` header is done once, except that replacing a token makes a new one each time.
 A refusal has an `error`, and may have a `field` or a `code`: `name_taken`, `contradictions`,
 `wrong_revision`, `stale`, `not_stale`, `cannot_refresh`, `cannot_restore`, `closed` or `token_is_a_setting`
-with 409, or `too_large` with 422.
+with 409, `too_large` with 422, or `busy` with 503.
 
 In a merge or a deletion, the author can settle a whole table by following one of the categories that
 are merged or deleted. Everyone in those then gets what the published table gives the followed one, or no
@@ -155,8 +155,11 @@ and 500 examples. One that's at all of those limits takes up to about two second
 during which other requests on its core wait. A request has ten minutes for all of its tables. Restoring such a
 table takes about a second more for each hundred reshapings of its questions since, up to a limit of ten seconds.
 
-Writes take turns, so others wait while a large change is drafted or published. Each one that waits
-holds a database connection, and once 14 are held, most reads wait too. `SQL_POOL` raises that.
+Writes take turns, so others wait while a large change is drafted or published. Each copy of the server takes
+11 at a time, which is one that has its turn and ten that wait. A further one gets 503 `busy` at once, and changes
+nothing. Reads and the admin's routes don't count, and don't wait for those turns. They use the database
+connections that are left, so don't set `SQL_POOL` below its default of 16.
+
 A write gets 401, and changes nothing, if its token has been ended or replaced when its turn comes. One whose
 turn has already come may finish. A change's `closed_at` is from during the turn that closed it.
 

@@ -267,6 +267,16 @@ pub Migrations is db.Schema {
     db.step("index_draft_by_name", "create index draft_by_name on draft (name)"),
     db.step("add_lost_cases", "alter table draft add column lost_cases bigint not null default 0"),
     db_rules.on_update("draft_keeps_its_lost_cases", "draft", "new.lost_cases = old.lost_cases"),
+
+    // Postgres takes a unique column for a key, so changing it waits for any write that has
+    // referred to the account. A partial index doesn't make it one.
+    db.step(
+      "token_is_not_a_key",
+      """
+        alter table account drop constraint account_token_hash_key;
+        create unique index account_by_token on account (token_hash) where token_hash is not null
+        """,
+    ),
   ]
 }
 

@@ -19,7 +19,7 @@ import ./model/written { When, invalid }
 import ./turns
 
 pub fn add_routes(edit router: http.Router<Bearer>) {
-  router.change("POST /changes/:id/decisions", decide)
+  turns.add_route(edit router, "POST /changes/:id/decisions", decide)
   router.query("GET /changes/:id/decisions", list_decisions)
 }
 

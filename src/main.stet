@@ -8,6 +8,8 @@ import system
 import server/config
 import server/db { Db, Tx }
 import server/http
+import server/slots { SlotTable, Slots }
+import server/verbs
 import ./access { Bearer, Role }
 import ./accounts
 import ./catalog
@@ -39,6 +41,9 @@ claim before access.questions_to_add(_) inside db.change { turns.wait returned _
 claim before access.changes_to_add(_) inside db.change { turns.wait returned _ }
 claim before access.changes_to_review(_) inside db.change { turns.wait returned _ }
 claim before access.Party.change(_) inside db.change { turns.wait returned _ }
+
+// Other writes are added by `turns.add_route`, so that only so many can wait.
+claim never uses verbs.Verbs.change except [accounts.add_routes]
 
 // It reads nothing until then, since that could change while it waits. This lists the handlers,
 // because db.change may run one again.
@@ -229,16 +234,18 @@ fn main() {
 
   // Up to four cores serve requests. They share what's created above, and the database's
   // connections. Each has its own copy of anything that's created inside this call.
-  cores.each(config.core_count(port), _ => {
-    with Db = opened {
-      http.serve(
-        host,
-        port,
-        http_config,
-        request => access.sign_in(request, admin_token),
-        http.json_errors,
-        add_routes,
-      )
-    }
-  })
+  with Slots = SlotTable.new() {
+    cores.each(config.core_count(port), _ => {
+      with Db = opened {
+        http.serve(
+          host,
+          port,
+          http_config,
+          request => access.sign_in(request, admin_token),
+          http.json_errors,
+          add_routes,
+        )
+      }
+    })
+  }
 }

@@ -4,7 +4,6 @@ import json { AsText, Json }
 import server/db { Tx }
 import server/http { Created }
 import server/row
-import server/verbs { Verbs }
 import ./access { Author, Bearer }
 import ./catalog { Published }
 import ./changes { Change, Receipt }
@@ -22,12 +21,12 @@ import ./turns
 
 pub fn add_routes(edit router: http.Router<Bearer>) {
   router.with(http.Options { max_body: 8 << 20 }, group => {
-    group.change("POST /tables/:name/edit", propose_edit)
+    turns.add_route(edit group, "POST /tables/:name/edit", propose_edit)
   })
 
-  router.change("POST /questions/:name/merge", propose_merge)
-  router.change("POST /questions/:name/split", propose_split)
-  router.change("POST /questions/:name/delete", propose_deletion)
+  turns.add_route(edit router, "POST /questions/:name/merge", propose_merge)
+  turns.add_route(edit router, "POST /questions/:name/split", propose_split)
+  turns.add_route(edit router, "POST /questions/:name/delete", propose_deletion)
 }
 
 // `based_on` is the version that the author edited, and is left out for a new table.

@@ -4,7 +4,6 @@ import json { Json }
 import server/db { Tx }
 import server/http
 import server/row
-import server/verbs { Verbs }
 import ./access { Bearer, Participant, Party, Reviewer }
 import ./catalog
 import ./changes { Change, Receipt, Status }
@@ -14,9 +13,9 @@ import ./questions
 import ./turns
 
 pub fn add_routes(edit router: http.Router<Bearer>) {
-  router.change("POST /changes/:id/publish", publish)
-  router.change("POST /changes/:id/reject", reject)
-  router.change("POST /changes/:id/withdraw", withdraw)
+  turns.add_route(edit router, "POST /changes/:id/publish", publish)
+  turns.add_route(edit router, "POST /changes/:id/reject", reject)
+  turns.add_route(edit router, "POST /changes/:id/withdraw", withdraw)
 }
 
 // The revision that the reviewer read.

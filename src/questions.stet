@@ -11,7 +11,7 @@ import ./model/words { Name }
 import ./turns
 
 pub fn add_routes(edit router: http.Router<Bearer>) {
-  router.change("POST /questions", add_question)
+  turns.add_route(edit router, "POST /questions", add_question)
   router.read("GET /questions", list_questions)
   router.query("GET /questions/:name", show_question)
 }

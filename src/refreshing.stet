@@ -3,7 +3,6 @@ import error
 import json { Json }
 import server/db { Tx }
 import server/http { Created }
-import server/verbs { Verbs }
 import ./access { Author, Bearer, Party }
 import ./catalog
 import ./changes { Change, Receipt }
@@ -16,7 +15,7 @@ import ./since { Version }
 import ./turns
 
 pub fn add_routes(edit router: http.Router<Bearer>) {
-  router.change("POST /changes/:id/refresh", refresh_change)
+  turns.add_route(edit router, "POST /changes/:id/refresh", refresh_change)
 }
 
 // The revision that the author last saw.

@@ -3,7 +3,6 @@ import error
 import json { Json }
 import server/db { Tx }
 import server/http { Created }
-import server/verbs { Verbs }
 import ./access { Author, Bearer }
 import ./catalog
 import ./changes { Receipt }
@@ -16,7 +15,7 @@ import ./since
 import ./turns
 
 pub fn add_routes(edit router: http.Router<Bearer>) {
-  router.change("POST /tables/:name/restore", propose_restore)
+  turns.add_route(edit router, "POST /tables/:name/restore", propose_restore)
 }
 
 // `based_on` has to be today's version. If it's left out, that's refused as it is in an edit.

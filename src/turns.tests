@@ -363,3 +363,30 @@ test "whichever write has its turn, and whichever wait, no read or admin's route
       and waiting.all(status => status is 401 | 503)
   })
 }
+
+test "a write past the limit is told at once to try again, and can once there's room" {
+  with_team(team => {
+    _ = tasks.all(
+      () => with_lock(take_the_turn, () => {
+        scenarios.wait(2s)
+        reply = team.propose_edit("late", no_questions)
+        expect reply.status() == 503 and reply.header("retry-after") == "5"
+        expect reply.body == `{"error":"Too many writes are waiting.","code":"busy"}`
+      }),
+      () => {
+        scenarios.wait(1s)
+        tasks.map_index(11, max_tasks: 11, _ => team.merge_adults())
+      },
+    )
+
+    expect team.propose_edit("late", no_questions).int_at("id") == 12
+  })
+}
+
+test "a caller in the wrong role is refused before a large body is read" {
+  with_team(team => {
+    body = " ".repeat(70_000)
+    expect team.rex.post("/questions", body).status() == 403
+    expect team.ann.post("/questions", body).status() == 413
+  })
+}
