@@ -6,7 +6,9 @@ import server/scenarios
 import server/test_db
 import ./database
 import ./main
-import ./scene { Team, at_age, follow }
+import ./scene {
+  Team, age_content, at_age, follow, merge, publish_on_first_build, refresh, split, with_team,
+}
 
 with scenarios
 with Keys, keys.KeyChecks = scene.fake_keys()
@@ -224,5 +226,72 @@ test "each version that an earlier build published is restored in today's catego
     expect team.publish(scene.restore(team.ann, "flu", version, 4).int_at("id")).status() == 200
     expect team.rows_of("flu") == "[{at_age("senior", "Jab")}]"
     expect team.rex.get("/tables/flu").int_at("version") == 5
+  })
+}
+
+// ## Changes that waited while the first build put their question back
+
+fn put_age_back(team: Team) {
+  publish_on_first_build(team.merge_adults())
+  publish_on_first_build(split(team, "age", "grown", ["adult", "senior"]))
+}
+
+fn split_children(team: Team) -> Int { split(team, "age", "child", ["infant", "child"]) }
+
+fn doses(adult: Str = "Standard dose", senior: Str = "High dose") -> Text {
+  age_content([at_age("adult", adult), at_age("senior", senior)])
+}
+
+fn is_stale(team: Team, id: Int) -> Bool {
+  team.rex.get("/changes/{id}").json_at("is_stale") == "true"
+}
+
+// Returns the new change's id.
+fn expect_refreshed(team: Team, id: Int) -> Int {
+  reply = refresh(team.ann, id)
+  expect reply.status() == 201 and not is_stale(team, reply.int_at("id"))
+  reply.int_at("id")
+}
+
+test "a change is stale if the first build put its question back, and others aren't" {
+  with_team(team => {
+    stale = [split_children(team), team.propose_edit("flu", doses()).int_at("id")]
+    other =
+      team.propose_edit("quit", `{"title":"Quit","questions":["smoker"],"rows":[]}`).int_at("id")
+    put_age_back(team)
+    for id in stale {
+      expect is_stale(team, id) and team.publish(id).text_at("code") == "stale"
+      _ = expect_refreshed(team, id)
+    }
+
+    expect not is_stale(team, other) and team.publish(other).status() == 200
+  })
+}
+
+test "a merge is stale if a table asked its question for a while, on the first build" {
+  is_stopped_today = each(false, true)
+  with_team(team => {
+    id = team.merge_adults()
+    publish_on_first_build(team.propose_edit("flu", doses()).int_at("id"))
+    stop = team.propose_edit("flu", `{"title":"Flu","questions":[],"rows":[]}`, 1).int_at("id")
+    if is_stopped_today { _ = team.publish(stop) } else { publish_on_first_build(stop) }
+    expect is_stale(team, id) and team.publish(id).text_at("code") == "stale"
+    _ = expect_refreshed(team, id)
+  })
+}
+
+const refer_children: Str = `[{"when":{"age":["infant","child"]},"message":"Refer"}]`
+
+test "a refresh goes by a stale split that the first build published" {
+  with_team(team => {
+    stale_split = split_children(team)
+    put_age_back(team)
+    new_table = team.propose_edit("flu", age_content([at_age("child", "Refer")])).int_at("id")
+    young = merge(team, "age", ["child", "adult"], "young")
+    publish_on_first_build(stale_split)
+
+    id = expect_refreshed(team, new_table)
+    expect team.rex.get("/changes/{id}/tables/flu").json_at("after.rows") == refer_children
+    expect refresh(team.ann, young).text_at("code") == "cannot_refresh"
   })
 }
