@@ -769,3 +769,102 @@ test "a restore gives everyone what its version gave them, and is only refused i
     expect rewritten > 0 and refused > 0
   })
 }
+
+// ## Histories that the first build began
+
+// Like `propose`, but of so few things that the question is often put back as it was.
+fn propose_to_and_fro(team: Team, world: World, edit rng: Rng) -> (Int, Action) {
+  categories = world.categories_of("age")
+  (whole, parts): (Text, List<Text>) = if rng.below(4) == 0 {
+    ("child", ["infant", "child"])
+  } else {
+    ("grown", ["adult", "senior"])
+  }
+
+  match rng.below(7) {
+    0..=3 if categories.has(parts[0]) =>
+      (scene.merge(team, "age", parts, whole), :merge("age", parts, whole))
+    0..=3 => (scene.split(team, "age", whole, parts), :split("age", whole, parts))
+    4 => (team.delete("age"), :delete("age"))
+    else => {
+      // A table that asks the question gets a new version from each reshaping, which no build
+      // missed.
+      name = pick(edit rng, ["flu", "eyes"])
+      content = if world.tables.get(name) is some(shown) and shown.content.questions.has("age") {
+        Content { title: "T", questions: [], rows: [] }
+      } else {
+        random_content(world, edit rng)
+      }
+
+      id = team.propose_edit(name, json.encode(content), world.tables.get(name)?.version)
+        .int_at("id")
+      (id, :edit_table(name, content))
+    }
+  }
+}
+
+// What's still open, and how many stale changes were published.
+data Upgraded { waiting: List<Waiting> = [], revived: Int = 0 }
+
+// The first build publishes whatever looks current, and today's takes over near the end.
+fn upgraded_history(team: Team, seed: Int) -> Upgraded {
+  var rng = random.new(u64(seed)), made = Upgraded {}
+  for step in 0..50 {
+    before = look(team)
+    (id, action) = propose_to_and_fro(team, before, edit rng)
+    _ = settle_all(team, id, before, action, Map())
+    made.waiting.push(Waiting { id, action, world: before, drafts: drafts_of(team, id) })
+    if rng.below(3) == 0 { continue }
+
+    is_first_build = step < 44
+    rng.shuffle(edit made.waiting)
+    if rng.below(2) == 0 { made.waiting.sort_by(one => not one.is_stale) }
+    at = made.waiting.find_where(one => {
+      if is_first_build {
+        not one.action.is_made_stale(one.world, before)
+      } else {
+        not one.is_stale
+      }
+    }) else panic("the newest change is current")
+
+    next = made.waiting.remove(at)
+    if is_first_build {
+      scene.publish_on_first_build(next.id)
+    } else {
+      expect team.publish(next.id, team.rex.get("/changes/{next.id}").int_at("revision")).status()
+        == 200
+    }
+
+    after = look(team)
+    for edit one in made.waiting { one.note(next.action, before, after) }
+    made.revived += Int(next.is_stale)
+    if next.action is :delete(question) {
+      team.add_question(question, before.categories_of(question))
+    }
+  }
+
+  made
+}
+
+test "whichever build published what, a change is stale and is refreshed by just what came after it" {
+  set_time_limit(120s)
+  seed = each(0..6)
+  with_team(team => {
+    made = upgraded_history(team, seed)
+    today = look(team)
+    for one in made.waiting {
+      change = team.rex.get("/changes/{one.id}")
+      expect change.json_at("is_stale") == "{one.is_stale}"
+      if not one.is_stale { continue }
+
+      reply = scene.refresh(team.ann, one.id, change.int_at("revision"))
+      if one.can_refresh(today) {
+        _ = one.expect_refreshed(team, reply.int_at("id"), today)
+      } else {
+        expect reply.text_at("code") == "cannot_refresh"
+      }
+    }
+
+    expect made.revived > 0
+  })
+}
