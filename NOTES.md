@@ -28,6 +28,7 @@ None.
 18. A refreshed edit or restore gives no message to anyone whom the draft that it replaces gave none.
 19. A write changes nothing if its token was ended or replaced before its turn came.
 20. Reads and the admin's routes never wait for an author's or a reviewer's turn to end.
+21. Whichever build wrote the data, a refresh or a restore goes by just the reshapings that were published since.
 
 ## Other rules
 - Only contradictions block publishing. An uncovered combination means no reminder, so it's reported and

@@ -163,6 +163,12 @@ connections that are left, so don't set `SQL_POOL` below its default of 16.
 A write gets 401, and changes nothing, if its token has been ended or replaced when its turn comes. One whose
 turn has already come may finish. A change's `closed_at` is from during the turn that closed it.
 
+Earlier builds didn't always record whether a reshaping was published before a change was proposed. That's worked
+out from the ids, the tables' versions and the question that the change saw. Where those leave it open, it goes by
+the recorded times, and so does the order of those builds' reshapings. So it can be wrong if the database's clock
+was set back, or if a proposal overlapped the deletion of a question that was then added again just as it was. If
+that order doesn't lead to today's question, the change is stale, and gets `cannot_refresh`.
+
 ## What's proved
 
 A *case*, or combination, is one answer to each of a table's questions. A *reshaping* is a merge, a split or

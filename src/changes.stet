@@ -7,9 +7,10 @@ import server/db { Tx }
 import ./access { Reviewer }
 import ./catalog
 import ./model/decision_table { Table }
+import ./model/question { Question }
 import ./model/reshaping { Reshaping }
 import ./model/words { Name, Remark }
-import ./questions
+import ./since
 
 pub type Status = open | published | rejected | withdrawn
 pub Status is Json
@@ -84,18 +85,27 @@ pub fn is_stale(edit tx: Tx, change: Change) -> Bool {
   if outdated is not none { return true }
 
   // Reshaping a question gives each table that asks it a new version. So what's left to test is
-  // the questions that no base asks, and the tables that have begun to ask one.
+  // the questions that no base asks, and the tables that have begun to ask one. The first build
+  // noted nothing as overtaken, so it isn't enough that those are as they were.
   names = draft_names(edit tx, change.id)
   if change.reshaping is some(reshaping) {
     asked = reshaping.value.question()
-    return not questions.is_current(edit tx, asked)
+    return has_any_changed(edit tx, change, [asked])
       or catalog.names_asking(edit tx, asked.name) != names
+      or since.has_replaced_a_table_asking(edit tx, change, asked.name)
   }
 
-  names.any(name => {
-    asked = find_draft(edit tx, change.id, name).after.value.questions
-    not asked.all(question => questions.is_current(edit tx, question))
-  })
+  names.any(
+    name => has_any_changed(
+      edit tx,
+      change,
+      find_draft(edit tx, change.id, name).after.value.questions,
+    )
+  )
+}
+
+fn has_any_changed(edit tx: Tx, change: Change, seen: [Question]) -> Bool {
+  not (since.reshapings(edit tx, change, seen) is some(later) and later.is_empty())
 }
 
 // A question has no version, so one that's changed and put back looks as it did. This notes the

@@ -47,10 +47,6 @@ pub fn find_all(edit tx: Tx, names: [Name]) -> List<Question> {
   tx.all<Question>("select * from {access.questions()} where name = any({names})")
 }
 
-pub fn is_current(edit tx: Tx, question: Question) -> Bool {
-  find(edit tx, question.name) == some(question)
-}
-
 // The same transaction has to publish each table that asks the question.
 pub fn reshape(edit tx: Tx, reviewer: Reviewer, change: Reshaping) {
   (rows, name) = (access.questions_to_reshape(reviewer), change.question().name)

@@ -6,6 +6,7 @@ import server/http { Created }
 import ./access { Author, Bearer, Party }
 import ./catalog
 import ./changes { Change, Receipt }
+import ./model/question { Question }
 import ./model/replay
 import ./model/reshaping { Reshaping, cannot_refresh }
 import ./model/words { Name }
@@ -75,7 +76,7 @@ fn find_stale(edit tx: Tx, author: Author, id: Int, revision: Int) -> (Change, P
 fn refresh_reshaping(edit tx: Tx, author: Author, stale: Change, request: Reshaping) -> Receipt {
   seen = request.question()
   today = questions.find(edit tx, seen.name)
-  repeated = request.repeated(since.reshapings(edit tx, stale, [seen]), today)
+  repeated = request.repeated(reshapings_since(edit tx, stale, [seen]), today)
   proposals.propose_reshaping(edit tx, author, stale.reason, repeated, stale)
 }
 
@@ -111,12 +112,17 @@ fn refresh_edit(edit tx: Tx, author: Author, stale: Change) -> Receipt {
     check_nobody_wrote(edit tx, name, version)
   }
 
-  reshapings = since.reshapings(edit tx, stale, draft.after.value.questions)
+  reshapings = reshapings_since(edit tx, stale, draft.after.value.questions)
   after = replay.replay(draft.after.value, reshapings)
   current = catalog.find(edit tx, name)
   receipt = proposals.add_change(edit tx, author, stale.reason, name, none, stale.id)
   proposals.add_draft(edit tx, author, receipt.id, name, current, after, none, 0)
   receipt
+}
+
+fn reshapings_since(edit tx: Tx, stale: Change, seen: [Question]) -> List<Reshaping> {
+  since.reshapings(edit tx, stale, seen)
+    else fail cannot_refresh("An earlier build didn't record the order of what has been published.")
 }
 
 // Fails unless that version of the table is only a rewriting of the one before it. Anything else is

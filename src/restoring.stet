@@ -47,7 +47,9 @@ fn propose_restore(author: Author, edit tx: Tx, name: Name, wanted: Restore) -> 
   // It wasn't stale when it was published, so what came after its proposal came after that too.
   publication = changes.find(edit tx, id)
   version = changes.find_draft(edit tx, id, name).after.value
-  after = restore.restore(version, since.reshapings(edit tx, publication, version.questions))
+  later = since.reshapings(edit tx, publication, version.questions)
+    else fail cannot_restore("An earlier build didn't record the order of what has been published.")
+  after = restore.restore(version, later)
   receipt = proposals.add_change(edit tx, author, wanted.reason, name, none, none)
   proposals.add_draft(edit tx, author, receipt.id, name, current, after, none, 0)
   Created(receipt)
@@ -58,7 +60,7 @@ spec fn is_restored_from(id: Int, name: Name, after: Table) -> Bool {
   any changes.find_draft(_, draft_id, draft_name) returned draft {
     draft_id == id
       and draft_name == name
-      and any since.reshapings(_, publication, seen) returned later {
+      and any since.reshapings(_, publication, seen) returned some(later) {
         any changes.find(_, asked) returned found { asked == id and found == publication }
           and seen == draft.after.value.questions
           and any restore.restore(version, reshapings) returned restored {

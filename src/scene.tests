@@ -66,10 +66,10 @@ pub fn Team.publish(self, id: Int, revision: Int = 1) -> Reply {
   @rex.post("/changes/{id}/publish", json.object().int("revision", revision).finish())
 }
 
-// Writes what the build of 25915c9 did for a publication. That didn't note which changes it had made
-// stale, or which was the newest, so it would publish one whose question had been put back. It stored
-// proposals just as they're stored today.
-pub fn publish_on_first_build(id: Int) {
+// Writes what the build of 25915c9 did for a publication. That didn't note which changes it had
+// made stale, or which was the newest, so it would publish one whose question had been put back. It
+// stored proposals just as they're stored today.
+pub fn publish_on_first_build(id: Int, clock: Sql = "now()") {
   var statements: List<Sql> = [
     """
       insert into published (name, version, change_id, title, questions, content)
@@ -78,23 +78,28 @@ pub fn publish_on_first_build(id: Int) {
       on conflict (name) do update set version = published.version + 1, change_id = excluded.change_id,
         title = excluded.title, questions = excluded.questions, content = excluded.content
       """,
-    "update change set status = 'published', closed_by = 3, closed_at = now() where id = {id}",
+    "update change set status = 'published', closed_by = 3, closed_at = {clock} where id = {id}",
   ]
   if test_db.rows("select reshaping from change where id = {id}")[0][0] is some(stored) {
     change = json.decode<Reshaping>(stored)
     name = change.question().name
     statements.push(match change.reshaped() {
-      some(after) => "update question set categories = {after.categories}::text[] where name = {name}"
+      some(after) =>
+        "update question set categories = {after.categories}::text[] where name = {name}"
       none => "delete from question where name = {name}"
     })
   }
 
   scenarios.wait(1s)
+  execute(statements)
+  scenarios.wait(1s)
+}
+
+// Runs them in one transaction, behind the server's back.
+pub fn execute(statements: [Sql]) {
   with db.Pool = db.new_pool(), db.Db = test_db.of_scene() {
     db.transaction(tx => for statement in statements { tx.execute(db.unchecked(statement)) })
   }
-
-  scenarios.wait(1s)
 }
 
 pub fn Team.put_table(self, name: Str, table_json: Str, based_on: Int? = none) {

@@ -7,60 +7,60 @@ import ./changes { Change, Draft }
 import ./model/carrying { OldDraft }
 import ./model/question { Question }
 import ./model/reshaping { Reshaping }
+import ./model/timeline { Publication }
 import ./model/words { Name }
 import ./questions
 
-// `published_after` is the id of the newest change then. Earlier builds didn't record it.
-data Reshaped is Row {
-  id: Int,
-  reshaping: AsText<Reshaping>,
-  published_after: Int?,
-  closed_at: Moment,
-}
-
 // Returns the reshapings of these questions, in the order of their publication. `seen` are the
-// questions as they were when the change was proposed, or as its publication left them.
-pub fn reshapings(edit tx: Tx, change: Change, seen: [Question]) -> List<Reshaping> {
-  var found = List<Reshaped>()
+// questions as they were when the change was proposed, or as its publication left them. It's none
+// if an earlier build's record doesn't give their order.
+pub fn reshapings(edit tx: Tx, change: Change, seen: [Question]) -> List<Reshaping>? {
+  var later = List<Publication>()
   for question in seen {
-    for each in reshapings_of(edit tx, change, question) {
-      found.push(each)
-
-      // A later one of that name is another question.
-      if each.reshaping.value is :delete(_) { break }
+    history = publications(edit tx, change, question.name)
+    for at in try timeline.since(history, question, questions.find(edit tx, question.name)) {
+      later.push(history[at])
     }
   }
 
-  // The clock can only misplace publications that overlap. Those are of different questions, so
-  // either order gives the same outcomes.
-  found.sort_by(each => each.closed_at)
-  found.map(each => each.reshaping.value)
+  later.sort_with(timeline.is_in_order)
+  later.map(each => each.reshaping.value)
 }
 
-// Publishing a reshaping makes the question's other ones stale. So they're published in the order
-// of their ids, and of those that are older than the change, only the last can have come after it.
-// None has, if the change is one of them.
-fn reshapings_of(edit tx: Tx, change: Change, seen: Question) -> List<Reshaped> {
-  published = tx.all<Reshaped>("""
-    select id, reshaping, published_after, closed_at from {access.changes()}
+// Ids are given out in turn, and so are the versions of a table that both changes have a draft of.
+// A time that's yet to come says nothing.
+fn publications(edit tx: Tx, change: Change, question: Name) -> List<Publication> {
+  var history = tx.all<Publication>("""
+    select reshaping, published_after, closed_at,
+      case
+        when id = {change.id} or published_after < {change.id} then false
+        when id > {change.id} or published_after >= {change.id} then true
+        else (
+          select theirs.based_on >= coalesce(ours.based_on, 0)
+          from {access.drafts()} ours join {access.drafts()} theirs on theirs.name = ours.name
+          where ours.change_id = {change.id} and theirs.change_id = change.id limit 1)
+      end as is_later,
+      closed_at between {change.proposed_at} and clock_timestamp() as is_later_by_clock,
+      id < {change.id} as was_proposed_earlier
+    from {access.changes()}
     where status = 'published' and reshaping is not null and closed_at is not null
-      and reshaping->'question'->>'name' = {seen.name}
+      and reshaping->'question'->>'name' = {question}
     order by id
     """)
-  newer = published.filter(each => each.id > change.id)
-  if published.any(each => each.id == change.id) { return newer }
-  older = published.last_where(each => each.id < change.id) else return newer
+  history.sort_with(timeline.is_in_order)
+  history
+}
 
-  came_after = if older.published_after is some(newest) {
-    newest >= change.id
-  } else {
-    // The question shows whether it did, unless that was deleted and then added just as it was.
-    next = newer.first()?.reshaping.value.question() else questions.find(edit tx, seen.name)
-    older.reshaping.value.question() == seen
-      and (next != some(seen) or older.closed_at >= change.proposed_at)
-  }
-
-  if came_after { [older] + newer } else { newer }
+// Whether an edit that was proposed after the change has replaced a version that asked the
+// question.
+pub fn has_replaced_a_table_asking(edit tx: Tx, change: Change, question: Name) -> Bool {
+  tx.one<Int>("""
+    select change.id from {access.drafts()} join {access.changes()} on change.id = draft.change_id
+    where change.id > {change.id} and change.status = 'published' and change.edited_table is not null
+      and draft.before->'questions' @> jsonb_build_array(jsonb_build_object('name', {question}::text))
+    limit 1
+    """)
+    is not none
 }
 
 // ## A table's versions

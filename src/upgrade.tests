@@ -231,9 +231,14 @@ test "each version that an earlier build published is restored in today's catego
 
 // ## Changes that waited while the first build put their question back
 
-fn put_age_back(team: Team) {
-  publish_on_first_build(team.merge_adults())
-  publish_on_first_build(split(team, "age", "grown", ["adult", "senior"]))
+fn put_age_back(team: Team, clock: Sql = "now()") {
+  publish_on_first_build(team.merge_adults(), clock)
+  publish_on_first_build(split(team, "age", "grown", ["adult", "senior"]), clock)
+}
+
+fn add_age_again(team: Team, clock: Sql = "now()") {
+  publish_on_first_build(team.delete("age"), clock)
+  team.add_question("age", ["child", "adult", "senior"])
 }
 
 fn split_children(team: Team) -> Int { split(team, "age", "child", ["infant", "child"]) }
@@ -293,5 +298,47 @@ test "a refresh goes by a stale split that the first build published" {
     id = expect_refreshed(team, new_table)
     expect team.rex.get("/changes/{id}/tables/flu").json_at("after.rows") == refer_children
     expect refresh(team.ann, young).text_at("code") == "cannot_refresh"
+  })
+}
+
+test "an edit that an earlier refresh left unsplit is brought up to date by the next" {
+  with_team(team => {
+    stale_split = split_children(team)
+    put_age_back(team)
+    expect team.propose_edit("flu", age_content([at_age("child", "Refer")])).int_at("id") == 4
+    publish_on_first_build(stale_split)
+    scene.execute([
+      "insert into change (author_id, reason, edited_table, replaces) values (2, 'R', 'flu', 4)",
+      "insert into draft (change_id, name, after, totals) select 5, name, after, totals from draft",
+      "update change set status = 'withdrawn', closed_by = 2, replaced_by = 5 where id = 4",
+    ])
+    expect team.publish(team.split_seniors()).status() == 200
+
+    expect team.publish(expect_refreshed(team, 5)).status() == 200
+    expect team.rows_of("flu") == refer_children
+  })
+}
+
+fn stopped_clocks() -> List<Sql> { ["'2000-01-01'", "'2999-01-01'"] }
+
+test "whatever the first build's clock said, it doesn't make a later change stale" {
+  (clock, is_deleted) = (stopped_clocks()[each(0..2)], each(false, true))
+  with_team(team => {
+    for _ in 0..2 {
+      if is_deleted { add_age_again(team, clock) } else { put_age_back(team, clock) }
+    }
+
+    team.put_table("flu", doses())
+  })
+}
+
+test "a refresh is refused if the first build's clock doesn't give the order" {
+  clock = stopped_clocks()[each(0..2)]
+  with_team(team => {
+    (id, stale_split) = (team.propose_edit("flu", doses()).int_at("id"), split_children(team))
+    put_age_back(team, clock)
+    publish_on_first_build(stale_split, clock)
+    expect is_stale(team, id) and refresh(team.ann, id).text_at("code") == "cannot_refresh"
+    team.put_table("flu", doses())
   })
 }
