@@ -342,3 +342,24 @@ test "a refresh is refused if the first build's clock doesn't give the order" {
     team.put_table("flu", doses())
   })
 }
+
+// ## Versions that waited while the first build put their question back
+
+const with_ida: Str = `{"title":"Flu","questions":["age"],"rows":[{"when":{"age":["adult","senior"]},"message":"Jab"}],"examples":[{"name":"Ida","answers":{"age":"senior"}}]}`
+
+test "a version isn't restored past reshapings that came between its proposal and its publication" {
+  (is_deleted, has_example) = (each(false, true), each(false, true))
+  with_team(team => {
+    id = team.propose_edit("flu", if has_example { with_ida } else { doses() }).int_at("id")
+    if is_deleted { add_age_again(team) } else { put_age_back(team) }
+    publish_on_first_build(id)
+    first = team.rex.get("/tables/flu").json_at("content")
+    publish_on_first_build(
+      team.propose_edit("flu", doses("High dose", "Standard dose"), 1).int_at("id")
+    )
+
+    reply = scene.restore(team.ann, "flu", 1, 2)
+    expect reply.status() == 201
+    expect team.rex.get("/changes/{reply.int_at("id")}/tables/flu").json_at("after") == first
+  })
+}
