@@ -803,8 +803,8 @@ fn propose_to_and_fro(team: Team, world: World, edit rng: Rng) -> (Int, Action) 
   }
 }
 
-// What's still open, and how many stale changes were published.
-data Upgraded { waiting: List<Waiting> = [], revived: Int = 0 }
+// What's still open, each table's versions, and how many stale changes were published.
+data Upgraded { waiting: List<Waiting> = [], versions: List<Past> = [], revived: Int = 0 }
 
 // The first build publishes whatever looks current, and today's takes over near the end.
 fn upgraded_history(team: Team, seed: Int) -> Upgraded {
@@ -837,6 +837,13 @@ fn upgraded_history(team: Team, seed: Int) -> Upgraded {
 
     after = look(team)
     for edit one in made.waiting { one.note(next.action, before, after) }
+    for edit past in made.versions { past.since.push(next.action) }
+    for name, shown in after.tables {
+      if before.tables.get(name) != some(shown) {
+        made.versions.push(Past { name, shown, world: after })
+      }
+    }
+
     made.revived += Int(next.is_stale)
     if next.action is :delete(question) {
       team.add_question(question, before.categories_of(question))
@@ -846,7 +853,7 @@ fn upgraded_history(team: Team, seed: Int) -> Upgraded {
   made
 }
 
-test "whichever build published what, a change is stale and is refreshed by just what came after it" {
+test "whichever build published what, staleness, refreshes and restores go by just what came after" {
   set_time_limit(120s)
   seed = each(0..6)
   with_team(team => {
@@ -865,6 +872,7 @@ test "whichever build published what, a change is stale and is refreshed by just
       }
     }
 
+    for past in made.versions { _ = past.expect_restored(team, today) }
     expect made.revived > 0
   })
 }
