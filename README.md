@@ -163,11 +163,12 @@ connections that are left, so don't set `SQL_POOL` below its default of 16.
 A write gets 401, and changes nothing, if its token has been ended or replaced when its turn comes. One whose
 turn has already come may finish. A change's `closed_at` is from during the turn that closed it.
 
-Earlier builds didn't always record whether a reshaping was published before a change was proposed. That's worked
-out from the ids, the tables' versions and the question that the change saw. Where those leave it open, it goes by
-the recorded times, and so does the order of those builds' reshapings. So it can be wrong if the database's clock
-was set back, or if a proposal overlapped the deletion of a question that was then added again just as it was. If
-that order doesn't lead to today's question, the change is stale, and gets `cannot_refresh`.
+Earlier builds didn't always record whether a reshaping was published before a change was proposed, or before a
+version was published. That's worked out from the ids, the tables' versions and the question as it was then. Where
+those leave it open, it goes by the recorded times, and so does the order of those builds' reshapings. So it can be
+wrong if the database's clock was set back, or if a proposal overlapped the deletion of a question that was then added
+again just as it was. If that order doesn't lead to today's question, the change is stale and gets `cannot_refresh`,
+or the version gets `cannot_restore`.
 
 ## What's proved
 
@@ -254,7 +255,7 @@ that writes drafts, decisions, published tables and questions, and the proofs ar
 Two jobs that these rules rely on are only tested:
 
 - **Finding a table's history:** the version to restore, and the versions and reshapings that came after a
-  version or a proposal. REVIEWS.md has a case where that goes wrong for a version from the first build.
+  version or a proposal. Limits, above, says where an earlier build's record leaves that open.
 - **Acting on what was asked for:** that a new or refreshed reshaping is the one that its author requested, and
   that a decision or a publication goes to the change and the table that the request named.
 

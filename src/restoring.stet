@@ -44,7 +44,6 @@ fn propose_restore(author: Author, edit tx: Tx, name: Name, wanted: Restore) -> 
     else fail invalid("version", "The table has never had that version.")
   if wanted.version == current.version { fail cannot_restore("That's today's version.") }
 
-  // It wasn't stale when it was published, so what came after its proposal came after that too.
   publication = changes.find(edit tx, id)
   version = changes.find_draft(edit tx, id, name).after.value
   later = since.reshapings(edit tx, publication, version.questions)

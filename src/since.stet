@@ -1,4 +1,4 @@
-// What has been published since a change was proposed.
+// What has been published since a change was proposed or published.
 import json { AsText }
 import sql { Row }
 import server/db { Tx }
@@ -11,9 +11,9 @@ import ./model/timeline { Publication }
 import ./model/words { Name }
 import ./questions
 
-// Returns the reshapings of these questions, in the order of their publication. `seen` are the
-// questions as they were when the change was proposed, or as its publication left them. It's none
-// if an earlier build's record doesn't give their order.
+// Returns the reshapings of these questions since the change was published, or else proposed, in
+// order. `seen` are the questions as they were then. It's none if an earlier build's record doesn't
+// give the order.
 pub fn reshapings(edit tx: Tx, change: Change, seen: [Question]) -> List<Reshaping>? {
   var later = List<Publication>()
   for question in seen {
@@ -27,25 +27,30 @@ pub fn reshapings(edit tx: Tx, change: Change, seen: [Question]) -> List<Reshapi
   later.map(each => each.reshaping.value)
 }
 
-// Ids are given out in turn, and so are the versions of a table that both changes have a draft of.
-// A time that's yet to come says nothing.
+// The event is the change's publication, or else its proposal, and `newest` is the id of the newest
+// change then. Ids are given out in turn, and so are the versions of a table that both changes have
+// a draft of. A time that's yet to come is from a clock that was wrong, and counts as long ago.
 fn publications(edit tx: Tx, change: Change, question: Name) -> List<Publication> {
   var history = tx.all<Publication>("""
-    select reshaping, published_after, closed_at,
+    select change.reshaping, change.published_after, change.closed_at,
       case
-        when id = {change.id} or published_after < {change.id} then false
-        when id > {change.id} or published_after >= {change.id} then true
+        when change.id = event.id or change.published_after < coalesce(event.newest, event.id) then false
+        when change.id > event.newest or change.published_after >= event.newest then true
         else (
           select theirs.based_on >= coalesce(ours.based_on, 0)
           from {access.drafts()} ours join {access.drafts()} theirs on theirs.name = ours.name
-          where ours.change_id = {change.id} and theirs.change_id = change.id limit 1)
+          where ours.change_id = event.id and theirs.change_id = change.id limit 1)
       end as is_later,
-      closed_at between {change.proposed_at} and clock_timestamp() as is_later_by_clock,
-      id < {change.id} as was_proposed_earlier
-    from {access.changes()}
-    where status = 'published' and reshaping is not null and closed_at is not null
-      and reshaping->'question'->>'name' = {question}
-    order by id
+      (change.closed_at <= clock_timestamp(), change.closed_at, change.id)
+        > (event.at <= clock_timestamp(), event.at, event.id) as is_later_by_clock,
+      change.id < event.id as was_proposed_earlier
+    from {access.changes()}, (
+      select id, coalesce(closed_at, proposed_at) as at,
+        case when status = 'published' then published_after else id end as newest
+      from {access.changes()} where id = {change.id}) event
+    where change.status = 'published' and change.reshaping is not null and change.closed_at is not null
+      and change.reshaping->'question'->>'name' = {question}
+    order by change.id
     """)
   history.sort_with(timeline.is_in_order)
   history

@@ -363,3 +363,17 @@ test "a version isn't restored past reshapings that came between its proposal an
     expect team.rex.get("/changes/{reply.int_at("id")}/tables/flu").json_at("after") == first
   })
 }
+
+test "a restore is refused if the first build's clock doesn't give the order" {
+  clock = stopped_clocks()[each(0..2)]
+  with_team(team => {
+    publish_on_first_build(team.propose_edit("flu", with_ida).int_at("id"), clock)
+    team.put_table("flu", `{"title":"Flu","questions":[],"rows":[]}`, 1)
+    stale_split = split_children(team)
+    put_age_back(team, clock)
+    expect scene.restore(team.ann, "flu", 1, 2).status() == 201
+
+    publish_on_first_build(stale_split, clock)
+    expect scene.restore(team.ann, "flu", 1, 2).text_at("code") == "cannot_restore"
+  })
+}
