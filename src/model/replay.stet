@@ -107,7 +107,9 @@ fn joins_unlike_cases(before: Table, change: Reshaping) -> Bool {
 
   proof covered_means_a_message(before.rows)
   proof covered_means_a_message(spread)
-  gained = contrast.minus(cells_of(spread), cells_of(before.rows), before.all_cases())
+  covered = cells_of(before.rows)
+  widened = cells_of(spread).filter(cells => not covered.has(cells))
+  gained = contrast.minus(widened, covered, before.all_cases())
   prove if gained.first() is some(cases) {
     region.covers(cases, cases.map(cell => region.some_category(cell)))
   }
