@@ -21,7 +21,7 @@ tables, and listens on 127.0.0.1:8080 unless you set `HOST` or `PORT`. Copies ca
 To try it on a development database, run `kit/bin/with-database tmp/main` in place of the second line.
 
 A build from before following existed can't list the decisions of a change that has been followed, so
-stop older copies before anyone follows.
+stop older copies before anyone follows. Older copies also don't check a waiting write's token again.
 
 ## An example
 
@@ -153,7 +153,8 @@ today's categories. It gets `cannot_restore` if it's today's version, or if sinc
 A question has up to 64 categories. A table has up to 16 questions, 100,000 combinations, 500 rows
 and 500 examples. One that's at all of those limits takes up to about two seconds to draft, refresh or review,
 during which other requests on its core wait. A request has ten minutes for all of its tables. Restoring such a
-table takes about a second more for each hundred reshapings of its questions since, up to a limit of ten seconds.
+table, or refreshing an edit of it, takes up to three seconds more for each hundred reshapings of its questions
+since, up to a limit of ten seconds.
 
 Writes take turns, so others wait while a large change is drafted or published. Each copy of the server takes
 11 at a time, which is one that has its turn and ten that wait. A further one gets 503 `busy` at once, and changes
@@ -284,15 +285,18 @@ Those checks add about 25 ms to publishing a table that's at all of the limits.
 
 - **Against trying every case of small tables:** that folding leaves nothing to fold, after following
   too, that settling comes to an end, and that a removed row isn't listed in pieces. The same tests check
-  rewriting, following, comparing, carrying and restoring a second way.
+  rewriting, following, comparing, carrying, refreshing an edit and restoring a second way.
 - **Through the API, on Postgres:** that valid requests are accepted, who may do what, the limits, which
   changes are stale, finding the tables that ask a question, storing a change's totals, trying a case,
   and that each statement does what its function says. That includes races, long writes among short
   ones, crashes and lost replies, changes that an earlier build left half settled or stale, versions that it
   published, and random histories whose outcomes, reviews, totals, staleness, refreshes and restores are
-  checked against a plain model.
+  checked against a plain model. Some of those are begun as the first build would have written them.
+- **While writes wait:** that each is refused once its token is ended, its `closed_at`, the limit on how many
+  wait, and that reads and the admin's routes are answered meanwhile.
 - **By plain SQL:** that each of the database's rules refuses a bad write.
-- **On the built program:** test/largest.py sends, refreshes and restores the largest tables, and finishes a
-  merge that settling pairs has taken to the row limit.
+- **On the built program:** test/largest.py sends and refreshes the largest tables, and finishes a merge that
+  settling pairs has taken to the row limit. test/longest.py restores and refreshes one past 200 reshapings, and
+  has forty of the largest edits wait behind a long merge.
 
 The logic is in src/model/, and the routes are in src/. NOTES.md has the rules.

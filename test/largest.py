@@ -184,7 +184,10 @@ def try_largest_tables():
     assert review(worst, "t0")["contradictions"]["total"] == 499 * 498 // 2
 
     propose(f"/questions/{FIRST}/split", 422, category=C, into=["x", "y"])
-    waiting = propose("/tables/t1/edit", based_on=1, content=large_table(str))
+    scattered = large_table(str)
+    excluding = propose("/tables/t1/edit", based_on=1, content=scattered)
+    scattered["rows"][-1]["when"] = {}
+    waiting = propose("/tables/t1/edit", based_on=1, content=scattered)
     for action, fields in [
         ("merge", {"categories": [B, C], "into": "m"}),
         ("split", {"category": "m", "into": [B, C]}),
@@ -196,6 +199,7 @@ def try_largest_tables():
         publish(change, revision=revision)
     assert call(rex, f"/tables/t{TABLES - 1}")["version"] == 4
     assert len(review(refresh(waiting), "t1")["after"]["questions"]) == 15
+    refresh(excluding, status=409)
     refresh(worst, 2, 409)
 
 
@@ -245,45 +249,18 @@ def try_refresh_of_most_messages():
     assert (totals(change)["contradictions"], lost_cases(change)) == (125, 25_000)
 
 
-def try_largest_restores():
-    """One of the largest tables is restored over another, and then past a long run of reshapings."""
-    def renamed(value):
-        return json.loads(re.sub(r'"q(?=\d)', '"v', json.dumps(value)))
-
-    # It treats B and C alike, but only between two rows, so each merge has to compare the cases.
-    first = renamed(FIRST)
-    add_questions(renamed(QUESTIONS))
-    content = renamed(large_table(lambda _: "same"))
-    for row in content["rows"]:
-        if row["when"].get(first, [A]) != [A]:
-            row["when"][first] = [B, C]
-    for row, part in zip(content["rows"], [B, C]):
-        row["when"] = content["rows"][0]["when"] | {first: [part]}
-    publish(propose("/tables/back/edit", content=content))
-    edit("back", renamed(large_table(lambda _: "same")))
-    publish(restore("back", 1))
-    assert call(rex, "/tables/back")["content"] == content
-
-    edit("back", {"title": "Empty", "questions": [], "rows": []})
-    for _ in range(100):
-        publish(propose(f"/questions/{first}/merge", categories=[B, C], into="m"))
-        publish(propose(f"/questions/{first}/split", category="m", into=[B, C]))
-    restore("back", 2, 409)
-    publish(restore("back", 1))
-    change = propose("/tables/back/edit", based_on=5, content=content)
-    assert totals(change)["changed_cases"] == totals(change)["newly_covered_cases"] == 0
+def run(*trials):
+    global ann, rex
+    server = subprocess.Popen([os.environ["PROGRAM"]], env=os.environ | {"ADMIN_TOKEN": ADMIN})
+    try:
+        wait_until_up()
+        ann, rex = add_account("author"), add_account("reviewer")
+        for trial in trials:
+            trial()
+    finally:
+        server.terminate()
+        server.wait()
 
 
-server = subprocess.Popen([os.environ["PROGRAM"]], env=os.environ | {"ADMIN_TOKEN": ADMIN})
-try:
-    wait_until_up()
-    ann, rex = add_account("author"), add_account("reviewer")
-    try_largest_tables()
-    try_most_changed_outcomes()
-    try_stranded_merge()
-    try_largest_refreshes()
-    try_refresh_of_most_messages()
-    try_largest_restores()
-finally:
-    server.terminate()
-    server.wait()
+if __name__ == "__main__":
+    run(try_largest_tables, try_most_changed_outcomes, try_stranded_merge, try_largest_refreshes, try_refresh_of_most_messages)
