@@ -23,10 +23,7 @@ proof fn joining_shows_what_spreads(before: Table, change: Reshaping, after: Tab
     if is_covered(before.rows, from) { is_case_of(from, before.questions) }
   }
 
-  if change is :split(_) {
-    covered_means_a_message(before.rows)
-    covered_means_a_message(after.rows)
-  } else {
+  if change is not :split(_) {
     prove every a: Case, b: Case, to: Case {
       if is_case_of(a, before.questions)
           and is_case_of(b, before.questions)
@@ -110,12 +107,6 @@ proof fn one_more_step(
     and spreads_nothing(before, after, change)
   require are_all_cases(settled, earlier, before) and keeps_exclusions(settled, earlier, before)
   claim are_all_cases(settled, since, after) and keeps_exclusions(settled, since, after)
-
-  prove every from: Case, to: Case {
-    ends_up(settled, since, from, to) == any middle: Case {
-      ends_up(settled, earlier, from, middle) and leads_to(before, after, change, middle, to)
-    }
-  }
 
   cases_lead_to_cases(before, after, change)
 }
