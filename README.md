@@ -230,7 +230,8 @@ that writes drafts, decisions, published tables and questions, and the proofs ar
   checked at each publication. It's proved that the check misses no such pair, refuses no other table,
   and can't be skipped.
 - **A write waits for its turn, and then has its token checked again,** before it reads or writes any question,
-  table or change, or writes an account. That the check refuses an ended token is only tested.
+  table or change, or writes an account. That the token is the caller's own, and that the check refuses an ended
+  one, is only tested.
 - **A new draft is what its author wrote, or just what rewriting the published table gave,** unless it's
   from a refresh or a restore. Every table that's found to ask the question gets one, and an edit has to name
   the version that it replaces.

@@ -95,13 +95,10 @@ pub fn is_stale(edit tx: Tx, change: Change) -> Bool {
       or since.has_replaced_a_table_asking(edit tx, change, asked.name)
   }
 
-  names.any(
-    name => has_any_changed(
-      edit tx,
-      change,
-      find_draft(edit tx, change.id, name).after.value.questions,
-    )
-  )
+  names.any(name => {
+    asked = find_draft(edit tx, change.id, name).after.value.questions
+    has_any_changed(edit tx, change, asked)
+  })
 }
 
 fn has_any_changed(edit tx: Tx, change: Change, seen: [Question]) -> Bool {

@@ -13,10 +13,18 @@ import ./access { Bearer }
 
 // The turn lasts as long as the transaction. A caller's `admit` can't do this, since it may only
 // get 30 s to wait.
-pub fn wait(edit tx: Tx, bearer: Bearer) { take_turn(edit tx, bearer, " writes") }
+pub fn wait(edit tx: Tx, bearer: Bearer) {
+  claim if succeeds { take_turn(bearer: bearer) returned _ }
+
+  take_turn(edit tx, bearer, " writes")
+}
 
 // The admin's writes only take turns with each other, so a long change doesn't hold them up.
-pub fn wait_for_accounts(edit tx: Tx, bearer: Bearer) { take_turn(edit tx, bearer, " accounts") }
+pub fn wait_for_accounts(edit tx: Tx, bearer: Bearer) {
+  claim if succeeds { take_turn(bearer: bearer) returned _ }
+
+  take_turn(edit tx, bearer, " accounts")
+}
 
 fn take_turn(edit tx: Tx, bearer: Bearer, queue: Str) {
   // The token may be ended at any time until the turn comes, so it's checked after that.
