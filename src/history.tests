@@ -75,20 +75,11 @@ fn propose(team: Team, world: World, edit rng: Rng, fresh: Str) -> (Int, Action)
   var categories = world.categories_of(question)
   rng.shuffle(edit categories)
   match rng.below(7) {
-    0 | 1 if categories.size > 1 => {
-      fields = ["\"categories\":{json.encode(categories[..2])}", "\"into\":\"{fresh}\""]
-      (
-        team.reshape(question, "merge", [fields[0], fields[1]]).int_at("id"),
-        :merge(question, categories[..2], fresh),
-      )
-    }
+    0 | 1 if categories.size > 1 =>
+      (team.merge(question, categories[..2], fresh), :merge(question, categories[..2], fresh))
     0..=3 => {
       parts: List<Text> = [fresh, categories[0]]
-      fields = ["\"category\":\"{categories[0]}\"", "\"into\":{json.encode(parts)}"]
-      (
-        team.reshape(question, "split", [fields[0], fields[1]]).int_at("id"),
-        :split(question, categories[0], parts),
-      )
+      (team.split(question, categories[0], parts), :split(question, categories[0], parts))
     }
     4 => (team.delete(question), :delete(question))
     else => {
@@ -783,8 +774,8 @@ fn propose_to_and_fro(team: Team, world: World, edit rng: Rng) -> (Int, Action) 
 
   match rng.below(7) {
     0..=3 if categories.has(parts[0]) =>
-      (scene.merge(team, "age", parts, whole), :merge("age", parts, whole))
-    0..=3 => (scene.split(team, "age", whole, parts), :split("age", whole, parts))
+      (team.merge("age", parts, whole), :merge("age", parts, whole))
+    0..=3 => (team.split("age", whole, parts), :split("age", whole, parts))
     4 => (team.delete("age"), :delete("age"))
     else => {
       // A table that asks the question gets a new version from each reshaping, which no build

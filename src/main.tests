@@ -64,8 +64,8 @@ test "a change reaches all of its tables or none, whatever fails while it's publ
 test "a retry doesn't propose a change twice, even if a reply is lost" {
   with_team(team => {
     retrying = Team { ..team, ann: team.ann.with_header("idempotency-key", "k") }
-    _ = simulate(only: [:lost_reply], () => retrying.reshape("age", "delete"))
-    expect retrying.reshape("age", "delete").status() == 201
+    _ = simulate(only: [:lost_reply], () => retrying.propose_deletion("age"))
+    expect retrying.propose_deletion("age").status() == 201
     expect team.rex.get("/changes").int_at("items.size") == 1
   })
 }

@@ -69,17 +69,16 @@ test "a collision in one table holds back the question and all of the other tabl
 
 test "a reshaping that makes no sense, or makes a table too large, is refused" {
   with_team(team => {
-    expect team.reshape("sex", "delete").status() == 404
+    expect team.propose_deletion("sex").status() == 404
     expect team.rex.post("/questions/age/delete", `{"reason":"Simpler"}`).status() == 403
-    onto_child = [`"categories":["adult","senior"]`, `"into":"child"`]
-    expect team.reshape("age", "merge", onto_child).text_at("field") == "into"
+    expect team.propose_merge("age", ["adult", "senior"], "child").text_at("field") == "into"
 
     examples = List.filled_by(
       251,
       i => `{"name":"#","answers":{"age":"senior","smoker":"no"}}`.replace("#", "{i}"),
     )
     team.put_table("flu", content([], examples.map(example => example[..])))
-    reply = team.reshape("age", "split", [`"category":"senior"`, `"into":["a","b"]`])
+    reply = team.propose_split("age", "senior", ["a", "b"])
     expect reply.text_at("code") == "too_large" and reply.text_at("field") == "tables.flu"
   })
 }
@@ -133,8 +132,7 @@ test "a stale change stays stale, even if what it was based on is put back" {
       }
       1 => {
         expect team.publish(team.split_seniors()).status() == 200
-        merge = team.reshape("age", "merge", [`"categories":["65_79","80_up"]`, `"into":"senior"`])
-        expect team.publish(merge.int_at("id")).status() == 200
+        expect team.publish(team.merge("age", ["65_79", "80_up"], "senior")).status() == 200
       }
       else => {
         expect team.publish(team.delete("age")).status() == 200

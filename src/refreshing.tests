@@ -2,8 +2,7 @@ import keys
 import tasks
 import server/scenarios { Reply, wait }
 import ./scene {
-  Team, add_account, admin, age_content, at_age, follow, many_seniors, merge, refresh, split,
-  with_team,
+  Team, add_account, admin, age_content, at_age, follow, many_seniors, refresh, with_team,
 }
 
 with scenarios
@@ -139,13 +138,13 @@ test "a merge isn't refreshed once one of its categories is reshaped, or its nam
   event = each(0..4)
   with_settled_merge((team, id) => {
     match event {
-      0 => publish(team, split(team, "age", "senior", ["senior", "elder"]))
-      1 => publish(team, split(team, "age", "child", ["child", "grown"]))
+      0 => publish(team, team.split("age", "senior", ["senior", "elder"]))
+      1 => publish(team, team.split("age", "child", ["child", "grown"]))
       2 => {
-        publish(team, split(team, "age", "senior", ["senior", "elder"]))
-        publish(team, merge(team, "age", ["senior", "elder"], "senior"))
+        publish(team, team.split("age", "senior", ["senior", "elder"]))
+        publish(team, team.merge("age", ["senior", "elder"], "senior"))
       }
-      else => publish(team, merge(team, "age", ["child", "adult"], "adult"))
+      else => publish(team, team.merge("age", ["child", "adult"], "adult"))
     }
 
     expect_refused(team, id, 3, "cannot_refresh")
@@ -157,10 +156,10 @@ test "a merge isn't refreshed once one of its categories is reshaped, or its nam
 test "a split is refreshed after other categories are reshaped, but a deletion isn't" {
   with_team(team => {
     (id, deletion) = (team.split_seniors(), team.delete("age"))
-    publish(team, split(team, "age", "child", ["child", "80_up"]))
+    publish(team, team.split("age", "child", ["child", "80_up"]))
     expect_refused(team, id, 1, "cannot_refresh")
 
-    publish(team, merge(team, "age", ["80_up", "adult"], "young"))
+    publish(team, team.merge("age", ["80_up", "adult"], "young"))
     expect_refused(team, deletion, 1, "cannot_refresh")
     publish(team, refreshed(team, id))
     expect team.rex.get("/questions/age").json_at("categories")
@@ -193,7 +192,7 @@ test "a split that no longer fits a table or its question is too large" {
     expect refresh(team.ann, id).text_at("field") == "tables.many"
 
     team.put_table("many", age_content([]), 1)
-    publish(team, split(team, "age", "child", List.filled_by(62, i => "c{i}")))
+    publish(team, team.split("age", "child", List.filled_by(62, i => "c{i}")))
     expect_refused(team, id, 1, "too_large", 422)
   })
 }
@@ -278,8 +277,8 @@ test "a decision outlasts a split, a change of order, or an edit that's undone" 
   event = each(0..4)
   with_settled_merge((team, stale) => {
     match event {
-      0 => publish(team, split(team, "risk", "high", ["high", "severe"]))
-      1 => publish(team, split(team, "age", "child", ["infant", "child"]))
+      0 => publish(team, team.split("risk", "high", ["high", "severe"]))
+      1 => publish(team, team.split("age", "child", ["infant", "child"]))
       2 => team.put_table("flu", flu([high_dose, standard_dose], "Flu", `["risk","age"]`), 1)
       else => {
         refer_high_risk_adults(team, 1)
@@ -296,7 +295,7 @@ test "a decision outlasts a split, a change of order, or an edit that's undone" 
 
 test "a category that a merge has made is new, even under an old name" {
   with_settled_merge((team, stale) => {
-    publish(team, merge(team, "risk", ["low", "high"], "high"))
+    publish(team, team.merge("risk", ["low", "high"], "high"))
     id = refreshed(team, stale, 3)
     expect summary(team, id) == [("bp", 0, 0), ("flu", 1, 2)]
     expect draft_rows(team, id, "bp") == grown("Check yearly")
@@ -305,8 +304,8 @@ test "a category that a merge has made is new, even under an old name" {
 
 test "a combination is lost if only a part of it has been merged" {
   with_settled_merge((team, stale) => {
-    publish(team, split(team, "risk", "high", ["raised", "high", "severe"]))
-    publish(team, merge(team, "risk", ["high", "severe"], "high"))
+    publish(team, team.split("risk", "high", ["raised", "high", "severe"]))
+    publish(team, team.merge("risk", ["high", "severe"], "high"))
     id = refreshed(team, stale, 3)
     expect summary(team, id) == [("bp", 0, 0), ("flu", 1, 1)]
     expect team.rex.get("/changes/{id}/tables/flu").json_at("contradictions.items.0.when")
@@ -372,7 +371,7 @@ fn with_bobs_edits(run: fn(Team, Int, Int, Int)) {
 
 test "an edit is rewritten by a split, and based on today's version" {
   with_bobs_edits((team, _, bp, _) => {
-    publish(team, split(team, "age", "senior", ["senior", "elder"]))
+    publish(team, team.split("age", "senior", ["senior", "elder"]))
     id = refreshed(team, bp)
     change = team.rex.get("/changes/{id}")
     expect change.int_at("replaces") == bp and change.text_at("edited_table") == "bp"
@@ -436,7 +435,7 @@ test "an edit is held back by a follow only if that altered its table's outcomes
 
 test "an edit keeps its decisions, and is rewritten by just what was published after it, in order" {
   with_team(team => {
-    publish(team, split(team, "age", "child", ["infant", "child"]))
+    publish(team, team.split("age", "child", ["infant", "child"]))
     older = team.split_seniors()
     smokers = `{"when":{"age":["senior"],"smoker":["yes"]},"message":"Quit"}`
     rows = scene.content([smokers, high_dose, standard_dose, at_age("infant", "High dose")])
@@ -446,8 +445,8 @@ test "an edit keeps its decisions, and is rewritten by just what was published a
     publish(team, older)
     publish(team, team.delete("smoker"))
     team.add_question("smoker", ["yes", "no"])
-    publish(team, merge(team, "smoker", ["yes", "no"], "any"))
-    publish(team, merge(team, "age", ["infant", "80_up"], "senior"))
+    publish(team, team.merge("smoker", ["yes", "no"], "any"))
+    publish(team, team.merge("age", ["infant", "80_up"], "senior"))
     publish(team, refreshed(team, id, 2))
     expect team.rex.get("/tables/flu").json_at("content.questions") == `["age"]`
     expect team.rows_of("flu")
@@ -478,7 +477,7 @@ test "an edit is too large if a split takes it past a limit, unless an earlier c
 test "an edit that's refreshed while another is published can't overwrite it" {
   with_team(team => {
     stale = team.propose_edit("bone", bone()).int_at("id")
-    publish(team, split(team, "age", "child", ["infant", "child"]))
+    publish(team, team.split("age", "child", ["infant", "child"]))
     rival = team.propose_edit("bone", age_content([yearly])).int_at("id")
     (reply, _) = simulate(only: [], () => {
       tasks.all(() => refresh(team.ann, stale), () => publish(team, rival))
@@ -510,7 +509,7 @@ test "a restore that takes a message away isn't refreshed past a reshaping that 
     team.put_table("flu", age_content([adults, at_age("senior", "Live vaccine")]), 1)
     var id = scene.restore(team.ann, "flu", 1, 2).int_at("id")
     if event == 2 {
-      publish(team, split(team, "age", "senior", ["senior", "elder"]))
+      publish(team, team.split("age", "senior", ["senior", "elder"]))
       id = refreshed(team, id)
       expect draft_rows(team, id, "flu") == "[{adults}]"
     }
@@ -544,10 +543,10 @@ test "a merge that would spread a new table's message holds it back, even once t
   merged: List<Text> = each(["adult", "senior"], ["child", "adult"], ["child", "adult", "senior"])
   with_team(team => {
     id = team.propose_edit("flu", age_content([standard_dose, high_dose])).int_at("id")
-    publish(team, merge(team, "age", merged, "joined"))
+    publish(team, team.merge("age", merged, "joined"))
     if merged.has("child") {
       expect_held_back_by(team, id, "age")
-      publish(team, split(team, "age", "joined", merged))
+      publish(team, team.split("age", "joined", merged))
       expect_held_back_by(team, id, "age")
     } else {
       expect summary(team, refreshed(team, id)) == [("flu", 1, 0)]

@@ -190,12 +190,12 @@ test "of two restores that are published at the same time, one is the next versi
 // ## Questions that have been reshaped since
 
 fn publish_split(team: Team, category: Str, into: List<Text>) {
-  _ = published(team, scene.split(team, "age", category, into))
+  _ = published(team, team.split("age", category, into))
 }
 
 // Where the merged categories of "flu" collide, they follow the first.
 fn publish_merge(team: Team, categories: List<Text>, into: Str) {
-  id = scene.merge(team, "age", categories, into)
+  id = team.merge("age", categories, into)
   expect scene.follow(team.ann, id, "flu", categories[0]).status() == 200
   expect team.publish(id, 2).status() == 200
 }
@@ -272,7 +272,7 @@ test "a reshaping counts even if the table didn't ask its question then" {
     team.put_table("flu", `{"title":"Flu","questions":["risk"],"rows":[]}`, 2)
     _ = published(team, team.split_seniors())
     if is_merged {
-      _ = published(team, scene.merge(team, "age", ["adult", "65_79"], "adult"))
+      _ = published(team, team.merge("age", ["adult", "65_79"], "adult"))
       expect_cannot_restore(team, 1, 3)
     } else {
       _ = published(team, proposed(bob, 1, 3))

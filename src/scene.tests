@@ -106,32 +106,32 @@ pub fn Team.put_table(self, name: Str, table_json: Str, based_on: Int? = none) {
   expect @publish(@propose_edit(name, table_json, based_on).int_at("id")).status() == 200
 }
 
-// `fields` is what the body has besides its reason, as JSON members.
-pub fn Team.reshape(self, question: Str, action: Str, fields: [Str] = []) -> Reply {
-  members = fields.map(field => ",{field}").join("")
-  @ann.post("/questions/{question}/{action}", "\{\"reason\":\"Simpler\"{members}}")
+pub fn Team.propose_merge(self, question: Str, categories: List<Text>, into: Str) -> Reply {
+  body = json.object().text("reason", "Simpler").put("categories", categories).text("into", into)
+  @ann.post("/questions/{question}/merge", body.finish())
 }
 
-// These three return the change's id.
-pub fn Team.merge_adults(self) -> Int {
-  @reshape("age", "merge", [`"categories":["adult","senior"]`, `"into":"grown"`]).int_at("id")
+pub fn Team.propose_split(self, question: Str, category: Str, into: List<Text>) -> Reply {
+  body = json.object().text("reason", "Simpler").text("category", category).put("into", into)
+  @ann.post("/questions/{question}/split", body.finish())
 }
 
-pub fn Team.split_seniors(self) -> Int {
-  @reshape("age", "split", [`"category":"senior"`, `"into":["65_79","80_up"]`]).int_at("id")
+pub fn Team.propose_deletion(self, question: Str) -> Reply {
+  @ann.post("/questions/{question}/delete", `{"reason":"Simpler"}`)
 }
 
-pub fn Team.delete(self, question: Str) -> Int { @reshape(question, "delete").int_at("id") }
-
-pub fn split(team: Team, question: Str, category: Str, into: List<Text>) -> Int {
-  (whole, parts) = ("\"category\":\"{category}\"", "\"into\":{json.encode(into)}")
-  team.reshape(question, "split", [whole, parts]).int_at("id")
+// These propose a change that has to be accepted, and return its id.
+pub fn Team.merge(self, question: Str, categories: List<Text>, into: Str) -> Int {
+  @propose_merge(question, categories, into).int_at("id")
 }
 
-pub fn merge(team: Team, question: Str, categories: List<Text>, into: Str) -> Int {
-  (parts, whole) = ("\"categories\":{json.encode(categories)}", "\"into\":\"{into}\"")
-  team.reshape(question, "merge", [parts, whole]).int_at("id")
+pub fn Team.split(self, question: Str, category: Str, into: List<Text>) -> Int {
+  @propose_split(question, category, into).int_at("id")
 }
+
+pub fn Team.delete(self, question: Str) -> Int { @propose_deletion(question).int_at("id") }
+pub fn Team.merge_adults(self) -> Int { @merge("age", ["adult", "senior"], "grown") }
+pub fn Team.split_seniors(self) -> Int { @split("age", "senior", ["65_79", "80_up"]) }
 
 pub fn Team.rows_of(self, name: Str) -> Text { @ann.get("/tables/{name}").json_at("content.rows") }
 

@@ -21,12 +21,56 @@ fn put_many_tables(team: Team) {
 // Its two rows contradict each other, and it doesn't ask about age.
 const unrelated: Str = `{"title":"Quit","questions":["smoker"],"rows":[{"when":{},"message":"A"},{"when":{},"message":"B"}]}`
 
+// Every route that takes a turn.
+type Write =
+  | question
+  | edit_table
+  | restore
+  | merge
+  | split
+  | deletion
+  | decision
+  | refresh
+  | publish
+  | reject
+  | withdraw
+
+// After this, each Write would succeed. Change 2 is stale, 4 has a contradiction, and 5 has none.
+fn prepare_writes(team: Team) {
+  team.put_table("old", content([]))
+  _ = team.merge_adults()
+  team.put_table("old", content([at_age("senior", "Jab")]), 1)
+  expect team.propose_edit("flu", unrelated).int_at("id") == 4
+  expect team.propose_edit("new", content([])).int_at("id") == 5
+}
+
+// `id` is the change to publish, reject or withdraw.
+fn Write.send(self, team: Team, id: Int = 5) -> Reply {
+  match self {
+    :question => team.ann.post("/questions", `{"name":"q","wording":"?","categories":["a"]}`)
+    :edit_table => team.propose_edit("quit", unrelated)
+    :restore => scene.restore(team.ann, "old", 1, 2)
+    :merge => team.propose_merge("age", ["adult", "senior"], "grown")
+    :split => team.propose_split("age", "senior", ["a", "b"])
+    :deletion => team.propose_deletion("age")
+    :decision => scene.decide(team.ann, 4, "A")
+    :refresh => scene.refresh(team.ann, 2)
+    :publish => team.publish(id)
+    :reject => team.rex.post("/changes/{id}/reject", `{"comment":"No"}`)
+    :withdraw => team.ann.post("/changes/{id}/withdraw", `{"comment":"No"}`)
+  }
+}
+
+fn Write.account_id(self) -> Int {
+  if self is :publish | :reject { 3 } else { 2 }
+}
+
 test "a merge of many tables is drafted while an author proposes other tables" {
   with_team(team => {
     put_many_tables(team)
     set_peer("sql", :slow(100ms))
     (merge, _) = tasks.all(
-      () => team.reshape("age", "merge", [`"categories":["adult","senior"]`, `"into":"grown"`]),
+      () => Write.merge.send(team),
       () => for i in 0..100 {
         expect team.propose_edit("quit{i}", unrelated).status() == 201
       },
@@ -34,20 +78,6 @@ test "a merge of many tables is drafted while an author proposes other tables" {
 
     expect merge.status() == 201
   })
-}
-
-type LongWrite = merge | split | deletion | publication
-
-// Returns the reply's status. `proposed` is an open merge of all of the tables.
-fn LongWrite.send(self, team: Team, proposed: Int) -> Int {
-  reply = match self {
-    :merge => team.reshape("age", "merge", [`"categories":["adult","senior"]`, `"into":"grown"`])
-    :split => team.reshape("age", "split", [`"category":"senior"`, `"into":["a","b"]`])
-    :deletion => team.reshape("age", "delete")
-    :publication => team.publish(proposed)
-  }
-
-  reply.status()
 }
 
 // Every route that writes, on things that have nothing to do with age.
@@ -73,7 +103,7 @@ fn write_other_things(team: Team, round: Int) {
 }
 
 test "no write fails because of unrelated ones, and a long one doesn't have to start again" {
-  long = each(LongWrite.all)
+  long = each(Write.merge, :split, :deletion, :publish)
   with_team(team => {
     put_many_tables(team)
     proposed = team.merge_adults()
@@ -81,7 +111,7 @@ test "no write fails because of unrelated ones, and a long one doesn't have to s
     _ = tasks.all(
       () => {
         started = Clock.monotonic()
-        expect long.send(team, proposed) == if long == :publication { 200 } else { 201 }
+        expect long.send(team, proposed).status() == if long == :publish { 200 } else { 201 }
         expect Clock.monotonic() - started < 6s  // Alone, the slowest takes 4.5 s.
       },
       () => for round in 0..8 { write_other_things(team, round) },
@@ -157,49 +187,6 @@ fn with_lock(statement: Sql, during: fn()) {
       during()
     })
   }
-}
-
-// Every route that takes a turn.
-type Write =
-  | question
-  | edit_table
-  | restore
-  | merge
-  | split
-  | deletion
-  | decision
-  | refresh
-  | publish
-  | reject
-  | withdraw
-
-// After this, each Write would succeed. Change 2 is stale, 4 has a contradiction, and 5 has none.
-fn prepare_writes(team: Team) {
-  team.put_table("old", content([]))
-  _ = team.merge_adults()
-  team.put_table("old", content([at_age("senior", "Jab")]), 1)
-  expect team.propose_edit("flu", unrelated).int_at("id") == 4
-  expect team.propose_edit("new", content([])).int_at("id") == 5
-}
-
-fn Write.send(self, team: Team) -> Reply {
-  match self {
-    :question => team.ann.post("/questions", `{"name":"q","wording":"?","categories":["a"]}`)
-    :edit_table => team.propose_edit("quit", unrelated)
-    :restore => scene.restore(team.ann, "old", 1, 2)
-    :merge => team.reshape("age", "merge", [`"categories":["adult","senior"]`, `"into":"grown"`])
-    :split => team.reshape("age", "split", [`"category":"senior"`, `"into":["a","b"]`])
-    :deletion => team.reshape("age", "delete")
-    :decision => scene.decide(team.ann, 4, "A")
-    :refresh => scene.refresh(team.ann, 2)
-    :publish => team.publish(5)
-    :reject => team.rex.post("/changes/5/reject", `{"comment":"No"}`)
-    :withdraw => team.ann.post("/changes/5/withdraw", `{"comment":"No"}`)
-  }
-}
-
-fn Write.account_id(self) -> Int {
-  if self is :publish | :reject { 3 } else { 2 }
 }
 
 fn everything() -> List<Text> {

@@ -6,9 +6,7 @@ import server/scenarios
 import server/test_db
 import ./database
 import ./main
-import ./scene {
-  Team, age_content, at_age, follow, merge, publish_on_first_build, refresh, split, with_team,
-}
+import ./scene { Team, age_content, at_age, follow, publish_on_first_build, refresh, with_team }
 
 with scenarios
 with Keys, keys.KeyChecks = scene.fake_keys()
@@ -233,7 +231,7 @@ test "each version that an earlier build published is restored in today's catego
 
 fn put_age_back(team: Team, clock: Sql = "now()") {
   publish_on_first_build(team.merge_adults(), clock)
-  publish_on_first_build(split(team, "age", "grown", ["adult", "senior"]), clock)
+  publish_on_first_build(team.split("age", "grown", ["adult", "senior"]), clock)
 }
 
 fn add_age_again(team: Team, clock: Sql = "now()") {
@@ -241,7 +239,7 @@ fn add_age_again(team: Team, clock: Sql = "now()") {
   team.add_question("age", ["child", "adult", "senior"])
 }
 
-fn split_children(team: Team) -> Int { split(team, "age", "child", ["infant", "child"]) }
+fn split_children(team: Team) -> Int { team.split("age", "child", ["infant", "child"]) }
 
 fn doses(adult: Str = "Standard dose", senior: Str = "High dose") -> Text {
   age_content([at_age("adult", adult), at_age("senior", senior)])
@@ -292,7 +290,7 @@ test "a refresh goes by a stale split that the first build published" {
     stale_split = split_children(team)
     put_age_back(team)
     new_table = team.propose_edit("flu", age_content([at_age("child", "Refer")])).int_at("id")
-    young = merge(team, "age", ["child", "adult"], "young")
+    young = team.merge("age", ["child", "adult"], "young")
     publish_on_first_build(stale_split)
 
     id = expect_refreshed(team, new_table)
