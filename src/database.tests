@@ -2,7 +2,6 @@
 import keys
 import sql { Sql }
 import server/scenarios { wait }
-import server/test_db
 import ./scene { Team, at_age, content, with_team }
 
 with scenarios
@@ -10,14 +9,7 @@ with Keys, KeyChecks = scene.fake_keys()
 
 // Runs the statements in one transaction, and returns why it failed.
 fn refusal(statements: [Sql]) -> Text? {
-  with db.Pool = db.new_pool(), db.Db = test_db.of_scene() {
-    db.transaction(
-      tx => for statement in statements { tx.execute(db.unchecked(statement)) }
-    ) catch e {
-      return "{e}"
-    }
-  }
-
+  scene.execute(statements) catch e { return "{e}" }
   none
 }
 
@@ -213,7 +205,7 @@ test "a change can't be added as already published, or removed once it's closed"
 
     team.add_question("risk", ["low", "high"])
     id = team.delete("risk")
-    expect team.publish(id).status() == 200
+    team.expect_published(id)
     expect_breaks("change_is_kept", ["delete from change where id = {id}"])
   })
 }

@@ -21,7 +21,7 @@ test "a reviewer settles a collision, and it's recorded and published" {
     id = colliding_merge(team)
     expect scene.decide(team.rex, id, "Jab").int_at("revision") == 2
     expect team.rex.get("/changes/{id}").int_at("tables.0.totals.contradictions") == 0
-    expect team.publish(id, 2).status() == 200
+    team.expect_published(id, 2)
     expect team.rows_of("flu")
       == `[{"when":{"age":["grown"],"smoker":["no"]},"message":"High dose"},`
         + `{"when":{"age":["grown"],"smoker":["yes"]},"message":"Jab"}]`
@@ -131,10 +131,6 @@ test "a decision alters one draft of one change, and brings its totals up to dat
 
 // ## Following a category
 
-fn draft_rows(team: Team, id: Int, name: Str) -> Text {
-  team.rex.get("/changes/{id}/tables/{name}").json_at("after.rows")
-}
-
 test "an author follows one merged category and then the other, and both are recorded" {
   with_doses(team => {
     id = team.merge_adults()
@@ -146,11 +142,11 @@ test "an author follows one merged category and then the other, and both are rec
     ])
 
     expect follow(team.ann, id, "flu", "senior").int_at("revision") == 2
-    expect draft_rows(team, id, "flu") == "[{at_age("grown", "High dose")}]"
+    expect team.draft_rows(id, "flu") == "[{at_age("grown", "High dose")}]"
     team.expect_changed(id, "flu", [age_group("adult", "Standard dose", `{"message":"High dose"}`)])
 
     expect follow(team.ann, id, "flu", "adult", 2).int_at("revision") == 3
-    expect draft_rows(team, id, "flu") == "[{at_age("grown", "Standard dose")}]"
+    expect team.draft_rows(id, "flu") == "[{at_age("grown", "Standard dose")}]"
     team.expect_changed(id, "flu", [
       age_group("senior", "High dose", `{"message":"Standard dose"}`),
     ])
@@ -170,7 +166,7 @@ test "an author follows one merged category and then the other, and both are rec
 
     expect team.rex.get("/changes/{id}/tables/refer").json_at("after") == refer
     expect team.publish(id, 2).text_at("code") == "wrong_revision"
-    expect team.publish(id, 3).status() == 200
+    team.expect_published(id, 3)
     expect team.rows_of("flu") == "[{at_age("grown", "Standard dose")}]"
   })
 }
@@ -227,7 +223,7 @@ test "a decision has rows and a message, or else just a category to follow" {
 test "a stale or a closed change can't be followed" {
   with_doses(team => {
     (merge, deletion) = (team.merge_adults(), team.delete("pregnant"))
-    expect team.publish(deletion).status() == 200
+    team.expect_published(deletion)
     expect follow(team.ann, merge, "flu", "senior").text_at("code") == "stale"
     expect follow(team.ann, deletion, "refer", "yes").text_at("code") == "closed"
   })
@@ -237,12 +233,12 @@ test "following in a deletion can take away a message where no rows collide, and
   with_doses(team => {
     id = team.delete("pregnant")
     totals = team.rex.get("/changes/{id}").json_at("tables.0.totals")
-    expect draft_rows(team, id, "refer") == "[{at_age("child", "Refer")}]"
+    expect team.draft_rows(id, "refer") == "[{at_age("child", "Refer")}]"
     expect totals
       == `{"contradictions":0,"uncovered_cases":2,"newly_covered_cases":1,"changed_examples":0,"changed_cases":0}`
 
     expect follow(team.ann, id, "refer", "no").status() == 200
-    expect draft_rows(team, id, "refer") == "[]"
+    expect team.draft_rows(id, "refer") == "[]"
     expect team.rex.get("/changes/{id}").json_at("tables.0.totals")
       == `{"contradictions":0,"uncovered_cases":3,"newly_covered_cases":0,"changed_examples":0,"changed_cases":1}`
     team.expect_changed(id, "refer", [
@@ -250,7 +246,7 @@ test "following in a deletion can take away a message where no rows collide, and
     ])
 
     expect follow(team.ann, id, "refer", "yes", 2).status() == 200
-    expect draft_rows(team, id, "refer") == "[{at_age("child", "Refer")}]"
+    expect team.draft_rows(id, "refer") == "[{at_age("child", "Refer")}]"
     expect team.rex.get("/changes/{id}").json_at("tables.0.totals") == totals
   })
 }
@@ -262,7 +258,7 @@ test "following replaces a settled pair, which stays in the record" {
     settled = team.rex.get("/changes/{id}/decisions").json_at("items.0")
 
     expect follow(team.ann, id, "flu", "adult", 2).status() == 200
-    expect draft_rows(team, id, "flu") == "[{at_age("grown", "Standard dose")}]"
+    expect team.draft_rows(id, "flu") == "[{at_age("grown", "Standard dose")}]"
     expect team.rex.get("/changes/{id}/decisions").json_at("items.0") == settled
   })
 }

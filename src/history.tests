@@ -339,7 +339,7 @@ test "whatever is proposed and in whatever order, what's published keeps the rul
         content = random_content(world, edit rng)
         id = team.propose_edit(name, json.encode(content)).int_at("id")
         revision = settle_all(team, id, world, :edit_table(name, content), Map())
-        expect team.publish(id, revision).status() == 200
+        team.expect_published(id, revision)
       }
     }
 
@@ -360,7 +360,7 @@ test "whatever is proposed and in whatever order, what's published keeps the rul
       revision = settle_all(team, next.id, before, next.action, followed)
       expect look(team) == before
       expect next.action is not :split(_, _, _) or revision == 1
-      expect team.publish(next.id, revision).status() == 200
+      team.expect_published(next.id, revision)
       after = look(team)
       expect_sound(before, after, next.action, followed)
       expect_totals(team, next.id, before, after, next.action)
@@ -637,7 +637,7 @@ test "a refresh carries over just what the ticket's words say, whatever has been
         continue
       }
 
-      expect team.publish(id, settle_randomly(team, id, before, action, edit rng)).status() == 200
+      team.expect_published(id, settle_randomly(team, id, before, action, edit rng))
       after = look(team)
       for edit one in waiting { one.note(action, before, after) }
       if action is :delete(question) { team.add_question(question, before.categories_of(question)) }
@@ -745,7 +745,7 @@ test "a restore gives everyone what its version gave them, and is only refused i
         propose_similar(team, before, edit rng)
       }
 
-      expect team.publish(id, settle_randomly(team, id, before, action, edit rng)).status() == 200
+      team.expect_published(id, settle_randomly(team, id, before, action, edit rng))
       after = look(team)
       for edit past in history { past.since.push(action) }
       for name, shown in after.tables {

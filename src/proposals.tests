@@ -14,7 +14,7 @@ test "a merge rewrites and folds every table that asks the question, and no othe
     id = team.merge_adults()
     expect team.ann.get("/tables/flu").int_at("content.rows.size") == 2
 
-    expect team.publish(id).status() == 200
+    team.expect_published(id)
     expect team.ann.get("/questions/age").json_at("categories") == `["child","grown"]`
     expect team.rows_of("flu") == "[{at_age("grown", "Jab")}]"
     expect team.rows_of("eyes") == "[{at_age("child", "Chart")},{at_age("grown", "Scan")}]"
@@ -26,7 +26,7 @@ test "a split gives each part the old outcome, until an author edits one" {
   with_team(team => {
     example = `{"name":"Ida","answers":{"age":"senior","smoker":"no"}}`
     team.put_table("flu", content([at_age("senior", "Jab")], [example]))
-    expect team.publish(team.split_seniors()).status() == 200
+    team.expect_published(team.split_seniors())
     split = content(
       [`{"when":{"age":["65_79","80_up"]},"message":"Jab"}`],
       [example.replace("senior", "65_79"), example.replace("senior", "80_up")],
@@ -47,7 +47,7 @@ test "a deleted question leaves every table and example" {
         [`{"name":"Ida","answers":{"age":"senior","smoker":"no"}}`],
       ),
     )
-    expect team.publish(team.delete("smoker")).status() == 200
+    team.expect_published(team.delete("smoker"))
     expect team.ann.get("/questions/smoker").status() == 404
     expect team.rows_of("flu") == "[{at_age("senior", "Jab")}]"
     expect team.ann.get("/tables/flu").json_at("content.examples.0.answers") == `{"age":"senior"}`
@@ -131,16 +131,16 @@ test "a stale change stays stale, even if what it was based on is put back" {
         team.put_table("flu", `{"title":"T","questions":["smoker"],"rows":[]}`, 1)
       }
       1 => {
-        expect team.publish(team.split_seniors()).status() == 200
-        expect team.publish(team.merge("age", ["65_79", "80_up"], "senior")).status() == 200
+        team.expect_published(team.split_seniors())
+        team.expect_published(team.merge("age", ["65_79", "80_up"], "senior"))
       }
       else => {
-        expect team.publish(team.delete("age")).status() == 200
+        team.expect_published(team.delete("age"))
         team.add_question("age", ["child", "adult", "senior"])
       }
     }
 
-    expect team.rex.get("/changes/{id}").json_at("is_stale") == "true"
+    expect team.is_stale(id)
     expect team.publish(id).text_at("code") == "stale"
   })
 }

@@ -1,8 +1,6 @@
 import keys
 import tasks
-import server/db
 import server/scenarios
-import server/test_db
 import ./scene { add_account, admin, content, with_team }
 
 with scenarios
@@ -95,17 +93,13 @@ test "a change that's published and withdrawn at once is only one of those" {
   })
 }
 
-fn rewrite_reasons() {
-  with db.Pool = db.new_pool(), db.Db = test_db.of_scene() {
-    db.transaction(tx => tx.execute(db.unchecked("update change set reason = 'Other'")))
-  }
-}
+fn rewrite_reasons() { scene.execute(["update change set reason = 'Other'"]) }
 
 test "the database won't alter a closed change" {
   with_team(team => {
     id = team.merge_adults()
     rewrite_reasons()
-    expect team.publish(id).status() == 200
+    team.expect_published(id)
     expect rewrite_reasons() fails error.Error { status: 500, .. }
   })
 }

@@ -1,8 +1,8 @@
 import keys
 import tasks
-import server/scenarios { Reply, wait }
+import server/scenarios { wait }
 import ./scene {
-  Team, add_account, admin, age_content, at_age, follow, many_seniors, refresh, with_team,
+  Team, add_account, admin, age_content, at_age, follow, many_seniors, refresh, refused, with_team,
 }
 
 with scenarios
@@ -36,23 +36,8 @@ fn retitle_flu(team: Team) {
   team.put_table("flu", flu([standard_dose, high_dose], "Jabs"), 1)
 }
 
-fn publish(team: Team, id: Int, revision: Int = 1) {
-  expect team.publish(id, revision).status() == 200
-}
-
-fn refreshed(team: Team, id: Int, revision: Int = 1) -> Int {
-  reply = refresh(team.ann, id, revision)
-  expect reply.status() == 201
-  reply.int_at("id")
-}
-
-// The refusal has to change nothing.
 fn expect_refused(team: Team, id: Int, revision: Int, code: Str, status: Int = 409) {
-  paths = ["/changes", "/changes/{id}"]
-  earlier = paths.map(path => team.rex.get(path).body)
-  reply = refresh(team.ann, id, revision)
-  expect reply.status() == status and reply.text_at("code") == code
-  expect paths.map(path => team.rex.get(path).body) == earlier
+  expect refused(status, () => refresh(team.ann, id, revision)).text_at("code") == code
 }
 
 // ## Replacing a change
@@ -138,13 +123,13 @@ test "a merge isn't refreshed once one of its categories is reshaped, or its nam
   event = each(0..4)
   with_settled_merge((team, id) => {
     match event {
-      0 => publish(team, team.split("age", "senior", ["senior", "elder"]))
-      1 => publish(team, team.split("age", "child", ["child", "grown"]))
+      0 => team.expect_published(team.split("age", "senior", ["senior", "elder"]))
+      1 => team.expect_published(team.split("age", "child", ["child", "grown"]))
       2 => {
-        publish(team, team.split("age", "senior", ["senior", "elder"]))
-        publish(team, team.merge("age", ["senior", "elder"], "senior"))
+        team.expect_published(team.split("age", "senior", ["senior", "elder"]))
+        team.expect_published(team.merge("age", ["senior", "elder"], "senior"))
       }
-      else => publish(team, team.merge("age", ["child", "adult"], "adult"))
+      else => team.expect_published(team.merge("age", ["child", "adult"], "adult"))
     }
 
     expect_refused(team, id, 3, "cannot_refresh")
@@ -156,12 +141,12 @@ test "a merge isn't refreshed once one of its categories is reshaped, or its nam
 test "a split is refreshed after other categories are reshaped, but a deletion isn't" {
   with_team(team => {
     (id, deletion) = (team.split_seniors(), team.delete("age"))
-    publish(team, team.split("age", "child", ["child", "80_up"]))
+    team.expect_published(team.split("age", "child", ["child", "80_up"]))
     expect_refused(team, id, 1, "cannot_refresh")
 
-    publish(team, team.merge("age", ["80_up", "adult"], "young"))
+    team.expect_published(team.merge("age", ["80_up", "adult"], "young"))
     expect_refused(team, deletion, 1, "cannot_refresh")
-    publish(team, refreshed(team, id))
+    team.expect_published(team.refreshed(id))
     expect team.rex.get("/questions/age").json_at("categories")
       == `["child","young","65_79","80_up"]`
   })
@@ -172,14 +157,14 @@ test "a question that was deleted and added again only holds back the changes fr
   with_team(team => {
     first = team.delete("age")
     earlier = team.merge_adults()
-    publish(team, if is_deletion_older { first } else { team.delete("age") })
+    team.expect_published(if is_deletion_older { first } else { team.delete("age") })
     expect_refused(team, earlier, 1, "cannot_refresh")
 
     team.add_question("age", ["child", "adult", "senior"])
     later = team.merge_adults()
     team.put_table("bp", age_content([yearly]))
     expect_refused(team, earlier, 1, "cannot_refresh")
-    publish(team, refreshed(team, later))
+    team.expect_published(team.refreshed(later))
     expect team.rows_of("bp") == "[{at_age("grown", "Check yearly")}]"
   })
 }
@@ -192,16 +177,12 @@ test "a split that no longer fits a table or its question is too large" {
     expect refresh(team.ann, id).text_at("field") == "tables.many"
 
     team.put_table("many", age_content([]), 1)
-    publish(team, team.split("age", "child", List.filled_by(62, i => "c{i}")))
+    team.expect_published(team.split("age", "child", List.filled_by(62, i => "c{i}")))
     expect_refused(team, id, 1, "too_large", 422)
   })
 }
 
 // ## Carrying decisions over
-
-fn draft_rows(team: Team, id: Int, name: Str) -> Text {
-  team.rex.get("/changes/{id}/tables/{name}").json_at("after.rows")
-}
 
 // Each of the change's tables, with its contradictions and its lost cases.
 fn summary(team: Team, id: Int) -> List<(Text, Int, Int)> {
@@ -222,11 +203,11 @@ test "decisions outlast an edit of each title, and two refreshes" {
   with_settled_merge((team, id) => {
     expect summary(team, id) == [("bp", 0, 0), ("flu", 0, 0)]
     retitle_flu(team)
-    second = refreshed(team, id, 3)
+    second = team.refreshed(id, 3)
     expect summary(team, second) == [("bp", 0, 0), ("flu", 0, 0)]
 
     team.put_table("bp", age_content([yearly, twice], "Pressure"), 1)
-    publish(team, refreshed(team, second))
+    team.expect_published(team.refreshed(second))
     expect team.rows_of("flu") == grown("High dose") and team.rows_of("bp") == grown("Check yearly")
     expect team.rex.get("/tables/flu").text_at("content.title") == "Jabs"
   })
@@ -245,9 +226,9 @@ test "a combination whose published outcomes have changed goes back to a person"
   is_carried_once = each(false, true)
   with_settled_merge((team, first) => {
     if is_carried_once { retitle_flu(team) }
-    (stale, revision) = if is_carried_once { (refreshed(team, first, 3), 1) } else { (first, 3) }
+    (stale, revision) = if is_carried_once { (team.refreshed(first, 3), 1) } else { (first, 3) }
     refer_high_risk_adults(team, 1 + Int(is_carried_once))
-    id = refreshed(team, stale, revision)
+    id = team.refreshed(stale, revision)
     expect summary(team, id) == [("bp", 0, 0), ("flu", 1, 1)]
     expect team.publish(id).text_at("code") == "contradictions"
 
@@ -257,7 +238,7 @@ test "a combination whose published outcomes have changed goes back to a person"
 
     expect scene.decide(team.rex, id, "Ask a doctor").status() == 200
     expect summary(team, id) == [("bp", 0, 0), ("flu", 0, 1)]
-    publish(team, id, 2)
+    team.expect_published(id, 2)
     trial = team.ann.post("/tables/flu/try", `{"answers":{"age":"grown","risk":"low"}}`)
     expect trial.text_at("message") == "High dose"
   })
@@ -266,7 +247,7 @@ test "a combination whose published outcomes have changed goes back to a person"
 test "swapping two messages loses the decision between them" {
   with_settled_merge((team, stale) => {
     team.put_table("flu", flu([at_age("adult", "High dose"), at_age("senior", "Standard dose")]), 1)
-    id = refreshed(team, stale, 3)
+    id = team.refreshed(stale, 3)
     expect summary(team, id) == [("bp", 0, 0), ("flu", 1, 2)]
     expect team.rex.get("/changes/{id}/tables/flu").json_at("contradictions.items.0.when")
       == `{"age":["grown"]}`
@@ -277,8 +258,8 @@ test "a decision outlasts a split, a change of order, or an edit that's undone" 
   event = each(0..4)
   with_settled_merge((team, stale) => {
     match event {
-      0 => publish(team, team.split("risk", "high", ["high", "severe"]))
-      1 => publish(team, team.split("age", "child", ["infant", "child"]))
+      0 => team.expect_published(team.split("risk", "high", ["high", "severe"]))
+      1 => team.expect_published(team.split("age", "child", ["infant", "child"]))
       2 => team.put_table("flu", flu([high_dose, standard_dose], "Flu", `["risk","age"]`), 1)
       else => {
         refer_high_risk_adults(team, 1)
@@ -286,27 +267,27 @@ test "a decision outlasts a split, a change of order, or an edit that's undone" 
       }
     }
 
-    id = refreshed(team, stale, 3)
+    id = team.refreshed(stale, 3)
     expect summary(team, id) == [("bp", 0, 0), ("flu", 0, 0)]
-    expect draft_rows(team, id, "flu") == grown("High dose")
-    expect draft_rows(team, id, "bp") == grown("Check yearly")
+    expect team.draft_rows(id, "flu") == grown("High dose")
+    expect team.draft_rows(id, "bp") == grown("Check yearly")
   })
 }
 
 test "a category that a merge has made is new, even under an old name" {
   with_settled_merge((team, stale) => {
-    publish(team, team.merge("risk", ["low", "high"], "high"))
-    id = refreshed(team, stale, 3)
+    team.expect_published(team.merge("risk", ["low", "high"], "high"))
+    id = team.refreshed(stale, 3)
     expect summary(team, id) == [("bp", 0, 0), ("flu", 1, 2)]
-    expect draft_rows(team, id, "bp") == grown("Check yearly")
+    expect team.draft_rows(id, "bp") == grown("Check yearly")
   })
 }
 
 test "a combination is lost if only a part of it has been merged" {
   with_settled_merge((team, stale) => {
-    publish(team, team.split("risk", "high", ["raised", "high", "severe"]))
-    publish(team, team.merge("risk", ["high", "severe"], "high"))
-    id = refreshed(team, stale, 3)
+    team.expect_published(team.split("risk", "high", ["raised", "high", "severe"]))
+    team.expect_published(team.merge("risk", ["high", "severe"], "high"))
+    id = team.refreshed(stale, 3)
     expect summary(team, id) == [("bp", 0, 0), ("flu", 1, 1)]
     expect team.rex.get("/changes/{id}/tables/flu").json_at("contradictions.items.0.when")
       == `{"age":["grown"],"risk":["high"]}`
@@ -322,17 +303,17 @@ test "a refresh reaches the tables that ask the question today, and one that gai
     team.put_table("bone", bone())
     team.put_table("bp", flu([], "Pressure", `["risk"]`), 1)
     ask_smoker(team)
-    expect summary(team, refreshed(team, stale, 3)) == [("bone", 1, 0), ("flu", 1, 2)]
+    expect summary(team, team.refreshed(stale, 3)) == [("bone", 1, 0), ("flu", 1, 2)]
   })
 }
 
 test "a table starts afresh even if it has its old questions back" {
   with_settled_merge((team, stale) => {
     ask_smoker(team)
-    publish(team, team.delete("smoker"))
+    team.expect_published(team.delete("smoker"))
     team.put_table("bp", flu([], "Pressure", `["risk"]`), 1)
     team.put_table("bp", age_content([yearly, twice]), 2)
-    expect summary(team, refreshed(team, stale, 3)) == [("bp", 1, 1), ("flu", 1, 2)]
+    expect summary(team, team.refreshed(stale, 3)) == [("bp", 1, 1), ("flu", 1, 2)]
   })
 }
 
@@ -346,9 +327,9 @@ test "a follow that took a message away is carried over, unless that message has
     rows: Text = if is_reworded { child.replace("Refer", "Refer today") } else { "{child},{adult}" }
     team.put_table("refer", flu([rows], "Refer", `["age","pregnant"]`), 1)
 
-    id = refreshed(team, stale, 2)
+    id = team.refreshed(stale, 2)
     row = if is_reworded { at_age("child", "Refer today") } else { at_age("adult", "See midwife") }
-    expect draft_rows(team, id, "refer") == "[{row}]"
+    expect team.draft_rows(id, "refer") == "[{row}]"
     expect summary(team, id) == [("refer", 0, Int(is_reworded))]
     expect team.rex.get("/changes/{id}").int_at("tables.0.totals.newly_covered_cases") == 1
   })
@@ -371,14 +352,14 @@ fn with_bobs_edits(run: fn(Team, Int, Int, Int)) {
 
 test "an edit is rewritten by a split, and based on today's version" {
   with_bobs_edits((team, _, bp, _) => {
-    publish(team, team.split("age", "senior", ["senior", "elder"]))
-    id = refreshed(team, bp)
+    team.expect_published(team.split("age", "senior", ["senior", "elder"]))
+    id = team.refreshed(bp)
     change = team.rex.get("/changes/{id}")
     expect change.int_at("replaces") == bp and change.text_at("edited_table") == "bp"
     expect change.int_at("tables.0.based_on") == 2 and change.int_at("tables.0.lost_cases") == 0
     expect change.int_at("tables.0.totals.changed_cases") == 2
 
-    publish(team, id)
+    team.expect_published(id)
     expect team.rows_of("bp")
       == "[{yearly}," + `{"when":{"age":["senior","elder"]},"message":"Check monthly"}]`
   })
@@ -386,10 +367,10 @@ test "an edit is rewritten by a split, and based on today's version" {
 
 test "an edit isn't refreshed over a decision, but a new table's collisions go to a person" {
   with_bobs_edits((team, settled, bp, new_table) => {
-    publish(team, settled, 3)
+    team.expect_published(settled, 3)
     expect_refused(team, bp, 1, "cannot_refresh")
 
-    id = refreshed(team, new_table)
+    id = team.refreshed(new_table)
     draft = team.rex.get("/changes/{id}/tables/bone")
     expect draft.int_at("contradictions.total") == 1
     expect draft.json_at("contradictions.items.0.when") == `{"age":["grown"]}`
@@ -400,7 +381,7 @@ test "an edit isn't refreshed over a decision, but a new table's collisions go t
 test "an edit isn't refreshed over a decision that was carried over" {
   with_bobs_edits((team, settled, bp, _) => {
     retitle_flu(team)
-    publish(team, refresh(scene.sign_in("ann", 2), settled, 3).int_at("id"))
+    team.expect_published(refresh(scene.sign_in("ann", 2), settled, 3).int_at("id"))
     expect_refused(team, bp, 1, "cannot_refresh")
   })
 }
@@ -410,7 +391,7 @@ test "an edit isn't refreshed over another edit, even of the title or behind a s
   with_bobs_edits((team, _, bp, new_table) => {
     team.put_table("bp", age_content([yearly, twice], "Pressure"), 1)
     team.put_table("bone", bone())
-    if is_split_later { publish(team, team.split_seniors()) }
+    if is_split_later { team.expect_published(team.split_seniors()) }
     for id in [bp, new_table] { expect_refused(team, id, 1, "cannot_refresh") }
   })
 }
@@ -424,9 +405,9 @@ test "an edit is held back by a follow only if that altered its table's outcomes
       expect follow(team.ann, deletion, "refer", category, at + 1).status() == 200
     }
 
-    publish(team, deletion, followed.size + 1)
+    team.expect_published(deletion, followed.size + 1)
     if followed.has("yes") {
-      expect draft_rows(team, refreshed(team, id), "refer") == "[{at_age("adult", "Call")}]"
+      expect team.draft_rows(team.refreshed(id), "refer") == "[{at_age("adult", "Call")}]"
     } else {
       expect_refused(team, id, 1, "cannot_refresh")
     }
@@ -435,19 +416,19 @@ test "an edit is held back by a follow only if that altered its table's outcomes
 
 test "an edit keeps its decisions, and is rewritten by just what was published after it, in order" {
   with_team(team => {
-    publish(team, team.split("age", "child", ["infant", "child"]))
+    team.expect_published(team.split("age", "child", ["infant", "child"]))
     older = team.split_seniors()
     smokers = `{"when":{"age":["senior"],"smoker":["yes"]},"message":"Quit"}`
     rows = scene.content([smokers, high_dose, standard_dose, at_age("infant", "High dose")])
     id = team.propose_edit("flu", rows).int_at("id")
     expect scene.decide(team.ann, id, "High dose").status() == 200
 
-    publish(team, older)
-    publish(team, team.delete("smoker"))
+    team.expect_published(older)
+    team.expect_published(team.delete("smoker"))
     team.add_question("smoker", ["yes", "no"])
-    publish(team, team.merge("smoker", ["yes", "no"], "any"))
-    publish(team, team.merge("age", ["infant", "80_up"], "senior"))
-    publish(team, refreshed(team, id, 2))
+    team.expect_published(team.merge("smoker", ["yes", "no"], "any"))
+    team.expect_published(team.merge("age", ["infant", "80_up"], "senior"))
+    team.expect_published(team.refreshed(id, 2))
     expect team.rex.get("/tables/flu").json_at("content.questions") == `["age"]`
     expect team.rows_of("flu")
       == "[{standard_dose}," + `{"when":{"age":["senior","65_79"]},"message":"High dose"}]`
@@ -464,10 +445,10 @@ test "an edit is too large if a split takes it past a limit, unless an earlier c
 
     id = team.propose_edit("many", scene.content([], examples.map(each => each[..]))).int_at("id")
     splitting = team.split_seniors()
-    if is_deleted_first { publish(team, team.delete("smoker")) }
-    publish(team, splitting)
+    if is_deleted_first { team.expect_published(team.delete("smoker")) }
+    team.expect_published(splitting)
     if is_deleted_first {
-      publish(team, refreshed(team, id))
+      team.expect_published(team.refreshed(id))
     } else {
       expect_refused(team, id, 1, "too_large", 422)
     }
@@ -477,10 +458,10 @@ test "an edit is too large if a split takes it past a limit, unless an earlier c
 test "an edit that's refreshed while another is published can't overwrite it" {
   with_team(team => {
     stale = team.propose_edit("bone", bone()).int_at("id")
-    publish(team, team.split("age", "child", ["infant", "child"]))
+    team.expect_published(team.split("age", "child", ["infant", "child"]))
     rival = team.propose_edit("bone", age_content([yearly])).int_at("id")
     (reply, _) = simulate(only: [], () => {
-      tasks.all(() => refresh(team.ann, stale), () => publish(team, rival))
+      tasks.all(() => refresh(team.ann, stale), () => team.expect_published(rival))
     })
 
     if reply.status() == 201 {
@@ -509,12 +490,12 @@ test "a restore that takes a message away isn't refreshed past a reshaping that 
     team.put_table("flu", age_content([adults, at_age("senior", "Live vaccine")]), 1)
     var id = scene.restore(team.ann, "flu", 1, 2).int_at("id")
     if event == 2 {
-      publish(team, team.split("age", "senior", ["senior", "elder"]))
-      id = refreshed(team, id)
-      expect draft_rows(team, id, "flu") == "[{adults}]"
+      team.expect_published(team.split("age", "senior", ["senior", "elder"]))
+      id = team.refreshed(id)
+      expect team.draft_rows(id, "flu") == "[{adults}]"
     }
 
-    publish(team, if event == 1 { team.delete("age") } else { team.merge_adults() })
+    team.expect_published(if event == 1 { team.delete("age") } else { team.merge_adults() })
     expect_held_back_by(team, id, "age")
   })
 }
@@ -528,9 +509,9 @@ test "an edit isn't refreshed past the deletion of a question by which it leaves
     refer = `{"when":{"age":["adult"],"pregnant":["yes"]},"message":"Refer"}`
     rows: Text = if is_referred { "{give},{refer}" } else { give }
     id = team.propose_edit("flu", flu([rows], "Flu", `["age","pregnant"]`), 1).int_at("id")
-    publish(team, team.delete("pregnant"))
+    team.expect_published(team.delete("pregnant"))
     if is_referred {
-      draft = team.rex.get("/changes/{refreshed(team, id)}/tables/flu")
+      draft = team.rex.get("/changes/{team.refreshed(id)}/tables/flu")
       expect draft.int_at("contradictions.total") == 1
       expect draft.json_at("contradictions.items.0.when") == `{"age":["adult"]}`
     } else {
@@ -543,13 +524,13 @@ test "a merge that would spread a new table's message holds it back, even once t
   merged: List<Text> = each(["adult", "senior"], ["child", "adult"], ["child", "adult", "senior"])
   with_team(team => {
     id = team.propose_edit("flu", age_content([standard_dose, high_dose])).int_at("id")
-    publish(team, team.merge("age", merged, "joined"))
+    team.expect_published(team.merge("age", merged, "joined"))
     if merged.has("child") {
       expect_held_back_by(team, id, "age")
-      publish(team, team.split("age", "joined", merged))
+      team.expect_published(team.split("age", "joined", merged))
       expect_held_back_by(team, id, "age")
     } else {
-      expect summary(team, refreshed(team, id)) == [("flu", 1, 0)]
+      expect summary(team, team.refreshed(id)) == [("flu", 1, 0)]
     }
   })
 }

@@ -1,7 +1,9 @@
 import keys
 import tasks
 import server/scenarios { Reply, TestClient }
-import ./scene { Team, add_account, admin, age_content, at_age, refresh, restore, with_team }
+import ./scene {
+  Team, add_account, admin, age_content, at_age, refresh, refused, restore, with_team,
+}
 
 with scenarios
 with Keys, keys.KeyChecks = scene.fake_keys()
@@ -29,27 +31,18 @@ fn proposed(author: TestClient, version: Int, based_on: Int) -> Int {
   reply.int_at("id")
 }
 
-// Returns the table "flu" afterward.
-fn published(team: Team, id: Int) -> Reply {
-  expect team.publish(id).status() == 200
-  team.rex.get("/tables/flu")
+// Proposes and publishes a restore of "flu", and returns that table afterward.
+fn put_back(team: Team, author: TestClient, version: Int, based_on: Int) -> Reply {
+  team.expect_published(proposed(author, version, based_on))
+  team.table("flu")
 }
 
 fn message_at(team: Team, age: Str) -> Text {
   team.rex.post("/tables/flu/try", "\{\"answers\":\{\"age\":\"{age}\"}}").text_at("message")
 }
 
-// Returns the refusal, which has to change nothing.
-fn refused(team: Team, status: Int, send: fn() -> Reply) -> Reply {
-  paths = ["/changes", "/tables/flu"]
-  earlier = paths.map(path => team.rex.get(path).body)
-  reply = send()
-  expect reply.status() == status and paths.map(path => team.rex.get(path).body) == earlier
-  reply
-}
-
 fn expect_cannot_restore(team: Team, version: Int, based_on: Int) {
-  reply = refused(team, 409, () => restore(team.ann, "flu", version, based_on))
+  reply = refused(409, () => restore(team.ann, "flu", version, based_on))
   expect reply.text_at("code") == "cannot_restore"
 }
 
@@ -68,7 +61,8 @@ test "a restore is reviewed against today's table, and published as the next ver
     expect change.int_at("tables.0.totals.uncovered_cases") == 1
     expect message_at(team, "senior") == "Standard dose"
 
-    flu = published(team, id)
+    team.expect_published(id)
+    flu = team.table("flu")
     expect flu.int_at("version") == 3 and flu.json_at("content") == first_flu
     expect message_at(team, "senior") == "High dose"
   })
@@ -76,14 +70,15 @@ test "a restore is reviewed against today's table, and published as the next ver
 
 test "the version that a restore replaced can be restored in turn" {
   with_swapped_doses((team, bob) => {
-    second = team.rex.get("/tables/flu").json_at("content")
-    _ = published(team, proposed(bob, 1, 2))
+    second = team.table("flu").json_at("content")
+    _ = put_back(team, bob, 1, 2)
 
     id = proposed(team.ann, 2, 3)
     expect team.rex.get("/changes/{id}/tables/flu").json_at("changed_examples.items")
       == `[{"name":"Ida","answers":{"age":"senior"},"before":{"message":"High dose"},"after":{"message":"Standard dose"}}]`
 
-    flu = published(team, id)
+    team.expect_published(id)
+    flu = team.table("flu")
     expect flu.int_at("version") == 4 and flu.json_at("content") == second
     expect flu.text_at("content.title") == "Flu" and flu.int_at("content.examples.size") == 0
   })
@@ -101,30 +96,27 @@ test "a restore asks just the questions that its version did" {
     expect change.int_at("tables.0.totals.newly_covered_cases") == 4
     expect change.int_at("tables.0.totals.changed_cases") == 1
 
-    _ = published(team, id)
+    team.expect_published(id)
     expect team.rex.get("/tables?question=risk").int_at("items.size") == 0
   })
 }
 
 test "a restore is refused for its caller, its table, its base and then its version" {
   with_swapped_doses((team, bob) => {
-    for outsider in [team.rex, admin()] {
-      _ = refused(team, 403, () => restore(outsider, "flu", 1, 2))
-    }
+    for outsider in [team.rex, admin()] { _ = refused(403, () => restore(outsider, "flu", 1, 2)) }
 
-    _ = refused(team, 404, () => restore(bob, "nope", 9, 9))
+    _ = refused(404, () => restore(bob, "nope", 9, 9))
     as_an_edit = team.propose_edit("flu", first_flu, 1)
     expect as_an_edit.text_at("code") == "stale"
     for version in [1, 2, 9] {
-      expect refused(team, 409, () => restore(bob, "flu", version, 1)).body == as_an_edit.body
+      expect refused(409, () => restore(bob, "flu", version, 1)).body == as_an_edit.body
     }
 
     no_base = `{"reason":"It was right","version":1}`
-    expect refused(team, 409, () => bob.post("/tables/flu/restore", no_base)).body
-      == as_an_edit.body
+    expect refused(409, () => bob.post("/tables/flu/restore", no_base)).body == as_an_edit.body
 
     for version in [0, 3, -1, Int.min_value(), Int.max_value()] {
-      reply = refused(team, 400, () => restore(bob, "flu", version, 2))
+      reply = refused(400, () => restore(bob, "flu", version, 2))
       expect reply.text_at("field") == "version"
     }
 
@@ -139,8 +131,8 @@ test "a draft that was never published isn't a version, and nor is another table
     expect team.propose_edit("flu", swapped_flu("Open"), 2).status() == 201
     for based_on in [none, some(1), some(2)] { team.put_table("bp", age_content([]), based_on) }
 
-    expect refused(team, 400, () => restore(bob, "flu", 3, 2)).text_at("field") == "version"
-    expect published(team, proposed(bob, 1, 2)).json_at("content") == first_flu
+    expect refused(400, () => restore(bob, "flu", 3, 2)).text_at("field") == "version"
+    expect put_back(team, bob, 1, 2).json_at("content") == first_flu
   })
 }
 
@@ -148,11 +140,11 @@ test "a restore goes stale like any edit, and isn't refreshed over another" {
   with_swapped_doses((team, bob) => {
     id = proposed(bob, 1, 2)
     team.put_table("flu", swapped_flu("Jabs"), 2)
-    reply = refused(team, 409, () => team.publish(id))
+    reply = refused(409, () => team.publish(id))
     expect reply.text_at("code") == "stale" and reply.text_at("error").contains("refresh")
-    expect refused(team, 409, () => refresh(bob, id)).text_at("code") == "cannot_refresh"
+    expect refused(409, () => refresh(bob, id)).text_at("code") == "cannot_refresh"
 
-    flu = published(team, proposed(bob, 1, 3))
+    flu = put_back(team, bob, 1, 3)
     expect flu.int_at("version") == 4 and flu.json_at("content") == first_flu
   })
 }
@@ -161,7 +153,7 @@ test "after a restore, a merge that's proposed again has no decisions, and a ref
   with_swapped_doses((team, bob) => {
     first = team.merge_adults()
     expect scene.decide(team.ann, first, "High dose").status() == 200
-    _ = published(team, proposed(bob, 1, 2))
+    _ = put_back(team, bob, 1, 2)
 
     for lost_cases, id in [team.merge_adults(), refresh(team.ann, first, 2).int_at("id")] {
       change = team.rex.get("/changes/{id}")
@@ -181,7 +173,7 @@ test "of two restores that are published at the same time, one is the next versi
 
     winner = replies.find_where(reply => reply.status() == 200) else panic("neither was published")
     expect replies[1 - winner].text_at("code") == "stale"
-    flu = team.rex.get("/tables/flu")
+    flu = team.table("flu")
     expect flu.int_at("version") == 4
     expect flu.text_at("content.title") == ["Flu vaccine", "Flu"][winner]
   })
@@ -190,20 +182,20 @@ test "of two restores that are published at the same time, one is the next versi
 // ## Questions that have been reshaped since
 
 fn publish_split(team: Team, category: Str, into: List<Text>) {
-  _ = published(team, team.split("age", category, into))
+  team.expect_published(team.split("age", category, into))
 }
 
 // Where the merged categories of "flu" collide, they follow the first.
 fn publish_merge(team: Team, categories: List<Text>, into: Str) {
   id = team.merge("age", categories, into)
   expect scene.follow(team.ann, id, "flu", categories[0]).status() == 200
-  expect team.publish(id, 2).status() == 200
+  team.expect_published(id, 2)
 }
 
 test "each part of a category that has been split gets what the version gave the whole" {
   with_swapped_doses((team, bob) => {
     publish_split(team, "senior", ["elder", "senior"])
-    flu = published(team, proposed(bob, 1, 3))
+    flu = put_back(team, bob, 1, 3)
     expect flu.int_at("version") == 4 and flu.text_at("content.title") == "Flu vaccine"
     expect flu.json_at("content.rows")
       == "[{at_age("adult", "Standard dose")},"
@@ -217,11 +209,11 @@ test "a version is restored past a merge of categories that it treated alike" {
   with_swapped_doses((team, bob) => {
     publish_split(team, "senior", ["senior", "elder"])
     publish_merge(team, ["senior", "elder"], "senior")
-    expect published(team, proposed(bob, 1, 4)).json_at("content") == first_flu
+    expect put_back(team, bob, 1, 4).json_at("content") == first_flu
 
     // These two were published by the split and by the merge.
     for at, version in [3, 4] {
-      expect published(team, proposed(bob, version, 5 + at)).json_at("content.rows")
+      expect put_back(team, bob, version, 5 + at).json_at("content.rows")
         == "[{at_age("adult", "High dose")},{at_age("senior", "Standard dose")}]"
     }
   })
@@ -234,9 +226,9 @@ test "a version isn't restored once a merge has joined people whom it treated di
     expect_cannot_restore(team, 1, 3)
 
     // The merge's own version has the decision in it.
-    decided = team.rex.get("/tables/flu").json_at("content")
+    decided = team.table("flu").json_at("content")
     team.put_table("flu", age_content([]), 3)
-    expect published(team, proposed(bob, 3, 4)).json_at("content") == decided
+    expect put_back(team, bob, 3, 4).json_at("content") == decided
   })
 }
 
@@ -255,7 +247,7 @@ test "a version isn't restored onto the old names once they mean other people" {
       }
       else => {
         team.put_table("flu", age_content([]), 2)
-        _ = published(team, team.delete("age"))
+        team.expect_published(team.delete("age"))
         expect_cannot_restore(team, 1, 4)
         team.add_question("age", ["child", "adult", "senior"])
       }
@@ -270,12 +262,12 @@ test "a reshaping counts even if the table didn't ask its question then" {
   is_merged = each(false, true)
   with_swapped_doses((team, bob) => {
     team.put_table("flu", `{"title":"Flu","questions":["risk"],"rows":[]}`, 2)
-    _ = published(team, team.split_seniors())
+    team.expect_published(team.split_seniors())
     if is_merged {
-      _ = published(team, team.merge("age", ["adult", "65_79"], "adult"))
+      team.expect_published(team.merge("age", ["adult", "65_79"], "adult"))
       expect_cannot_restore(team, 1, 3)
     } else {
-      _ = published(team, proposed(bob, 1, 3))
+      _ = put_back(team, bob, 1, 3)
       expect message_at(team, "65_79") == "High dose" and message_at(team, "80_up") == "High dose"
     }
   })
@@ -284,12 +276,12 @@ test "a reshaping counts even if the table didn't ask its question then" {
 test "a version isn't held back by what came before it, or by a question that it didn't ask" {
   with_swapped_doses((team, bob) => {
     team.put_table("flu", age_content([]), 2)
-    _ = published(team, team.delete("age"))
+    team.expect_published(team.delete("age"))
     team.add_question("age", ["child", "adult", "senior"])
     team.put_table("flu", first_flu, 4)
     team.put_table("flu", scene.content([]), 5)
-    _ = published(team, team.delete("smoker"))
-    expect published(team, proposed(bob, 5, 7)).json_at("content") == first_flu
+    team.expect_published(team.delete("smoker"))
+    expect put_back(team, bob, 5, 7).json_at("content") == first_flu
     expect_cannot_restore(team, 6, 8)
   })
 }
@@ -298,7 +290,7 @@ test "a version can't be restored if a split would take it past a limit" {
   with_swapped_doses((team, _) => {
     team.put_table("flu", scene.many_seniors(), 2)
     team.put_table("flu", swapped_flu(), 3)
-    _ = published(team, team.split_seniors())
+    team.expect_published(team.split_seniors())
     expect_cannot_restore(team, 3, 5)
   })
 }
@@ -306,8 +298,9 @@ test "a version can't be restored if a split would take it past a limit" {
 test "a restore that a split has made stale is refreshed like any edit" {
   with_swapped_doses((team, bob) => {
     id = proposed(bob, 1, 2)
-    _ = published(team, team.split_seniors())
-    expect published(team, refresh(bob, id).int_at("id")).int_at("version") == 4
+    team.expect_published(team.split_seniors())
+    team.expect_published(refresh(bob, id).int_at("id"))
+    expect team.table("flu").int_at("version") == 4
     expect message_at(team, "80_up") == "High dose"
   })
 }
@@ -318,11 +311,12 @@ test "a restore that's proposed while a split is published either has its parts 
     team.put_table("flu", `{"title":"Flu","questions":["risk"],"rows":[]}`, 2)
     split = team.split_seniors()
     (id, _) = simulate(only: [], () => {
-      tasks.all(() => proposed(bob, 1, 3), () => published(team, split))
+      tasks.all(() => proposed(bob, 1, 3), () => team.expect_published(split))
     })
 
     if team.rex.get("/changes/{id}/tables/flu").contains("80_up") {
-      expect published(team, id).int_at("version") == 4
+      team.expect_published(id)
+      expect team.table("flu").int_at("version") == 4
     } else {
       expect team.publish(id).text_at("code") == "stale"
     }

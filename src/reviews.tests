@@ -78,11 +78,11 @@ test "a stale change says so, and its review can still be read" {
     put_flu(team)
     (merge, split) = (team.merge_adults(), team.split_seniors())
     earlier = team.rex.get("/changes/{merge}/tables/flu").body
-    expect team.rex.get("/changes/{merge}").json_at("is_stale") == "false"
-    expect team.publish(split).status() == 200
+    expect not team.is_stale(merge)
+    team.expect_published(split)
 
-    expect team.rex.get("/changes/{merge}").json_at("is_stale") == "true"
-    expect team.rex.get("/changes/{split}").json_at("is_stale") == "false"
+    expect team.is_stale(merge)
+    expect not team.is_stale(split)
     expect team.rex.get("/changes/{merge}/tables/flu").body == earlier
     expect team.rex.get("/changes/{merge}/tables/eyes").status() == 404
   })
@@ -101,7 +101,7 @@ test "an edit that swaps two messages shows both, in parts if asked, and can be 
         == "\{\"total\":2,\"items\":[{items}]}"
     }
 
-    expect team.publish(id).status() == 200
+    team.expect_published(id)
   })
 }
 

@@ -66,6 +66,10 @@ pub fn Team.publish(self, id: Int, revision: Int = 1) -> Reply {
   @rex.post("/changes/{id}/publish", json.object().int("revision", revision).finish())
 }
 
+pub fn Team.expect_published(self, id: Int, revision: Int = 1) {
+  expect @publish(id, revision).status() == 200
+}
+
 // Writes what the build of 25915c9 did for a publication. That didn't note which changes it had
 // made stale, or which was the newest, so it would publish one whose question had been put back. It
 // stored proposals just as they're stored today.
@@ -103,7 +107,7 @@ pub fn execute(statements: [Sql]) {
 }
 
 pub fn Team.put_table(self, name: Str, table_json: Str, based_on: Int? = none) {
-  expect @publish(@propose_edit(name, table_json, based_on).int_at("id")).status() == 200
+  @expect_published(@propose_edit(name, table_json, based_on).int_at("id"))
 }
 
 pub fn Team.propose_merge(self, question: Str, categories: List<Text>, into: Str) -> Reply {
@@ -133,7 +137,34 @@ pub fn Team.delete(self, question: Str) -> Int { @propose_deletion(question).int
 pub fn Team.merge_adults(self) -> Int { @merge("age", ["adult", "senior"], "grown") }
 pub fn Team.split_seniors(self) -> Int { @split("age", "senior", ["65_79", "80_up"]) }
 
-pub fn Team.rows_of(self, name: Str) -> Text { @ann.get("/tables/{name}").json_at("content.rows") }
+pub fn Team.table(self, name: Str) -> Reply { @rex.get("/tables/{name}") }
+pub fn Team.rows_of(self, name: Str) -> Text { @table(name).json_at("content.rows") }
+
+pub fn Team.draft_rows(self, id: Int, name: Str) -> Text {
+  @rex.get("/changes/{id}/tables/{name}").json_at("after.rows")
+}
+
+pub fn Team.is_stale(self, id: Int) -> Bool {
+  json.decode<Bool>(@rex.get("/changes/{id}").json_at("is_stale"))
+}
+
+// The lists of questions, tables and changes, and then each table and each change.
+pub fn everything() -> List<Text> {
+  (tables, changes) = (admin().get("/tables"), admin().get("/changes"))
+  names = List.filled_by(tables.int_at("items.size"), at => tables.text_at("items.{at}.name"))
+  ids = List.filled_by(changes.int_at("items.size"), at => changes.int_at("items.{at}.id"))
+  [admin().get("/questions").body, tables.body, changes.body]
+    + names.map(name => admin().get("/tables/{name}").body)
+    + ids.map(id => admin().get("/changes/{id}").body)
+}
+
+// Returns the reply to a request that has to get this status, and change nothing.
+pub fn refused(status: Int, send: fn() -> Reply) -> Reply {
+  earlier = everything()
+  reply = send()
+  expect reply.status() == status and everything() == earlier
+  reply
+}
 
 // A row for one age, whatever the other answers are.
 pub fn at_age(age: Str, message: Str) -> Text {
@@ -207,6 +238,13 @@ pub fn follow(client: TestClient, id: Int, name: Str, category: Str, revision: I
 
 pub fn refresh(client: TestClient, id: Int, revision: Int = 1) -> Reply {
   client.post("/changes/{id}/refresh", json.object().int("revision", revision).finish())
+}
+
+// Refreshes a change that can be refreshed, and returns the id of its replacement.
+pub fn Team.refreshed(self, id: Int, revision: Int = 1) -> Int {
+  reply = refresh(@ann, id, revision)
+  expect reply.status() == 201 and not @is_stale(reply.int_at("id"))
+  reply.int_at("id")
 }
 
 pub fn restore(client: TestClient, name: Str, version: Int, based_on: Int) -> Reply {

@@ -7,7 +7,7 @@ import time
 import server/db
 import server/scenarios { Reply, TestClient, set_peer }
 import server/test_db
-import ./scene { Team, add_account, admin, at_age, content, with_team }
+import ./scene { Team, add_account, admin, at_age, content, everything, with_team }
 
 with scenarios
 with Keys, keys.KeyChecks = scene.fake_keys()
@@ -86,12 +86,12 @@ fn write_other_things(team: Team, round: Int) {
   team.add_question("q{round}", ["yes", "no"])
   asking = "\{\"title\":\"T\",\"questions\":[\"q{round}\"],\"rows\":[]}"
   stale = team.propose_edit("spare", asking).int_at("id")
-  expect team.publish(team.delete("q{round}")).status() == 200
+  team.expect_published(team.delete("q{round}"))
   expect scene.refresh(team.ann, stale).status() == 201
 
   id = team.propose_edit("flu", unrelated, if round == 0 { none } else { round }).int_at("id")
   expect scene.decide(team.rex, id, "A").status() == 200
-  expect team.publish(id, 2).status() == 200
+  team.expect_published(id, 2)
   if round > 0 {
     expect scene.restore(team.ann, "flu", 1, round + 1).status() == 201
   }
@@ -187,10 +187,6 @@ fn with_lock(statement: Sql, during: fn()) {
       during()
     })
   }
-}
-
-fn everything() -> List<Text> {
-  ["/questions", "/tables", "/changes"].map(path => admin().get(path).body)
 }
 
 test "no write changes anything if its token is ended or replaced while it waits" {

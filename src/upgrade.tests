@@ -70,7 +70,7 @@ test "a merge that was half settled before there was following can be reviewed a
     expect follow(team.ann, 2, "flu", "senior", 2).int_at("revision") == 3
     expect team.rex.get("/changes/2").int_at("tables.0.totals.changed_cases") == 2
     expect team.rex.get("/changes/2/decisions").json_at("items.0") == settled
-    expect team.publish(2, 3).status() == 200
+    team.expect_published(2, 3)
     expect team.rows_of("flu") == "[{at_age("grown", "High dose")}]"
   })
 }
@@ -134,7 +134,7 @@ test "an older follow that took a message away is carried over, unless that mess
     expect change.int_at("tables.0.lost_cases") == Int(is_reworded)
     expect change.int_at("tables.0.totals.newly_covered_cases") == 1
 
-    expect team.publish(id).status() == 200
+    team.expect_published(id)
     row = if is_reworded { at_age("child", "Refer today") } else { at_age("adult", "See midwife") }
     expect team.rows_of("refer") == "[{row}]"
   })
@@ -221,7 +221,7 @@ test "each version that an earlier build published is restored in today's catego
     + older_version(3, merge, age, `[{"cells":[4],"message":"Jab"}]`)
     + older_version(4, none, age, `[{"cells":[1],"message":"Wrong"}]`)
   with_unrefreshed(history, team => {
-    expect team.publish(scene.restore(team.ann, "flu", version, 4).int_at("id")).status() == 200
+    team.expect_published(scene.restore(team.ann, "flu", version, 4).int_at("id"))
     expect team.rows_of("flu") == "[{at_age("senior", "Jab")}]"
     expect team.rex.get("/tables/flu").int_at("version") == 5
   })
@@ -245,17 +245,6 @@ fn doses(adult: Str = "Standard dose", senior: Str = "High dose") -> Text {
   age_content([at_age("adult", adult), at_age("senior", senior)])
 }
 
-fn is_stale(team: Team, id: Int) -> Bool {
-  team.rex.get("/changes/{id}").json_at("is_stale") == "true"
-}
-
-// Returns the new change's id.
-fn expect_refreshed(team: Team, id: Int) -> Int {
-  reply = refresh(team.ann, id)
-  expect reply.status() == 201 and not is_stale(team, reply.int_at("id"))
-  reply.int_at("id")
-}
-
 test "a change is stale if the first build put its question back, and others aren't" {
   with_team(team => {
     stale = [split_children(team), team.propose_edit("flu", doses()).int_at("id")]
@@ -263,11 +252,11 @@ test "a change is stale if the first build put its question back, and others are
       team.propose_edit("quit", `{"title":"Quit","questions":["smoker"],"rows":[]}`).int_at("id")
     put_age_back(team)
     for id in stale {
-      expect is_stale(team, id) and team.publish(id).text_at("code") == "stale"
-      _ = expect_refreshed(team, id)
+      expect team.is_stale(id) and team.publish(id).text_at("code") == "stale"
+      _ = team.refreshed(id)
     }
 
-    expect not is_stale(team, other) and team.publish(other).status() == 200
+    expect not team.is_stale(other) and team.publish(other).status() == 200
   })
 }
 
@@ -278,8 +267,8 @@ test "a merge is stale if a table asked its question for a while, on the first b
     publish_on_first_build(team.propose_edit("flu", doses()).int_at("id"))
     stop = team.propose_edit("flu", `{"title":"Flu","questions":[],"rows":[]}`, 1).int_at("id")
     if is_stopped_today { _ = team.publish(stop) } else { publish_on_first_build(stop) }
-    expect is_stale(team, id) and team.publish(id).text_at("code") == "stale"
-    _ = expect_refreshed(team, id)
+    expect team.is_stale(id) and team.publish(id).text_at("code") == "stale"
+    _ = team.refreshed(id)
   })
 }
 
@@ -293,8 +282,8 @@ test "a refresh goes by a stale split that the first build published" {
     young = team.merge("age", ["child", "adult"], "young")
     publish_on_first_build(stale_split)
 
-    id = expect_refreshed(team, new_table)
-    expect team.rex.get("/changes/{id}/tables/flu").json_at("after.rows") == refer_children
+    id = team.refreshed(new_table)
+    expect team.draft_rows(id, "flu") == refer_children
     expect refresh(team.ann, young).text_at("code") == "cannot_refresh"
   })
 }
@@ -310,9 +299,9 @@ test "an edit that an earlier refresh left unsplit is brought up to date by the 
       "insert into draft (change_id, name, after, totals) select 5, name, after, totals from draft",
       "update change set status = 'withdrawn', closed_by = 2, replaced_by = 5 where id = 4",
     ])
-    expect team.publish(team.split_seniors()).status() == 200
+    team.expect_published(team.split_seniors())
 
-    expect team.publish(expect_refreshed(team, 5)).status() == 200
+    team.expect_published(team.refreshed(5))
     expect team.rows_of("flu") == refer_children
   })
 }
@@ -336,7 +325,7 @@ test "a refresh is refused if the first build's clock doesn't give the order" {
     (id, stale_split) = (team.propose_edit("flu", doses()).int_at("id"), split_children(team))
     put_age_back(team, clock)
     publish_on_first_build(stale_split, clock)
-    expect is_stale(team, id) and refresh(team.ann, id).text_at("code") == "cannot_refresh"
+    expect team.is_stale(id) and refresh(team.ann, id).text_at("code") == "cannot_refresh"
     team.put_table("flu", doses())
   })
 }
