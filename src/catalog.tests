@@ -21,9 +21,9 @@ test "trying a case gives its message, or null" {
 test "a row keeps all 64 categories apart in the database" {
   with_team(team => {
     team.add_question("ward", List.filled_by(64, i => "w{i}"))
-    rows = `[{"when":{"ward":["w0","w63"]},"message":"Jab"}]`
-    team.put_table("flu", `{"title":"Wards","questions":["ward"],"rows":` + rows + "}")
-    expect team.rows_of("flu") == rows
+    row = `{"when":{"ward":["w0","w63"]},"message":"Jab"}`
+    team.put_table("flu", content([row], asks: ["ward"]))
+    expect team.rows_of("flu") == "[{row}]"
   })
 }
 

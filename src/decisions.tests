@@ -3,7 +3,7 @@ import keys
 import tasks
 import server/scenarios { wait }
 import ./scene {
-  Team, add_account, admin, age_content, age_group, at_age, content, follow, with_doses, with_team,
+  Team, add_account, admin, age_group, at_age, content, follow, with_doses, with_team,
 }
 
 with scenarios
@@ -186,8 +186,8 @@ test "only its author follows, and only a category that the change merges or del
     expect reply.status() == 409 and reply.text_at("code") == "wrong_revision"
     expect follow(team.ann, id, "eyes", "senior").status() == 404
 
-    edited = team.propose_edit("flu", age_content([]), 1).int_at("id")
-    added = team.propose_edit("new", age_content([])).int_at("id")
+    edited = team.propose_edit("flu", content([], asks: ["age"]), 1).int_at("id")
+    added = team.propose_edit("new", content([], asks: ["age"])).int_at("id")
     (split, deletion) = (team.split_seniors(), team.delete("pregnant"))
     for (other, name) in [(edited, "flu"), (added, "new"), (split, "flu"), (deletion, "refer")] {
       expect follow(team.ann, other, name, "senior").status() == 400

@@ -10,7 +10,7 @@ test "a merge rewrites and folds every table that asks the question, and no othe
   with_team(team => {
     team.put_table("flu", content([at_age("adult", "Jab"), at_age("senior", "Jab")]))
     team.put_table("eyes", content([at_age("child", "Chart"), at_age("senior", "Scan")]))
-    team.put_table("quit", `{"title":"Quit","questions":["smoker"],"rows":[]}`)
+    team.put_table("quit", content([], asks: ["smoker"]))
     id = team.merge_adults()
     expect team.ann.get("/tables/flu").int_at("content.rows.size") == 2
 
@@ -108,8 +108,7 @@ test "of two changes that touch the same table or question, only one is publishe
 
 test "changes that have nothing in common don't make each other stale" {
   with_team(team => {
-    edit_id =
-      team.propose_edit("quit", `{"title":"Q","questions":["smoker"],"rows":[]}`).int_at("id")
+    edit_id = team.propose_edit("quit", content([], asks: ["smoker"])).int_at("id")
     ids = [team.merge_adults(), edit_id]
     expect tasks.map_index(2, i => team.publish(ids[i]).status()) == [200, 200]
   })
@@ -128,7 +127,7 @@ test "a stale change stays stale, even if what it was based on is put back" {
     match undone {
       0 => {
         team.put_table("flu", content([]))
-        team.put_table("flu", `{"title":"T","questions":["smoker"],"rows":[]}`, 1)
+        team.put_table("flu", content([], asks: ["smoker"]), 1)
       }
       1 => {
         team.expect_published(team.split_seniors())

@@ -2,15 +2,11 @@ import keys
 import tasks
 import server/scenarios { wait }
 import ./scene {
-  Team, add_account, admin, age_content, at_age, follow, many_seniors, refresh, refused, with_team,
+  Team, add_account, admin, at_age, content, follow, many_seniors, refresh, refused, with_team,
 }
 
 with scenarios
 with Keys, keys.KeyChecks = scene.fake_keys()
-
-fn flu(rows: [Str], title: Str = "Flu", questions: Str = `["age","risk"]`) -> Text {
-  "\{\"title\":\"{title}\",\"questions\":{questions},\"rows\":[{rows.join(",")}]}"
-}
 
 const standard_dose: Str = `{"when":{"age":["adult"]},"message":"Standard dose"}`
 const high_dose: Str = `{"when":{"age":["senior"]},"message":"High dose"}`
@@ -22,8 +18,8 @@ const twice: Str = `{"when":{"age":["senior"]},"message":"Check twice a year"}`
 fn with_settled_merge(run: fn(Team, Int)) {
   with_team(team => {
     team.add_question("risk", ["low", "high"])
-    team.put_table("flu", flu([standard_dose, high_dose]))
-    team.put_table("bp", age_content([yearly, twice]))
+    team.put_table("flu", content([standard_dose, high_dose], asks: ["age", "risk"]))
+    team.put_table("bp", content([yearly, twice], asks: ["age"]))
     id = team.merge_adults()
     expect scene.decide(team.ann, id, "High dose").status() == 200
     decision = `{"revision":2,"table_name":"bp","rows":[0,1],"message":"Check yearly"}`
@@ -33,7 +29,11 @@ fn with_settled_merge(run: fn(Team, Int)) {
 }
 
 fn retitle_flu(team: Team) {
-  team.put_table("flu", flu([standard_dose, high_dose], "Jabs"), 1)
+  team.put_table(
+    "flu",
+    content([standard_dose, high_dose], asks: ["age", "risk"], title: "Jabs"),
+    1,
+  )
 }
 
 fn expect_refused(team: Team, id: Int, revision: Int, code: Str, status: Int = 409) {
@@ -104,7 +104,7 @@ test "a change is withdrawn exactly when its replacement is made, whatever fails
   set_time_limit(5m)
   with_team(team => {
     id = team.merge_adults()
-    team.put_table("bp", age_content([yearly]))
+    team.put_table("bp", content([yearly], asks: ["age"]))
     _ = simulate(() => refresh(team.ann, id))
     wait(1m)  // A write goes on after its caller is cut off.
 
@@ -162,7 +162,7 @@ test "a question that was deleted and added again only holds back the changes fr
 
     team.add_question("age", ["child", "adult", "senior"])
     later = team.merge_adults()
-    team.put_table("bp", age_content([yearly]))
+    team.put_table("bp", content([yearly], asks: ["age"]))
     expect_refused(team, earlier, 1, "cannot_refresh")
     team.expect_published(team.refreshed(later))
     expect team.rows_of("bp") == "[{at_age("grown", "Check yearly")}]"
@@ -176,7 +176,7 @@ test "a split that no longer fits a table or its question is too large" {
     expect_refused(team, id, 1, "too_large", 422)
     expect refresh(team.ann, id).text_at("field") == "tables.many"
 
-    team.put_table("many", age_content([]), 1)
+    team.put_table("many", content([], asks: ["age"]), 1)
     team.expect_published(team.split("age", "child", List.filled_by(62, i => "c{i}")))
     expect_refused(team, id, 1, "too_large", 422)
   })
@@ -206,7 +206,7 @@ test "decisions outlast an edit of each title, and two refreshes" {
     second = team.refreshed(id, 3)
     expect summary(team, second) == [("bp", 0, 0), ("flu", 0, 0)]
 
-    team.put_table("bp", age_content([yearly, twice], "Pressure"), 1)
+    team.put_table("bp", content([yearly, twice], asks: ["age"], title: "Pressure"), 1)
     team.expect_published(team.refreshed(second))
     expect team.rows_of("flu") == grown("High dose") and team.rows_of("bp") == grown("Check yearly")
     expect team.rex.get("/tables/flu").text_at("content.title") == "Jabs"
@@ -219,7 +219,7 @@ fn adults_at(risk: Str, message: Str) -> Text {
 
 fn refer_high_risk_adults(team: Team, based_on: Int) {
   (low, high) = (adults_at("low", "Standard dose"), adults_at("high", "Ask a doctor"))
-  team.put_table("flu", flu([low, high, high_dose]), based_on)
+  team.put_table("flu", content([low, high, high_dose], asks: ["age", "risk"]), based_on)
 }
 
 test "a combination whose published outcomes have changed goes back to a person" {
@@ -246,7 +246,13 @@ test "a combination whose published outcomes have changed goes back to a person"
 
 test "swapping two messages loses the decision between them" {
   with_settled_merge((team, stale) => {
-    team.put_table("flu", flu([at_age("adult", "High dose"), at_age("senior", "Standard dose")]), 1)
+    team.put_table(
+      "flu",
+      content([at_age("adult", "High dose"), at_age("senior", "Standard dose")], asks: [
+        "age", "risk",
+      ]),
+      1,
+    )
     id = team.refreshed(stale, 3)
     expect summary(team, id) == [("bp", 0, 0), ("flu", 1, 2)]
     expect team.rex.get("/changes/{id}/tables/flu").json_at("contradictions.items.0.when")
@@ -260,10 +266,10 @@ test "a decision outlasts a split, a change of order, or an edit that's undone" 
     match event {
       0 => team.expect_published(team.split("risk", "high", ["high", "severe"]))
       1 => team.expect_published(team.split("age", "child", ["infant", "child"]))
-      2 => team.put_table("flu", flu([high_dose, standard_dose], "Flu", `["risk","age"]`), 1)
+      2 => team.put_table("flu", content([high_dose, standard_dose], asks: ["risk", "age"]), 1)
       else => {
         refer_high_risk_adults(team, 1)
-        team.put_table("flu", flu([standard_dose, high_dose]), 2)
+        team.put_table("flu", content([standard_dose, high_dose], asks: ["age", "risk"]), 2)
       }
     }
 
@@ -295,13 +301,13 @@ test "a combination is lost if only a part of it has been merged" {
 }
 
 fn ask_smoker(team: Team) {
-  team.put_table("flu", flu([standard_dose, high_dose], "Flu", `["age","risk","smoker"]`), 1)
+  team.put_table("flu", content([standard_dose, high_dose], asks: ["age", "risk", "smoker"]), 1)
 }
 
 test "a refresh reaches the tables that ask the question today, and one that gained another starts afresh" {
   with_settled_merge((team, stale) => {
     team.put_table("bone", bone())
-    team.put_table("bp", flu([], "Pressure", `["risk"]`), 1)
+    team.put_table("bp", content([], asks: ["risk"], title: "Pressure"), 1)
     ask_smoker(team)
     expect summary(team, team.refreshed(stale, 3)) == [("bone", 1, 0), ("flu", 1, 2)]
   })
@@ -311,8 +317,8 @@ test "a table starts afresh even if it has its old questions back" {
   with_settled_merge((team, stale) => {
     ask_smoker(team)
     team.expect_published(team.delete("smoker"))
-    team.put_table("bp", flu([], "Pressure", `["risk"]`), 1)
-    team.put_table("bp", age_content([yearly, twice]), 2)
+    team.put_table("bp", content([], asks: ["risk"], title: "Pressure"), 1)
+    team.put_table("bp", content([yearly, twice], asks: ["age"]), 2)
     expect summary(team, team.refreshed(stale, 3)) == [("bp", 1, 1), ("flu", 1, 2)]
   })
 }
@@ -325,7 +331,7 @@ test "a follow that took a message away is carried over, unless that message has
     child = `{"when":{"age":["child"],"pregnant":["yes"]},"message":"Refer"}`
     adult = `{"when":{"age":["adult"],"pregnant":["yes"]},"message":"See midwife"}`
     rows: Text = if is_reworded { child.replace("Refer", "Refer today") } else { "{child},{adult}" }
-    team.put_table("refer", flu([rows], "Refer", `["age","pregnant"]`), 1)
+    team.put_table("refer", content([rows], asks: ["age", "pregnant"], title: "Refer"), 1)
 
     id = team.refreshed(stale, 2)
     row = if is_reworded { at_age("child", "Refer today") } else { at_age("adult", "See midwife") }
@@ -339,13 +345,15 @@ test "a follow that took a message away is carried over, unless that message has
 
 const monthly: Str = `{"when":{"age":["senior"]},"message":"Check monthly"}`
 
-fn bone() -> Text { age_content([at_age("adult", "A"), at_age("senior", "B")]) }
+fn bone() -> Text {
+  content([at_age("adult", "A"), at_age("senior", "B")], asks: ["age"])
+}
 
 // The scene is given Bob in place of Ann, her merge, and his edits of "bp" and of the new "bone".
 fn with_bobs_edits(run: fn(Team, Int, Int, Int)) {
   with_settled_merge((team, id) => {
     bob = Team { ..team, ann: add_account("bob", "author") }
-    bp = bob.propose_edit("bp", age_content([yearly, monthly]), 1).int_at("id")
+    bp = bob.propose_edit("bp", content([yearly, monthly], asks: ["age"]), 1).int_at("id")
     run(bob, id, bp, bob.propose_edit("bone", bone()).int_at("id"))
   })
 }
@@ -389,7 +397,7 @@ test "an edit isn't refreshed over a decision that was carried over" {
 test "an edit isn't refreshed over another edit, even of the title or behind a split" {
   is_split_later = each(false, true)
   with_bobs_edits((team, _, bp, new_table) => {
-    team.put_table("bp", age_content([yearly, twice], "Pressure"), 1)
+    team.put_table("bp", content([yearly, twice], asks: ["age"], title: "Pressure"), 1)
     team.put_table("bone", bone())
     if is_split_later { team.expect_published(team.split_seniors()) }
     for id in [bp, new_table] { expect_refused(team, id, 1, "cannot_refresh") }
@@ -399,7 +407,8 @@ test "an edit isn't refreshed over another edit, even of the title or behind a s
 test "an edit is held back by a follow only if that altered its table's outcomes" {
   followed: List<Text> = each(["no"], ["yes"], ["no", "yes"])
   scene.with_doses(team => {
-    id = team.propose_edit("refer", age_content([at_age("adult", "Call")]), 1).int_at("id")
+    id = team.propose_edit("refer", content([at_age("adult", "Call")], asks: ["age"]), 1)
+      .int_at("id")
     deletion = team.delete("pregnant")
     for at, category in followed {
       expect follow(team.ann, deletion, "refer", category, at + 1).status() == 200
@@ -419,7 +428,7 @@ test "an edit keeps its decisions, and is rewritten by just what was published a
     team.expect_published(team.split("age", "child", ["infant", "child"]))
     older = team.split_seniors()
     smokers = `{"when":{"age":["senior"],"smoker":["yes"]},"message":"Quit"}`
-    rows = scene.content([smokers, high_dose, standard_dose, at_age("infant", "High dose")])
+    rows = content([smokers, high_dose, standard_dose, at_age("infant", "High dose")])
     id = team.propose_edit("flu", rows).int_at("id")
     expect scene.decide(team.ann, id, "High dose").status() == 200
 
@@ -443,7 +452,7 @@ test "an edit is too large if a split takes it past a limit, unless an earlier c
       "\{\"name\":\"{i / 2}\",\"answers\":\{\"age\":\"senior\",\"smoker\":\"{smoker}\"}}"
     })
 
-    id = team.propose_edit("many", scene.content([], examples.map(each => each[..]))).int_at("id")
+    id = team.propose_edit("many", content([], examples.map(each => each[..]))).int_at("id")
     splitting = team.split_seniors()
     if is_deleted_first { team.expect_published(team.delete("smoker")) }
     team.expect_published(splitting)
@@ -459,7 +468,7 @@ test "an edit that's refreshed while another is published can't overwrite it" {
   with_team(team => {
     stale = team.propose_edit("bone", bone()).int_at("id")
     team.expect_published(team.split("age", "child", ["infant", "child"]))
-    rival = team.propose_edit("bone", age_content([yearly])).int_at("id")
+    rival = team.propose_edit("bone", content([yearly], asks: ["age"])).int_at("id")
     (reply, _) = simulate(only: [], () => {
       tasks.all(() => refresh(team.ann, stale), () => team.expect_published(rival))
     })
@@ -486,8 +495,8 @@ test "a restore that takes a message away isn't refreshed past a reshaping that 
   event = each(0..3)
   with_team(team => {
     adults = at_age("adult", "Live vaccine")
-    team.put_table("flu", age_content([adults]))
-    team.put_table("flu", age_content([adults, at_age("senior", "Live vaccine")]), 1)
+    team.put_table("flu", content([adults], asks: ["age"]))
+    team.put_table("flu", content([adults, at_age("senior", "Live vaccine")], asks: ["age"]), 1)
     var id = scene.restore(team.ann, "flu", 1, 2).int_at("id")
     if event == 2 {
       team.expect_published(team.split("age", "senior", ["senior", "elder"]))
@@ -504,11 +513,11 @@ test "an edit isn't refreshed past the deletion of a question by which it leaves
   is_referred = each(false, true)
   with_team(team => {
     team.add_question("pregnant", ["no", "yes"])
-    team.put_table("flu", age_content([at_age("adult", "Give")]))
+    team.put_table("flu", content([at_age("adult", "Give")], asks: ["age"]))
     give = `{"when":{"age":["adult"],"pregnant":["no"]},"message":"Give"}`
     refer = `{"when":{"age":["adult"],"pregnant":["yes"]},"message":"Refer"}`
     rows: Text = if is_referred { "{give},{refer}" } else { give }
-    id = team.propose_edit("flu", flu([rows], "Flu", `["age","pregnant"]`), 1).int_at("id")
+    id = team.propose_edit("flu", content([rows], asks: ["age", "pregnant"]), 1).int_at("id")
     team.expect_published(team.delete("pregnant"))
     if is_referred {
       draft = team.rex.get("/changes/{team.refreshed(id)}/tables/flu")
@@ -523,7 +532,7 @@ test "an edit isn't refreshed past the deletion of a question by which it leaves
 test "a merge that would spread a new table's message holds it back, even once that's undone" {
   merged: List<Text> = each(["adult", "senior"], ["child", "adult"], ["child", "adult", "senior"])
   with_team(team => {
-    id = team.propose_edit("flu", age_content([standard_dose, high_dose])).int_at("id")
+    id = team.propose_edit("flu", content([standard_dose, high_dose], asks: ["age"])).int_at("id")
     team.expect_published(team.merge("age", merged, "joined"))
     if merged.has("child") {
       expect_held_back_by(team, id, "age")

@@ -1,24 +1,33 @@
 import keys
 import tasks
 import server/scenarios { Reply, TestClient }
-import ./scene {
-  Team, add_account, admin, age_content, at_age, refresh, refused, restore, with_team,
-}
+import ./scene { Team, add_account, admin, at_age, content, refresh, refused, restore, with_team }
 
 with scenarios
 with Keys, keys.KeyChecks = scene.fake_keys()
 
-const first_flu: Str = `{"title":"Flu vaccine","questions":["age"],"rows":[{"when":{"age":["adult"]},"message":"Standard dose"},{"when":{"age":["senior"]},"message":"High dose"}],"examples":[{"name":"Ida","answers":{"age":"senior"}}]}`
+fn first_flu() -> Text {
+  content(
+    [at_age("adult", "Standard dose"), at_age("senior", "High dose")],
+    [`{"name":"Ida","answers":{"age":"senior"}}`],
+    asks: ["age"],
+    title: "Flu vaccine",
+  )
+}
 
 fn swapped_flu(title: Str = "Flu") -> Text {
-  age_content([at_age("adult", "High dose"), at_age("senior", "Standard dose")], title)
+  content(
+    [at_age("adult", "High dose"), at_age("senior", "Standard dose")],
+    asks: ["age"],
+    title: title,
+  )
 }
 
 // Ann has published two versions of "flu". The scene is given Bob, who is another author.
 fn with_swapped_doses(run: fn(Team, TestClient)) {
   with_team(team => {
     team.add_question("risk", ["low", "high"])
-    team.put_table("flu", first_flu)
+    team.put_table("flu", first_flu())
     team.put_table("flu", swapped_flu(), 1)
     run(team, add_account("bob", "author"))
   })
@@ -63,7 +72,7 @@ test "a restore is reviewed against today's table, and published as the next ver
 
     team.expect_published(id)
     flu = team.table("flu")
-    expect flu.int_at("version") == 3 and flu.json_at("content") == first_flu
+    expect flu.int_at("version") == 3 and flu.json_at("content") == first_flu()
     expect message_at(team, "senior") == "High dose"
   })
 }
@@ -87,7 +96,7 @@ test "the version that a restore replaced can be restored in turn" {
 test "a restore asks just the questions that its version did" {
   with_swapped_doses((team, bob) => {
     row = `{"when":{"age":["child"],"risk":["high"]},"message":"Refer"}`
-    team.put_table("flu", `{"title":"Flu","questions":["age","risk"],"rows":[` + row + "]}", 2)
+    team.put_table("flu", content([row], asks: ["age", "risk"]), 2)
     expect team.rex.get("/tables?question=risk").int_at("items.size") == 1
 
     id = proposed(bob, 1, 3)
@@ -106,7 +115,7 @@ test "a restore is refused for its caller, its table, its base and then its vers
     for outsider in [team.rex, admin()] { _ = refused(403, () => restore(outsider, "flu", 1, 2)) }
 
     _ = refused(404, () => restore(bob, "nope", 9, 9))
-    as_an_edit = team.propose_edit("flu", first_flu, 1)
+    as_an_edit = team.propose_edit("flu", first_flu(), 1)
     expect as_an_edit.text_at("code") == "stale"
     for version in [1, 2, 9] {
       expect refused(409, () => restore(bob, "flu", version, 1)).body == as_an_edit.body
@@ -129,10 +138,12 @@ test "a draft that was never published isn't a version, and nor is another table
     rejected = team.propose_edit("flu", swapped_flu("Rejected"), 2).int_at("id")
     expect team.rex.post("/changes/{rejected}/reject", `{"comment":"No"}`).status() == 200
     expect team.propose_edit("flu", swapped_flu("Open"), 2).status() == 201
-    for based_on in [none, some(1), some(2)] { team.put_table("bp", age_content([]), based_on) }
+    for based_on in [none, some(1), some(2)] {
+      team.put_table("bp", content([], asks: ["age"]), based_on)
+    }
 
     expect refused(400, () => restore(bob, "flu", 3, 2)).text_at("field") == "version"
-    expect put_back(team, bob, 1, 2).json_at("content") == first_flu
+    expect put_back(team, bob, 1, 2).json_at("content") == first_flu()
   })
 }
 
@@ -145,7 +156,7 @@ test "a restore goes stale like any edit, and isn't refreshed over another" {
     expect refused(409, () => refresh(bob, id)).text_at("code") == "cannot_refresh"
 
     flu = put_back(team, bob, 1, 3)
-    expect flu.int_at("version") == 4 and flu.json_at("content") == first_flu
+    expect flu.int_at("version") == 4 and flu.json_at("content") == first_flu()
   })
 }
 
@@ -209,7 +220,7 @@ test "a version is restored past a merge of categories that it treated alike" {
   with_swapped_doses((team, bob) => {
     publish_split(team, "senior", ["senior", "elder"])
     publish_merge(team, ["senior", "elder"], "senior")
-    expect put_back(team, bob, 1, 4).json_at("content") == first_flu
+    expect put_back(team, bob, 1, 4).json_at("content") == first_flu()
 
     // These two were published by the split and by the merge.
     for at, version in [3, 4] {
@@ -227,7 +238,7 @@ test "a version isn't restored once a merge has joined people whom it treated di
 
     // The merge's own version has the decision in it.
     decided = team.table("flu").json_at("content")
-    team.put_table("flu", age_content([]), 3)
+    team.put_table("flu", content([], asks: ["age"]), 3)
     expect put_back(team, bob, 3, 4).json_at("content") == decided
   })
 }
@@ -246,7 +257,7 @@ test "a version isn't restored onto the old names once they mean other people" {
         publish_merge(team, ["senior", "older"], "senior")
       }
       else => {
-        team.put_table("flu", age_content([]), 2)
+        team.put_table("flu", content([], asks: ["age"]), 2)
         team.expect_published(team.delete("age"))
         expect_cannot_restore(team, 1, 4)
         team.add_question("age", ["child", "adult", "senior"])
@@ -261,7 +272,7 @@ test "a version isn't restored onto the old names once they mean other people" {
 test "a reshaping counts even if the table didn't ask its question then" {
   is_merged = each(false, true)
   with_swapped_doses((team, bob) => {
-    team.put_table("flu", `{"title":"Flu","questions":["risk"],"rows":[]}`, 2)
+    team.put_table("flu", content([], asks: ["risk"]), 2)
     team.expect_published(team.split_seniors())
     if is_merged {
       team.expect_published(team.merge("age", ["adult", "65_79"], "adult"))
@@ -275,13 +286,13 @@ test "a reshaping counts even if the table didn't ask its question then" {
 
 test "a version isn't held back by what came before it, or by a question that it didn't ask" {
   with_swapped_doses((team, bob) => {
-    team.put_table("flu", age_content([]), 2)
+    team.put_table("flu", content([], asks: ["age"]), 2)
     team.expect_published(team.delete("age"))
     team.add_question("age", ["child", "adult", "senior"])
-    team.put_table("flu", first_flu, 4)
-    team.put_table("flu", scene.content([]), 5)
+    team.put_table("flu", first_flu(), 4)
+    team.put_table("flu", content([]), 5)
     team.expect_published(team.delete("smoker"))
-    expect put_back(team, bob, 5, 7).json_at("content") == first_flu
+    expect put_back(team, bob, 5, 7).json_at("content") == first_flu()
     expect_cannot_restore(team, 6, 8)
   })
 }
@@ -308,7 +319,7 @@ test "a restore that a split has made stale is refreshed like any edit" {
 test "a restore that's proposed while a split is published either has its parts or is stale" {
   with_swapped_doses((team, bob) => {
     // The split gives the table no new version, since it has stopped asking about age.
-    team.put_table("flu", `{"title":"Flu","questions":["risk"],"rows":[]}`, 2)
+    team.put_table("flu", content([], asks: ["risk"]), 2)
     split = team.split_seniors()
     (id, _) = simulate(only: [], () => {
       tasks.all(() => proposed(bob, 1, 3), () => team.expect_published(split))

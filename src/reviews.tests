@@ -1,6 +1,6 @@
 import keys
 import server/scenarios
-import ./scene { Team, age_content, age_group, at_age, content, with_doses, with_team }
+import ./scene { Team, age_group, at_age, content, with_doses, with_team }
 
 with scenarios
 with Keys, KeyChecks = scene.fake_keys()
@@ -90,7 +90,8 @@ test "a stale change says so, and its review can still be read" {
 
 test "an edit that swaps two messages shows both, in parts if asked, and can be published" {
   with_doses(team => {
-    swapped = age_content([at_age("adult", "High dose"), at_age("senior", "Standard dose")])
+    swapped =
+      content([at_age("adult", "High dose"), at_age("senior", "Standard dose")], asks: ["age"])
     id = team.propose_edit("flu", swapped, 1).int_at("id")
     adult = age_group("adult", "Standard dose", `{"message":"High dose"}`)
     senior = age_group("senior", "High dose", `{"message":"Standard dose"}`)
@@ -107,15 +108,19 @@ test "an edit that swaps two messages shows both, in parts if asked, and can be 
 
 test "an edit that removes a row shows who loses its message" {
   with_doses(team => {
-    id = team.propose_edit("flu", age_content([at_age("adult", "Standard dose")]), 1).int_at("id")
+    id = team.propose_edit("flu", content([at_age("adult", "Standard dose")], asks: ["age"]), 1)
+      .int_at("id")
     team.expect_changed(id, "flu", [age_group("senior", "High dose", `"no_message"`)])
   })
 }
 
 test "a new title, a split and a new table change no outcome" {
   with_doses(team => {
-    retitled =
-      age_content([at_age("adult", "Standard dose"), at_age("senior", "High dose")], "Jabs")
+    retitled = content(
+      [at_age("adult", "Standard dose"), at_age("senior", "High dose")],
+      asks: ["age"],
+      title: "Jabs",
+    )
     team.expect_changed(team.propose_edit("flu", retitled, 1).int_at("id"), "flu", [])
     team.expect_changed(team.split_seniors(), "flu", [])
     team.expect_changed(team.propose_edit("new", retitled).int_at("id"), "new", [])
@@ -124,9 +129,8 @@ test "a new title, a split and a new table change no outcome" {
 
 test "a message that comes to depend on a new question is mixed" {
   with_doses(team => {
-    edited = `{"title":"Flu","questions":["age","pregnant"],"rows":[`
-      + `{"when":{"age":["adult"],"pregnant":["no"]},"message":"Standard dose"},`
-      + `{"when":{"age":["senior"]},"message":"High dose"}]}`
+    adults = `{"when":{"age":["adult"],"pregnant":["no"]},"message":"Standard dose"}`
+    edited = content([adults, at_age("senior", "High dose")], asks: ["age", "pregnant"])
     id = team.propose_edit("flu", edited, 1).int_at("id")
     team.expect_changed(id, "flu", [age_group("adult", "Standard dose", `"mixed"`)])
   })

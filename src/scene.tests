@@ -51,10 +51,15 @@ pub fn Team.add_question(self, name: Str, categories: List<Text>) {
   expect @ann.post("/questions", body.finish()).status() == 201
 }
 
-// A table that asks both questions. Each row and example is given as JSON.
-pub fn content(rows: [Str], examples: [Str] = []) -> Text {
-  head = `{"title":"Reminders","questions":["age","smoker"]`
-  "{head},\"rows\":[{rows.join(",")}],\"examples\":[{examples.join(",")}]}"
+// A table as JSON, just as the server writes it. Each row and example is given as JSON.
+pub fn content(
+  rows: [Str],
+  examples: [Str] = [],
+  asks: List<Text> = ["age", "smoker"],
+  title: Str = "Flu",
+) -> Text {
+  head = "\"title\":{json.quote(title)},\"questions\":{json.encode(asks)}"
+  "\{{head},\"rows\":[{rows.join(",")}],\"examples\":[{examples.join(",")}]}"
 }
 
 pub fn Team.propose_edit(self, name: Str, table_json: Str, based_on: Int? = none) -> Reply {
@@ -171,16 +176,11 @@ pub fn at_age(age: Str, message: Str) -> Text {
   "\{\"when\":\{\"age\":[\"{age}\"]},\"message\":\"{message}\"}"
 }
 
-// A table that only asks about age, and has no examples.
-pub fn age_content(rows: [Str], title: Str = "Flu") -> Text {
-  "\{\"title\":\"{title}\",\"questions\":[\"age\"],\"rows\":[{rows.join(",")}]}"
-}
-
 // A table that asks about age, with as many examples of a senior as a split in two would allow,
 // and one more.
 pub fn many_seniors() -> Text {
   examples = List.filled_by(251, i => "\{\"name\":\"{i}\",\"answers\":\{\"age\":\"senior\"}}")
-  `{"title":"Many","questions":["age"],"rows":[],"examples":[` + examples.join(",") + "]}"
+  content([], examples.map(example => example[..]), asks: ["age"])
 }
 
 // Adds the question "pregnant" (no, yes). Publishes "flu", which has a dose for adults and one for
@@ -188,15 +188,12 @@ pub fn many_seniors() -> Text {
 pub fn with_doses(scene: fn(Team)) {
   with_team(team => {
     team.add_question("pregnant", ["no", "yes"])
-    team.put_table("flu", age_content([
-      at_age("adult", "Standard dose"),
-      at_age("senior", "High dose"),
-    ]))
     team.put_table(
-      "refer",
-      `{"title":"Refer","questions":["age","pregnant"],`
-        + `"rows":[{"when":{"age":["child"],"pregnant":["yes"]},"message":"Refer"}]}`,
+      "flu",
+      content([at_age("adult", "Standard dose"), at_age("senior", "High dose")], asks: ["age"]),
     )
+    pregnant_child = `{"when":{"age":["child"],"pregnant":["yes"]},"message":"Refer"}`
+    team.put_table("refer", content([pregnant_child], asks: ["age", "pregnant"]))
     scene(team)
   })
 }

@@ -19,7 +19,9 @@ fn put_many_tables(team: Team) {
 }
 
 // Its two rows contradict each other, and it doesn't ask about age.
-const unrelated: Str = `{"title":"Quit","questions":["smoker"],"rows":[{"when":{},"message":"A"},{"when":{},"message":"B"}]}`
+fn unrelated() -> Text {
+  content([`{"when":{},"message":"A"}`, `{"when":{},"message":"B"}`], asks: ["smoker"])
+}
 
 // Every route that takes a turn.
 type Write =
@@ -40,7 +42,7 @@ fn prepare_writes(team: Team) {
   team.put_table("old", content([]))
   _ = team.merge_adults()
   team.put_table("old", content([at_age("senior", "Jab")]), 1)
-  expect team.propose_edit("flu", unrelated).int_at("id") == 4
+  expect team.propose_edit("flu", unrelated()).int_at("id") == 4
   expect team.propose_edit("new", content([])).int_at("id") == 5
 }
 
@@ -48,7 +50,7 @@ fn prepare_writes(team: Team) {
 fn Write.send(self, team: Team, id: Int = 5) -> Reply {
   match self {
     :question => team.ann.post("/questions", `{"name":"q","wording":"?","categories":["a"]}`)
-    :edit_table => team.propose_edit("quit", unrelated)
+    :edit_table => team.propose_edit("quit", unrelated())
     :restore => scene.restore(team.ann, "old", 1, 2)
     :merge => team.propose_merge("age", ["adult", "senior"], "grown")
     :split => team.propose_split("age", "senior", ["a", "b"])
@@ -72,7 +74,7 @@ test "a merge of many tables is drafted while an author proposes other tables" {
     (merge, _) = tasks.all(
       () => Write.merge.send(team),
       () => for i in 0..100 {
-        expect team.propose_edit("quit{i}", unrelated).status() == 201
+        expect team.propose_edit("quit{i}", unrelated()).status() == 201
       },
     )
 
@@ -84,12 +86,11 @@ test "a merge of many tables is drafted while an author proposes other tables" {
 fn write_other_things(team: Team, round: Int) {
   _ = scene.add_account("bo{round}", "author")
   team.add_question("q{round}", ["yes", "no"])
-  asking = "\{\"title\":\"T\",\"questions\":[\"q{round}\"],\"rows\":[]}"
-  stale = team.propose_edit("spare", asking).int_at("id")
+  stale = team.propose_edit("spare", content([], asks: ["q{round}"])).int_at("id")
   team.expect_published(team.delete("q{round}"))
   expect scene.refresh(team.ann, stale).status() == 201
 
-  id = team.propose_edit("flu", unrelated, if round == 0 { none } else { round }).int_at("id")
+  id = team.propose_edit("flu", unrelated(), if round == 0 { none } else { round }).int_at("id")
   expect scene.decide(team.rex, id, "A").status() == 200
   team.expect_published(id, 2)
   if round > 0 {
@@ -97,7 +98,7 @@ fn write_other_things(team: Team, round: Int) {
   }
 
   for (client, action) in [(team.ann, "withdraw"), (team.rex, "reject")] {
-    path = "/changes/{team.propose_edit("quit", unrelated).int_at("id")}/{action}"
+    path = "/changes/{team.propose_edit("quit", unrelated()).int_at("id")}/{action}"
     expect client.post(path, `{"comment":"No"}`).status() == 200
   }
 }
@@ -128,7 +129,7 @@ test "a write waits for as long as the one before it takes" {
       () => {
         scenarios.wait(3s)
         started = Clock.monotonic()
-        expect team.propose_edit("quit", unrelated).status() == 201
+        expect team.propose_edit("quit", unrelated()).status() == 201
         expect Clock.monotonic() - started > 35s  // A route usually has 30 s.
       },
     )
@@ -141,14 +142,14 @@ fn closed_at(team: Team, id: Int) -> Moment {
   time.parse(team.ann.get("/changes/{id}").text_at("closed_at")) else panic("not a time")
 }
 
-const no_questions: Str = `{"title":"T","questions":[],"rows":[]}`
+fn no_questions() -> Text { content([], asks: []) }
 
 test "of the writes behind a long merge, those whose tokens have been ended or replaced get 401" {
   with_team(team => {
     others = Team { ann: add_account("bob", "author"), rex: add_account("roy", "reviewer") }
     put_many_tables(team)
-    for_rex = team.propose_edit("a", no_questions).int_at("id")
-    for_roy = team.propose_edit("b", no_questions).int_at("id")
+    for_rex = team.propose_edit("a", no_questions()).int_at("id")
+    for_roy = team.propose_edit("b", no_questions()).int_at("id")
     set_peer("sql", :slow(500ms))
     (merge, statuses, ended_at) = tasks.all(
       () => team.merge_adults(),
@@ -156,7 +157,7 @@ test "of the writes behind a long merge, those whose tokens have been ended or r
         scenarios.wait(3s)
         tasks.all(
           () => team.publish(for_rex).status(),
-          () => others.propose_edit("c", no_questions).status(),
+          () => others.propose_edit("c", no_questions()).status(),
           () => others.publish(for_roy).status(),
         )
       },
@@ -258,7 +259,7 @@ test "an admin whose token is being ended can't get a new one" {
 test "forty waiting edits don't shut out readers or the admin" {
   with_team(team => {
     put_many_tables(team)
-    team.put_table("quit", `{"title":"T","questions":[],"rows":[{"when":{},"message":"Quit"}]}`)
+    team.put_table("quit", content([`{"when":{},"message":"Quit"}`], asks: []))
     set_peer("sql", :slow(500ms))
     (merged_at, statuses, answered_at) = tasks.all(
       () => {
@@ -268,7 +269,7 @@ test "forty waiting edits don't shut out readers or the admin" {
       },
       () => {
         scenarios.wait(2s)
-        tasks.map_index(40, max_tasks: 40, i => team.propose_edit("e{i}", no_questions).status())
+        tasks.map_index(40, max_tasks: 40, i => team.propose_edit("e{i}", no_questions()).status())
       },
       () => {
         scenarios.wait(10s)
@@ -352,7 +353,7 @@ test "a write past the limit is told at once to try again, and can once there's 
     _ = tasks.all(
       () => with_lock(take_the_turn, () => {
         scenarios.wait(2s)
-        reply = team.propose_edit("late", no_questions)
+        reply = team.propose_edit("late", no_questions())
         expect reply.status() == 503 and reply.header("retry-after") == "5"
         expect reply.body == `{"error":"Too many writes are waiting.","code":"busy"}`
       }),
@@ -362,7 +363,7 @@ test "a write past the limit is told at once to try again, and can once there's 
       },
     )
 
-    expect team.propose_edit("late", no_questions).int_at("id") == 12
+    expect team.propose_edit("late", no_questions()).int_at("id") == 12
   })
 }
 

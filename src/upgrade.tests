@@ -6,7 +6,7 @@ import server/scenarios
 import server/test_db
 import ./database
 import ./main
-import ./scene { Team, age_content, at_age, follow, publish_on_first_build, refresh, with_team }
+import ./scene { Team, at_age, content, follow, publish_on_first_build, refresh, with_team }
 
 with scenarios
 with Keys, keys.KeyChecks = scene.fake_keys()
@@ -123,11 +123,7 @@ test "an older follow that took a message away is carried over, unless that mess
     child = `{"when":{"age":["child"],"pregnant":["yes"]},"message":"Refer"}`
     adult = `{"when":{"age":["adult"],"pregnant":["yes"]},"message":"See midwife"}`
     rows: Text = if is_reworded { child.replace("Refer", "Refer today") } else { "{child},{adult}" }
-    team.put_table(
-      "refer",
-      `{"title":"Refer","questions":["age","pregnant"],"rows":[` + rows + "]}",
-      1,
-    )
+    team.put_table("refer", content([rows], asks: ["age", "pregnant"]), 1)
 
     id = scene.refresh(team.ann, 2, 2).int_at("id")
     change = team.rex.get("/changes/{id}")
@@ -156,7 +152,7 @@ fn rivals(published: Str, seen: Str, categories: List<Text>, lead: Duration) -> 
 
 // Returns the status of refreshing change 2, once it's stale.
 fn refresh_status(team: Team) -> Int {
-  team.put_table("flu", scene.age_content([]))
+  team.put_table("flu", content([], asks: ["age"]))
   scene.refresh(team.ann, 2).status()
 }
 
@@ -183,7 +179,7 @@ test "an older deletion of a question that's back as it was goes by the clock" {
 // Change `id` publishes version `id` of "flu", which asks about age as `asked` has it. Its times
 // say nothing about the order.
 fn older_version(id: Int, reshaping: Text?, asked: Str, rows: Str) -> List<Sql> {
-  content = "\{\"title\":\"Flu\",\"examples\":[],\"questions\":[{asked}],\"rows\":{rows}}"
+  stored = "\{\"title\":\"Flu\",\"examples\":[],\"questions\":[{asked}],\"rows\":{rows}}"
   edited: Text? = if reshaping is none { "flu" } else { none }
   totals = `{"contradictions":0,"uncovered_cases":1,"newly_covered_cases":0,"changed_examples":0}`
   [
@@ -193,7 +189,7 @@ fn older_version(id: Int, reshaping: Text?, asked: Str, rows: Str) -> List<Sql> 
         values (2, 'R', {edited}, {reshaping}::jsonb))
       insert into draft (change_id, name, based_on, before, after, totals)
       values ({id}, 'flu', (select version from published), (select content from published),
-        {content}::jsonb, {totals}::jsonb)
+        {stored}::jsonb, {totals}::jsonb)
       """,
     """
       with closed as (
@@ -203,7 +199,7 @@ fn older_version(id: Int, reshaping: Text?, asked: Str, rows: Str) -> List<Sql> 
           values ('age', '?', array(select jsonb_array_elements_text({asked}::jsonb->'categories')))
           on conflict (name) do update set categories = excluded.categories)
       insert into published (name, version, change_id, title, questions, content)
-      values ('flu', {id}, {id}, 'Flu', array['age'], {content}::jsonb)
+      values ('flu', {id}, {id}, 'Flu', array['age'], {stored}::jsonb)
       on conflict (name) do update
         set version = excluded.version, change_id = excluded.change_id, content = excluded.content
       """,
@@ -242,14 +238,13 @@ fn add_age_again(team: Team, clock: Sql = "now()") {
 fn split_children(team: Team) -> Int { team.split("age", "child", ["infant", "child"]) }
 
 fn doses(adult: Str = "Standard dose", senior: Str = "High dose") -> Text {
-  age_content([at_age("adult", adult), at_age("senior", senior)])
+  content([at_age("adult", adult), at_age("senior", senior)], asks: ["age"])
 }
 
 test "a change is stale if the first build put its question back, and others aren't" {
   with_team(team => {
     stale = [split_children(team), team.propose_edit("flu", doses()).int_at("id")]
-    other =
-      team.propose_edit("quit", `{"title":"Quit","questions":["smoker"],"rows":[]}`).int_at("id")
+    other = team.propose_edit("quit", content([], asks: ["smoker"])).int_at("id")
     put_age_back(team)
     for id in stale {
       expect team.is_stale(id) and team.publish(id).text_at("code") == "stale"
@@ -265,7 +260,7 @@ test "a merge is stale if a table asked its question for a while, on the first b
   with_team(team => {
     id = team.merge_adults()
     publish_on_first_build(team.propose_edit("flu", doses()).int_at("id"))
-    stop = team.propose_edit("flu", `{"title":"Flu","questions":[],"rows":[]}`, 1).int_at("id")
+    stop = team.propose_edit("flu", content([], asks: []), 1).int_at("id")
     if is_stopped_today { _ = team.publish(stop) } else { publish_on_first_build(stop) }
     expect team.is_stale(id) and team.publish(id).text_at("code") == "stale"
     _ = team.refreshed(id)
@@ -278,7 +273,8 @@ test "a refresh goes by a stale split that the first build published" {
   with_team(team => {
     stale_split = split_children(team)
     put_age_back(team)
-    new_table = team.propose_edit("flu", age_content([at_age("child", "Refer")])).int_at("id")
+    new_table =
+      team.propose_edit("flu", content([at_age("child", "Refer")], asks: ["age"])).int_at("id")
     young = team.merge("age", ["child", "adult"], "young")
     publish_on_first_build(stale_split)
 
@@ -292,7 +288,8 @@ test "an edit that an earlier refresh left unsplit is brought up to date by the 
   with_team(team => {
     stale_split = split_children(team)
     put_age_back(team)
-    expect team.propose_edit("flu", age_content([at_age("child", "Refer")])).int_at("id") == 4
+    expect team.propose_edit("flu", content([at_age("child", "Refer")], asks: ["age"])).int_at("id")
+      == 4
     publish_on_first_build(stale_split)
     scene.execute([
       "insert into change (author_id, reason, edited_table, replaces) values (2, 'R', 'flu', 4)",
@@ -332,12 +329,18 @@ test "a refresh is refused if the first build's clock doesn't give the order" {
 
 // ## Versions that waited while the first build put their question back
 
-const with_ida: Str = `{"title":"Flu","questions":["age"],"rows":[{"when":{"age":["adult","senior"]},"message":"Jab"}],"examples":[{"name":"Ida","answers":{"age":"senior"}}]}`
+fn with_ida() -> Text {
+  content(
+    [`{"when":{"age":["adult","senior"]},"message":"Jab"}`],
+    [`{"name":"Ida","answers":{"age":"senior"}}`],
+    asks: ["age"],
+  )
+}
 
 test "a version isn't restored past reshapings that came between its proposal and its publication" {
   (is_deleted, has_example) = (each(false, true), each(false, true))
   with_team(team => {
-    id = team.propose_edit("flu", if has_example { with_ida } else { doses() }).int_at("id")
+    id = team.propose_edit("flu", if has_example { with_ida() } else { doses() }).int_at("id")
     if is_deleted { add_age_again(team) } else { put_age_back(team) }
     publish_on_first_build(id)
     first = team.rex.get("/tables/flu").json_at("content")
@@ -354,8 +357,8 @@ test "a version isn't restored past reshapings that came between its proposal an
 test "a restore is refused if the first build's clock doesn't give the order" {
   clock = stopped_clocks()[each(0..2)]
   with_team(team => {
-    publish_on_first_build(team.propose_edit("flu", with_ida).int_at("id"), clock)
-    team.put_table("flu", `{"title":"Flu","questions":[],"rows":[]}`, 1)
+    publish_on_first_build(team.propose_edit("flu", with_ida()).int_at("id"), clock)
+    team.put_table("flu", content([], asks: []), 1)
     stale_split = split_children(team)
     put_age_back(team, clock)
     expect scene.restore(team.ann, "flu", 1, 2).status() == 201
