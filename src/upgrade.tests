@@ -11,30 +11,52 @@ import ./scene { Team, at_age, content, follow, publish_on_first_build, refresh,
 with scenarios
 with Keys, keys.KeyChecks = scene.fake_keys()
 
+// Each earlier build, with how many of today's migrations it had. Tests of the first build use
+// today's database, and write to it as that build did (scene.publish_on_first_build).
+table Build         | migrations: Size {
+  before_following  | 28  // Commit 68e89b2, up to "first_admin_has_no_stored_token".
+  before_refreshing | 31  // Commit 331d72b, up to "add_follow". It had no restoring either.
+}
+
+// Starts the server on that build's database, which has the accounts of Ann and Rex, and these
+// rows.
+fn with_upgrade_from(build: Build, inserts: List<Sql>, run: fn(Team)) {
+  accounts: List<Sql> = [
+    "insert into account (name, role) values ('ann', 'author'), ('rex', 'reviewer')",
+  ]
+  steps = database.Migrations.steps[..build.migrations]
+  test_db.run(main.main, steps, inserts: accounts + inserts, () => {
+    run(Team { ann: scene.sign_in("ann", 2), rex: scene.sign_in("rex", 3) })
+  })
+}
+
 const age: Str = `{"name":"age","wording":"?","categories":["child","adult","senior"]}`
 const merged_age: Str = `{"name":"age","wording":"?","categories":["child","grown"]}`
 const smoker: Str = `{"name":"smoker","wording":"?","categories":["yes","no"]}`
 
-fn stored_table(first_question: Str, rows: Str) -> Text {
-  "\{\"title\":\"Flu\",\"examples\":[],\"questions\":[{first_question},{smoker}],\"rows\":{rows}}"
+// A table as it's stored, where each cell of a row has a bit for each category.
+fn stored_table(questions: [Str], rows: Str) -> Text {
+  "\{\"title\":\"Flu\",\"examples\":[],\"questions\":[{questions.join(",")}],\"rows\":{rows}}"
 }
 
-// Change 2 merges adults and seniors. It's been settled for smokers, and not for the others.
+// ## Changes from before there was following
+
+// Change 2 merges adults and seniors. It's been settled for smokers, and not for the others. Change
+// 1 is inserted as already published, which a later build's database would refuse.
 fn half_settled_merge() -> Sql {
   published = stored_table(
-    age,
+    [age, smoker],
     `[{"cells":[2,1],"message":"Jab"},{"cells":[2,2],"message":"Spray"},{"cells":[4,3],"message":"High dose"}]`,
   )
   draft = stored_table(
-    merged_age,
+    [merged_age, smoker],
     `[{"cells":[2,2],"message":"Spray"},{"cells":[2,2],"message":"High dose"},{"cells":[2,1],"message":"Jab"}]`,
   )
   merge = `{"type":"merge","categories":["adult","senior"],"into":"grown","question":` + age + "}"
   totals = `{"contradictions":#,"uncovered_cases":2,"newly_covered_cases":0,"changed_examples":0}`
   cases = `{"age":["grown"],"smoker":["yes"]}`
   """
-    with accounts as (insert into account (name, role) values ('ann', 'author'), ('rex', 'reviewer')),
-      questions as (
+    with questions as (
         insert into question (name, wording, categories)
         values ('age', '?', array['child', 'adult', 'senior']), ('smoker', '?', array['yes', 'no'])),
       changes as (
@@ -53,10 +75,7 @@ fn half_settled_merge() -> Sql {
 }
 
 test "a merge that was half settled before there was following can be reviewed and followed" {
-  // The next step would refuse change 1, which is inserted as already published.
-  earlier_steps = database.Migrations.steps[..28]
-  test_db.run(main.main, earlier_steps, inserts: [half_settled_merge()], () => {
-    team = Team { ann: scene.sign_in("ann", 2), rex: scene.sign_in("rex", 3) }
+  with_upgrade_from(:before_following, [half_settled_merge()], team => {
     settled = `{"revision":1,"table_name":"flu","when":{"age":["grown"],"smoker":["yes"]},`
       + `"messages":["Jab","High dose"],"message":"Jab","decided_by":3,"decided_at":"2027-01-01T00:00:00.000Z"}`
     expect team.rex.get("/changes/2/decisions").json_at("items") == "[{settled}]"
@@ -77,22 +96,11 @@ test "a merge that was half settled before there was following can be reviewed a
 
 // ## Changes from before there was refreshing
 
-// The scene starts with the accounts of Ann and Rex, and these rows.
-fn with_unrefreshed(inserts: List<Sql>, run: fn(Team)) {
-  accounts: List<Sql> = [
-    "insert into account (name, role) values ('ann', 'author'), ('rex', 'reviewer')",
-  ]
-  test_db.run(main.main, database.Migrations.steps[..31], inserts: accounts + inserts, () => {
-    run(Team { ann: scene.sign_in("ann", 2), rex: scene.sign_in("rex", 3) })
-  })
-}
-
 // Change 2 deletes "pregnant", and has followed "no", so its draft of "refer" has no rows.
 fn followed_deletion() -> List<Sql> {
   pregnant = `{"name":"pregnant","wording":"?","categories":["no","yes"]}`
-  head = `{"title":"Refer","examples":[],"questions":[` + age
-  published = "{head},{pregnant}]," + `"rows":[{"cells":[1,2],"message":"Refer"}]}`
-  draft = head + `],"rows":[]}`
+  published = stored_table([age, pregnant], `[{"cells":[1,2],"message":"Refer"}]`)
+  draft = stored_table([age], "[]")
   deletion = `{"type":"delete","question":` + pregnant + "}"
   totals = `{"contradictions":0,"uncovered_cases":3,"newly_covered_cases":0,"changed_examples":0}`
   [
@@ -112,20 +120,20 @@ fn followed_deletion() -> List<Sql> {
     """
       with closed as (update change set status = 'published', closed_by = 3, closed_at = now() where id = 1)
       insert into published (name, version, change_id, title, questions, content)
-      values ('refer', 1, 1, 'Refer', array['age', 'pregnant'], {published}::jsonb)
+      values ('refer', 1, 1, 'Flu', array['age', 'pregnant'], {published}::jsonb)
       """,
   ]
 }
 
 test "an older follow that took a message away is carried over, unless that message has changed" {
   is_reworded = each(false, true)
-  with_unrefreshed(followed_deletion(), team => {
+  with_upgrade_from(:before_refreshing, followed_deletion(), team => {
     child = `{"when":{"age":["child"],"pregnant":["yes"]},"message":"Refer"}`
     adult = `{"when":{"age":["adult"],"pregnant":["yes"]},"message":"See midwife"}`
     rows: Text = if is_reworded { child.replace("Refer", "Refer today") } else { "{child},{adult}" }
     team.put_table("refer", content([rows], asks: ["age", "pregnant"]), 1)
 
-    id = scene.refresh(team.ann, 2, 2).int_at("id")
+    id = refresh(team.ann, 2, 2).int_at("id")
     change = team.rex.get("/changes/{id}")
     expect change.int_at("tables.0.lost_cases") == Int(is_reworded)
     expect change.int_at("tables.0.totals.newly_covered_cases") == 1
@@ -153,14 +161,15 @@ fn rivals(published: Str, seen: Str, categories: List<Text>, lead: Duration) -> 
 // Returns the status of refreshing change 2, once it's stale.
 fn refresh_status(team: Team) -> Int {
   team.put_table("flu", content([], asks: ["age"]))
-  scene.refresh(team.ann, 2).status()
+  refresh(team.ann, 2).status()
 }
 
 test "whether an older split came before a proposal goes by the question, and not by the clock" {
   (came_first, lead) = (each(false, true), each(1s, -1s))
   split = `{"type":"split","category":"senior","into":["senior","elder"],"question":` + age + "}"
   seen: Text = if came_first { age.replace(`"senior"`, `"senior","elder"`) } else { age }
-  with_unrefreshed(rivals(split, seen, ["child", "adult", "senior", "elder"], lead), team => {
+  rows = rivals(split, seen, ["child", "adult", "senior", "elder"], lead)
+  with_upgrade_from(:before_refreshing, rows, team => {
     expect refresh_status(team) == if came_first { 201 } else { 409 }
   })
 }
@@ -169,7 +178,8 @@ test "an older deletion of a question that's back as it was goes by the clock" {
   came_first = each(false, true)
   deletion = `{"type":"delete","question":` + age + "}"
   lead = if came_first { 1s } else { -1s }
-  with_unrefreshed(rivals(deletion, age, ["child", "adult", "senior"], lead), team => {
+  rows = rivals(deletion, age, ["child", "adult", "senior"], lead)
+  with_upgrade_from(:before_refreshing, rows, team => {
     expect refresh_status(team) == if came_first { 201 } else { 409 }
   })
 }
@@ -179,7 +189,7 @@ test "an older deletion of a question that's back as it was goes by the clock" {
 // Change `id` publishes version `id` of "flu", which asks about age as `asked` has it. Its times
 // say nothing about the order.
 fn older_version(id: Int, reshaping: Text?, asked: Str, rows: Str) -> List<Sql> {
-  stored = "\{\"title\":\"Flu\",\"examples\":[],\"questions\":[{asked}],\"rows\":{rows}}"
+  stored = stored_table([asked], rows)
   edited: Text? = if reshaping is none { "flu" } else { none }
   totals = `{"contradictions":0,"uncovered_cases":1,"newly_covered_cases":0,"changed_examples":0}`
   [
@@ -216,7 +226,7 @@ test "each version that an earlier build published is restored in today's catego
     + older_version(2, split, split_age, `[{"cells":[12],"message":"Jab"}]`)
     + older_version(3, merge, age, `[{"cells":[4],"message":"Jab"}]`)
     + older_version(4, none, age, `[{"cells":[1],"message":"Wrong"}]`)
-  with_unrefreshed(history, team => {
+  with_upgrade_from(:before_refreshing, history, team => {
     team.expect_published(scene.restore(team.ann, "flu", version, 4).int_at("id"))
     expect team.rows_of("flu") == "[{at_age("senior", "Jab")}]"
     expect team.rex.get("/tables/flu").int_at("version") == 5
