@@ -40,3 +40,20 @@ test "a row that's ambiguous, misspelled or can't be stored is refused" {
     }
   })
 }
+
+test "the tables that ask a question are listed a page at a time" {
+  with_team(team => {
+    team.add_question("pregnant", ["no", "yes"])
+    names: List<Text> = List.filled_by(101, i => "t{i.zero_pad(3)}")
+    for name in names { team.put_table(name, content([], asks: ["age"])) }
+    team.put_table("zzz", content([], asks: ["pregnant"]))
+
+    first = team.rex.get("/tables?question=age")
+    expect List.filled_by(first.int_at("items.size"), at => first.text_at("items.{at}.name"))
+      == names[..100]
+
+    last = team.rex.get("/tables?question=age&after={first.text_at("next").percent_encode()}")
+    expect last.int_at("items.size") == 1 and last.text_at("items.0.name") == "t100"
+    expect not last.body.contains(`"next"`)
+  })
+}

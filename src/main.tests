@@ -46,6 +46,19 @@ test "an account's token stops working exactly when the admin is told that it ha
   })
 }
 
+test "replacing a token makes a new one each time, even with the same idempotency key" {
+  with_team(_ => {
+    retrying = admin().with_header("idempotency-key", "k")
+    replies = List.filled_by(2, _ => retrying.post("/accounts/2/token", ""))
+    expect replies.all(reply => reply.status() == 201)
+
+    tokens = replies.map(reply => reply.text_at("token"))
+    expect tokens[0] != tokens[1]
+    expect tokens.map(token => scene.with_token("ann", token).get("/accounts").status())
+      == [401, 200]
+  })
+}
+
 test "a change reaches all of its tables or none, whatever fails while it's published" {
   set_time_limit(5m)
   with_team(team => {

@@ -77,6 +77,25 @@ test "a reviewer rejects a change, its author withdraws it, and then it can't be
   })
 }
 
+test "each change is listed under its status, and a closed one shows who closed it and why" {
+  with_team(team => {
+    ids = List.filled_by(4, _ => team.propose_edit("flu", content([seniors])).int_at("id"))
+    team.expect_published(ids[0])
+    expect ids[1..].all(id => team.is_stale(id))
+    expect team.rex.post("/changes/{ids[1]}/reject", `{"comment":"No"}`).status() == 200
+    expect team.ann.post("/changes/{ids[2]}/withdraw", `{"comment":"Mine"}`).status() == 200
+
+    for at, status in ["published", "rejected", "withdrawn", "open"] {
+      listed = team.rex.get("/changes?status={status}")
+      expect listed.int_at("items.size") == 1 and listed.int_at("items.0.id") == ids[at]
+    }
+
+    (rejected, withdrawn) = (team.rex.get("/changes/{ids[1]}"), team.rex.get("/changes/{ids[2]}"))
+    expect rejected.int_at("closed_by") == 3 and rejected.text_at("comment") == "No"
+    expect withdrawn.int_at("closed_by") == 2 and withdrawn.text_at("comment") == "Mine"
+  })
+}
+
 test "a change that's published and withdrawn at once is only one of those" {
   with_team(team => {
     id = team.propose_edit("flu", content([seniors])).int_at("id")

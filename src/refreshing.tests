@@ -543,3 +543,37 @@ test "a merge that would spread a new table's message holds it back, even once t
     }
   })
 }
+
+test "of two reshapings that would each spread a message, the refusal names the earlier" {
+  is_merged_first = each(false, true)
+  with_team(team => {
+    team.add_question("pregnant", ["no", "yes"])
+    give = `{"when":{"age":["adult"],"pregnant":["no"]},"message":"Give"}`
+    id = team.propose_edit("flu", content([give], asks: ["age", "pregnant"])).int_at("id")
+    if is_merged_first { team.expect_published(team.merge_adults()) }
+    team.expect_published(team.delete("pregnant"))
+    if not is_merged_first { team.expect_published(team.merge_adults()) }
+
+    (earlier, later) = if is_merged_first { ("age", "pregnant") } else { ("pregnant", "age") }
+    expect_held_back_by(team, id, earlier)
+    expect not refresh(team.ann, id).text_at("error").contains(" {later} ")
+  })
+}
+
+test "if a split makes an edit too large and a merge would spread its message, the earlier refuses it" {
+  is_merged_first = each(false, true)
+  with_team(team => {
+    id = team.propose_edit("many", many_seniors([at_age("adult", "Give")])).int_at("id")
+    if is_merged_first {
+      team.expect_published(team.merge("age", ["child", "adult"], "young"))
+    }
+
+    team.expect_published(team.split("age", "senior", ["senior", "elder"]))
+    if is_merged_first {
+      expect_refused(team, id, 1, "cannot_refresh")
+    } else {
+      team.expect_published(team.merge("age", ["child", "adult"], "young"))
+      expect_refused(team, id, 1, "too_large", 422)
+    }
+  })
+}

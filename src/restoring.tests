@@ -316,6 +316,27 @@ test "a restore that a split has made stale is refreshed like any edit" {
   })
 }
 
+test "a restore keeps its version's rows, until a refresh past a merge folds them" {
+  with_team(team => {
+    (adult, senior) = (at_age("adult", "Give"), at_age("senior", "Give"))
+    team.put_table("flu", content([adult, senior], asks: ["age"]))
+    team.put_table("flu", content([adult, senior], asks: ["age"]).replace("Give", "Refer"), 1)
+    stale = proposed(team.ann, 1, 2)
+    expect team.draft_rows(stale, "flu") == "[{adult},{senior}]"
+
+    team.expect_published(team.merge_adults())
+    id = team.refreshed(stale)
+    expect team.draft_rows(id, "flu") == "[{at_age("grown", "Give")}]"
+    change = team.rex.get("/changes/{id}")
+    expect change.int_at("tables.0.based_on") == 3
+    expect change.int_at("tables.0.totals.changed_cases") == 1
+
+    replaced = team.rex.get("/changes/{stale}")
+    expect replaced.text_at("status") == "withdrawn" and replaced.int_at("closed_by") == 2
+    expect not replaced.body.contains(`"comment"`)
+  })
+}
+
 test "a restore that's proposed while a split is published either has its parts or is stale" {
   with_swapped_doses((team, bob) => {
     // The split gives the table no new version, since it has stopped asking about age.

@@ -1,6 +1,6 @@
 import keys
 import server/scenarios
-import ./scene { Team, age_group, at_age, content, with_doses, with_team }
+import ./scene { Team, age_group, at_age, content, refused, with_doses, with_team }
 
 with scenarios
 with Keys, KeyChecks = scene.fake_keys()
@@ -133,5 +133,32 @@ test "a message that comes to depend on a new question is mixed" {
     edited = content([adults, at_age("senior", "High dose")], asks: ["age", "pregnant"])
     id = team.propose_edit("flu", edited, 1).int_at("id")
     team.expect_changed(id, "flu", [age_group("adult", "Standard dose", `"mixed"`)])
+  })
+}
+
+test "messages that differ only in case or spacing contradict each other" {
+  with_team(team => {
+    rows = ["Give", "give", "Give ", "Give"].map(message => at_age("adult", message))
+    id = team.propose_edit("flu", content(rows.map(row => row[..]), asks: ["age"])).int_at("id")
+    draft = team.rex.get("/changes/{id}/tables/flu")
+    pairs = List.filled_by(
+      draft.int_at("contradictions.total"),
+      at => draft.json_at("contradictions.items.{at}.rows"),
+    )
+    expect pairs == ["[0,1]", "[0,2]", "[1,2]", "[1,3]", "[2,3]"]
+    expect refused(409, () => team.publish(id)).text_at("code") == "contradictions"
+  })
+}
+
+test "an example that an edit adds isn't compared" {
+  with_team(team => {
+    ida = `{"name":"Ida","answers":{"age":"senior"}}`
+    joe = `{"name":"Joe","answers":{"age":"senior"}}`
+    team.put_table("flu", content([at_age("senior", "Give")], [ida], asks: ["age"]))
+    edited = content([at_age("senior", "Refer")], [ida, joe], asks: ["age"])
+    draft = team.rex.get("/changes/{team.propose_edit("flu", edited, 1).int_at("id")}/tables/flu")
+    expect draft.json_at("after.examples") == "[{ida},{joe}]"
+    expect draft.int_at("changed_examples.total") == 1
+    expect draft.text_at("changed_examples.items.0.name") == "Ida"
   })
 }

@@ -18,7 +18,7 @@ pub fn fake_keys() -> FakeKeys {
 
 pub fn with_server(scene: fn()) { test_db.run(main.main, database.Migrations.steps, scene) }
 
-fn with_token(name: Str, token: Str) -> TestClient {
+pub fn with_token(name: Str, token: Str) -> TestClient {
   as_user(name).with_header("authorization", "Bearer {token}")
 }
 
@@ -178,9 +178,9 @@ pub fn at_age(age: Str, message: Str) -> Text {
 
 // A table that asks about age, with as many examples of a senior as a split in two would allow,
 // and one more.
-pub fn many_seniors() -> Text {
+pub fn many_seniors(rows: [Str] = []) -> Text {
   examples = List.filled_by(251, i => "\{\"name\":\"{i}\",\"answers\":\{\"age\":\"senior\"}}")
-  content([], examples.map(example => example[..]), asks: ["age"])
+  content(rows, examples.map(example => example[..]), asks: ["age"])
 }
 
 // Adds the question "pregnant" (no, yes). Publishes "flu", which has a dose for adults and one for
