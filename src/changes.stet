@@ -102,7 +102,8 @@ pub fn is_stale(edit tx: Tx, change: Change) -> Bool {
 }
 
 fn has_any_changed(edit tx: Tx, change: Change, seen: [Question]) -> Bool {
-  not (since.reshapings(edit tx, change, seen) is some(later) and later.is_empty())
+  not (since.reshapings(edit tx, since.proposal_of(change), seen) is some(later)
+    and later.is_empty())
 }
 
 // A question has no version, so one that's changed and put back looks as it did. This notes the

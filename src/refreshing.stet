@@ -121,8 +121,8 @@ fn refresh_edit(edit tx: Tx, author: Author, stale: Change) -> Receipt {
 }
 
 fn reshapings_since(edit tx: Tx, stale: Change, seen: [Question]) -> List<Reshaping> {
-  since.reshapings(edit tx, stale, seen)
-    else fail cannot_refresh("An earlier build didn't record the order of what has been published.")
+  since.reshapings(edit tx, since.proposal_of(stale), seen)
+    else fail cannot_refresh(since.unknown_order())
 }
 
 // Fails unless that version of the table is only a rewriting of the one before it. Anything else is

@@ -8,6 +8,7 @@ import ./catalog
 import ./changes { Receipt }
 import ./model/decision_table { Table }
 import ./model/restore { cannot_restore }
+import ./model/timeline { Event }
 import ./model/words { Name, Remark }
 import ./model/written { invalid }
 import ./proposals
@@ -30,8 +31,10 @@ fn propose_restore(author: Author, edit tx: Tx, name: Name, wanted: Restore) -> 
       and base is some(today)
       and wanted.based_on == some(today.version)
       and wanted.version != today.version
-      and any since.publishing_change(_, table_name, number) returned some(id) {
-        table_name == name and number == wanted.version and is_restored_from(id, name, after)
+      and any since.publication_of(_, table_name, number) returned some(publication) {
+        table_name == name
+          and number == wanted.version
+          and is_restored_from(publication, name, after)
       }
   }
 
@@ -40,27 +43,26 @@ fn propose_restore(author: Author, edit tx: Tx, name: Name, wanted: Restore) -> 
   turns.wait(edit tx, author.bearer)
   current = error.found(catalog.find(edit tx, name))
   proposals.check_base(wanted.based_on, current.version)
-  id = since.publishing_change(edit tx, name, wanted.version)
+  publication = since.publication_of(edit tx, name, wanted.version)
     else fail invalid("version", "The table has never had that version.")
   if wanted.version == current.version { fail cannot_restore("That's today's version.") }
 
-  publication = changes.find(edit tx, id)
-  version = changes.find_draft(edit tx, id, name).after.value
+  version = changes.find_draft(edit tx, publication.change_id, name).after.value
   later = since.reshapings(edit tx, publication, version.questions)
-    else fail cannot_restore("An earlier build didn't record the order of what has been published.")
+    else fail cannot_restore(since.unknown_order())
   after = restore.restore(version, later)
   receipt = proposals.add_change(edit tx, author, wanted.reason, name, none, none)
   proposals.add_draft(edit tx, author, receipt.id, name, current, after, none, 0)
   Created(receipt)
 }
 
-// `id` is the change that published the version.
-spec fn is_restored_from(id: Int, name: Name, after: Table) -> Bool {
+// `after` is the version that this publication made, restored past the reshapings since.
+spec fn is_restored_from(publication: Event, name: Name, after: Table) -> Bool {
   any changes.find_draft(_, draft_id, draft_name) returned draft {
-    draft_id == id
+    draft_id == publication.change_id
       and draft_name == name
-      and any since.reshapings(_, publication, seen) returned some(later) {
-        any changes.find(_, asked) returned found { asked == id and found == publication }
+      and any since.reshapings(_, event, seen) returned some(later) {
+        event == publication
           and seen == draft.after.value.questions
           and any restore.restore(version, reshapings) returned restored {
             version == draft.after.value and reshapings == later and restored == after
