@@ -73,37 +73,52 @@ pub fn check_current(edit tx: Tx, change: Change, revision: Int) {
 }
 
 // Whether something that the drafts were made from has been changed since.
+//
+// The first two tests are enough for what today's build publishes. The first build noted nothing as
+// overtaken, so the third looks through the history. That can't replace the notes, since it may
+// have to go by the clock, and they're certain.
 pub fn is_stale(edit tx: Tx, change: Change) -> Bool {
-  overtaken =
-    tx.one<Int>("select change_id from {access.overtaken()} where change_id = {change.id}")
-  if overtaken is not none { return true }
+  is_noted_as_overtaken(edit tx, change)
+    or has_an_outdated_base(edit tx, change)
+    or is_overtaken_in_history(edit tx, change)
+}
 
-  outdated = tx.one<Text>("""
+fn is_noted_as_overtaken(edit tx: Tx, change: Change) -> Bool {
+  tx.one<Int>("select change_id from {access.overtaken()} where change_id = {change.id}")
+    is not none
+}
+
+fn has_an_outdated_base(edit tx: Tx, change: Change) -> Bool {
+  tx.one<Text>("""
     select draft.name from {access.drafts()} left join {access.published()} on published.name = draft.name
     where draft.change_id = {change.id} and draft.based_on is distinct from published.version limit 1
     """)
-  if outdated is not none { return true }
+    is not none
+}
 
-  // Reshaping a question gives each table that asks it a new version. So what's left to test is
-  // the questions that no base asks, and the tables that have begun to ask one. The first build
-  // noted nothing as overtaken, so it isn't enough that those are as they were.
+// Finds what `note_overtaken` would have noted: a question that the change relies on has been
+// reshaped, or another table has begun to ask the one that it reshapes, even if it has stopped
+// again.
+fn is_overtaken_in_history(edit tx: Tx, change: Change) -> Bool {
   names = draft_names(edit tx, change.id)
   if change.reshaping is some(reshaping) {
     asked = reshaping.value.question()
-    return has_any_changed(edit tx, change, [asked])
+    return is_any_reshaped(edit tx, change, [asked])
       or catalog.names_asking(edit tx, asked.name) != names
       or since.has_replaced_a_table_asking(edit tx, change, asked.name)
   }
 
   names.any(name => {
     asked = find_draft(edit tx, change.id, name).after.value.questions
-    has_any_changed(edit tx, change, asked)
+    is_any_reshaped(edit tx, change, asked)
   })
 }
 
-fn has_any_changed(edit tx: Tx, change: Change, seen: [Question]) -> Bool {
-  not (since.reshapings(edit tx, since.proposal_of(change), seen) is some(later)
-    and later.is_empty())
+fn is_any_reshaped(edit tx: Tx, change: Change, seen: [Question]) -> Bool {
+  match since.reshapings(edit tx, since.proposal_of(change), seen) {
+    some(later) => later.size > 0
+    none => true  // There have been some, in an order that isn't known.
+  }
 }
 
 // A question has no version, so one that's changed and put back looks as it did. This notes the
