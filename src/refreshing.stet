@@ -6,9 +6,11 @@ import server/http { Created }
 import ./access { Author, Bearer, Party }
 import ./catalog
 import ./changes { Change, Receipt }
+import ./model/carrying
 import ./model/question { Question }
+import ./model/refresh { cannot_refresh }
 import ./model/replay
-import ./model/reshaping { Reshaping, cannot_refresh }
+import ./model/reshaping { Reshaping }
 import ./model/words { Name }
 import ./proposals
 import ./questions
@@ -76,7 +78,7 @@ fn find_stale(edit tx: Tx, author: Author, id: Int, revision: Int) -> (Change, P
 fn refresh_reshaping(edit tx: Tx, author: Author, stale: Change, request: Reshaping) -> Receipt {
   seen = request.question()
   today = questions.find(edit tx, seen.name)
-  repeated = request.repeated(reshapings_since(edit tx, stale, [seen]), today)
+  repeated = refresh.repeat(request, reshapings_since(edit tx, stale, [seen]), today)
   proposals.propose_reshaping(edit tx, author, stale.reason, repeated, stale)
 }
 
@@ -133,7 +135,7 @@ fn check_nobody_wrote(edit tx: Tx, name: Name, version: Version) {
       id == version.change_id
         and asked == name
         and draft.before is some(base)
-        and replay.was_decided(base.value, draft.after.value, change.value) returned false
+        and carrying.was_decided(base.value, draft.after.value, change.value) returned false
     }
   }
 
@@ -141,7 +143,7 @@ fn check_nobody_wrote(edit tx: Tx, name: Name, version: Version) {
     version.reshaping else fail cannot_refresh("Another edit of that table has been published.")
   published = changes.find_draft(edit tx, version.change_id, name)
   before = published.before else panic("only a published table is reshaped")
-  if replay.was_decided(before.value, published.after.value, reshaping.value) {
+  if carrying.was_decided(before.value, published.after.value, reshaping.value) {
     fail cannot_refresh("A decision about that table has been published.")
   }
 }

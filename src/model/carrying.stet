@@ -176,14 +176,34 @@ fn wholly_carried(drafts: Lineage, touched: [Region]) -> List<Region> {
   minus([drafts.intact_cases()], spoiled, drafts.earlier.all_cases())
 }
 
+// ## What decisions have altered
+
+// Whether decisions gave some case of `after` other messages than rewriting `before` did.
+pub fn was_decided(before: Table, after: Table, change: Reshaping) -> Bool {
+  claim if succeeds {
+    rewrite.rewrite(before, change) returns unsettled
+      and result == any case: Case {
+        is_case_of(case, after.questions) and not agree(after.rows, unsettled.rows, case)
+      }
+  }
+
+  altered = altered_cases(after, rewrite.rewrite(before, change))
+  proof region.empty_means_no_case(altered, after.questions)
+  not altered.is_empty()
+}
+
+// `unsettled` is the draft as it would be with no decisions.
+fn altered_cases(settled: Table, unsettled: Table) -> List<Region> {
+  contrast.between(settled.rows, unsettled.rows, settled.all_cases())
+}
+
 // Counts the cases that decisions have altered, apart from those that are `kept`.
 fn count_altered(settled: Table, unsettled: Table, kept: [Region]) -> Int {
   claim result == cases_of(settled.questions).count(case => {
     not agree(settled.rows, unsettled.rows, case) and not any_covers(kept, case)
   })
 
-  all = settled.all_cases()
-  lost = minus(contrast.between(settled.rows, unsettled.rows, all), kept, all)
+  lost = minus(altered_cases(settled, unsettled), kept, settled.all_cases())
   prove every case in cases_of(settled.questions) { is_case_of(case, settled.questions) } by {
     region.each_case_is_listed_once(settled.questions, case)
   }

@@ -72,8 +72,7 @@ fn keep_only(published: Table, change: Reshaping, followed: Name) -> Table {
       == (gives(published.rows, case, message) and is_kept(published, change, followed, case))
   }
 
-  at = published.position(change.question().name)
-    else panic("only tables that ask a question are rewritten")
+  at = rewrite.position_of(published, change)
   names = published.questions[at].categories
   kept = Choices.those(
     names.size,

@@ -109,6 +109,15 @@ pub spec fn some_category(cell: Choices) -> Category {
   if cell.is_empty() { 0 } else { cell.first() }
 }
 
+// A region that fits has a case, which takes some category from each of its cells. The prover has
+// to be shown that case.
+pub proof fn empty_means_no_case(regions: [Region], questions: [Question]) {
+  require all_fit(regions, questions)
+  claim regions.is_empty() == every case: Case { not any_covers(regions, case) }
+
+  prove if regions.first() is some(cells) { covers(cells, cells.map(cell => some_category(cell))) }
+}
+
 pub fn overlap(a: Region, b: Region) -> Bool {
   claim result == any case: Case { covers(a, case) and covers(b, case) }
   claim result == (a.size == b.size and every i in 0..a.size { not a[i].common(b[i]).is_empty() })

@@ -3,7 +3,8 @@ import error
 import ./contrast
 import ./decision_table { Table }
 import ./region { Case, Region, any_covers, is_case_of }
-import ./reshaping { Reshaping, cannot_refresh }
+import ./refresh { cannot_refresh }
+import ./reshaping { Reshaping }
 import ./rewrite { ends_up, leads_to, rewritten }
 import ./rules { Rule, gives, is_covered }
 import ./words { Name }
@@ -93,8 +94,7 @@ fn joins_unlike_cases(before: Table, change: Reshaping) -> Bool {
       and not is_covered(before.rows, b)
   }
 
-  at = before.position(change.question().name)
-    else panic("only tables that ask a question are rewritten")
+  at = rewrite.position_of(before, change)
   asked = before.questions[at]
   joined =
     rewrite.successors(asked, asked, (a, b) => a == b or (change.joins(a) and change.joins(b)))
@@ -110,10 +110,22 @@ fn joins_unlike_cases(before: Table, change: Reshaping) -> Bool {
   covered = cells_of(before.rows)
   widened = cells_of(spread).filter(cells => not covered.has(cells))
   gained = contrast.minus(widened, covered, before.all_cases())
-  prove if gained.first() is some(cases) {
-    region.covers(cases, cases.map(cell => region.some_category(cell)))
+  prove every b: Case {
+    any_covers(gained, b)
+      == (is_case_of(b, before.questions)
+        and is_covered(spread, b)
+        and not is_covered(before.rows, b))
   }
 
+  prove every b: Case {
+    if is_case_of(b, before.questions) {
+      is_covered(spread, b) == any a: Case {
+        are_joined(before, change, a, b) and is_covered(before.rows, a)
+      }
+    }
+  }
+
+  proof region.empty_means_no_case(gained, before.questions)
   not gained.is_empty()
 }
 
@@ -130,22 +142,4 @@ fn left_out_by(question: Name) -> error.Error {
       "A merge or a deletion of {question} would give a message to people whom it left out."
     )
   )
-}
-
-// Whether decisions gave some case of `after` other messages than rewriting `before` did.
-pub fn was_decided(before: Table, after: Table, change: Reshaping) -> Bool {
-  claim if succeeds {
-    rewrite.rewrite(before, change) returns unsettled
-      and result == any case: Case {
-        is_case_of(case, after.questions) and not contrast.agree(after.rows, unsettled.rows, case)
-      }
-  }
-
-  fresh = rewrite.rewrite(before, change)
-  altered = contrast.between(after.rows, fresh.rows, after.all_cases())
-  prove if altered.first() is some(cases) {
-    region.covers(cases, cases.map(cell => region.some_category(cell)))
-  }
-
-  not altered.is_empty()
 }

@@ -67,30 +67,6 @@ pub fn Reshaping.makes(self, category: Name) -> Bool {
   }
 }
 
-// The same request, made of the question as it is today. `since` has the reshapings in between.
-pub fn Reshaping.repeated(self, since: [Reshaping], today: Question?) -> Reshaping {
-  question = today else fail cannot_refresh("Its question has been deleted.")
-  for category in @question().categories {
-    if @takes(category) and since.any(later => later.takes(category)) {
-      fail cannot_refresh("One of its categories has been merged, split or deleted.")
-    }
-  }
-
-  if question.categories.any(category => @makes(category) and not @takes(category)) {
-    fail cannot_refresh("A name that it needs has been taken.")
-  }
-
-  match self {
-    :merge(merge) => :merge(Merge { ..merge, question })
-    :split(split) => :split(Split { ..split, question })
-    :delete(_) => :delete(Deletion { question })
-  }
-}
-
-pub fn cannot_refresh(reason: error.Sentence) -> error.Error {
-  error.conflict(reason, code: "cannot_refresh")
-}
-
 pub spec fn Reshaping.is_valid(self) -> Bool {
   match self {
     :merge(merge) => merge.is_valid()

@@ -125,10 +125,7 @@ fn keeps_outcomes(before: Table, after: Table, change: Reshaping) -> Bool {
 
   traced = trace_back(before, after, change)
   altered = contrast.between(before.rows, traced, before.all_cases())
-  prove if altered.first() is some(cases) {
-    region.covers(cases, cases.map(cell => region.some_category(cell)))
-  }
-
+  proof region.empty_means_no_case(altered, before.questions)
   proof tracing_back_shows_who_is_altered(before, after, change, traced)
   altered.is_empty()
 }
@@ -138,8 +135,7 @@ fn trace_back(before: Table, after: Table, change: Reshaping) -> List<Rule> {
   proved require change is :merge(_) and rewrite.has_new_questions(before, after, change)
   claim is_traced_back(result, before, after, change)
 
-  at = before.position(change.question().name)
-    else panic("only tables that ask a question are rewritten")
+  at = rewrite.position_of(before, change)
   sources = rewrite.successors(
     after.questions[at],
     before.questions[at],

@@ -107,7 +107,7 @@ pub fn rewrite(before: Table, change: Reshaping) -> Table {
   claim succeeds == change.is_valid()
 
   asked = change.question()
-  at = before.position(asked.name) else panic("only tables that ask a question are rewritten")
+  at = position_of(before, change)
   if before.questions[at] != asked { panic("a published table has the current questions") }
 
   reshaped = change.reshaped() else return folded(drop_question(before, at))
@@ -123,6 +123,12 @@ pub fn rewrite(before: Table, change: Reshaping) -> Table {
   }
 
   folded(replace_question(before, at, reshaped, moves))
+}
+
+// Where the reshaped question is among the table's.
+pub fn position_of(before: Table, change: Reshaping) -> Size {
+  before.position(change.question().name)
+    else panic("only tables that ask a question are rewritten")
 }
 
 // Examples that are now the same, name and all, are folded too.
