@@ -97,7 +97,7 @@ fn refresh_edit(edit tx: Tx, author: Author, stale: Change) -> Receipt {
               check_nobody_wrote(name: drafted, version: version) returned _
             }
           }
-          and any replay.replay(settled, _) returned replayed {
+          and any replay.for_refresh(settled, _) returned replayed {
             settled == draft.after.value and replayed == after
           }
       }
@@ -115,7 +115,7 @@ fn refresh_edit(edit tx: Tx, author: Author, stale: Change) -> Receipt {
   }
 
   reshapings = reshapings_since(edit tx, stale, draft.after.value.questions)
-  after = replay.replay(draft.after.value, reshapings)
+  after = replay.for_refresh(draft.after.value, reshapings)
   current = catalog.find(edit tx, name)
   receipt = proposals.add_change(edit tx, author, stale.reason, name, none, stale.id)
   proposals.add_draft(edit tx, author, receipt.id, name, current, after, none, 0)

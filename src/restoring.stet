@@ -7,6 +7,7 @@ import ./access { Author, Bearer }
 import ./catalog
 import ./changes { Receipt }
 import ./model/decision_table { Table }
+import ./model/replay
 import ./model/restore { cannot_restore }
 import ./model/timeline { Event }
 import ./model/words { Name, Remark }
@@ -23,8 +24,8 @@ pub fn add_routes(edit router: http.Router<Bearer>) {
 data Restore is Json { reason: Remark, version: Int, based_on: Int? = none }
 
 fn propose_restore(author: Author, edit tx: Tx, name: Name, wanted: Restore) -> Created<Receipt> {
-  // The draft is what `restore` made of the named version and the reshapings since, and it replaces
-  // the version that the author saw.
+  // The draft is what `for_restore` made of the named version and the reshapings since, and it
+  // replaces the version that the author saw.
   claim before proposals.add_draft(_, _, _, drafted, base, after, change, _) {
     drafted == name
       and change is none
@@ -50,7 +51,7 @@ fn propose_restore(author: Author, edit tx: Tx, name: Name, wanted: Restore) -> 
   version = changes.find_draft(edit tx, publication.change_id, name).after.value
   later = since.reshapings(edit tx, publication, version.questions)
     else fail cannot_restore(since.unknown_order())
-  after = restore.restore(version, later)
+  after = replay.for_restore(version, later)
   receipt = proposals.add_change(edit tx, author, wanted.reason, name, none, none)
   proposals.add_draft(edit tx, author, receipt.id, name, current, after, none, 0)
   Created(receipt)
@@ -64,7 +65,7 @@ spec fn is_restored_from(publication: Event, name: Name, after: Table) -> Bool {
       and any since.reshapings(_, event, seen) returned some(later) {
         event == publication
           and seen == draft.after.value.questions
-          and any restore.restore(version, reshapings) returned restored {
+          and any replay.for_restore(version, reshapings) returned restored {
             version == draft.after.value and reshapings == later and restored == after
           }
       }

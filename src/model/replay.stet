@@ -1,15 +1,109 @@
-// Brings an edit's draft past the reshapings that have been published since it was proposed.
-import error
-import ./contrast
-import ./decision_table { Table }
-import ./region { Case, Region, any_covers, is_case_of }
-import ./refresh { cannot_refresh }
+// Brings a table past the reshapings that have been published since. A refresh does that to an
+// edit's draft, and a restore to an old version. They only differ in what they refuse
+// (`bring_past`).
+import ./decision_table { Example, Table }
+import ./refresh
+import ./region { Case, is_case_of }
 import ./reshaping { Reshaping }
-import ./rewrite { ends_up, leads_to, rewritten }
-import ./rules { Rule, gives, is_covered }
-import ./words { Name }
+import ./restore { cannot_restore }
+import ./rewrite { ends_up, leads_to, moves_everyone, rewritten }
+import ./rules { gives, is_covered }
 
 part proofs/replay
+
+// Rewrites the draft as if it had been a published table all along. Fails if that would spread a
+// message, since a review only compares the draft with today's table, and may not show it.
+pub fn for_refresh(settled: Table, since: [Reshaping]) -> Table {
+  claim if succeeds {
+    result == rewritten(settled, since) and keeps_exclusions(settled, since, result)
+  }
+
+  replay(settled, since, :refresh)
+}
+
+// Returns the version in today's categories. Fails unless that has all of its questions, keeps to
+// the limits, and gives everyone what the version gave them.
+pub fn for_restore(version: Table, since: [Reshaping]) -> Table {
+  claim if succeeds {
+    result == rewritten(version, since)
+      and gives_the_same(version, since, result)
+      and is_everyone_placed(version, since, result)
+      and has_the_examples(version, since, result)
+  }
+
+  claim if succeeds {
+    result.title == version.title and asks_the_same(version, result)
+  }
+
+  claim if since.is_empty() { succeeds and result == version }
+
+  replay(version, since, :restore)
+}
+
+type Purpose = refresh | restore
+
+fn replay(first: Table, since: [Reshaping], purpose: Purpose) -> Table {
+  var draft = first
+  for done, change in since {
+    invariant draft == rewritten(first, since[..done])
+    invariant is_sound(first, since[..done], draft, purpose)
+
+    after = bring_past(draft, change, purpose)
+    proof one_more_step(first, since[..done], since[..done + 1], change, draft, after, purpose)
+    draft = after
+  }
+
+  draft
+}
+
+// A refresh lets rows collide, since a person settles them, and only a spread message could go
+// unseen. A restore has to give everyone what they had, so it lets nothing change.
+spec fn is_allowed(before: Table, after: Table, change: Reshaping, purpose: Purpose) -> Bool {
+  match purpose {
+    :refresh => refresh.spreads_nothing(before, after, change)
+    :restore => change is not :delete(_) and restore.alters_nobody(before, after, change)
+  }
+}
+
+fn bring_past(before: Table, change: Reshaping, purpose: Purpose) -> Table {
+  claim if succeeds {
+    rewrite.rewrite(before, change) returns fresh and fresh == result
+  }
+
+  // It's refused just if it's too large, or isn't allowed.
+  claim if rewrite.rewrite(before, change) returns fresh {
+    succeeds == (fresh.check_size() returns _ and is_allowed(before, fresh, change, purpose))
+  }
+
+  if purpose is :restore and change is :delete(_) {
+    fail cannot_restore("One of its questions has been deleted.")
+  }
+
+  after = rewrite.rewrite(before, change)
+  proof rewrite.rewriting_moves_everyone(before, change)
+  match purpose {
+    :refresh => {
+      after.check_size()
+      proof refresh.joining_shows_what_spreads(before, change, after)
+      if change is not :split(_) and refresh.joins_unlike_cases(before, change) {
+        fail refresh.left_out_by(change.question().name)
+      }
+    }
+    :restore => {
+      after.check_size() catch _ {
+        fail cannot_restore("A split has made it too large for a table.")
+      }
+
+      if change is :merge(_) and not restore.keeps_outcomes(before, after, change) {
+        fail cannot_restore("Categories that it treated differently have been merged.")
+      }
+    }
+  }
+
+  after
+}
+
+// ## What the claims mean
 
 // Whoever `settled` gave no message still gets none from `draft`.
 spec fn keeps_exclusions(settled: Table, since: [Reshaping], draft: Table) -> Bool {
@@ -22,124 +116,40 @@ spec fn keeps_exclusions(settled: Table, since: [Reshaping], draft: Table) -> Bo
   }
 }
 
-// Rewrites the draft as if it had been a published table all along. Fails if that would spread a
-// message, since a review only compares the draft with today's table, and may not show it.
-pub fn replay(settled: Table, since: [Reshaping]) -> Table {
-  claim if succeeds {
-    result == rewritten(settled, since) and keeps_exclusions(settled, since, result)
-  }
-
-  var draft = settled
-  for done, change in since {
-    invariant draft == rewritten(settled, since[..done])
-    invariant keeps_exclusions(settled, since[..done], draft)
-    invariant are_all_cases(settled, since[..done], draft)
-
-    after = bring_past(draft, change)
-    proof one_more_step(settled, since[..done], since[..done + 1], change, draft, after)
-    draft = after
-  }
-
-  draft
-}
-
-// Nobody who had no message gets one.
-spec fn spreads_nothing(before: Table, after: Table, change: Reshaping) -> Bool {
-  every from: Case, to: Case {
-    if is_case_of(from, before.questions)
-        and leads_to(before, after, change, from, to)
-        and is_covered(after.rows, to) {
-      is_covered(before.rows, from)
+spec fn gives_the_same(version: Table, since: [Reshaping], draft: Table) -> Bool {
+  every from: Case, to: Case, message: Text {
+    if ends_up(version, since, from, to) {
+      gives(draft.rows, to, message) == gives(version.rows, from, message)
     }
   }
 }
 
-fn bring_past(before: Table, change: Reshaping) -> Table {
-  // It's only refused for its size, or for spreading a message.
-  claim if rewrite.rewrite(before, change) returns fresh {
-    succeeds == (fresh.check_size() returns _ and spreads_nothing(before, fresh, change))
-  }
-
-  claim if succeeds {
-    rewrite.rewrite(before, change) returns fresh
-      and fresh == result
-      and spreads_nothing(before, result, change)
-  }
-
-  after = rewrite.rewrite(before, change)
-  after.check_size()
-  proof joining_shows_what_spreads(before, change, after)
-  if change is not :split(_) and joins_unlike_cases(before, change) {
-    fail left_out_by(change.question().name)
-  }
-
-  after
-}
-
-// The two cases only differ in answers that can no longer be told apart.
-spec fn are_joined(before: Table, change: Reshaping, a: Case, b: Case) -> Bool {
-  at = before.position(change.question().name) else return false
-  categories = before.questions[at].categories
-  is_case_of(a, before.questions)
-    and is_case_of(b, before.questions)
-    and every i in 0..a.size { i == at or a[i] == b[i] }
-    and (a[at] == b[at] or (change.joins(categories[a[at]]) and change.joins(categories[b[at]])))
-}
-
-// Whether it joins a case that has a message to one that has none.
-fn joins_unlike_cases(before: Table, change: Reshaping) -> Bool {
-  claim result == any a: Case, b: Case {
-    are_joined(before, change, a, b)
-      and is_covered(before.rows, a)
-      and not is_covered(before.rows, b)
-  }
-
-  at = rewrite.position_of(before, change)
-  asked = before.questions[at]
-  joined =
-    rewrite.successors(asked, asked, (a, b) => a == b or (change.joins(a) and change.joins(b)))
-  spread = rewrite.move_rows(before.rows, at, joined)
-  prove every a: Case, b: Case {
-    if is_case_of(a, before.questions) or is_case_of(b, before.questions) {
-      rewrite.moves_to(a, b, at, joined) == are_joined(before, change, a, b)
-    }
-  }
-
-  proof covered_means_a_message(before.rows)
-  proof covered_means_a_message(spread)
-  covered = cells_of(before.rows)
-  widened = cells_of(spread).filter(cells => not covered.has(cells))
-  gained = contrast.minus(widened, covered, before.all_cases())
-  prove every b: Case {
-    any_covers(gained, b)
-      == (is_case_of(b, before.questions)
-        and is_covered(spread, b)
-        and not is_covered(before.rows, b))
-  }
-
-  prove every b: Case {
-    if is_case_of(b, before.questions) {
-      is_covered(spread, b) == any a: Case {
-        are_joined(before, change, a, b) and is_covered(before.rows, a)
+// `ends_up` leaves nobody out, and each of the draft's cases is somebody's.
+spec fn is_everyone_placed(version: Table, since: [Reshaping], draft: Table) -> Bool {
+  every from: Case {
+    if is_case_of(from, version.questions) {
+      any to: Case {
+        is_case_of(to, draft.questions) and ends_up(version, since, from, to)
       }
     }
   }
-
-  proof region.empty_means_no_case(gained, before.questions)
-  not gained.is_empty()
+    and every to: Case {
+      if is_case_of(to, draft.questions) {
+        any from: Case {
+          is_case_of(from, version.questions) and ends_up(version, since, from, to)
+        }
+      }
+    }
 }
 
-fn cells_of(rows: [Rule]) -> List<Region> {
-  claim every case: Case { any_covers(result, case) == is_covered(rows, case) }
-
-  rows.map(row => row.cells)
+spec fn has_the_examples(version: Table, since: [Reshaping], draft: Table) -> Bool {
+  every moved: Example {
+    draft.examples.has(moved) == any example in version.examples {
+      example.name == moved.name and ends_up(version, since, example.case, moved.case)
+    }
+  }
 }
 
-// A name is safe to put in a reply or a log, whoever chose it.
-fn left_out_by(question: Name) -> error.Error {
-  cannot_refresh(
-    error.any_text(
-      "A merge or a deletion of {question} would give a message to people whom it left out."
-    )
-  )
+spec fn asks_the_same(version: Table, draft: Table) -> Bool {
+  draft.questions.map(asked => asked.name) == version.questions.map(asked => asked.name)
 }

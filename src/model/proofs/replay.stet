@@ -1,99 +1,48 @@
-// Why checking one reshaping at a time keeps an edit's exclusions across all of them.
+// Why checking one reshaping at a time is enough for all of them.
 part of replay
 
-proof fn joining_shows_what_spreads(before: Table, change: Reshaping, after: Table) {
-  require rewrite.rewrite(before, change) returns fresh and fresh == after
-  claim spreads_nothing(before, after, change)
-    == (change is :split(_) or every a: Case, b: Case {
-      if are_joined(before, change, a, b) and is_covered(before.rows, a) {
-        is_covered(before.rows, b)
-      }
-    })
-
-  prove every to: Case {
-    is_covered(after.rows, to) == any from: Case {
-      leads_to(before, after, change, from, to) and is_covered(before.rows, from)
-    }
-  } by {
-    covered_means_a_message(before.rows)
-    covered_means_a_message(after.rows)
-  }
-
-  prove every from: Case {
-    if is_covered(before.rows, from) { is_case_of(from, before.questions) }
-  }
-
-  if change is not :split(_) {
-    prove every a: Case, b: Case, to: Case {
-      if is_case_of(a, before.questions)
-          and is_case_of(b, before.questions)
-          and leads_to(before, after, change, a, to) {
-        leads_to(before, after, change, b, to) == are_joined(before, change, a, b)
-      }
-    } by {
-      if is_case_of(a, before.questions)
-          and is_case_of(b, before.questions)
-          and leads_to(before, after, change, a, to) {
-        joined_cases_meet(before, change, after, a, b, to)
-      }
-    }
-
-    prove every from: Case {
-      if is_case_of(from, before.questions) {
-        any to: Case { leads_to(before, after, change, from, to) }
-      }
-    } by {
-      if is_case_of(from, before.questions) {
-        rewrite.every_old_case_leads_somewhere(before, change, from)
-      }
-    }
+// What holds of the draft after each reshaping.
+spec fn is_sound(first: Table, since: [Reshaping], draft: Table, purpose: Purpose) -> Bool {
+  match purpose {
+    :refresh => are_all_cases(first, since, draft) and keeps_exclusions(first, since, draft)
+    :restore => gives_the_same(first, since, draft)
+      and is_everyone_placed(first, since, draft)
+      and has_the_examples(first, since, draft)
+      and draft.title == first.title
+      and asks_the_same(first, draft)
   }
 }
 
-proof fn joined_cases_meet(
-  before: Table,
-  change: Reshaping,
-  after: Table,
-  a: Case,
-  b: Case,
-  to: Case,
-) {
-  require change is not :split(_) and rewrite.has_new_questions(before, after, change)
-  require is_case_of(a, before.questions) and is_case_of(b, before.questions)
-  require leads_to(before, after, change, a, to)
-  claim leads_to(before, after, change, b, to) == are_joined(before, change, a, b)
-
-  if change is :delete(_)
-      and before.position(change.question().name) is some(at)
-      and leads_to(before, after, change, b, to) {
-    prove every i in 0..a.size {
-      i == at or (a[i] == to[if i < at { i } else { i - 1 }] and b[i] == a[i])
-    }
-  }
-}
-
-proof fn covered_means_a_message(rows: [Rule]) {
-  claim every case: Case {
-    is_covered(rows, case) == any message: Text { gives(rows, case, message) }
-  }
-
-  prove every row in rows {
-    every case: Case {
-      if region.covers(row.cells, case) { gives(rows, case, row.message) }
-    }
-  }
-}
-
-spec fn are_all_cases(settled: Table, since: [Reshaping], draft: Table) -> Bool {
+spec fn are_all_cases(first: Table, since: [Reshaping], draft: Table) -> Bool {
   every from: Case, to: Case {
-    if is_case_of(from, settled.questions) and ends_up(settled, since, from, to) {
+    if is_case_of(from, first.questions) and ends_up(first, since, from, to) {
       is_case_of(to, draft.questions)
     }
   }
 }
 
 proof fn one_more_step(
-  settled: Table,
+  first: Table,
+  earlier: [Reshaping],
+  since: [Reshaping],
+  change: Reshaping,
+  before: Table,
+  after: Table,
+  purpose: Purpose,
+) {
+  require since.last() == some(change) and earlier == since[..since.size - 1]
+  require before == rewritten(first, earlier) and after == rewritten(first, since)
+  require rewrite.rewrite(before, change) returns fresh and fresh == after
+  require is_sound(first, earlier, before, purpose) and is_allowed(before, after, change, purpose)
+  claim is_sound(first, since, after, purpose)
+
+  rewrite.rewriting_moves_everyone(before, change)
+  cases_lead_to_cases(before, after, change)
+  everyone_moves_on(first, earlier, since, change, before, after)
+}
+
+proof fn everyone_moves_on(
+  first: Table,
   earlier: [Reshaping],
   since: [Reshaping],
   change: Reshaping,
@@ -101,14 +50,37 @@ proof fn one_more_step(
   after: Table,
 ) {
   require since.last() == some(change) and earlier == since[..since.size - 1]
-  require before == rewritten(settled, earlier) and after == rewritten(settled, since)
-  require change.reshaped() returns _
-    and rewrite.has_new_questions(before, after, change)
-    and spreads_nothing(before, after, change)
-  require are_all_cases(settled, earlier, before) and keeps_exclusions(settled, earlier, before)
-  claim are_all_cases(settled, since, after) and keeps_exclusions(settled, since, after)
+  require before == rewritten(first, earlier) and after == rewritten(first, since)
+  require moves_everyone(before, after, change)
+  claim if is_everyone_placed(first, earlier, before) { is_everyone_placed(first, since, after) }
+  claim if has_the_examples(first, earlier, before) { has_the_examples(first, since, after) }
 
-  cases_lead_to_cases(before, after, change)
+  prove every from: Case, to: Case {
+    ends_up(first, since, from, to) == any middle: Case {
+      ends_up(first, earlier, from, middle) and leads_to(before, after, change, middle, to)
+    }
+  }
+
+  prove if has_the_examples(first, earlier, before) {
+    every moved in after.examples {
+      any example in first.examples {
+        example.name == moved.name and ends_up(first, since, example.case, moved.case)
+      }
+    }
+  } by {
+    prove every example in before.examples { before.examples.has(example) }
+    prove every moved in after.examples { after.examples.has(moved) }
+  }
+
+  prove if has_the_examples(first, earlier, before) {
+    every example in first.examples {
+      every middle: Case {
+        if ends_up(first, earlier, example.case, middle) {
+          before.examples.has(Example { name: example.name, case: middle })
+        }
+      }
+    }
+  }
 }
 
 proof fn cases_lead_to_cases(before: Table, after: Table, change: Reshaping) {

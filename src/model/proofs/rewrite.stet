@@ -115,3 +115,53 @@ proof fn moved_cases_have_sources(cells: Region, at: Size, moves: [Choices]) {
     }
   }
 }
+
+// Each old case leads to a new one, each new case has an old one behind it, and the examples
+// follow.
+pub spec fn moves_everyone(before: Table, after: Table, change: Reshaping) -> Bool {
+  every from: Case {
+    if is_case_of(from, before.questions) {
+      any to: Case {
+        is_case_of(to, after.questions) and leads_to(before, after, change, from, to)
+      }
+    }
+  }
+    and every to: Case {
+      if is_case_of(to, after.questions) {
+        any from: Case {
+          is_case_of(from, before.questions) and leads_to(before, after, change, from, to)
+        }
+      }
+    }
+    and every moved: Example {
+      after.examples.has(moved) == any example in before.examples {
+        example.name == moved.name and leads_to(before, after, change, example.case, moved.case)
+      }
+    }
+}
+
+pub proof fn rewriting_moves_everyone(before: Table, change: Reshaping) {
+  claim if rewrite(before, change) returns after { moves_everyone(before, after, change) }
+
+  if rewrite(before, change) returns after {
+    prove every from: Case {
+      if is_case_of(from, before.questions) {
+        any to: Case {
+          is_case_of(to, after.questions) and leads_to(before, after, change, from, to)
+        }
+      }
+    } by {
+      if is_case_of(from, before.questions) { every_old_case_leads_somewhere(before, change, from) }
+    }
+
+    prove every to: Case {
+      if is_case_of(to, after.questions) {
+        any from: Case {
+          is_case_of(from, before.questions) and leads_to(before, after, change, from, to)
+        }
+      }
+    } by {
+      every_new_case_comes_from_somewhere(before, change, to)
+    }
+  }
+}
