@@ -89,6 +89,7 @@ claim before proposals.add_draft(
 ) inside proposals.propose_edit,
     proposals.propose_reshaping,
     refreshing.refresh_edit,
+    refreshing.refresh_reshaping,
     restoring.propose_restore {
   if change is some(reshaping) {
     base is some(published)
@@ -113,6 +114,12 @@ claim before proposals.add_draft(
     lost_cases == 0 and catalog.names_asking never called
   }
 }
+
+// Its caller makes each draft, so a new caller has to be added to the claim above.
+claim never uses proposals.add_reshaping except [
+  proposals.propose_reshaping,
+  refreshing.refresh_reshaping,
+]
 
 // Only a refresh reads an old draft to carry its decisions over, and that's from the change that it
 // was asked to replace. Nor can another route make the decisions again.

@@ -1,4 +1,4 @@
-// The routes by which authors propose changes.
+// The routes by which authors propose changes, and the functions that add any change.
 import error
 import json { AsText, Json }
 import server/db { Tx }
@@ -6,7 +6,7 @@ import server/http { Created }
 import server/row
 import ./access { Author, Bearer }
 import ./catalog { Published }
-import ./changes { Change, Receipt }
+import ./changes { Receipt }
 import ./model/carrying { Carried }
 import ./model/decision_table { Table }
 import ./model/question { Categories }
@@ -16,7 +16,6 @@ import ./model/rewrite
 import ./model/words { Name, Remark }
 import ./model/written { WrittenTable }
 import ./questions
-import ./since
 import ./turns
 
 pub fn add_routes(edit router: http.Router<Bearer>) {
@@ -48,9 +47,7 @@ fn propose_edit(author: Author, edit tx: Tx, name: Name, wanted: Edit) -> Create
 
   known = questions.find_all(edit tx, wanted.content.questions)
   after = written.read_table(wanted.content, known, "content")
-  receipt = add_change(edit tx, author, wanted.reason, name, none, none)
-  add_draft(edit tx, author, receipt.id, name, current, after, none, 0)
-  Created(receipt)
+  Created(add_edit(edit tx, author, wanted.reason, name, current, after))
 }
 
 pub fn check_base(based_on: Int?, current_version: Int?) {
@@ -93,13 +90,43 @@ fn propose_deletion(
   Created(propose_reshaping(edit tx, author, wanted.reason, :delete(Deletion { question })))
 }
 
-// `replaced` is the stale change that this one refreshes.
-pub fn propose_reshaping(
+fn propose_reshaping(edit tx: Tx, author: Author, reason: Remark, change: Reshaping) -> Receipt {
+  add_reshaping(
+    edit tx,
+    author,
+    reason,
+    change,
+    draft_of: (_, _, _, fresh) => carrying.afresh(fresh),
+  )
+}
+
+// ## Adding a change
+// `replaces` is the stale change that the new one refreshes.
+
+// An edit has one draft, whether it was written, restored or refreshed. `base` is today's version
+// of the table, unless it's new.
+pub fn add_edit(
+  edit tx: Tx,
+  author: Author,
+  reason: Remark,
+  name: Name,
+  base: Published?,
+  after: Table,
+  replaces: Int? = none,
+) -> Receipt {
+  receipt = add_change(edit tx, author, reason, edited_table: name, replaces: replaces)
+  add_draft(edit tx, author, receipt.id, name, base, after)
+  receipt
+}
+
+// `draft_of` makes a table's draft, given its name, what's published and what rewriting that gave.
+pub fn add_reshaping(
   edit tx: Tx,
   author: Author,
   reason: Remark,
   change: Reshaping,
-  replaced: Change? = none,
+  replaces: Int? = none,
+  draft_of: fn(edit Tx, Name, Table, take Table) -> Carried fails error.Error,
 ) -> Receipt {
   // Every table that asks the question gets a draft.
   claim if succeeds {
@@ -110,7 +137,7 @@ pub fn propose_reshaping(
   }
 
   _ = change.reshaped()  // A bad request is refused even if no table asks the question.
-  receipt = add_change(edit tx, author, reason, none, change, replaced?.id)
+  receipt = add_change(edit tx, author, reason, change: change, replaces: replaces)
   names = catalog.names_asking(edit tx, change.question().name)
   for done, name in names {
     invariant every i in 0..done { add_draft(name: names[i]) returned _ }
@@ -118,24 +145,20 @@ pub fn propose_reshaping(
     base = row.required(catalog.find(edit tx, name))
     fresh = rewrite.rewrite(base.content.value, change)
     fresh.check_size() catch e { fail error.with_field(e, "tables.{name}") }
-    if replaced is some(stale) and since.old_draft(edit tx, stale, name) is some(earlier) {
-      Carried { draft, lost_cases } = carrying.carry(earlier, base.content.value, change, fresh)
-      add_draft(edit tx, author, receipt.id, name, base, draft, change, lost_cases)
-    } else {
-      add_draft(edit tx, author, receipt.id, name, base, fresh, change, 0)
-    }
+    Carried { draft, lost_cases } = draft_of(edit tx, name, base.content.value, fresh)
+    add_draft(edit tx, author, receipt.id, name, base, draft, change, lost_cases)
   }
 
   receipt
 }
 
-pub fn add_change(
+fn add_change(
   edit tx: Tx,
   author: Author,
   reason: Remark,
-  edited_table: Name?,
-  change: Reshaping?,
-  replaces: Int?,
+  edited_table: Name? = none,
+  change: Reshaping? = none,
+  replaces: Int? = none,
 ) -> Receipt {
   reshaping = change.map(each => AsText(each))
   row.required(tx.execute_one<Receipt>("""
@@ -144,15 +167,15 @@ pub fn add_change(
     """))
 }
 
-pub fn add_draft(
+fn add_draft(
   edit tx: Tx,
   author: Author,
   change_id: Int,
   name: Str,
   base: Published?,
   after: Table,
-  change: Reshaping?,
-  lost_cases: Int,
+  change: Reshaping? = none,
+  lost_cases: Int = 0,
 ) {
   totals = review.totals(base?.content.value, after, change)
   tx.execute("""

@@ -79,7 +79,17 @@ fn refresh_reshaping(edit tx: Tx, author: Author, stale: Change, request: Reshap
   seen = request.question()
   today = questions.find(edit tx, seen.name)
   repeated = refresh.repeat(request, reshapings_since(edit tx, stale, [seen]), today)
-  proposals.propose_reshaping(edit tx, author, stale.reason, repeated, stale)
+  proposals.add_reshaping(
+    edit tx,
+    author,
+    stale.reason,
+    repeated,
+    replaces: stale.id,
+    draft_of: (same_tx, name, published, fresh) => {
+      earlier = since.old_draft(edit same_tx, stale, name) else return carrying.afresh(fresh)
+      carrying.carry(earlier, published, repeated, fresh)
+    },
+  )
 }
 
 fn refresh_edit(edit tx: Tx, author: Author, stale: Change) -> Receipt {
@@ -117,9 +127,7 @@ fn refresh_edit(edit tx: Tx, author: Author, stale: Change) -> Receipt {
   reshapings = reshapings_since(edit tx, stale, draft.after.value.questions)
   after = replay.for_refresh(draft.after.value, reshapings)
   current = catalog.find(edit tx, name)
-  receipt = proposals.add_change(edit tx, author, stale.reason, name, none, stale.id)
-  proposals.add_draft(edit tx, author, receipt.id, name, current, after, none, 0)
-  receipt
+  proposals.add_edit(edit tx, author, stale.reason, name, current, after, replaces: stale.id)
 }
 
 fn reshapings_since(edit tx: Tx, stale: Change, seen: [Question]) -> List<Reshaping> {

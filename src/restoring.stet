@@ -52,9 +52,7 @@ fn propose_restore(author: Author, edit tx: Tx, name: Name, wanted: Restore) -> 
   later = since.reshapings(edit tx, publication, version.questions)
     else fail cannot_restore(since.unknown_order())
   after = replay.for_restore(version, later)
-  receipt = proposals.add_change(edit tx, author, wanted.reason, name, none, none)
-  proposals.add_draft(edit tx, author, receipt.id, name, current, after, none, 0)
-  Created(receipt)
+  Created(proposals.add_edit(edit tx, author, wanted.reason, name, current, after))
 }
 
 // `after` is the version that this publication made, restored past the reshapings since.

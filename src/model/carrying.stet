@@ -17,6 +17,9 @@ pub data OldDraft { published: Table, change: Reshaping, settled: Table, since: 
 // carried over.
 pub data Carried { draft: Table, lost_cases: Int }
 
+// For a table that has no old draft.
+pub fn afresh(take fresh: Table) -> Carried { Carried { draft: fresh, lost_cases: 0 } }
+
 // The old draft had this case of the new one, and each published case that leads to it has the
 // outcome that it had then. `versions` is of the published tables, and `drafts` of their drafts.
 spec fn is_untouched(versions: Lineage, drafts: Lineage, change: Reshaping, to: Case) -> Bool {
