@@ -11,19 +11,25 @@ import server/slots
 import server/verbs { Caller, Outcome }
 import ./access { Bearer }
 
+// These name the two locks in Postgres. Don't change either, not even its leading space. Copies
+// that share a database only take turns if they ask for the same lock, and one may be an earlier
+// build.
+const writes_queue: Str = " writes"
+const accounts_queue: Str = " accounts"
+
 // The turn lasts as long as the transaction. A caller's `admit` can't do this, since it may only
 // get 30 s to wait.
 pub fn wait(edit tx: Tx, bearer: Bearer) {
   claim if succeeds { take_turn(bearer: bearer) returned _ }
 
-  take_turn(edit tx, bearer, " writes")
+  take_turn(edit tx, bearer, writes_queue)
 }
 
 // The admin's writes only take turns with each other, so a long change doesn't hold them up.
 pub fn wait_for_accounts(edit tx: Tx, bearer: Bearer) {
   claim if succeeds { take_turn(bearer: bearer) returned _ }
 
-  take_turn(edit tx, bearer, " accounts")
+  take_turn(edit tx, bearer, accounts_queue)
 }
 
 fn take_turn(edit tx: Tx, bearer: Bearer, queue: Str) {
@@ -67,6 +73,8 @@ pub inline fn add_route<W: Caller<Bearer>, A: record of Input, O: row_ids.Search
         )
       }) else fail busy()
     },
+    // `change_once` admits the caller, but only once the body has been read and there's a place.
+    // Admitting them here too gives the wrong role its 403 first, as `router.change` does.
     before_body: call => {
       _ = W.Tx.by_itself(tx => W.admit(call.verified(), call.inputs<W.Given>(), edit tx))
     },
@@ -80,7 +88,9 @@ fn busy() -> error.Error {
   error.with_retry_after(refusal, 5s)
 }
 
-// A method and a path, as in "POST /changes/:id/publish".
+// A method and a path, as in "POST /changes/:id/publish". `router.writes` takes an `http.Planned`,
+// which has to be made from a literal as the program is built. `verbs.Route` does that for
+// `router.change`, but keeps its plan private, so `add_route` needs this type of its own.
 pub type Route<W: Caller<Bearer>, A> { planned: read http.Planned<http.Writes, W.By> }
 
 pub Route<W: Caller<Bearer>, A: record of Input> is FromLiteral<()> {

@@ -176,8 +176,12 @@ test "of the writes behind a long merge, those whose tokens have been ended or r
   })
 }
 
-// It's as if a long write on another copy of the server had its turn.
+// It's as if a long write on another copy of the server had its turn. The locks' names are spelled
+// out, so that the tests fail if the program's are changed.
 const take_the_turn: Sql = "select pg_advisory_xact_lock(hashtext(current_schema() || ' writes'))"
+
+const take_the_admins_turn: Sql =
+  "select pg_advisory_xact_lock(hashtext(current_schema() || ' accounts'))"
 
 fn with_lock(statement: Sql, during: fn()) {
   var database = test_db.of_scene()
@@ -230,6 +234,19 @@ test "whichever write closes a change, its closed_at isn't earlier than that wri
     closed = [2, 4, 5].filter(id => team.ann.get("/changes/{id}").text_at("status") != "open")
     expect closed.size == Int(write is :refresh | :publish | :reject | :withdraw)
     expect closed.all(id => closed_at(team, id) >= turn_at)
+  })
+}
+
+test "an admin's write waits for one on another copy, which may be an earlier build" {
+  with_team(_ => {
+    turn_at = Clock.now() + 10s
+    _ = tasks.all(
+      () => with_lock(take_the_admins_turn, () => scenarios.wait(10s)),
+      () => {
+        scenarios.wait(5s)
+        expect admin().delete("/accounts/2/token").status() == 204 and Clock.now() >= turn_at
+      },
+    )
   })
 }
 
