@@ -60,8 +60,6 @@ These are the ones that neither SPEC.md nor README.md gives.
   spreads to both, and the review lists it as newly covered.
 - A review compares the published table's examples, even those that the draft leaves out. It doesn't
   compare those that an edit adds.
-- A draft that was last altered before reviews had `changed_outcomes` shows that list too, but its
-  `changed_cases` is null until its next decision.
 - A category can be followed even if no rows collide. The decisions that it replaces include carried ones, and
   stay in the record. Nothing else undoes a decision, so for anything else, propose again.
 - A split, or settling a pair, is refused whole if it would take any one table past a limit, even by its

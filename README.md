@@ -1,29 +1,34 @@
 # Reshaping clinical decision tables
 
-An HTTP service, on Postgres, for the authors of reminder rules. A *table* maps combinations of
-answers to messages, and tables share their *questions*. When an author merges categories, splits
-one or deletes a question, the service drafts every affected table and folds its equivalent rows.
-Reviewers see the contradictions, the uncovered combinations, and the combinations and examples whose
-outcomes would change. Once people have settled each contradiction, a reviewer publishes all of the
-drafts at once. If a change goes stale while it waits, its author can refresh it and keep what was decided.
-If a wrong table is published, an author can propose to restore the version that was right.
+This is an HTTP service for the people who write a hospital network's reminder rules. It keeps its data in
+Postgres. The rules are kept as *tables*, where each row gives a message, such as "High dose", to people with
+certain answers. Tables share their *questions*, such as age, and a question's possible answers are its *categories*.
 
-It's for invented examples. Don't put patient data in it.
+The service's main job is to let an author *reshape* a question safely, by merging categories, splitting one or
+deleting the question. It drafts a new version of every table that asks that question, and folds equivalent rows
+together. A reviewer then sees which rows would contradict each other, who would get no message, and whose message
+would change. Once people have settled each contradiction, the reviewer publishes all of the drafts at once.
+
+Authors can also edit a table, restore an earlier version of it, or refresh a change that has gone stale while
+it waited. The service is meant for invented examples, so don't put patient data in it.
 
 ## Running it
 
-Build it with `stet build`, and give it a database (Postgres 14 or later). It creates its own SQL
-tables, and listens on 127.0.0.1:8080 unless you set `HOST` or `PORT`. Copies can share a database.
+Build the server with `stet build`, and start it on a development database:
 
     export ADMIN_TOKEN=$(openssl rand -hex 16)
-    DATABASE_URL=postgres://user:password@localhost/reminders tmp/main
+    kit/bin/with-database tmp/main &
 
-To try it on a development database, run `kit/bin/with-database tmp/main` in place of the second line.
+To use a database of your own, which has to be Postgres 14 or later, replace the second line with this one:
 
-A build from before following existed can't list the decisions of a change that has been followed, so
-stop older copies before anyone follows. Older copies also don't check a waiting write's token again.
+    DATABASE_URL=postgres://user:password@localhost/reminders tmp/main &
+
+The server creates its own SQL tables, and listens on 127.0.0.1:8080 unless you set `HOST` or `PORT`. Several
+copies can share a database. If an earlier build has used that database, read [Upgrading](#upgrading) first.
 
 ## An example
+
+Once the server has started on an empty database and printed `ready`, run this in the same shell.
 
 ```sh
 api() { curl -s "127.0.0.1:8080$2" -H "Authorization: Bearer $1" ${3:+--json "$3"}; echo; }
@@ -43,16 +48,75 @@ api $ann /tables/flu/edit '{"reason": "New season", "content": {
   "examples": [{"name": "Ida", "answers": {"age": "senior"}}]}}'
 api $rex /changes/1/publish '{"revision": 1}'
 
-# Her merge makes the two rows collide, so it can't be published until someone decides.
+# Ann proposes to merge adults and seniors, and Rex reads the review of her draft.
 api $ann /questions/age/merge '{"reason": "Simpler", "categories": ["adult", "senior"], "into": "grown"}'
 api $rex /changes/2/tables/flu
+```
+
+The review shows that the two rows now contradict each other, so the merge can't be published yet. It also shows
+that children still get no message, and that the outcome would change for adults, for seniors and so for Ida.
+Here is that reply, with spaces added:
+
+```json
+{"revision": 1,
+ "contradictions": {"total": 1, "items": [
+   {"rows": [0, 1], "messages": ["Standard dose", "High dose"], "when": {"age": ["grown"]}, "published_rows": [0, 1]}]},
+ "uncovered": {"total": 1, "items": [{"when": {"age": ["child"]}, "cases": 1}]},
+ "newly_covered": {"total": 0, "items": []},
+ "changed_examples": {"total": 1, "items": [
+   {"name": "Ida", "answers": {"age": "senior"}, "before": {"message": "High dose"}, "after": {"mixed_rows": [0, 1]}}]},
+ "changed_outcomes": {"total": 2, "items": [
+   {"when": {"age": ["adult"]}, "cases": 1, "before": {"message": "Standard dose"}, "after": "mixed"},
+   {"when": {"age": ["senior"]}, "cases": 1, "before": {"message": "High dose"}, "after": "mixed"}]},
+ "before": {"title": "Flu vaccine", "questions": ["age"],
+   "rows": [{"when": {"age": ["adult"]}, "message": "Standard dose"},
+            {"when": {"age": ["senior"]}, "message": "High dose"}],
+   "examples": [{"name": "Ida", "answers": {"age": "senior"}}]},
+ "after": {"title": "Flu vaccine", "questions": ["age"],
+   "rows": [{"when": {"age": ["grown"]}, "message": "Standard dose"},
+            {"when": {"age": ["grown"]}, "message": "High dose"}],
+   "examples": [{"name": "Ida", "answers": {"age": "grown"}}]}}
+```
+
+Rex chooses one of the two messages, publishes the merge, and tries a case against the new table.
+
+```sh
 api $rex /changes/2/decisions '{"revision": 1, "table_name": "flu", "rows": [0, 1], "message": "Standard dose"}'
 api $rex /changes/2/publish '{"revision": 2}'
 api $rex /tables/flu/try '{"answers": {"age": "grown"}}'
 ```
 
-A row's `when` lists the categories that it allows, and a question that's left out allows them all.
-The order of rows means nothing. An example answers every question.
+The last call replies with the table's version and the message:
+
+```json
+{"version":2,"message":"Standard dose"}
+```
+
+## What's proved and what's only tested
+
+Stet's compiler proves these things for every input:
+
+- No table is published with two rows that match the same answers and give different messages. That's checked at
+  each publication, and it's proved that the check is exact and can't be skipped.
+- Reshaping a question loses no message and invents none, so rows that collide are left for a person to settle.
+  Splitting a category changes nobody's outcome, and nor does folding rows.
+- Settling two rows changes only the answers that both match.
+- A review lists every contradiction, every gap and every changed outcome, and nothing else.
+- What's published is the stored draft, at the revision that the reviewer read.
+- Given a table's history, a refresh only keeps a decision where the published outcomes haven't changed, and a
+  restore gives everyone what the old version gave them.
+
+The proofs stop at SQL and at HTTP, so these things are only tested:
+
+- Each SQL statement reads and writes the right rows. That includes finding the tables that ask a question, telling
+  whether a change is stale, and finding a table's history.
+- Valid requests are accepted and act on what they name, each role can do only what it should, and the limits hold.
+- Writes that overlap, crashes and lost replies leave the data whole.
+- Data that an earlier build wrote is read correctly.
+
+Postgres also refuses a commit that would publish only part of a change, or alter a closed one. The
+[last section](#the-checks-in-detail) gives all of this in detail. To run the proofs and the tests, use `stet prove`
+and `stet test --scripts`.
 
 ## Routes
 
@@ -81,6 +145,10 @@ The order of rows means nothing. An example answers every question.
 | `POST /tables/:name/try` | any account | `answers`. It replies with their `message` or null, and saves nothing |
 | `GET /healthz` | anyone | |
 
+A row's `when` lists the categories that it allows, and a question that's left out allows them all. The order of
+rows means nothing. An example answers every question. A *combination*, or *case*, is one answer to each of a
+table's questions.
+
 An edit, a restore, a merge, a split, a deletion and a refresh each propose a *change*, and reply with its `id`.
 A list has up to 100 `items`, and a `next` to pass as `?after=`. A write that's repeated with the same
 `Idempotency-Key` header is done once, except that replacing a token makes a new one each time.
@@ -88,10 +156,7 @@ A refusal has an `error`, and may have a `field` or a `code`: `name_taken`, `con
 `wrong_revision`, `stale`, `not_stale`, `cannot_refresh`, `cannot_restore`, `closed` or `token_is_a_setting`
 with 409, `too_large` with 422, or `busy` with 503.
 
-In a merge or a deletion, the author can settle a whole table by following one of the categories that
-are merged or deleted. Everyone in those then gets what the published table gives the followed one, or no
-message where it has none. That replaces the table's earlier decisions, and leaves no contradiction and
-no more rows than are published. So it finishes a change where settling pairs is refused as `too_large`.
+## Reviews and decisions
 
 A review has five lists. Each has a `total` and up to 100 `items`, and `?skip=` gets the rest.
 Combinations come in groups, so `total` counts groups, and each has its number of `cases`.
@@ -106,6 +171,14 @@ Combinations come in groups, so `total` counts groups, and each has its number o
 - `changed_outcomes`: combinations of the published table that have a message, and wouldn't have exactly
   that one. All of a group's have the same `before` and `after`. Those are outcomes like an example's,
   with plain `"mixed"` in place of `{"mixed_rows": […]}`. A table's totals count them as `changed_cases`.
+
+The change's author or any reviewer can settle two rows that contradict each other, by choosing the message for
+the cases that both match. A reviewer has to choose one of the two, and only the author can write a new one.
+
+In a merge or a deletion, the author can settle a whole table by following one of the categories that
+are merged or deleted. Everyone in those then gets what the published table gives the followed one, or no
+message where it has none. That replaces the table's earlier decisions, and leaves no contradiction and
+no more rows than are published. So it finishes a change where settling pairs is refused as `too_large`.
 
 ## Refreshing a stale change
 
@@ -151,10 +224,14 @@ today's categories. It gets `cannot_restore` if it's today's version, or if sinc
 ## Limits
 
 A question has up to 64 categories. A table has up to 16 questions, 100,000 combinations, 500 rows
-and 500 examples. One that's at all of those limits takes up to about two seconds to draft, refresh or review,
-during which other requests on its core wait. A request has ten minutes for all of its tables. Restoring such a
-table, or refreshing an edit of it, takes up to three seconds more for each hundred reshapings of its questions
-since, up to a limit of ten seconds.
+and 500 examples.
+
+Allow up to ten seconds for each table that's at all of those limits, during which other requests on its core wait.
+The server stops a request that computes for longer than that on one table, and it gets 500 and changes nothing.
+Drafting or reviewing such a table usually takes a second or two. The slowest refreshes that have been measured took
+about six seconds, for a followed merge of scattered rows with long accented messages, after an edit had replaced
+every row. Restoring such a table, or refreshing an edit of it, takes about three seconds for each hundred reshapings
+of its questions since, and has the same ten seconds. A request has ten minutes for all of its tables.
 
 Writes take turns, so others wait while a large change is drafted or published. Each copy of the server takes
 11 at a time, which is one that has its turn and ten that wait. A further one gets 503 `busy` at once, and changes
@@ -164,19 +241,34 @@ connections that are left, so don't set `SQL_POOL` below its default of 16.
 A write gets 401, and changes nothing, if its token has been ended or replaced when its turn comes. One whose
 turn has already come may finish. A change's `closed_at` is from during the turn that closed it.
 
+## Upgrading
+
+The server brings an earlier build's database up to date as it starts. Stop the older copies when you upgrade.
+They don't check a waiting write's token again, and a build from before following existed can't list the decisions
+of a change that has been followed.
+
+**Have reviewers compare each open change that has `replaces` with the change that it replaces.** One that an
+earlier build refreshed wrongly can still be published. It may be an edit that gives a message to people whom its
+author left out, or a merge that should have been refused.
+
+A draft that was last altered before reviews had `changed_outcomes` shows that list too, but its `changed_cases` is
+null until its next decision.
+
 Earlier builds didn't always record whether a reshaping was published before a change was proposed, or before a
-version was published. That's worked out from the ids, the tables' versions and the question as it was then. Where
-those leave it open, it goes by the recorded times, and so does the order of those builds' reshapings. So it can be
-wrong if the database's clock was set back, or if a proposal overlapped the deletion of a question that was then added
-again just as it was. If that order doesn't lead to today's question, the change is stale and gets `cannot_refresh`,
-or the version gets `cannot_restore`.
+version was published. The server works that out from the ids, the tables' versions and the question as it was then.
+Where those leave it open, it goes by the recorded times, and so does the order of those builds' reshapings. So it
+can be wrong if the database's clock was set back, or if a proposal overlapped the deletion of a question that was
+then added again just as it was. If that order doesn't lead to today's question, the change is stale and gets
+`cannot_refresh`, or the version gets `cannot_restore`.
 
-## What's proved
+All of this is only tested. The tests start from changes that an earlier build left half settled or stale, from
+versions that it published, and from random histories that are begun as the first build would have written them.
 
-A *case*, or combination, is one answer to each of a table's questions. A *reshaping* is a merge, a split or
-a deletion, and *rewriting* is what it does to a table before anyone has decided anything.
+## The checks in detail
 
-**Of every table, in memory:**
+Here *rewriting* is what a merge, a split or a deletion does to a table before anyone has decided anything.
+
+### What's proved of every table
 
 - **Its rows and examples fit its questions.** It asks each question once, a row allows some of each
   one's categories and nothing else, and an example answers them all.
@@ -223,7 +315,9 @@ a deletion, and *rewriting* is what it does to a table before anyone has decided
 The proofs about following and about reviews assume that the published table has no contradiction. The next
 rule sees to that.
 
-**Of the routes.** These say what a request may save, within its transaction. A few functions hold the SQL
+### What's proved of the routes
+
+These rules say what a request may save, within its transaction. A few functions hold the SQL
 that writes drafts, decisions, published tables and questions, and the proofs are about what those are given.
 
 - **No table is published with two rows that match the same case and give different messages.** That's
@@ -257,7 +351,7 @@ that writes drafts, decisions, published tables and questions, and the proofs ar
 Two jobs that these rules rely on are only tested:
 
 - **Finding a table's history:** the version to restore, and the versions and reshapings that came after a
-  version or a proposal. Limits, above, says where an earlier build's record leaves that open.
+  version or a proposal.
 - **Acting on what was asked for:** that a new or refreshed reshaping is the one that its author requested, and
   that a decision or a publication goes to the change and the table that the request named.
 
@@ -265,7 +359,7 @@ The proofs stop at the SQL and at HTTP. They don't say which rows a statement re
 turn keeps other writes out, that a failed transaction is rolled back, or that a request is ever
 accepted. They're about calls that return, so they don't rule out a panic.
 
-## What's checked as it runs
+### What's checked as it runs
 
 A stored table is refused when it's read if its rows or examples don't fit its questions. And whichever
 route or program writes, Postgres refuses a commit (src/database.stet) that would:
@@ -282,22 +376,23 @@ route or program writes, Postgres refuses a commit (src/database.stet) that woul
 
 Those checks add about 25 ms to publishing a table that's at all of the limits.
 
-## What's only tested
+### How the rest is tested
 
-- **Against trying every case of small tables:** that folding leaves nothing to fold, after following
-  too, that settling comes to an end, and that a removed row isn't listed in pieces. The same tests check
+- **Tests try every case of small tables.** They check that folding leaves nothing to fold, after following
+  too, that settling comes to an end, and that a removed row isn't listed in pieces. They also check
   rewriting, following, comparing, carrying, refreshing an edit and restoring a second way.
-- **Through the API, on Postgres:** that valid requests are accepted, who may do what, the limits, which
-  changes are stale, finding the tables that ask a question, storing a change's totals, trying a case,
-  and that each statement does what its function says. That includes races, long writes among short
-  ones, crashes and lost replies, changes that an earlier build left half settled or stale, versions that it
-  published, and random histories whose outcomes, reviews, totals, staleness, refreshes and restores are
-  checked against a plain model. Some of those are begun as the first build would have written them.
-- **While writes wait:** that each is refused once its token is ended, its `closed_at`, the limit on how many
-  wait, and that reads and the admin's routes are answered meanwhile.
-- **By plain SQL:** that each of the database's rules refuses a bad write.
-- **On the built program:** test/largest.py sends and refreshes the largest tables, and finishes a merge that
-  settling pairs has taken to the row limit. test/longest.py restores and refreshes one past 200 reshapings, and
+- **Tests call the API, on Postgres.** They check that valid requests are accepted, who may do what, the limits,
+  which changes are stale, finding the tables that ask a question, storing a change's totals, trying a case,
+  and that each statement does what its function says. They include races, long writes among short
+  ones, crashes and lost replies.
+- **Random histories are compared with a plain model,** for their outcomes, reviews, totals, staleness, refreshes
+  and restores.
+- **Tests make writes wait.** They check that each is refused once its token is ended, its `closed_at`, the limit on
+  how many wait, and that reads and the admin's routes are answered meanwhile.
+- **Tests send plain SQL,** to check that each of the database's rules refuses a bad write.
+- **Two scripts run the built program.** test/largest.py sends and refreshes the largest tables, and finishes a merge
+  that settling pairs has taken to the row limit. test/longest.py restores and refreshes one past 200 reshapings, and
   has forty of the largest edits wait behind a long merge.
 
-The logic is in src/model/, and the routes are in src/. NOTES.md has the rules.
+The logic is in src/model/, and the routes are in src/. AGENTS.md is a guide to the code, and NOTES.md has the rules
+that must always hold.
