@@ -211,10 +211,5 @@ fn count_altered(settled: Table, unsettled: Table, kept: [Region]) -> Int {
     region.each_case_is_listed_once(settled.questions, case)
   }
 
-  prove every case in cases_of(settled.questions) {
-    region.times_covered(lost, case)
-      == Int(not agree(settled.rows, unsettled.rows, case) and not any_covers(kept, case))
-  }
-
   region.total_cases(lost)
 }

@@ -46,6 +46,8 @@ fn replay(first: Table, since: [Reshaping], purpose: Purpose) -> Table {
   var draft = first
   for done, change in since {
     invariant draft == rewritten(first, since[..done])
+
+    // What the caller claims of the result holds after every step.
     invariant is_sound(first, since[..done], draft, purpose)
 
     after = bring_past(draft, change, purpose)
